@@ -3,6 +3,9 @@
 
 pub module
 
+import ./fitting/samples
 import ./numeric/complex
 
 pub type Complex = complex.Complex
+pub type Sample = samples.Sample
+pub type BadSamples = samples.BadSamples

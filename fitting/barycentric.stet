@@ -1,0 +1,56 @@
+// A rational function in barycentric form:
+//
+//     r(z) = Σ wⱼ fⱼ / (z - zⱼ)  /  Σ wⱼ / (z - zⱼ)
+//
+// It passes through each support point (zⱼ, fⱼ) whatever the weights wⱼ are.
+
+import ../numeric/complex { Complex, zero }
+import ./samples { Sample }
+
+pub data Barycentric { support: List<Sample>, weights: List<Complex> }
+  where support.size == weights.size
+
+// The result isn't finite at a pole, or if z isn't finite.
+pub fn Barycentric.at(self, z: Complex) -> Complex {
+  if @support.first_where(sample => sample.point == z) is some(sample) { return sample.value }
+  @between_support(z)
+}
+
+fn Barycentric.between_support(self, z: Complex) -> Complex {
+  // Distances are measured in units of the smallest, which cancels out of the ratio. Then no term
+  // overflows, however close z is to a support point and whatever the scale of the points.
+  var nearest = F64.infinity()
+  for sample in @support { nearest = min(nearest, (z - sample.point).largest_part()) }
+  per_unit = 1.0 / max(nearest, F64.smallest_normal())
+
+  var numerator = zero, denominator = zero
+  for j, sample in @support {
+    offset = (z - sample.point) * per_unit
+    square = offset.abs_squared()
+    if square == F64.infinity() { continue }  // This term is under 1e-154 of its weight.
+    term = @weights[j] * offset.conj() * (1.0 / square)
+    numerator += term * sample.value
+    denominator += term
+  }
+
+  numerator / denominator
+}
+
+// Returns how far the function is from a value, which is infinite if it has a pole at the point.
+pub fn Barycentric.miss(self, point: Complex, value: Complex) -> F64 {
+  distance = @at(point).distance_to(value)
+  if distance >= 0.0 { distance } else { F64.infinity() }
+}
+
+// Returns the largest miss.
+pub fn Barycentric.error(self, points: [Complex], values: [Complex]) -> F64 {
+  require points.size == values.size
+
+  var worst = 0.0
+  for i, point in points {
+    miss = @miss(point, values[i])
+    if miss > worst { worst = miss }
+  }
+
+  worst
+}

@@ -1,0 +1,32 @@
+fn real(re: F64) -> Complex { Complex { re } }
+
+// This is 1 / (1 - z / (2 * unit)), with support at 0 and at the unit.
+fn hyperbola(unit: F64) -> Barycentric {
+  support: List<Sample> = [
+    Sample { index: 0, point: zero, value: real(1.0) },
+    Sample { index: 1, point: real(unit), value: real(2.0) },
+  ]
+  Barycentric { support, weights: [real(1.0), real(-0.5)] }
+}
+
+expect hyperbola(1.0).at(real(1.0)) == real(2.0)
+expect hyperbola(1.0).at(real(-0.0)) == real(1.0)
+expect not hyperbola(1.0).at(real(2.0)).is_finite()
+expect not hyperbola(1.0).at(real(F64.nan())).is_finite()
+expect not hyperbola(1.0).at(real(F64.infinity())).is_finite()
+
+test "it's the rational function that its weights describe, at any scale" {
+  unit = each(1e-300, 1.0, 1e300)
+  z = Complex { re: each(-3.0, 0.5, 7.0), im: each(0.0, 1.5) }
+  expect hyperbola(unit).miss(z * unit, 1.0 / (1.0 - z / 2.0)) < 1e-15
+}
+
+test "a point next to a support point doesn't overflow" {
+  expect hyperbola(1.0).at(real(each(5e-324, 1e-200))).distance_to(real(1.0)) < 1e-15
+}
+
+test "the error is the worst miss, and a pole on a sample is an infinite one" {
+  form = hyperbola(1.0)
+  expect form.error([zero, real(1.0)], [real(1.25), real(1.5)]) == 0.5
+  expect form.error([real(2.0), zero], [zero, zero]) == F64.infinity()
+}

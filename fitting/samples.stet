@@ -1,0 +1,43 @@
+// Checks the caller's samples, which everything after this takes to be finite and distinct.
+
+import ../numeric/complex { Complex }
+
+// The index is the sample's position in the caller's lists.
+pub data Sample { index: Size, point: Complex, value: Complex }
+
+pub type BadSamples = empty | sizes_differ(Size, Size) | not_finite(Size) | conflict(Size, Size)
+
+pub BadSamples is Shown {
+  fn text(self) -> Text {
+    match self {
+      :empty => "there are no samples"
+      :sizes_differ(points, values) => "there are {points} points but {values} values"
+      :not_finite(index) => "sample {index} has an infinity or a NaN"
+      :conflict(first, second) => "samples {first} and {second} give one point different values"
+    }
+  }
+}
+
+// Returns the samples in the caller's order, without those that repeat an earlier one.
+pub fn distinct_samples(points: [Complex], values: [Complex]) -> List<Sample> fails BadSamples {
+  if points.size != values.size { fail :sizes_differ(points.size, values.size) }
+  if points.is_empty() { fail :empty }
+
+  var samples = List<Sample>(), first_at = Map<(u64, u64), Size>()
+  for index, point in points {
+    value = values[index]
+    if not (point.is_finite() and value.is_finite()) { fail :not_finite(index) }
+
+    first = copy first_at.get_or_insert(key_of(point), index)
+    if first == index {
+      samples.push(Sample { index, point, value })
+    } else if values[first] != value {
+      fail :conflict(first, index)
+    }
+  }
+
+  samples
+}
+
+// Adding 0 turns -0 into 0, which is the same point with other bits.
+fn key_of(point: Complex) -> (u64, u64) { ((point.re + 0.0).bits(), (point.im + 0.0).bits()) }
