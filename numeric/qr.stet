@@ -1,0 +1,114 @@
+// A Householder QR factorization that grows by a column at a time, and the vector that its matrix
+// shrinks most.
+
+import ./columns { divide, dot, largest_part, length, subtract_multiple }
+import ./complex { Complex, one, zero }
+
+pub type Qr {
+  rows: Size,
+
+  // Reflector k is a unit vector v, or zero, and stands for I - 2vv* on the rows from k on.
+  reflectors: List<List<Complex>>,
+
+  // The columns of R. Column k has its entries down to the diagonal, so k + 1 of them.
+  pub readonly triangle: List<List<Complex>>,
+}
+
+pub fn Qr.new(rows: Size) -> Qr { Qr { rows, reflectors: [], triangle: [] } }
+
+// Adds a column to the matrix, which may come to have more columns than rows.
+pub fn Qr.push(edit self, take column: List<Complex>) {
+  require column.size == @rows
+
+  var entries = take column
+  for k, reflector in @reflectors {
+    along = dot(reflector, entries[k..])
+    subtract_multiple(edit entries[k..], along * 2.0, reflector)
+  }
+
+  diagonal = @triangle.size
+  var upper = copy entries.first_items(diagonal)
+  if diagonal < @rows {
+    var reflector = copy entries[diagonal..]
+    upper.push(make_reflector(edit reflector))
+    @reflectors.push(reflector)
+  }
+
+  upper.grow_to(diagonal + 1, zero)
+  @triangle.push(upper)
+}
+
+// Turns a column into the reflector that moves all of it to its first entry, and returns that
+// entry.
+fn make_reflector(edit column: [Complex]) -> Complex {
+  require column.size > 0
+
+  size = length(column)
+  if size == 0.0 { return zero }
+
+  // The target is opposite the first entry, so that subtracting it cancels no digits.
+  divide(edit column, size)
+  first = column[0].abs()
+  direction = if first < F64.smallest_normal() { one } else { column[0] / first }
+  column[0] += direction
+  divide(edit column, (2.0 + 2.0 * first).sqrt())
+  -direction * size
+}
+
+// Inverse iteration is slow only when the two smallest singular values are nearly equal. Then any
+// blend of their vectors is nearly as good as the best, so it's safe to stop.
+const max_iterations = 100
+
+// Returns a unit vector x that makes |Ax| as small as possible. It's real if the matrix is. The
+// matrix should be scaled so that its entries are far from 1e-100 and 1e100.
+pub fn Qr.smallest_singular_vector(self) -> List<Complex> {
+  pivots = @triangle.map(column => pivot_of(column))
+
+  // The start is irregular so that no symmetry of the matrix makes it orthogonal to the answer.
+  var vector = List.filled_by(pivots.size, k => Complex { re: 1.5 + (F64(k) * F64(k)).sin() })
+  for _ in 0..max_iterations {
+    var next = copy vector
+    @solve_adjoint(pivots, edit next)
+    @solve(pivots, edit next)
+    divide(edit next, length(next))
+
+    subtract_multiple(edit vector, one, next)
+    change = length(vector)
+    vector = next
+    if change <= 4.0 * F64.epsilon() { break }
+  }
+
+  vector
+}
+
+// A singular matrix has a zero on R's diagonal. Dividing by a negligible number in its place gives
+// a vector in the null space, which is the answer.
+fn pivot_of(column: [Complex]) -> Complex {
+  negligible = max(1e-30 * largest_part(column), 1e-100)
+  diagonal = column[column.size - 1]
+  if diagonal.largest_part() < negligible { Complex { re: negligible } } else { diagonal }
+}
+
+// Replaces b with a positive multiple of the x for which Rx = b.
+fn Qr.solve(self, pivots: [Complex], edit b: [Complex]) {
+  for k, column in reverse @triangle {
+    divide_entry(edit b, k, pivots[k])
+    solved = b[k]
+    subtract_multiple(edit b[..k], solved, column[..k])
+  }
+}
+
+// The same, for R's conjugate transpose.
+fn Qr.solve_adjoint(self, pivots: [Complex], edit b: [Complex]) {
+  for k, column in @triangle {
+    b[k] -= dot(column[..k], b[..k])
+    divide_entry(edit b, k, pivots[k].conj())
+  }
+}
+
+// Only the solution's direction matters, so it's scaled down before small pivots can overflow it.
+fn divide_entry(edit vector: [Complex], k: Size, pivot: Complex) {
+  vector[k] = vector[k] / pivot
+  size = vector[k].largest_part()
+  if size > 1e50 { divide(edit vector, size) }
+}
