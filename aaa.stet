@@ -1,11 +1,120 @@
 // Approximates real or complex samples with a ratio of polynomials, by the AAA algorithm of
 // Nakatsukasa, Sète and Trefethen (2018).
+//
+//     fit = aaa.fit_real(xs, ys, 1e-10)
+//     y = fit.at_real(0.25)
 
 pub module
 
-import ./fitting/samples
+import ./fitting/barycentric { Barycentric }
+import ./fitting/greedy
+import ./fitting/loewner
+import ./fitting/samples { distinct_samples }
 import ./numeric/complex
 
 pub type Complex = complex.Complex
 pub type Sample = samples.Sample
 pub type BadSamples = samples.BadSamples
+pub type OutOfRange = loewner.OutOfRange
+
+pub data Options {
+  // The fit has at most this many support points, and so fewer poles than this.
+  max_support: Int = 100,
+
+  // If the tolerance can't be met, return the best fit that was found instead of failing.
+  best_effort: Bool = false,
+}
+
+pub type BadSetting = tolerance | max_support
+
+pub BadSetting is Shown {
+  fn text(self) -> Text {
+    match self {
+      :tolerance => "the tolerance has to be a finite number that isn't negative"
+      :max_support => "max_support has to be at least 1"
+    }
+  }
+}
+
+// Both errors are in the values' own units.
+pub data ToleranceMissed { error: F64, allowed_error: F64 }
+
+pub ToleranceMissed is Shown {
+  fn text(self) -> Text {
+    advice = "raise the tolerance or max_support, or set best_effort"
+    "the fit's error is {@error}, and the tolerance allows {@allowed_error}: {advice}"
+  }
+}
+
+pub type Fit {
+  form: Barycentric,
+
+  // The largest distance between the fit and a sample's value, over all of the samples.
+  pub readonly error: F64,
+
+  // The tolerance times the magnitude of the largest value.
+  pub readonly allowed_error: F64,
+
+  // Whether all of the points and values were real, so that the fit is real on the real line.
+  pub readonly is_real: Bool,
+}
+
+// Fits `values[i]` at `points[i]`. The tolerance is relative to the largest value, and should be
+// above the noise in the values. The points can be in any order.
+pub fn fit(
+  points: [Complex],
+  values: [Complex],
+  tolerance: F64,
+  options: Options = Options {},
+) -> Fit fails BadSamples | BadSetting | ToleranceMissed | OutOfRange {
+  check_settings(tolerance, options)
+  distinct = distinct_samples(points, values)
+  allowed_error = tolerance * largest_magnitude(values)
+
+  steps = greedy.steps(distinct, allowed_error, options.max_support)
+  form = steps.min_by(step => step.error)?.form else panic("there is a first step")
+  error = form.error(points, values)
+  if error > allowed_error and not options.best_effort {
+    fail ToleranceMissed { error, allowed_error }
+  }
+
+  is_real = distinct.all(sample => sample.point.im == 0.0 and sample.value.im == 0.0)
+  Fit { form, error, allowed_error, is_real }
+}
+
+// The same as `fit`, for real points and values.
+pub fn fit_real(points: [F64], values: [F64], tolerance: F64, options: Options = Options {}) -> Fit
+    fails BadSamples | BadSetting | ToleranceMissed | OutOfRange {
+  fit(points.map(re => Complex { re }), values.map(re => Complex { re }), tolerance, options)
+}
+
+fn check_settings(tolerance: F64, options: Options) fails BadSetting {
+  if not (tolerance.is_finite() and tolerance >= 0.0) { fail :tolerance }
+  if options.max_support < 1 { fail :max_support }
+}
+
+fn largest_magnitude(values: [Complex]) -> F64 fails OutOfRange {
+  var largest = 0.0
+  for value in values { largest = max(largest, value.abs()) }
+  if not largest.is_finite() { fail OutOfRange {} }
+  largest
+}
+
+// Evaluates the fit. The result isn't finite at a pole, or if z isn't finite.
+pub fn Fit.at(self, z: Complex) -> Complex { @form.at(z) }
+
+// Evaluates a fit of real samples on the real line.
+pub fn Fit.at_real(self, x: F64) -> F64 {
+  require @is_real
+
+  @at(Complex { re: x }).re
+}
+
+// This is false only for a best effort.
+pub fn Fit.meets_tolerance(self) -> Bool { @error <= @allowed_error }
+
+// The samples that the fit passes through exactly.
+pub fn Fit.support(self) -> [Sample] { @form.support }
+
+// The barycentric weight of each support point.
+pub fn Fit.weights(self) -> [Complex] { @form.weights }

@@ -54,3 +54,18 @@ pub fn Barycentric.error(self, points: [Complex], values: [Complex]) -> F64 {
 
   worst
 }
+
+pub data Worst { sample: Sample, miss: F64 }
+
+// A support point's miss is 0, so it's returned only if every sample is fitted exactly.
+pub fn Barycentric.worst_fitted(self, samples: [Sample]) -> Worst {
+  require samples.size >= 1
+
+  var worst = Worst { sample: samples[0], miss: 0.0 }
+  for sample in samples {
+    miss = @miss(sample.point, sample.value)
+    if miss > worst.miss { worst = Worst { sample, miss } }
+  }
+
+  worst
+}

@@ -59,3 +59,8 @@ pub fn Complex.largest_part(self) -> F64 { max(@re.abs(), @im.abs()) }
 pub fn Complex.distance_to(self, other: Complex) -> F64 { (self - other).abs() }
 
 pub fn Complex.is_finite(self) -> Bool { @re.is_finite() and @im.is_finite() }
+
+// Returns this number times 2^exponent.
+pub fn Complex.ldexp(self, exponent: Int) -> Complex {
+  Complex { re: @re.ldexp(exponent), im: @im.ldexp(exponent) }
+}

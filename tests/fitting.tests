@@ -1,0 +1,69 @@
+import aaa { BadSamples, BadSetting, Complex, Options, OutOfRange, ToleranceMissed }
+import ./helpers { complex, grid, real, unit_circle }
+
+test "a smooth function takes few support points, and is right between the samples" {
+  xs = grid(-1.0, 1.0, 100)
+  fit = aaa.fit_real(xs, xs.map(x => x.exp()), 1e-13)
+  expect fit.support().size <= 7 and fit.meets_tolerance() and fit.is_real
+  expect fit.allowed_error == 1e-13 * F64(1.0).exp()
+  for x in grid(-1.0, 1.0, 333) { expect fit.at_real(x).is_near(x.exp(), 1e-12) }
+}
+
+test "a rational function on the unit circle is recovered, inside it too" {
+  zs = unit_circle(60)
+  fit = aaa.fit(zs, zs.map(z => (z + 2.0) / (z * z - complex(0.0, 1.5))), 1e-13)
+  expect fit.support().size == 3 and not fit.is_real
+  expect fit.at(real(0.0)).distance_to(complex(0.0, 4.0 / 3.0)) < 1e-13
+}
+
+test "the worst-fitted sample is adopted first" {
+  xs = grid(0.0, 1.0, 11)
+  fit = aaa.fit_real(xs, xs.map(x => 1.0 / (1.1 - x)), 1e-13)
+  expect fit.support().map(sample => sample.index) == [10, 0]
+}
+
+test "a looser tolerance takes fewer support points" {
+  xs = grid(0.0, 1.0, 200)
+  ys = xs.map(x => x.sqrt())
+  expect aaa.fit_real(xs, ys, 1e-3).support().size < aaa.fit_real(xs, ys, 1e-9).support().size
+}
+
+test "one sample or equal values give a constant, and two samples give a line" {
+  expect aaa.fit_real([3.0], [7.0], 0.0).at_real(-5.0).is_near(7.0, 1e-14)
+  expect aaa.fit_real([1.0, 2.0, 3.0], [0.0, 0.0, 0.0], 0.0).at_real(9.0) == 0.0
+  expect aaa.fit_real([1.0, 2.0], [10.0, 20.0], 0.0).at_real(5.0).is_near(50.0, 1e-12)
+}
+
+test "the units of the points and of the values don't matter" {
+  (across, up) = (each(1e-290, 1.0, 1e290), each(1e-290, 1.0, 1e290))
+  xs = grid(-1.0, 1.0, 40)
+  fit = aaa.fit_real(xs.map(x => x * across), xs.map(x => x.exp() * up), 1e-12)
+  expect (fit.at_real(0.123 * across) / up).is_near(F64(0.123).exp(), 1e-11)
+}
+
+test "a missed tolerance fails, unless a best effort was asked for" {
+  xs = grid(-1.0, 1.0, 100)
+  ys = xs.map(x => x.exp())
+  fit = aaa.fit_real(xs, ys, 1e-13, Options { max_support: 3, best_effort: true })
+  expect fit.support().size == 3 and not fit.meets_tolerance() and 1e-6 < fit.error < 1e-2
+
+  missed = ToleranceMissed { error: fit.error, allowed_error: fit.allowed_error }
+  _ = aaa.fit_real(xs, ys, 1e-13, Options { max_support: 3 }) catch ToleranceMissed(failure) {
+    expect failure == missed
+    return
+  }
+
+  panic("the fit should have failed")
+}
+
+test "bad input is refused" {
+  expect aaa.fit_real(
+    [1.0],
+    [1.0],
+    each(-1e-9, F64.nan(), F64.infinity()),
+  ) fails BadSetting.tolerance
+  expect aaa.fit_real([1.0], [1.0], 0.1, Options { max_support: 0 }) fails BadSetting.max_support
+  expect aaa.fit_real([], [], 0.1) fails BadSamples.empty
+  expect aaa.fit_real([1.0, 1.0], [1.0, 2.0], 0.1) fails BadSamples.conflict(0, 1)
+  expect aaa.fit_real([0.0, 5e-324, 1e300], [9.0, 1.0, 2.0], 0.0) fails OutOfRange {}
+}

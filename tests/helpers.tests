@@ -1,0 +1,15 @@
+import aaa { Complex }
+import math { tau }
+
+pub fn real(re: F64) -> Complex { Complex { re } }
+
+pub fn complex(re: F64, im: F64) -> Complex { Complex { re, im } }
+
+// Returns evenly spaced points, including both ends.
+pub fn grid(low: F64, high: F64, count: Size) -> List<F64> {
+  List.filled_by(count, i => low + (high - low) * F64(i) / F64(count - 1))
+}
+
+pub fn unit_circle(count: Size) -> List<Complex> {
+  List.filled_by(count, i => Complex.polar(1.0, tau * F64(i) / F64(count)))
+}
