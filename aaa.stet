@@ -9,13 +9,17 @@ pub module
 import ./fitting/barycentric { Barycentric }
 import ./fitting/greedy
 import ./fitting/loewner
+import ./fitting/poles { poles_of, zeros_of }
 import ./fitting/samples { distinct_samples }
 import ./numeric/complex
+import ./numeric/roots
 
 pub type Complex = complex.Complex
 pub type Sample = samples.Sample
+pub type Pole = poles.Pole
 pub type BadSamples = samples.BadSamples
 pub type OutOfRange = loewner.OutOfRange
+pub type NoConvergence = roots.NoConvergence
 
 pub data Options {
   // The fit has at most this many support points, and so fewer poles than this.
@@ -49,6 +53,10 @@ pub ToleranceMissed is Shown {
 pub type Fit {
   form: Barycentric,
 
+  // The finite poles and zeros, each sorted by real and then imaginary part.
+  pub readonly poles: List<Pole>,
+  pub readonly zeros: List<Complex>,
+
   // The largest distance between the fit and a sample's value, over all of the samples.
   pub readonly error: F64,
 
@@ -66,7 +74,7 @@ pub fn fit(
   values: [Complex],
   tolerance: F64,
   options: Options = Options {},
-) -> Fit fails BadSamples | BadSetting | ToleranceMissed | OutOfRange {
+) -> Fit fails BadSamples | BadSetting | ToleranceMissed | OutOfRange | NoConvergence {
   check_settings(tolerance, options)
   distinct = distinct_samples(points, values)
   allowed_error = tolerance * largest_magnitude(values)
@@ -79,12 +87,12 @@ pub fn fit(
   }
 
   is_real = distinct.all(sample => sample.point.im == 0.0 and sample.value.im == 0.0)
-  Fit { form, error, allowed_error, is_real }
+  Fit { form, poles: poles_of(form), zeros: zeros_of(form), error, allowed_error, is_real }
 }
 
 // The same as `fit`, for real points and values.
 pub fn fit_real(points: [F64], values: [F64], tolerance: F64, options: Options = Options {}) -> Fit
-    fails BadSamples | BadSetting | ToleranceMissed | OutOfRange {
+    fails BadSamples | BadSetting | ToleranceMissed | OutOfRange | NoConvergence {
   fit(points.map(re => Complex { re }), values.map(re => Complex { re }), tolerance, options)
 }
 
