@@ -10,6 +10,7 @@ import ./fitting/barycentric { Barycentric }
 import ./fitting/greedy
 import ./fitting/loewner
 import ./fitting/poles { poles_of, zeros_of }
+import ./fitting/safety
 import ./fitting/samples { distinct_samples }
 import ./numeric/complex
 import ./numeric/roots
@@ -17,11 +18,15 @@ import ./numeric/roots
 pub type Complex = complex.Complex
 pub type Sample = samples.Sample
 pub type Pole = poles.Pole
+pub type Interval = safety.Interval
 pub type BadSamples = samples.BadSamples
 pub type OutOfRange = loewner.OutOfRange
 pub type NoConvergence = roots.NoConvergence
 
 pub data Options {
+  // Where the function should have no poles. Any that the fit has there are flagged.
+  safe: Interval? = none,
+
   // The fit has at most this many support points, and so fewer poles than this.
   max_support: Int = 100,
 
@@ -29,13 +34,14 @@ pub data Options {
   best_effort: Bool = false,
 }
 
-pub type BadSetting = tolerance | max_support
+pub type BadSetting = tolerance | max_support | safe
 
 pub BadSetting is Shown {
   fn text(self) -> Text {
     match self {
       :tolerance => "the tolerance has to be a finite number that isn't negative"
       :max_support => "max_support has to be at least 1"
+      :safe => "the safe interval's ends have to be numbers, with the low one first"
     }
   }
 }
@@ -86,8 +92,10 @@ pub fn fit(
     fail ToleranceMissed { error, allowed_error }
   }
 
+  var found = poles_of(form)
+  if options.safe is some(safe) { found = safety.flagged(found, safe, distinct) }
   is_real = distinct.all(sample => sample.point.im == 0.0 and sample.value.im == 0.0)
-  Fit { form, poles: poles_of(form), zeros: zeros_of(form), error, allowed_error, is_real }
+  Fit { form, poles: found, zeros: zeros_of(form), error, allowed_error, is_real }
 }
 
 // The same as `fit`, for real points and values.
@@ -99,6 +107,7 @@ pub fn fit_real(points: [F64], values: [F64], tolerance: F64, options: Options =
 fn check_settings(tolerance: F64, options: Options) fails BadSetting {
   if not (tolerance.is_finite() and tolerance >= 0.0) { fail :tolerance }
   if options.max_support < 1 { fail :max_support }
+  if options.safe is some(safe) and not safe.low <= safe.high { fail :safe }
 }
 
 fn largest_magnitude(values: [Complex]) -> F64 fails OutOfRange {
@@ -117,6 +126,9 @@ pub fn Fit.at_real(self, x: F64) -> F64 {
 
   @at(Complex { re: x }).re
 }
+
+// The poles in the interval that was declared safe.
+pub fn Fit.flagged_poles(self) -> List<Pole> { @poles.filter(pole => pole.is_flagged) }
 
 // This is false only for a best effort.
 pub fn Fit.meets_tolerance(self) -> Bool { @error <= @allowed_error }

@@ -5,7 +5,13 @@ import ../numeric/roots { Fraction, NoConvergence, local, roots }
 import ./barycentric { Barycentric }
 
 // Near a pole, the function is close to `residue / (z - location)`.
-pub data Pole { location: Complex, residue: Complex }
+pub data Pole {
+  location: Complex,
+  residue: Complex,
+
+  // Whether it's in the interval that the caller declared safe.
+  is_flagged: Bool = false,
+}
 
 // The magnitude of the residue.
 pub fn Pole.strength(self) -> F64 { @residue.abs() }

@@ -1,0 +1,53 @@
+import aaa { BadSetting, Interval, Options }
+import random
+import ./helpers { complex, grid, real }
+
+fn safe(low: F64, high: F64) -> Options { Options { safe: Interval { low, high } } }
+
+// Returns how many poles are flagged in a fit of f on [-1, 1].
+fn flags(f: fn(F64) -> F64, options: Options) -> Size {
+  xs = grid(-1.0, 1.0, 100)
+  aaa.fit_real(xs, xs.map(f), 1e-13, options).flagged_poles().size
+}
+
+test "only the pole inside the interval is flagged, and both are reported" {
+  xs = grid(-1.0, 1.0, 100)
+  fit = aaa.fit_real(xs, xs.map(x => 1.0 / (x - 0.3) + 1.0 / (x - 1.01)), 1e-13, safe(-1.0, 1.0))
+  expect fit.poles.map(pole => pole.is_flagged) == [true, false]
+  expect fit.flagged_poles() == [fit.poles[0]]
+}
+
+test "nothing is flagged without an interval" {
+  expect flags(x => 1.0 / (x - 0.3), Options {}) == 0
+}
+
+test "a pole on an end is flagged, whichever way it was rounded" {
+  expect flags(x => 1.0 / (x - 0.3), each(safe(0.3, 1.0), safe(-1.0, 0.3), safe(0.3, 0.3))) == 1
+}
+
+test "the interval can reach past the samples, and have no end" {
+  expect flags(x => 1.0 / (x - 5.0), safe(0.0, F64.infinity())) == 1
+  expect flags(x => 1.0 / (x - 5.0), safe(-F64.infinity(), 4.0)) == 0
+}
+
+test "a double pole is flagged, though rounding splits it" {
+  center = F64(each(-7..8)) / 10.0
+  expect flags(x => 1.0 / ((x - center) * (x - center)), safe(-1.0, 1.0)) == 2
+}
+
+test "a resonance that the samples show isn't flagged" {
+  expect flags(x => 1.0 / (x * x + 1e-4), safe(-1.0, 1.0)) == 0
+}
+
+test "a real pole in complex samples is flagged, though noise moves it off the line" {
+  var rng = random.new(each(0..5))
+  zs = grid(-1.0, 1.0, 100).map(real)
+  values = zs.map(z => complex(1.0, 2.0) / (z - 0.3) + complex(rng.normal(), rng.normal()) * 1e-7)
+  fit = aaa.fit(zs, values, 1e-6, safe(-1.0, 1.0))
+  expect fit.poles.size == 1 and fit.poles[0].is_flagged and fit.poles[0].location.im != 0.0
+}
+
+test "an interval that's backward or isn't made of numbers is refused" {
+  options = each(safe(1.0, 0.0), safe(F64.nan(), 1.0), safe(0.0, F64.nan()))
+  expect aaa.fit_real([1.0], [1.0], 0.1, options) fails BadSetting.safe
+}
