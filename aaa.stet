@@ -7,7 +7,8 @@
 pub module
 
 import ./fitting/barycentric { Barycentric }
-import ./fitting/greedy
+import ./fitting/cleanup
+import ./fitting/greedy { Goal }
 import ./fitting/loewner
 import ./fitting/poles { poles_of, zeros_of }
 import ./fitting/safety
@@ -29,6 +30,9 @@ pub data Options {
 
   // The fit has at most this many support points, and so fewer poles than this.
   max_support: Int = 100,
+
+  // Remove spurious poles.
+  cleanup: Bool = true,
 
   // If the tolerance can't be met, return the best fit that was found instead of failing.
   best_effort: Bool = false,
@@ -83,10 +87,17 @@ pub fn fit(
 ) -> Fit fails BadSamples | BadSetting | ToleranceMissed | OutOfRange | NoConvergence {
   check_settings(tolerance, options)
   distinct = distinct_samples(points, values)
-  allowed_error = tolerance * largest_magnitude(values)
+  scale = largest_magnitude(values)
+  allowed_error = tolerance * scale
+  goal = Goal { allowed: allowed_error, scale }
 
-  steps = greedy.steps(distinct, allowed_error, options.max_support)
-  form = steps.min_by(step => step.error)?.form else panic("there is a first step")
+  steps = greedy.steps(distinct, goal, options.max_support)
+  form = if options.cleanup {
+    cleanup.cleaned(steps, distinct, goal)
+  } else {
+    greedy.best(steps).form
+  }
+
   error = form.error(points, values)
   if error > allowed_error and not options.best_effort {
     fail ToleranceMissed { error, allowed_error }

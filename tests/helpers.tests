@@ -1,5 +1,6 @@
 import aaa { Complex }
 import math { tau }
+import random
 
 pub fn real(re: F64) -> Complex { Complex { re } }
 
@@ -12,4 +13,12 @@ pub fn grid(low: F64, high: F64, count: Size) -> List<F64> {
 
 pub fn unit_circle(count: Size) -> List<Complex> {
   List.filled_by(count, i => Complex.polar(1.0, tau * F64(i) / F64(count)))
+}
+
+pub fn runge(x: F64) -> F64 { 1.0 / (1.0 + 25.0 * x * x) }
+
+// Adds normally distributed noise with this standard deviation.
+pub fn noisy(values: [F64], deviation: F64, seed: Int) -> List<F64> {
+  var rng = random.new(seed)
+  values.map(value => value + deviation * rng.normal())
 }

@@ -1,0 +1,40 @@
+// Tells which poles may be spurious.
+//
+// To follow noise, a rational function pairs a pole with a zero so close that they cancel except at
+// the nearest sample or two (a Froissart doublet). A true pole is felt by many samples. Both tests
+// here compare a pole's effect with the values, so they don't depend on the caller's units.
+
+import ../numeric/complex { Complex }
+import ./poles { Pole }
+import ./samples { Sample }
+
+// A pole is faint if it moves no more than this many samples by more than the noise.
+const few = 3
+
+// Returns the faint poles, faintest first. Poles that are equally faint share a group, so that a
+// conjugate pair stays together.
+pub fn faint_groups(poles: [Pole], samples: [Sample], noise: F64) -> List<List<Pole>> {
+  var faint = List<(F64, Pole)>()
+  for pole in poles {
+    distances = smallest_distances(pole.location, samples, few + 1)
+    effect = pole.strength() / distances[distances.size - 1]
+    if effect <= noise { faint.push((effect, pole)) }
+  }
+
+  faint.sort_by(((effect, _)) => effect)
+  faint.chunks_by(((effect, _)) => effect).map(group => group.map(((_, pole)) => pole))
+}
+
+// Returns the distances from z to the nearest samples, in order.
+fn smallest_distances(z: Complex, samples: [Sample], count: Size) -> List<F64> {
+  var distances = List<F64>()
+  for sample in samples {
+    offset = z - sample.point
+    if distances.size == count and offset.largest_part() >= distances[count - 1] { continue }
+    distance = offset.abs()
+    distances.insert(distances.partition_point(other => other <= distance), distance)
+    distances.truncate(count)
+  }
+
+  distances
+}

@@ -1,0 +1,62 @@
+import aaa { Fit, Options }
+import ./helpers { complex, grid, noisy, real, runge, unit_circle }
+
+fn has_only_runge_poles(fit: Fit) -> Bool {
+  fit.poles.size == 2
+    and fit.poles.all(pole => complex(pole.location.re, pole.location.im.abs() - 0.2).abs() < 1e-3)
+}
+
+test "the poles that noise made are removed, and the tolerance is still met" {
+  xs = grid(-1.0, 1.0, 40)
+  var untidy = 0
+  for seed in 0..20 {
+    ys = noisy(xs.map(runge), 1e-4, seed)
+    untidy += Int(aaa.fit_real(xs, ys, 5e-4, Options { cleanup: false }).poles.size > 2)
+    fit = aaa.fit_real(xs, ys, 5e-4)
+    expect has_only_runge_poles(fit) and fit.meets_tolerance()
+  }
+
+  expect untidy >= 3
+}
+
+test "with a tolerance below the noise, a best effort has only the true poles" {
+  xs = grid(-1.0, 1.0, 200)
+  ys = noisy(xs.map(runge), 1e-4, each(0..5))
+  fit = aaa.fit_real(xs, ys, 1e-10, Options { max_support: 20, best_effort: true })
+  expect has_only_runge_poles(fit) and not fit.meets_tolerance() and 1e-4 < fit.error < 1e-3
+}
+
+test "complex samples are cleaned too" {
+  zs = unit_circle(150)
+  seed = each(0..3)
+  zeros = zs.map(_ => 0.0)
+  (across, up) = (noisy(zeros, 1e-6, seed), noisy(zeros, 1e-6, seed + 100))
+  values = List.filled_by(zs.size, i => {
+    1.0 / (zs[i] - 1.1) + 1.0 / (zs[i] - complex(0.0, 0.7)) + complex(across[i], up[i])
+  })
+
+  fit = aaa.fit(zs, values, 0.0, Options { max_support: 20, best_effort: true })
+  expect fit.poles.size == 2 and fit.poles[1].location.distance_to(real(1.1)) < 1e-5
+}
+
+test "a weak resonance that stands above the noise is kept" {
+  xs = grid(-1.0, 1.0, 300)
+  exact = xs.map(x => runge(x) + 1e-7 / ((x - 0.6) * (x - 0.6) + 1e-3))
+  options = Options { max_support: 20, best_effort: true }
+  fit = aaa.fit_real(xs, noisy(exact, 1e-7, each(0..3)), each(0.0, 2e-6), options)
+  expect fit.poles.size == 4
+  expect fit.poles[3].location.distance_to(complex(0.6, F64(1e-3).sqrt())) < 1e-3
+}
+
+test "the faint poles that trace a branch point are kept" {
+  xs = grid(-8.0, 0.0, 200).map(power => F64(10.0).pow(power))
+  fit = aaa.fit_real(xs, xs.map(x => x.sqrt()), 1e-8)
+  expect fit.poles.size > 15
+  expect fit.poles.all(pole => pole.location.im == 0.0 and pole.location.re < 0.0)
+}
+
+test "a tolerance below rounding doesn't buy poles with it" {
+  xs = grid(-1.0, 1.0, each(20, 100))
+  fit = aaa.fit_real(xs, xs.map(runge), 0.0, Options { max_support: 30, best_effort: true })
+  expect has_only_runge_poles(fit) and fit.error <= 1e-14
+}
