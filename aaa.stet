@@ -12,7 +12,8 @@ import ./fitting/greedy { Goal }
 import ./fitting/loewner
 import ./fitting/poles { poles_of, zeros_of }
 import ./fitting/safety
-import ./fitting/samples { distinct_samples }
+import ./fitting/samples { distinct_samples, largest_magnitude }
+import ./fitting/scale { Scale }
 import ./numeric/complex
 import ./numeric/roots
 
@@ -87,26 +88,24 @@ pub fn fit(
 ) -> Fit fails BadSamples | BadSetting | ToleranceMissed | OutOfRange | NoConvergence {
   check_settings(tolerance, options)
   distinct = distinct_samples(points, values)
-  scale = largest_magnitude(values)
-  allowed_error = tolerance * scale
-  goal = Goal { allowed: allowed_error, scale }
+  largest = largest_magnitude(distinct)
+  if not largest.is_finite() { fail OutOfRange {} }
 
-  steps = greedy.steps(distinct, goal, options.max_support)
-  form = if options.cleanup {
-    cleanup.cleaned(steps, distinct, goal)
-  } else {
-    greedy.best(steps).form
-  }
+  scale = Scale.of(distinct)
+  scaled_form = search(distinct.map(sample => scale.apply(sample)), tolerance, options)
+  form = scaled_form.through(points, values)
 
+  allowed_error = tolerance * largest
   error = form.error(points, values)
   if error > allowed_error and not options.best_effort {
     fail ToleranceMissed { error, allowed_error }
   }
 
-  var found = poles_of(form)
+  zeros = zeros_of(scaled_form).map(zero => scale.restore_point(zero))
+  var found = poles_of(scaled_form).map(pole => scale.restore_pole(pole))
   if options.safe is some(safe) { found = safety.flagged(found, safe, distinct) }
   is_real = distinct.all(sample => sample.point.im == 0.0 and sample.value.im == 0.0)
-  Fit { form, poles: found, zeros: zeros_of(form), error, allowed_error, is_real }
+  Fit { form, poles: found, zeros, error, allowed_error, is_real }
 }
 
 // The same as `fit`, for real points and values.
@@ -121,11 +120,10 @@ fn check_settings(tolerance: F64, options: Options) fails BadSetting {
   if options.safe is some(safe) and not safe.low <= safe.high { fail :safe }
 }
 
-fn largest_magnitude(values: [Complex]) -> F64 fails OutOfRange {
-  var largest = 0.0
-  for value in values { largest = max(largest, value.abs()) }
-  if not largest.is_finite() { fail OutOfRange {} }
-  largest
+fn search(scaled: [Sample], tolerance: F64, options: Options) -> Barycentric {
+  goal = Goal(scaled, tolerance)
+  steps = greedy.steps(scaled, goal, options.max_support)
+  if options.cleanup { cleanup.cleaned(steps, scaled, goal) } else { greedy.best(steps).form }
 }
 
 // Evaluates the fit. The result isn't finite at a pole, or if z isn't finite.

@@ -10,6 +10,15 @@ import ./samples { Sample }
 pub data Barycentric { support: List<Sample>, weights: List<Complex> }
   where support.size == weights.size
 
+// Returns the form with the same weights, through the caller's own points and values.
+pub fn Barycentric.through(self, points: [Complex], values: [Complex]) -> Barycentric {
+  support = @support.map(sample => {
+    Sample { index: sample.index, point: points[sample.index], value: values[sample.index] }
+  })
+
+  Barycentric { support, weights: @weights }
+}
+
 // The result isn't finite at a pole, or if z isn't finite.
 pub fn Barycentric.at(self, z: Complex) -> Complex {
   if @support.first_where(sample => sample.point == z) is some(sample) { return sample.value }

@@ -6,18 +6,37 @@ import ./greedy { Goal, Step }
 import ./loewner { OutOfRange }
 import ./poles { Pole, poles_of }
 import ./samples { Sample }
-import ./spurious { faint_groups }
+import ./spurious { faint_groups, look_like_noise }
 
 // Once the error has sunk to the noise, more support points only change it by luck. So where the
 // tolerance is out of reach, a fit within this factor of the best is taken to be as good.
 const slack = 2.0
 
+// A fit that has seen this many samples for each support point can't have matched them by chance.
+const samples_per_support = 3
+
+// A fit that's this far off, as a share of the largest value, is missing signal and not just noise.
+const loudest_noise = 0.01
+
 pub fn cleaned(steps: [Step], samples: [Sample], goal: Goal) -> Barycentric
     fails OutOfRange | NoConvergence {
+  form = simplified(steps, samples, goal)
+
+  // With enough poles, a fit meets any tolerance by following the noise from sample to sample. Such
+  // a fit is useless between the samples, so it's given up for one that misses the tolerance.
+  confirmed = steps.first_items(samples.size / samples_per_support)
+  if confirmed.is_empty() { return form }
+  noise = max(goal.allowed, min(greedy.best(confirmed).error, loudest_noise * goal.largest))
+  if not look_like_noise(poles_of(form), samples, noise) { return form }
+  simplified(confirmed.first_items(steps.size - 1), samples, goal)
+}
+
+// Starts from the first step that's good enough, and removes the poles that it can do without.
+fn simplified(steps: [Step], samples: [Sample], goal: Goal) -> Barycentric {
   least = greedy.best(steps).error
   budget = if least <= goal.allowed { goal.allowed } else { max(slack * least, goal.rounding()) }
-  simplest = steps.first_where(step => step.error <= budget) else panic("the best is in budget")
-  without_faint_poles(simplest.form, samples, budget)
+  first = steps.first_where(step => step.error <= budget) else panic("the best is in budget")
+  without_faint_poles(first.form, samples, budget)
 }
 
 // Removes what faint poles it can while the error stays within the budget. It tries them all at

@@ -3,15 +3,22 @@
 import ../numeric/complex { Complex, zero }
 import ./barycentric { Barycentric }
 import ./loewner { OutOfRange }
-import ./samples { Sample }
+import ./samples { Sample, largest_magnitude }
 
 pub data Goal {
   allowed: F64,  // The error that the tolerance allows.
-  scale: F64,    // The magnitude of the largest value.
+  largest: F64,  // The magnitude of the largest value.
 } where allowed >= 0.0
 
+pub fn Goal.new(samples: [Sample], tolerance: F64) -> Goal {
+  require tolerance >= 0.0
+
+  largest = largest_magnitude(samples)
+  Goal { allowed: tolerance * largest, largest }
+}
+
 // An error this small may be all rounding, so more support points are unlikely to mend it.
-pub fn Goal.rounding(self) -> F64 { 1e-14 * @scale }
+pub fn Goal.rounding(self) -> F64 { 1e-14 * @largest }
 
 pub data Step { form: Barycentric, error: F64 }
 

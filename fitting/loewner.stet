@@ -18,39 +18,18 @@ pub OutOfRange is Shown {
   }
 }
 
-// The powers of two that bring the points and the values near 1. They don't change the weights.
-type Scale { point_exponent: Int, value_exponent: Int }
-
-fn Scale.of(samples: [Sample]) -> Scale {
-  var point = 0.0, value = 0.0
-  for sample in samples {
-    point = max(point, sample.point.largest_part())
-    value = max(value, sample.value.largest_part())
-  }
-
-  Scale { point_exponent: -point.frexp().1, value_exponent: -value.frexp().1 }
-}
-
-fn Scale.apply(self, sample: Sample) -> Sample {
-  point = sample.point.ldexp(@point_exponent)
-  Sample { ..sample, point, value: sample.value.ldexp(@value_exponent) }
-}
-
-// Returns the function through the support points that fits the other samples best.
-pub fn solve(samples: [Sample], take support: List<Sample>) -> Barycentric fails OutOfRange {
-  scale = Scale.of(samples)
-  columns = support.map(sample => scale.apply(sample))
-  rows = samples
-    .filter(sample => not support.any(other => other.index == sample.index))
-    .map(sample => scale.apply(sample))
+// Returns the function through the support points that fits the other samples best. The samples
+// have to be scaled.
+pub fn solve(samples: [Sample], support: [Sample]) -> Barycentric fails OutOfRange {
+  rows = samples.filter(sample => not support.any(other => other.index == sample.index))
 
   // With too few rows, many functions pass through every sample. Each extra row picks among them by
   // lowering the denominator's degree, so that two samples give a line.
-  extra_rows = max(0, columns.size - 1 - rows.size)
+  extra_rows = max(0, support.size - 1 - rows.size)
   var qr = Qr.new(rows.size + extra_rows)
-  for column in columns {
+  for column in support {
     entries = rows.map(row => (row.value - column.value) / (row.point - column.point))
-    qr.push(entries + powers(column.point - columns[0].point, extra_rows))
+    qr.push(entries + powers(column.point - support[0].point, extra_rows))
   }
 
   weights = qr.smallest_singular_vector()

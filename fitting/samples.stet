@@ -41,3 +41,9 @@ pub fn distinct_samples(points: [Complex], values: [Complex]) -> List<Sample> fa
 
 // Adding 0 turns -0 into 0, which is the same point with other bits.
 fn key_of(point: Complex) -> (u64, u64) { ((point.re + 0.0).bits(), (point.im + 0.0).bits()) }
+
+pub fn largest_magnitude(samples: [Sample]) -> F64 {
+  var largest = 0.0
+  for sample in samples { largest = max(largest, sample.value.abs()) }
+  largest
+}

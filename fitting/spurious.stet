@@ -25,6 +25,12 @@ pub fn faint_groups(poles: [Pole], samples: [Sample], noise: F64) -> List<List<P
   faint.chunks_by(((effect, _)) => effect).map(group => group.map(((_, pole)) => pole))
 }
 
+// A kink or a branch point leaves a few faint poles among many others. Over a third means noise.
+pub fn look_like_noise(poles: [Pole], samples: [Sample], noise: F64) -> Bool {
+  count = faint_groups(poles, samples, noise).sum(group => group.size)
+  count > few and 3 * count > poles.size
+}
+
 // Returns the distances from z to the nearest samples, in order.
 fn smallest_distances(z: Complex, samples: [Sample], count: Size) -> List<F64> {
   var distances = List<F64>()

@@ -1,4 +1,5 @@
-import aaa { Fit, Options }
+import aaa { Fit, Options, ToleranceMissed }
+import math
 import ./helpers { complex, grid, noisy, real, runge, unit_circle }
 
 fn has_only_runge_poles(fit: Fit) -> Bool {
@@ -59,4 +60,23 @@ test "a tolerance below rounding doesn't buy poles with it" {
   xs = grid(-1.0, 1.0, each(20, 100))
   fit = aaa.fit_real(xs, xs.map(runge), 0.0, Options { max_support: 30, best_effort: true })
   expect has_only_runge_poles(fit) and fit.error <= 1e-14
+}
+
+test "a fit that meets the tolerance only by following the noise is given up" {
+  xs = grid(-1.0, 1.0, 61)
+  ys = noisy(xs.map(runge), 1e-4, each(0..5))
+  untidy = aaa.fit_real(xs, ys, 1e-10, Options { cleanup: false })
+  expect untidy.meets_tolerance() and untidy.poles.size == 30
+
+  expect aaa.fit_real(xs, ys, 1e-10) fails ToleranceMissed { .. }
+  fit = aaa.fit_real(xs, ys, 1e-10, Options { best_effort: true })
+  expect has_only_runge_poles(fit) and 1e-4 < fit.error < 1e-3
+}
+
+test "exact samples that are only just enough are still interpolated" {
+  centers = grid(-0.9, 0.9, 5)
+  xs = grid(-1.0, 1.0, 21)
+  ys = xs.map(x => math.sum_of(centers, center => 1.0 / ((x - center) * (x - center) + 0.01)))
+  fit = aaa.fit_real(xs, ys, 1e-12)
+  expect fit.poles.size == 10 and fit.poles.all(pole => pole.location.im.abs().is_near(0.1, 1e-6))
 }

@@ -1,0 +1,31 @@
+// Brings the points and the values near 1, so that the caller's units can't make a quotient or a
+// residue overflow or vanish. Scaling by powers of two changes no digits, and no weights.
+
+import ../numeric/complex { Complex }
+import ./poles { Pole }
+import ./samples { Sample }
+
+// The exponents of the largest point and the largest value.
+pub type Scale { point_exponent: Int, value_exponent: Int }
+
+pub fn Scale.of(samples: [Sample]) -> Scale {
+  var point = 0.0, value = 0.0
+  for sample in samples {
+    point = max(point, sample.point.largest_part())
+    value = max(value, sample.value.largest_part())
+  }
+
+  Scale { point_exponent: point.frexp().1, value_exponent: value.frexp().1 }
+}
+
+pub fn Scale.apply(self, sample: Sample) -> Sample {
+  point = sample.point.ldexp(-@point_exponent)
+  Sample { ..sample, point, value: sample.value.ldexp(-@value_exponent) }
+}
+
+pub fn Scale.restore_point(self, point: Complex) -> Complex { point.ldexp(@point_exponent) }
+
+pub fn Scale.restore_pole(self, pole: Pole) -> Pole {
+  residue = pole.residue.ldexp(@point_exponent + @value_exponent)
+  Pole { ..pole, location: @restore_point(pole.location), residue }
+}
