@@ -8,7 +8,8 @@ pub module
 
 import ./fitting/barycentric { Barycentric }
 import ./fitting/cleanup
-import ./fitting/greedy { Goal }
+import ./fitting/goal { Goal }
+import ./fitting/greedy
 import ./fitting/loewner
 import ./fitting/poles { poles_of, zeros_of }
 import ./fitting/safety

@@ -66,15 +66,26 @@ pub fn Barycentric.error(self, points: [Complex], values: [Complex]) -> F64 {
 
 pub data Worst { sample: Sample, miss: F64 }
 
-// A support point's miss is 0, so it's returned only if every sample is fitted exactly.
-pub fn Barycentric.worst_fitted(self, samples: [Sample]) -> Worst {
-  require samples.size >= 1
-
-  var worst = Worst { sample: samples[0], miss: 0.0 }
+// Returns the worst-fitted of the samples that aren't support points, or none if they all are.
+pub fn Barycentric.worst_fitted(self, samples: [Sample]) -> Worst? {
+  var worst: Worst? = none
   for sample in samples {
     miss = @miss(sample.point, sample.value)
-    if miss > worst.miss { worst = Worst { sample, miss } }
+    if worst is some(so_far) and miss <= so_far.miss { continue }
+    if not sample.is_among(@support) { worst = Worst { sample, miss } }
   }
 
   worst
+}
+
+// Drops these support points' terms, and leaves the other weights as they are.
+pub fn Barycentric.without(self, unwanted: [Sample]) -> Barycentric {
+  var support = List<Sample>(), weights = List<Complex>()
+  for j, sample in @support {
+    if sample.is_among(unwanted) { continue }
+    support.push(sample)
+    weights.push(@weights[j])
+  }
+
+  Barycentric { support, weights }
 }

@@ -2,11 +2,12 @@
 
 import ../numeric/roots { NoConvergence }
 import ./barycentric { Barycentric }
-import ./greedy { Goal, Step }
+import ./goal { Goal }
+import ./greedy { Step }
 import ./loewner { OutOfRange }
 import ./poles { Pole, poles_of }
 import ./samples { Sample }
-import ./spurious { faint_groups, look_like_noise }
+import ./spurious { faint_groups, look_like_noise, outliers }
 
 // Once the error has sunk to the noise, more support points only change it by luck. So where the
 // tolerance is out of reach, a fit within this factor of the best is taken to be as good.
@@ -14,9 +15,6 @@ const slack = 2.0
 
 // A fit that has seen this many samples for each support point can't have matched them by chance.
 const samples_per_support = 3
-
-// A fit that's this far off, as a share of the largest value, is missing signal and not just noise.
-const loudest_noise = 0.01
 
 pub fn cleaned(steps: [Step], samples: [Sample], goal: Goal) -> Barycentric
     fails OutOfRange | NoConvergence {
@@ -26,7 +24,7 @@ pub fn cleaned(steps: [Step], samples: [Sample], goal: Goal) -> Barycentric
   // a fit is useless between the samples, so it's given up for one that misses the tolerance.
   confirmed = steps.first_items(samples.size / samples_per_support)
   if confirmed.is_empty() { return form }
-  noise = max(goal.allowed, min(greedy.best(confirmed).error, loudest_noise * goal.largest))
+  noise = max(goal.allowed, min(greedy.best(confirmed).error, goal.loudest_noise))
   if not look_like_noise(poles_of(form), samples, noise) { return form }
   simplified(confirmed.first_items(steps.size - 1), samples, goal)
 }
@@ -34,9 +32,12 @@ pub fn cleaned(steps: [Step], samples: [Sample], goal: Goal) -> Barycentric
 // Starts from the first step that's good enough, and removes the poles that it can do without.
 fn simplified(steps: [Step], samples: [Sample], goal: Goal) -> Barycentric {
   least = greedy.best(steps).error
-  budget = if least <= goal.allowed { goal.allowed } else { max(slack * least, goal.rounding()) }
+  budget = if least <= goal.allowed { goal.allowed } else { max(slack * least, goal.rounding) }
   first = steps.first_where(step => step.error <= budget) else panic("the best is in budget")
-  without_faint_poles(first.form, samples, budget)
+  form = without_faint_poles(first.form, samples, budget)
+
+  // This may cost the tolerance, but an outlier's pole only hides how far off that sample is.
+  form.without(outliers(form, samples, goal.negligible))
 }
 
 // Removes what faint poles it can while the error stays within the budget. It tries them all at
@@ -47,7 +48,7 @@ fn without_faint_poles(start: Barycentric, samples: [Sample], budget: F64) -> Ba
   while needed < groups.size {
     unwanted = groups[needed..].first_items(batch).flat_map(group => group)
     trial = loewner.solve(samples, support_without(form, unwanted))
-    if trial.worst_fitted(samples).miss <= budget {
+    if (trial.worst_fitted(samples)?.miss else 0.0) <= budget {
       form = trial
       groups = faint_groups(poles_of(form), samples, budget)
       batch = groups.size

@@ -1,29 +1,18 @@
 // The AAA iteration: adopt the worst-fitted sample as a support point, and solve for new weights.
 
 import ../numeric/complex { Complex, zero }
+import ../numeric/roots { NoConvergence }
 import ./barycentric { Barycentric }
+import ./goal { Goal }
 import ./loewner { OutOfRange }
-import ./samples { Sample, largest_magnitude }
-
-pub data Goal {
-  allowed: F64,  // The error that the tolerance allows.
-  largest: F64,  // The magnitude of the largest value.
-} where allowed >= 0.0
-
-pub fn Goal.new(samples: [Sample], tolerance: F64) -> Goal {
-  require tolerance >= 0.0
-
-  largest = largest_magnitude(samples)
-  Goal { allowed: tolerance * largest, largest }
-}
-
-// An error this small may be all rounding, so more support points are unlikely to mend it.
-pub fn Goal.rounding(self) -> F64 { 1e-14 * @largest }
+import ./samples { Sample }
+import ./spurious { outliers }
 
 pub data Step { form: Barycentric, error: F64 }
 
 // Returns the fits with one support point, two and so on, until one is within the allowed error.
-pub fn steps(samples: [Sample], goal: Goal, max_support: Int) -> List<Step> fails OutOfRange {
+pub fn steps(samples: [Sample], goal: Goal, max_support: Int) -> List<Step>
+    fails OutOfRange | NoConvergence {
   require samples.size >= 1, max_support >= 1
 
   var taken = List<Step>(), support = List<Sample>(), next = farthest_from_mean(samples)
@@ -31,12 +20,20 @@ pub fn steps(samples: [Sample], goal: Goal, max_support: Int) -> List<Step> fail
     support.push(next)
     form = loewner.solve(samples, support)
     worst = form.worst_fitted(samples)
-    taken.push(Step { form, error: worst.miss })
-    if worst.miss <= goal.allowed { break }
+    step = Step { form, error: worst?.miss else 0.0 }
+    is_saturated = can_match_anything(form, samples)
 
-    // Going on from here would end in a polynomial through every sample, which swings between them.
-    if can_match_anything(form, samples) and worst.miss <= goal.rounding() { break }
-    next = worst.sample
+    // Some samples, such as three on a parabola, have no interpolant of the usual degree, and so
+    // one of them looks like an outlier. More support points mend that.
+    is_degenerate = is_saturated and not outliers(form, samples, goal.negligible).is_empty()
+    if not is_degenerate {
+      taken.push(step)
+
+      // Chasing rounding would end in a polynomial through every sample, which swings between them.
+      if step.error <= goal.allowed or (is_saturated and step.error <= goal.rounding) { break }
+    }
+
+    next = worst?.sample else break
   }
 
   taken

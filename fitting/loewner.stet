@@ -21,7 +21,7 @@ pub OutOfRange is Shown {
 // Returns the function through the support points that fits the other samples best. The samples
 // have to be scaled.
 pub fn solve(samples: [Sample], support: [Sample]) -> Barycentric fails OutOfRange {
-  rows = samples.filter(sample => not support.any(other => other.index == sample.index))
+  rows = samples.filter(sample => not sample.is_among(support))
 
   // With too few rows, many functions pass through every sample. Each extra row picks among them by
   // lowering the denominator's degree, so that two samples give a line.

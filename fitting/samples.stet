@@ -5,6 +5,10 @@ import ../numeric/complex { Complex }
 // The index is the sample's position in the caller's lists.
 pub data Sample { index: Size, point: Complex, value: Complex }
 
+pub fn Sample.is_among(self, others: [Sample]) -> Bool {
+  others.any(other => other.index == @index)
+}
+
 pub type BadSamples = empty | sizes_differ(Size, Size) | not_finite(Size) | conflict(Size, Size)
 
 pub BadSamples is Shown {

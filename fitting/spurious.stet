@@ -1,11 +1,12 @@
 // Tells which poles may be spurious.
 //
 // To follow noise, a rational function pairs a pole with a zero so close that they cancel except at
-// the nearest sample or two (a Froissart doublet). A true pole is felt by many samples. Both tests
-// here compare a pole's effect with the values, so they don't depend on the caller's units.
+// the nearest sample or two (a Froissart doublet). A true pole is felt by many samples.
 
 import ../numeric/complex { Complex }
-import ./poles { Pole }
+import ../numeric/roots { NoConvergence }
+import ./barycentric { Barycentric }
+import ./poles { Pole, poles_of }
 import ./samples { Sample }
 
 // A pole is faint if it moves no more than this many samples by more than the noise.
@@ -29,6 +30,22 @@ pub fn faint_groups(poles: [Pole], samples: [Sample], noise: F64) -> List<List<P
 pub fn look_like_noise(poles: [Pole], samples: [Sample], noise: F64) -> Bool {
   count = faint_groups(poles, samples, noise).sum(group => group.size)
   count > few and 3 * count > poles.size
+}
+
+// A pole sits on a sample if it's this much closer to it than to the next.
+const coincidence = 1e-6
+
+// Returns the support points that the fit reaches only by a pole that sits on them, and has a
+// negligible effect on every other sample. Such a fit is right at the point but not next to it.
+pub fn outliers(form: Barycentric, samples: [Sample], negligible: F64) -> List<Sample>
+    fails NoConvergence {
+  poles_of(form).filter_map(pole => {
+    next = try smallest_distances(pole.location, samples, 2).get(1)
+    if pole.strength() / next > negligible { return none }
+    form.support.first_where(
+      sample => sample.point.distance_to(pole.location) <= coincidence * next
+    )
+  })
 }
 
 // Returns the distances from z to the nearest samples, in order.

@@ -80,3 +80,34 @@ test "exact samples that are only just enough are still interpolated" {
   fit = aaa.fit_real(xs, ys, 1e-12)
   expect fit.poles.size == 10 and fit.poles.all(pole => pole.location.im.abs().is_near(0.1, 1e-6))
 }
+
+test "an outlier's pole is removed, and the error then shows the outlier" {
+  xs = grid(-1.0, 1.0, 100)
+  var ys = xs.map(runge)
+  ys[each(0, 17, 50)] += 0.01
+  expect aaa.fit_real(xs, ys, 1e-12, Options { cleanup: false }).poles.size == 3
+  expect aaa.fit_real(xs, ys, 1e-12) fails ToleranceMissed { .. }
+
+  fit = aaa.fit_real(xs, ys, 1e-12, Options { best_effort: true })
+  expect has_only_runge_poles(fit) and fit.error.is_near(0.01, 1e-12)
+  for x in xs { expect fit.at_real(x).is_near(runge(x), 1e-12) }
+}
+
+test "a spike on a flat line is an outlier" {
+  level = each(0.0, 3.0)
+  xs = grid(0.0, 9.0, 10)
+  ys = xs.map(x => if x == 4.0 { level + 1.0 } else { level })
+  fit = aaa.fit_real(xs, ys, 1e-12, Options { best_effort: true })
+  expect fit.poles.is_empty() and fit.error.is_near(1.0, 1e-14)
+}
+
+test "a true pole that a sample nearly lands on is kept" {
+  xs = grid(-1.0, 1.0, 101)
+  fit = aaa.fit_real(xs, xs.map(x => 1.0 / (x - 1e-11)), 1e-13)
+  expect fit.poles.size == 1 and fit.poles[0].strength().is_near(1.0, 1e-12)
+}
+
+test "three samples of a parabola give the parabola" {
+  fit = aaa.fit_real([-1.0, 0.0, 1.0], [1.0, 0.0, 1.0], 1e-13)
+  expect fit.poles.is_empty() and fit.at_real(0.5).is_near(0.25, 1e-15)
+}
