@@ -21,6 +21,7 @@ pub OutOfRange is Shown {
 // Returns the function through the support points that fits the other samples best. The samples
 // have to be scaled.
 pub fn solve(samples: [Sample], support: [Sample]) -> Barycentric fails OutOfRange {
+  for sample in support { check_room_around(sample, samples) }
   rows = samples.filter(sample => not sample.is_among(support))
 
   // With too few rows, many functions pass through every sample. Each extra row picks among them by
@@ -35,6 +36,17 @@ pub fn solve(samples: [Sample], support: [Sample]) -> Barycentric fails OutOfRan
   weights = qr.smallest_singular_vector()
   if not weights.all(weight => weight.is_finite()) { fail OutOfRange {} }
   Barycentric { support, weights }
+}
+
+// Scaled points that are closer than this leave no room in a float for the digits of a root between
+// them, or for the reciprocal of its distance.
+const smallest_gap = 1e-280
+
+fn check_room_around(sample: Sample, samples: [Sample]) fails OutOfRange {
+  for other in samples {
+    is_crowded = (other.point - sample.point).largest_part() < smallest_gap
+    if is_crowded and other.index != sample.index { fail OutOfRange {} }
+  }
 }
 
 fn powers(z: Complex, count: Size) -> List<Complex> {

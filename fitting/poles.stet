@@ -1,7 +1,7 @@
 // The poles, residues and zeros of a barycentric form.
 
 import ../numeric/complex { Complex }
-import ../numeric/roots { Fraction, NoConvergence, local, roots }
+import ../numeric/roots { Fraction, NoConvergence, residues, roots }
 import ./barycentric { Barycentric }
 
 // Near a pole, the function is close to `residue / (z - location)`.
@@ -17,11 +17,10 @@ pub data Pole {
 pub fn Pole.strength(self) -> F64 { @residue.abs() }
 
 pub fn poles_of(form: Barycentric) -> List<Pole> fails NoConvergence {
-  above = numerator(form)
   below = denominator(form)
-  roots(below).map(location => {
-    Pole { location, residue: local(above, location).value / local(below, location).slope }
-  })
+  locations = roots(below)
+  found = residues(numerator(form), below, locations)
+  List.filled_by(locations.size, k => Pole { location: locations[k], residue: found[k] })
 }
 
 pub fn zeros_of(form: Barycentric) -> List<Complex> fails NoConvergence { roots(numerator(form)) }

@@ -18,10 +18,10 @@ pub NoConvergence is Shown {
 // real and then imaginary part. A sum that's zero everywhere has none. If the fractions are real,
 // each root is exactly real or has an exact conjugate.
 pub fn roots(fractions: [Fraction]) -> List<Complex> fails NoConvergence {
-  live = fractions.filter(fraction => fraction.coefficient != zero)
-  if live.is_empty() { return [] }
+  if fractions.all(fraction => fraction.coefficient == zero) { return [] }
 
-  var found = aberth(without_roots_at_infinity(live))
+  var found =
+    aberth(Reduced.of(fractions).fractions.filter(fraction => fraction.coefficient != zero))
   if fractions.all(fraction => fraction.node.im == 0.0 and fraction.coefficient.im == 0.0) {
     found = symmetrical(found)
   }
@@ -34,16 +34,36 @@ pub fn roots(fractions: [Fraction]) -> List<Complex> fails NoConvergence {
   found.sorted_by(root => (root.re, root.im))
 }
 
+// Returns the residues of above / below at these roots of `below`. The sums have the same nodes.
+pub fn residues(above: [Fraction], below: [Fraction], poles: [Complex]) -> List<Complex> {
+  // Far from the nodes, the slope of the whole sum would cancel down to its rounding error.
+  reduced = Reduced.of(below)
+  poles.map(pole => {
+    top = local(above, pole)
+    bottom = local(reduced.fractions, pole)
+    var residue = top.value / bottom.slope
+    if top.node != bottom.node {
+      residue = residue * ((pole - bottom.node) / (pole - top.node))
+    }
+
+    for factor in reduced.factors {
+      residue = residue * ((pole - factor.node) / factor.coefficient)
+    }
+
+    residue
+  })
+}
+
 // The sum times (z - node), where the node is the one nearest to z. Unlike the sum, it's smooth
 // there, which matters because a root can be within rounding of a node.
-pub data Local {
+data Local {
   node: Complex,
   value: Complex,
   slope: Complex,
   magnitude: F64,  // The total size of the terms in `value`, which bounds its rounding error.
 }
 
-pub fn local(fractions: [Fraction], z: Complex) -> Local {
+fn local(fractions: [Fraction], z: Complex) -> Local {
   nearest = fractions.min_by(fraction => (z - fraction.node).largest_part())
     else panic("there is a fraction")
 
@@ -63,85 +83,105 @@ pub fn local(fractions: [Fraction], z: Complex) -> Local {
 // Coefficients whose sum is under this share of their total size are taken to cancel exactly.
 const cancellation = 1e-14
 
+// A sum with no roots at infinity. Multiplying it by each of the factors gives the original.
+type Reduced { fractions: List<Fraction>, factors: List<Fraction> }
+
 // The numerator's leading coefficient is Σ cⱼ. Where that's zero, a root has gone to infinity, and
 // the sum times (z - zₖ) is the shorter sum Σ cⱼ (zⱼ - zₖ) / (z - zⱼ), with the same finite roots.
-fn without_roots_at_infinity(fractions: [Fraction]) -> List<Fraction> {
-  var rest = copy fractions
-  loop {
+fn Reduced.of(fractions: [Fraction]) -> Reduced {
+  var rest = copy fractions, factors = List<Fraction>()
+  while is_cancelling(rest) {
     decreases rest.size
 
     // The largest coefficient is the one that's changed least by absorbing what's left of the sum.
-    k = rest.find_max_by(fraction => fraction.coefficient.largest_part()) else return rest
-    unit = rest[k].coefficient.largest_part()
-    var sum = zero, magnitude = 0.0
-    for edit fraction in rest {
-      fraction.coefficient = fraction.coefficient / unit
-      sum += fraction.coefficient
-      magnitude += fraction.coefficient.abs()
-    }
-
-    if sum.abs() > cancellation * magnitude { return rest }
+    k = rest.find_max_by(fraction => fraction.coefficient.largest_part()) else break
     removed = rest.remove(k)
+    var unit = 0.0
     for edit fraction in rest {
       fraction.coefficient = fraction.coefficient * (fraction.node - removed.node)
+      unit = max(unit, fraction.coefficient.largest_part())
     }
+
+    for edit fraction in rest { fraction.coefficient = fraction.coefficient / unit }
+    factors.push(Fraction { node: removed.node, coefficient: Complex { re: unit } })
   }
+
+  Reduced { fractions: rest, factors }
 }
 
-// Most sums take about twenty sweeps. A cluster of roots far from the nodes takes a few hundred.
-const max_sweeps = 5_000
+fn is_cancelling(fractions: [Fraction]) -> Bool {
+  var sum = zero, magnitude = 0.0
+  for fraction in fractions {
+    sum += fraction.coefficient
+    magnitude += fraction.coefficient.abs()
+  }
+
+  sum.abs() < cancellation * magnitude
+}
+
+// Most estimates settle within twenty sweeps. Rounding can trap one in a cycle, or make its step
+// infinite, so after this many it starts again beside another node.
+const sweeps_per_start = 200
+const max_starts = 25
 
 // Moves an estimate of each root by Newton's method, while the other estimates repel it.
 fn aberth(fractions: [Fraction]) -> List<Complex> fails NoConvergence {
-  var estimates = first_estimates(fractions)
-  var is_settled = List.filled(estimates.size, false)
-  for _ in 0..max_sweeps {
-    for k in 0..estimates.size {
-      if is_settled[k] { continue }
-      z = estimates[k]
-      here = local(fractions, z)
-      is_settled[k] = here.is_root(z)
-      if is_settled[k] { continue }
-
-      var pull = zero
-      for fraction in fractions {
-        if fraction.node != here.node { pull += one / (z - fraction.node) }
-      }
-
-      for other in estimates {
-        if other != z { pull -= one / (z - other) }
-      }
-
-      estimates[k] = z - here.value / (here.slope + here.value * pull)
+  // There's one fewer root than nodes, and the smaller a coefficient, the nearer a root is to it.
+  nodes = fractions.sorted_by(fraction => fraction.coefficient.abs()).map(fraction => fraction.node)
+  var estimates = List.filled(nodes.size - 1, zero)
+  var unsettled = List.filled_by(estimates.size, k => k)
+  for start in 0..max_starts {
+    for k in unsettled {
+      estimates[k] = beside(nodes, (k + start) % nodes.size, k + start)
     }
 
-    if is_settled.all(settled => settled) { return estimates }
+    for _ in 0..sweeps_per_start {
+      unsettled.retain(k => not advance(fractions, edit estimates, k))
+      if unsettled.is_empty() { return estimates }
+    }
   }
 
   fail NoConvergence {}
 }
 
+// Returns true if estimate k is a root, and otherwise moves it.
+fn advance(fractions: [Fraction], edit estimates: [Complex], k: Size) -> Bool {
+  z = estimates[k]
+  here = local(fractions, z)
+  if here.is_root(z) { return true }
+
+  var pull = zero
+  for fraction in fractions {
+    if fraction.node != here.node { pull += one / (z - fraction.node) }
+  }
+
+  for other in estimates {
+    if other != z { pull -= one / (z - other) }
+  }
+
+  next = z - here.value / (here.slope + here.value * pull)
+  if next.is_finite() { estimates[k] = next }
+  false
+}
+
 // Whether the value is no more than rounding the terms, or z itself, could leave at a root.
 fn Local.is_root(self, z: Complex) -> Bool {
-  rounding = F64.epsilon() * (4.0 * @magnitude + 2.0 * z.largest_part() * @slope.largest_part())
+  rounding = 4.0 * spacing(@magnitude) + 2.0 * spacing(z.largest_part()) * @slope.largest_part()
   rounding.is_finite() and @value.largest_part() <= rounding
 }
 
-// Starts beside each node but the first, since roots crowd where the nodes do. The directions are
-// irregular, because estimates that start on the real line or in conjugate pairs would stay so.
-fn first_estimates(fractions: [Fraction]) -> List<Complex> {
-  var estimates = List<Complex>()
-  for k in 1..fractions.size {
-    node = fractions[k].node
-    var gap = F64.infinity()
-    for other in fractions {
-      if other.node != node { gap = min(gap, node.distance_to(other.node)) }
-    }
+// About how far apart floats of this size are. They come no closer below the normal range.
+fn spacing(size: F64) -> F64 { F64.epsilon() * max(size, F64.smallest_normal()) }
 
-    estimates.push(node + Complex.polar(0.4 * gap, 2.4 * F64(k)))
+// Returns a starting point near a node. Each turn has its own direction, because estimates that
+// start on the real line or in conjugate pairs would stay so.
+fn beside(nodes: [Complex], at: Size, turn: Int) -> Complex {
+  var gap = F64.infinity()
+  for other in nodes {
+    if other != nodes[at] { gap = min(gap, other.distance_to(nodes[at])) }
   }
 
-  estimates
+  nodes[at] + Complex.polar(0.4 * gap, 2.4 * F64(turn + 1))
 }
 
 // Restores the symmetry of a real sum's roots. A root is real unless another is nearer to its

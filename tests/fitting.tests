@@ -66,4 +66,9 @@ test "bad input is refused" {
   expect aaa.fit_real([], [], 0.1) fails BadSamples.empty
   expect aaa.fit_real([1.0, 1.0], [1.0, 2.0], 0.1) fails BadSamples.conflict(0, 1)
   expect aaa.fit_real([0.0, 5e-324, 1e300], [9.0, 1.0, 2.0], 0.0) fails OutOfRange {}
+  expect aaa.fit_real(
+    [4.4e-262, 9.8e46, -1.0, 0.0],
+    [0.0, 0.0, 1.0, -0.37],
+    0.1,
+  ) fails OutOfRange {}
 }

@@ -87,3 +87,22 @@ test "a sum of complex poles is taken apart again" (seed: u16, degree: Degree) {
   for pole in wanted { expect has_pole(fit, pole.location, pole.residue, 1e-10) }
   for zero in fit.zeros { expect fit.at(zero).abs() < 1e-10 }
 }
+
+// Generated inputs found these. A step toward a root divides by zero in the first, a root is below
+// the normal range of floats in the second, and an estimate goes round in a cycle in the third.
+test "points that are many orders of magnitude apart still get a fit" {
+  cases: List<List<(F64, F64)>> = [
+    [
+      (1.0, 0.010000000000000002),
+      (-0.99999999999999, 0.0),
+      (-1.5557538194652855e79, -0.0),
+      (-1.0, 1e-9),
+    ],
+    [(0.7546814213438656, 1.0), (-1.0, 1.0), (0.0, 0.0), (-3.4185513522654826e154, 0.0)],
+    [(19.0, 5e-14), (3.388131789017201e29, 0.1), (0.0, 3.56056423229009e30)],
+  ]
+  samples = cases[each(0..3)]
+  options = aaa.Options { max_support: 3, cleanup: false, best_effort: true }
+  fit = aaa.fit_real(samples.map(sample => sample.0), samples.map(sample => sample.1), 0.1, options)
+  expect fit.poles.all(pole => pole.location.is_finite()) and fit.zeros.all(z => z.is_finite())
+}
