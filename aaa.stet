@@ -122,9 +122,11 @@ fn check_settings(tolerance: F64, options: Options) fails BadSetting {
 }
 
 fn search(scaled: [Sample], tolerance: F64, options: Options) -> Barycentric {
-  goal = Goal(scaled, tolerance)
-  steps = greedy.steps(scaled, goal, options.max_support)
-  if options.cleanup { cleanup.cleaned(steps, scaled, goal) } else { greedy.best(steps).form }
+  if options.cleanup {
+    return cleanup.clean_fit(scaled, tolerance, options.max_support)
+  }
+
+  greedy.best(greedy.steps(scaled, Goal(scaled, tolerance), options.max_support)).form
 }
 
 // Evaluates the fit. The result isn't finite at a pole, or if z isn't finite.

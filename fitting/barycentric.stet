@@ -77,15 +77,3 @@ pub fn Barycentric.worst_fitted(self, samples: [Sample]) -> Worst? {
 
   worst
 }
-
-// Drops these support points' terms, and leaves the other weights as they are.
-pub fn Barycentric.without(self, unwanted: [Sample]) -> Barycentric {
-  var support = List<Sample>(), weights = List<Complex>()
-  for j, sample in @support {
-    if sample.is_among(unwanted) { continue }
-    support.push(sample)
-    weights.push(@weights[j])
-  }
-
-  Barycentric { support, weights }
-}

@@ -16,12 +16,34 @@ const slack = 2.0
 // A fit that has seen this many samples for each support point can't have matched them by chance.
 const samples_per_support = 3
 
-pub fn cleaned(steps: [Step], samples: [Sample], goal: Goal) -> Barycentric
+// Returns a fit without spurious poles.
+pub fn clean_fit(samples: [Sample], tolerance: F64, max_support: Int) -> Barycentric
     fails OutOfRange | NoConvergence {
-  form = simplified(steps, samples, goal)
+  var kept = copy samples
+  loop {
+    decreases kept.size
 
-  // With enough poles, a fit meets any tolerance by following the noise from sample to sample. Such
-  // a fit is useless between the samples, so it's given up for one that misses the tolerance.
+    goal = Goal(kept, tolerance)
+    steps = greedy.steps(kept, goal, max_support)
+    form = simplified(steps, kept, goal)
+    unwanted = outliers(form, kept, goal.negligible)
+    if unwanted.is_empty() { return unless_overfitted(form, steps, kept, goal) }
+
+    // Fitting again without an outlier costs the tolerance, but its pole only hid how far off it
+    // is.
+    kept.retain(sample => not sample.is_among(unwanted))
+  }
+}
+
+// With enough poles, a fit meets any tolerance by following the noise from sample to sample. Such a
+// fit is useless between the samples, so it's given up for an earlier one that misses the
+// tolerance.
+fn unless_overfitted(
+  form: Barycentric,
+  steps: [Step],
+  samples: [Sample],
+  goal: Goal,
+) -> Barycentric {
   confirmed = steps.first_items(samples.size / samples_per_support)
   if confirmed.is_empty() { return form }
   noise = max(goal.allowed, min(greedy.best(confirmed).error, goal.loudest_noise))
@@ -34,10 +56,7 @@ fn simplified(steps: [Step], samples: [Sample], goal: Goal) -> Barycentric {
   least = greedy.best(steps).error
   budget = if least <= goal.allowed { goal.allowed } else { max(slack * least, goal.rounding) }
   first = steps.first_where(step => step.error <= budget) else panic("the best is in budget")
-  form = without_faint_poles(first.form, samples, budget)
-
-  // This may cost the tolerance, but an outlier's pole only hides how far off that sample is.
-  form.without(outliers(form, samples, goal.negligible))
+  without_faint_poles(first.form, samples, budget)
 }
 
 // Removes what faint poles it can while the error stays within the budget. It tries them all at

@@ -101,6 +101,20 @@ test "a spike on a flat line is an outlier" {
   expect fit.poles.is_empty() and fit.error.is_near(1.0, 1e-14)
 }
 
+test "a run of outliers leaves no pole behind on any of them" {
+  xs = grid(0.0, 99.0, 100)
+  first = F64(each(90..100))
+  ys = xs.map(x => if x >= first { 1.0 } else { -1.0 })
+  fit = aaa.fit_real(xs, ys, 1e-4, Options { best_effort: true })
+  expect fit.meets_tolerance() or (fit.poles.is_empty() and fit.error.is_near(2.0, 1e-14))
+}
+
+test "a jump with many samples on each side is fitted" {
+  xs = grid(-1.0, 1.0, 100)
+  fit = aaa.fit_real(xs, xs.map(x => x.sign()), 1e-6)
+  expect fit.at_real(0.5).is_near(1.0, 1e-5) and fit.at_real(-0.5).is_near(-1.0, 1e-5)
+}
+
 test "a true pole that a sample nearly lands on is kept" {
   xs = grid(-1.0, 1.0, 101)
   fit = aaa.fit_real(xs, xs.map(x => 1.0 / (x - 1e-11)), 1e-13)
