@@ -45,10 +45,12 @@ fn unless_overfitted(
   goal: Goal,
 ) -> Barycentric {
   confirmed = steps.first_items(samples.size / samples_per_support)
-  if confirmed.is_empty() { return form }
-  noise = max(goal.allowed, min(greedy.best(confirmed).error, goal.loudest_noise))
+  earlier = confirmed.first_items(steps.size - 1)
+  if earlier.is_empty() or greedy.best(earlier).error > goal.loudest_noise { return form }
+
+  noise = min(max(goal.allowed, greedy.best(confirmed).error), goal.loudest_noise)
   if not look_like_noise(poles_of(form), samples, noise) { return form }
-  simplified(confirmed.first_items(steps.size - 1), samples, goal)
+  simplified(earlier, samples, goal)
 }
 
 // Starts from the first step that's good enough, and removes the poles that it can do without.

@@ -12,14 +12,15 @@ pub data Goal {
 pub fn Goal.new(samples: [Sample], tolerance: F64) -> Goal {
   largest = largest_magnitude(samples)
 
-  // A sample that's next to a true pole dwarfs the rest, so `negligible` goes by the median. If it
-  // went by the largest, that pole would seem to be felt nowhere else.
+  // A sample that's next to a true pole dwarfs the rest, and would make every pole seem weak. So
+  // poles are judged by the median, or by the largest value after the top few.
   magnitudes = samples.map(sample => sample.value.abs()).sorted()
   typical = max(magnitudes[magnitudes.size / 2], F64.epsilon() * largest)
+  high = magnitudes[max(magnitudes.size - 4, 0)]
   Goal {
     allowed: tolerance * largest,
     rounding: 1e-14 * largest,
-    loudest_noise: 0.01 * largest,
+    loudest_noise: 0.01 * high,
     negligible: max(tolerance, 1e-13) * typical,
   }
 }

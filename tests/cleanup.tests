@@ -125,3 +125,15 @@ test "three samples of a parabola give the parabola" {
   fit = aaa.fit_real([-1.0, 0.0, 1.0], [1.0, 0.0, 1.0], 1e-13)
   expect fit.poles.is_empty() and fit.at_real(0.5).is_near(0.25, 1e-15)
 }
+
+test "a loose tolerance doesn't make sharp true poles look like noise" {
+  xs = grid(-5.0, 5.0, each(40..90))
+  expect aaa.fit_real(xs, xs.map(x => x.tan()), 0.1).meets_tolerance()
+}
+
+test "weak, narrow resonances in exact samples are all kept" {
+  centers = grid(-0.777, 0.888, 6)
+  xs = grid(-1.0, 1.0, 200)
+  ys = xs.map(x => 1.0 + math.sum_of(centers, center => 1e-9 / ((x - center).powi(2) + 1e-5)))
+  expect aaa.fit_real(xs, ys, 1e-12).poles.size == 12
+}
