@@ -77,3 +77,11 @@ pub fn Barycentric.worst_fitted(self, samples: [Sample]) -> Worst? {
 
   worst
 }
+
+// Drops one support point, and leaves the other weights as they are.
+pub fn Barycentric.without_term(self, j: Size) -> Barycentric {
+  var support = copy @support, weights = copy @weights
+  _ = support.remove(j)
+  _ = weights.remove(j)
+  Barycentric { support, weights }
+}

@@ -4,7 +4,7 @@ import ../numeric/roots { NoConvergence }
 import ./barycentric { Barycentric }
 import ./goal { Goal }
 import ./greedy { Step }
-import ./loewner { OutOfRange }
+import ./loewner { Loewner, OutOfRange }
 import ./poles { Pole, poles_of }
 import ./samples { Sample }
 import ./spurious { faint_groups, look_like_noise, outliers }
@@ -25,9 +25,11 @@ pub fn clean_fit(samples: [Sample], tolerance: F64, max_support: Int) -> Barycen
 
     goal = Goal(kept, tolerance)
     steps = greedy.steps(kept, goal, max_support)
-    form = simplified(steps, kept, goal)
-    unwanted = outliers(form, kept, goal.negligible)
-    if unwanted.is_empty() { return unless_overfitted(form, steps, kept, goal) }
+    start = Start.among(steps, goal)
+    unwanted = outliers(start.form, kept, goal)
+    if unwanted.is_empty() {
+      return unless_overfitted(start.simplified(kept), steps, kept, goal)
+    }
 
     // Fitting again without an outlier costs the tolerance, but its pole only hid how far off it
     // is.
@@ -50,28 +52,30 @@ fn unless_overfitted(
 
   noise = min(max(goal.allowed, greedy.best(confirmed).error), goal.loudest_noise)
   if not look_like_noise(poles_of(form), samples, noise) { return form }
-  simplified(earlier, samples, goal)
+  Start.among(earlier, goal).simplified(samples)
 }
 
-// Starts from the first step that's good enough, and removes the poles that it can do without.
-fn simplified(steps: [Step], samples: [Sample], goal: Goal) -> Barycentric {
+// The first step that's good enough, and how large an error still counts as good enough.
+type Start { form: Barycentric, budget: F64 }
+
+fn Start.among(steps: [Step], goal: Goal) -> Start {
   least = greedy.best(steps).error
   budget = if least <= goal.allowed { goal.allowed } else { max(slack * least, goal.rounding) }
   first = steps.first_where(step => step.error <= budget) else panic("the best is in budget")
-  without_faint_poles(first.form, samples, budget)
+  Start { form: first.form, budget }
 }
 
 // Removes what faint poles it can while the error stays within the budget. It tries them all at
 // once, then the fainter half and so on, and passes over one that can't be removed by itself.
-fn without_faint_poles(start: Barycentric, samples: [Sample], budget: F64) -> Barycentric {
-  var form = copy start, needed = 0
-  var groups = faint_groups(poles_of(form), samples, budget), batch = groups.size
+fn Start.simplified(self, samples: [Sample]) -> Barycentric {
+  var form = copy @form, needed = 0
+  var groups = faint_groups(poles_of(form), samples, @budget), batch = groups.size
   while needed < groups.size {
     unwanted = groups[needed..].first_items(batch).flat_map(group => group)
-    trial = loewner.solve(samples, support_without(form, unwanted))
-    if (trial.worst_fitted(samples)?.miss else 0.0) <= budget {
+    trial = Loewner(samples, support_without(form, unwanted)).solve()
+    if (trial.worst_fitted(samples)?.miss else 0.0) <= @budget {
       form = trial
-      groups = faint_groups(poles_of(form), samples, budget)
+      groups = faint_groups(poles_of(form), samples, @budget)
       batch = groups.size
     } else if batch > 1 {
       batch /= 2

@@ -4,7 +4,7 @@ import ../numeric/complex { Complex, zero }
 import ../numeric/roots { NoConvergence }
 import ./barycentric { Barycentric }
 import ./goal { Goal }
-import ./loewner { OutOfRange }
+import ./loewner { Loewner, OutOfRange }
 import ./samples { Sample }
 import ./spurious { outliers }
 
@@ -15,17 +15,17 @@ pub fn steps(samples: [Sample], goal: Goal, max_support: Int) -> List<Step>
     fails OutOfRange | NoConvergence {
   require samples.size >= 1, max_support >= 1
 
-  var taken = List<Step>(), support = List<Sample>(), next = farthest_from_mean(samples)
+  var taken = List<Step>(), matrix = Loewner(samples), next = farthest_from_mean(samples)
   for _ in 0..max_support {
-    support.push(next)
-    form = loewner.solve(samples, support)
+    matrix.adopt(next)
+    form = matrix.solve()
     worst = form.worst_fitted(samples)
     step = Step { form, error: worst?.miss else 0.0 }
     is_saturated = can_match_anything(form, samples)
 
     // Some samples, such as three on a parabola, have no interpolant of the usual degree, and so
     // one of them looks like an outlier. More support points mend that.
-    is_degenerate = is_saturated and not outliers(form, samples, goal.negligible).is_empty()
+    is_degenerate = is_saturated and not outliers(form, samples, goal).is_empty()
     if not is_degenerate {
       taken.push(step)
 

@@ -4,7 +4,7 @@
 // entries (fᵢ - fⱼ) / (zᵢ - zⱼ). Its product with the weights is the fit's misses, each times the
 // denominator there, so the weights are the unit vector that makes that product smallest.
 
-import ../numeric/complex { Complex, one }
+import ../numeric/complex { Complex, one, zero }
 import ../numeric/qr { Qr }
 import ./barycentric { Barycentric }
 import ./samples { Sample }
@@ -18,32 +18,76 @@ pub OutOfRange is Shown {
   }
 }
 
-// Returns the function through the support points that fits the other samples best. The samples
-// have to be scaled.
-pub fn solve(samples: [Sample], support: [Sample]) -> Barycentric fails OutOfRange {
-  for sample in support { check_room_around(sample, samples) }
-  rows = samples.filter(sample => not sample.is_among(support))
+// The rows are factored in blocks. A new support point adds a column to every block, but takes a
+// row from only one, so only that one has to be factored again. This is as stable as starting
+// afresh, which removing a row from a factorization is not.
+pub type Loewner { support: List<Sample>, blocks: List<Block> }
 
+type Block { rows: List<Sample>, qr: Qr }
+
+// The samples have to be scaled, and the support points have to be some that were adopted before.
+pub fn Loewner.new(samples: [Sample], support: [Sample] = []) -> Loewner {
+  // This balances factoring one block against combining them all, for about 100 columns.
+  block_size = max((100 * samples.size).isqrt(), 1)
+  blocks = samples.chunks(block_size).map(chunk => Block(chunk, support))
+  Loewner { support, blocks }
+}
+
+pub fn Loewner.adopt(edit self, sample: Sample) fails OutOfRange {
+  check_room(sample, @support)
+  for block in @blocks { check_room(sample, block.rows) }
+
+  @support.push(sample)
+  for edit block in @blocks {
+    if sample.is_among(block.rows) {
+      block = Block(block.rows, @support)
+    } else {
+      block.push(sample)
+    }
+  }
+}
+
+// Returns the function through the support points that fits the other samples best.
+pub fn Loewner.solve(self) -> Barycentric fails OutOfRange {
   // With too few rows, many functions pass through every sample. Each extra row picks among them by
   // lowering the denominator's degree, so that two samples give a line.
-  extra_rows = max(0, support.size - 1 - rows.size)
-  var qr = Qr.new(rows.size + extra_rows)
-  for column in support {
-    entries = rows.map(row => (row.value - column.value) / (row.point - column.point))
-    qr.push(entries + powers(column.point - support[0].point, extra_rows))
+  count = @support.size
+  extra_rows = max(0, count - 1 - @blocks.sum(block => block.rows.size))
+
+  // The blocks' triangles, one above another, have the whole matrix's singular vectors.
+  var qr = Qr.new(@blocks.size * count + extra_rows)
+  for j, sample in @support {
+    var column = List<Complex>()
+    for block in @blocks {
+      column.extend(block.qr.triangle[j])
+      column.grow_by(count - 1 - j, zero)
+    }
+
+    qr.push(column + powers(sample.point - @support[0].point, extra_rows))
   }
 
   weights = qr.smallest_singular_vector()
   if not weights.all(weight => weight.is_finite()) { fail OutOfRange {} }
-  Barycentric { support, weights }
+  Barycentric { support: @support, weights }
+}
+
+fn Block.new(samples: [Sample], support: [Sample]) -> Block {
+  rows = samples.filter(sample => not sample.is_among(support))
+  var block = Block { qr: Qr.new(rows.size), rows }
+  for sample in support { block.push(sample) }
+  block
+}
+
+fn Block.push(edit self, column: Sample) {
+  @qr.push(@rows.map(row => (row.value - column.value) / (row.point - column.point)))
 }
 
 // Scaled points that are closer than this leave no room in a float for the digits of a root between
 // them, or for the reciprocal of its distance.
 const smallest_gap = 1e-280
 
-fn check_room_around(sample: Sample, samples: [Sample]) fails OutOfRange {
-  for other in samples {
+fn check_room(sample: Sample, others: [Sample]) fails OutOfRange {
+  for other in others {
     is_crowded = (other.point - sample.point).largest_part() < smallest_gap
     if is_crowded and other.index != sample.index { fail OutOfRange {} }
   }

@@ -6,6 +6,7 @@
 import ../numeric/complex { Complex }
 import ../numeric/roots { NoConvergence }
 import ./barycentric { Barycentric }
+import ./goal { Goal }
 import ./poles { Pole, poles_of }
 import ./samples { Sample }
 
@@ -37,14 +38,18 @@ const coincidence = 1e-6
 
 // Returns the support points that the fit reaches only by a pole that sits on them, and has a
 // negligible effect on every other sample. Such a fit is right at the point but not next to it.
-pub fn outliers(form: Barycentric, samples: [Sample], negligible: F64) -> List<Sample>
+pub fn outliers(form: Barycentric, samples: [Sample], goal: Goal) -> List<Sample>
     fails NoConvergence {
   poles_of(form).filter_map(pole => {
     next = try smallest_distances(pole.location, samples, 2).get(1)
-    if pole.strength() / next > negligible { return none }
-    form.support.first_where(
-      sample => sample.point.distance_to(pole.location) <= coincidence * next
-    )
+    if pole.strength() / next > goal.negligible { return none }
+    j = try form.support.find_where(sample => {
+      sample.point.distance_to(pole.location) <= coincidence * next
+    })
+
+    sample = form.support[j]
+    miss = form.without_term(j).miss(sample.point, sample.value)
+    if miss > max(goal.allowed, goal.rounding) { sample } else { none }
   })
 }
 
