@@ -87,6 +87,29 @@ pub fn fit(
   tolerance: F64,
   options: Options = Options {},
 ) -> Fit fails BadSamples | BadSetting | ToleranceMissed | OutOfRange | NoConvergence {
+  // Each support point is one of the samples, and the fit returns its value bit for bit.
+  claim if succeeds {
+    every sample in result.support() {
+      sample.is_from(points, values) and identical(result.at(sample.point), sample.value)
+    }
+  }
+
+  // No sample is further from the returned function than the error says, and one is that far.
+  claim if succeeds and result.error != F64.infinity() {
+    every i in 0..points.size { result.at(points[i]).distance_to(values[i]) <= result.error }
+  }
+
+  claim if succeeds and result.error != 0.0 {
+    any i in 0..points.size { result.form.miss(points[i], values[i]) == result.error }
+  }
+
+  claim if succeeds and not options.best_effort { result.error <= result.allowed_error }
+  claim if succeeds and options.safe is some(safe) {
+    every pole in result.poles {
+      if pole.location.im == 0.0 and safe.low <= pole.location.re <= safe.high { pole.is_flagged }
+    }
+  }
+
   check_settings(tolerance, options)
   distinct = distinct_samples(points, values)
   largest = largest_magnitude(distinct)
@@ -98,7 +121,7 @@ pub fn fit(
 
   allowed_error = tolerance * largest
   error = form.error(points, values)
-  if error > allowed_error and not options.best_effort {
+  if not (error <= allowed_error or options.best_effort) {
     fail ToleranceMissed { error, allowed_error }
   }
 

@@ -8,10 +8,19 @@ import ../numeric/complex { Complex, zero }
 import ./samples { Sample }
 
 pub data Barycentric { support: List<Sample>, weights: List<Complex> }
-  where support.size == weights.size
+  where support.size == weights.size, are_distinct(support)
+
+// A NaN doesn't equal itself, so this rules those out too.
+fn are_distinct(support: [Sample]) -> Bool {
+  every i in 0..support.size {
+    every j in 0..support.size { (support[i].point == support[j].point) == (i == j) }
+  }
+}
 
 // Returns the form with the same weights, through the caller's own points and values.
 pub fn Barycentric.through(self, points: [Complex], values: [Complex]) -> Barycentric {
+  claim every sample in result.support { sample.is_from(points, values) }
+
   support = @support.map(sample => {
     Sample { index: sample.index, point: points[sample.index], value: values[sample.index] }
   })
@@ -21,6 +30,10 @@ pub fn Barycentric.through(self, points: [Complex], values: [Complex]) -> Baryce
 
 // The result isn't finite at a pole, or if z isn't finite.
 pub fn Barycentric.at(self, z: Complex) -> Complex {
+  claim every sample in @support {
+    if sample.point == z { identical(result, sample.value) }
+  }
+
   if @support.first_where(sample => sample.point == z) is some(sample) { return sample.value }
   @between_support(z)
 }
@@ -47,6 +60,9 @@ fn Barycentric.between_support(self, z: Complex) -> Complex {
 
 // Returns how far the function is from a value, which is infinite if it has a pole at the point.
 pub fn Barycentric.miss(self, point: Complex, value: Complex) -> F64 {
+  spec plain = @at(point).distance_to(value)
+  claim result == if plain >= 0.0 { plain } else { F64.infinity() }
+
   distance = @at(point).distance_to(value)
   if distance >= 0.0 { distance } else { F64.infinity() }
 }
@@ -55,8 +71,14 @@ pub fn Barycentric.miss(self, point: Complex, value: Complex) -> F64 {
 pub fn Barycentric.error(self, points: [Complex], values: [Complex]) -> F64 {
   require points.size == values.size
 
+  claim every i in 0..points.size { @miss(points[i], values[i]) <= result }
+  claim result == 0.0 or any i in 0..points.size { @miss(points[i], values[i]) == result }
+
   var worst = 0.0
   for i, point in points {
+    invariant worst >= 0.0 and every k in 0..i { @miss(points[k], values[k]) <= worst }
+    invariant worst == 0.0 or any k in 0..i { @miss(points[k], values[k]) == worst }
+
     miss = @miss(point, values[i])
     if miss > worst { worst = miss }
   }

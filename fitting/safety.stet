@@ -13,6 +13,11 @@ pub data Interval { low: F64, high: F64 }
 const closeness = 100.0
 
 pub fn flagged(poles: [Pole], safe: Interval, samples: [Sample]) -> List<Pole> {
+  claim result.size == poles.size
+  claim every pole in result {
+    if pole.location.im == 0.0 and safe.low <= pole.location.re <= safe.high { pole.is_flagged }
+  }
+
   poles.map(pole => {
     is_flagged = safe.has(pole.location) or safe.nearly_has(pole.location, samples)
     Pole { ..pole, is_flagged }

@@ -9,6 +9,13 @@ pub fn Sample.is_among(self, others: [Sample]) -> Bool {
   others.any(other => other.index == @index)
 }
 
+pub spec fn Sample.is_from(self, points: [Complex], values: [Complex]) -> Bool {
+  @index < points.size
+    and @index < values.size
+    and identical(@point, points[@index])
+    and identical(@value, values[@index])
+}
+
 pub type BadSamples = empty | sizes_differ(Size, Size) | not_finite(Size) | conflict(Size, Size)
 
 pub BadSamples is Shown {
