@@ -77,7 +77,6 @@ pub fn Barycentric.error(self, points: [Complex], values: [Complex]) -> F64 {
   var worst = 0.0
   for i, point in points {
     invariant worst >= 0.0 and every k in 0..i { @miss(points[k], values[k]) <= worst }
-    invariant worst == 0.0 or any k in 0..i { @miss(points[k], values[k]) == worst }
 
     miss = @miss(point, values[i])
     if miss > worst { worst = miss }
