@@ -1,0 +1,34 @@
+// Measurements on which slight noise once led the fit astray.
+
+import aaa { Fit, Options }
+import ./sweeps { Mode, has_pole_near, is_clean, log_sweep, response, rounded }
+
+const modes: List<Mode> = [
+  Mode { frequency: 10.0, damping: 0.02 },
+  Mode { frequency: 55.0, damping: 0.01 },
+  Mode { frequency: 300.0, damping: 0.03 },
+]
+
+fn fit_rounded(decimals: Int, tolerance: F64, options: Options = Options {}) -> Fit {
+  points = log_sweep(401)
+  aaa.fit(points, points.map(s => rounded(response(modes, s), decimals)), tolerance, options)
+}
+
+test "a best effort on a rounded sweep is clean" {
+  (decimals, most_error) = each((4, 0.0005), (3, 0.005))
+  fit = fit_rounded(decimals, 1e-10, Options { best_effort: true })
+  expect is_clean(fit, modes) and fit.error <= most_error
+}
+
+test "a rounded sweep that meets a loose tolerance is clean" {
+  expect is_clean(fit_rounded(3, 2e-4), modes)
+}
+
+test "an exact sweep gives its six poles" {
+  points = log_sweep(401)
+  fit = aaa.fit(points, points.map(s => response(modes, s)), 1e-12)
+  expect fit.poles.size == 6
+  for pole in modes.map(mode => mode.resonance()) {
+    expect has_pole_near(fit, pole, 1e-6) and has_pole_near(fit, pole.conj(), 1e-6)
+  }
+}
