@@ -1,6 +1,7 @@
 // Measurements on which slight noise once led the fit astray.
 
 import aaa { Fit, Options }
+import ./helpers { complex, grid, runge }
 import ./sweeps { Mode, has_pole_near, is_clean, log_sweep, response, rounded }
 
 const modes: List<Mode> = [
@@ -31,4 +32,22 @@ test "an exact sweep gives its six poles" {
   for pole in modes.map(mode => mode.resonance()) {
     expect has_pole_near(fit, pole, 1e-6) and has_pole_near(fit, pole.conj(), 1e-6)
   }
+}
+
+test "a rounded sweep meets a tolerance that's well above the rounding" {
+  expect is_clean(fit_rounded(3, 1e-4), modes)
+}
+
+test "a noisy bump meets a tolerance of ten standard deviations, with its own two poles" {
+  xs = grid(-1.0, 1.0, 1001)
+  var n = 9, ys = List<F64>()
+  for x in xs {
+    n = 16807 * n % 2147483647
+    ys.push(runge(x) + 0.02 * (2.0 * F64(n) / 2147483647.0 - 1.0))
+  }
+
+  fit = aaa.fit_real(xs, ys, 0.12)
+  expect fit.poles.size == 2
+  expect has_pole_near(fit, complex(0.0, 0.2), 0.04)
+    and has_pole_near(fit, complex(0.0, -0.2), 0.04)
 }
