@@ -1,5 +1,5 @@
-// A Householder QR factorization that grows by a column at a time, and the vector that its matrix
-// shrinks most.
+// A Householder QR factorization that grows by a column at a time. It solves least-squares
+// problems, and finds the vector that its matrix shrinks most.
 
 import ./columns { divide, dot, largest_part, length, subtract_multiple }
 import ./complex { Complex, one, zero }
@@ -20,12 +20,7 @@ pub fn Qr.new(rows: Size) -> Qr { Qr { rows, reflectors: [], triangle: [] } }
 pub fn Qr.push(edit self, take column: List<Complex>) {
   require column.size == @rows
 
-  var entries = take column
-  for k, reflector in @reflectors {
-    along = dot(reflector, entries[k..])
-    subtract_multiple(edit entries[k..], along * 2.0, reflector)
-  }
-
+  entries = @reflected(column)
   diagonal = @triangle.size
   var upper = copy entries.first_items(diagonal)
   if diagonal < @rows {
@@ -36,6 +31,16 @@ pub fn Qr.push(edit self, take column: List<Complex>) {
 
   upper.grow_to(diagonal + 1, zero)
   @triangle.push(upper)
+}
+
+fn Qr.reflected(self, take column: List<Complex>) -> List<Complex> {
+  var entries = take column
+  for k, reflector in @reflectors {
+    along = dot(reflector, entries[k..])
+    subtract_multiple(edit entries[k..], along * 2.0, reflector)
+  }
+
+  entries
 }
 
 // Turns a column into the reflector that moves all of it to its first entry, and returns that
@@ -55,6 +60,40 @@ fn make_reflector(edit column: [Complex]) -> Complex {
   -direction * size
 }
 
+// Returns the vector Ax that's nearest to b, as coordinates along Q's columns. Those are
+// orthonormal, so two such vectors are as far apart as their coordinates.
+pub fn Qr.coordinates(self, take b: List<Complex>) -> List<Complex> {
+  require b.size == @rows, @triangle.size <= @rows
+
+  copy @reflected(b)[..@triangle.size]
+}
+
+// Returns the x for which Ax has these coordinates. It's scaled down if an entry would pass 1e50.
+pub fn Qr.solution(self, take coordinates: List<Complex>) -> List<Complex> {
+  var x = take coordinates
+  @solve(@pivots(), edit x)
+  x
+}
+
+// Returns the nearest coordinates whose solution is orthogonal to each of the conditions.
+pub fn Qr.constrained(self, coordinates: [Complex], conditions: [List<Complex>]) -> List<Complex> {
+  pivots = @pivots()
+  var nearest = copy coordinates, directions = List<List<Complex>>()
+  for condition in conditions {
+    var direction = copy condition
+    @solve_adjoint(pivots, edit direction)
+    for other in directions {
+      subtract_multiple(edit direction, dot(other, direction), other)
+    }
+
+    divide(edit direction, length(direction))
+    subtract_multiple(edit nearest, dot(direction, nearest), direction)
+    directions.push(direction)
+  }
+
+  nearest
+}
+
 // Inverse iteration is slow only when the two smallest singular values are nearly equal. Then any
 // blend of their vectors is nearly as good as the best, so it's safe to stop.
 const max_iterations = 100
@@ -62,7 +101,7 @@ const max_iterations = 100
 // Returns a unit vector x that makes |Ax| as small as possible. It's real if the matrix is. The
 // matrix should be scaled so that its entries are far from 1e-100 and 1e100.
 pub fn Qr.smallest_singular_vector(self) -> List<Complex> {
-  pivots = @triangle.map(column => pivot_of(column))
+  pivots = @pivots()
 
   // The start is irregular so that no symmetry of the matrix makes it orthogonal to the answer.
   var vector = List.filled_by(pivots.size, k => Complex { re: 1.5 + (F64(k) * F64(k)).sin() })
@@ -80,6 +119,8 @@ pub fn Qr.smallest_singular_vector(self) -> List<Complex> {
 
   vector
 }
+
+fn Qr.pivots(self) -> List<Complex> { @triangle.map(column => pivot_of(column)) }
 
 // A singular matrix has a zero on R's diagonal. Dividing by a negligible number in its place gives
 // a vector in the null space, which is the answer.

@@ -56,3 +56,24 @@ test "a column's length is right at any scale" {
   unit = each(1e-300, 1.0, 1e300)
   expect (length([one * 3.0 * unit, one * 4.0 * unit]) / unit).is_near(5.0, 1e-14)
 }
+
+test "a least-squares solution's misses are orthogonal to the columns" (seed: u16, count: Side) {
+  var rng = random.new(seed)
+  matrix = List.filled_by(count, _ => random_column(edit rng, 12))
+  var misses = random_column(edit rng, 12)
+  qr = factored(matrix)
+  x = qr.solution(qr.coordinates(misses))
+  for k, column in matrix { subtract_multiple(edit misses, x[k], column) }
+  for column in matrix { expect dot(column, misses).abs() < 1e-12 }
+}
+
+test "a solution that's held to zero in some entries is that of the other columns" (seed: u16) {
+  var rng = random.new(seed)
+  matrix = List.filled_by(4, _ => random_column(edit rng, 12))
+  b = random_column(edit rng, 12)
+  conditions = List.filled_by(2, _ => random_column(edit rng, 2) + [zero, zero])
+  (whole, part) = (factored(matrix), factored(matrix[2..]))
+  x = whole.solution(whole.constrained(whole.coordinates(b), conditions))
+  wanted = List.filled(2, zero) + part.solution(part.coordinates(b))
+  for k in 0..4 { expect x[k].distance_to(wanted[k]) < 1e-10 }
+}
