@@ -35,6 +35,9 @@ pub fn Complex.over(self, other: Complex) -> Complex {
   }
 }
 
+// This is faster than dividing, but is only right for magnitudes from 1e-150 to 1e150.
+pub fn Complex.reciprocal(self) -> Complex { @conj() * (1.0 / @abs_squared()) }
+
 pub fn Complex.conj(self) -> Complex { Complex { re: @re, im: -@im } }
 
 // Returns the square root whose real part isn't negative.
