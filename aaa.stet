@@ -13,7 +13,7 @@ import ./fitting/greedy
 import ./fitting/loewner
 import ./fitting/poles { poles_of, zeros_of }
 import ./fitting/safety
-import ./fitting/samples { distinct_samples, largest_magnitude }
+import ./fitting/samples { are_real, distinct_samples, largest_magnitude }
 import ./fitting/scale { Scale }
 import ./numeric/complex
 import ./numeric/roots
@@ -128,7 +128,7 @@ pub fn fit(
   zeros = zeros_of(scaled_form).map(zero => scale.restore_point(zero))
   var found = poles_of(scaled_form).map(pole => scale.restore_pole(pole))
   if options.safe is some(safe) { found = safety.flagged(found, safe, distinct) }
-  is_real = distinct.all(sample => sample.point.im == 0.0 and sample.value.im == 0.0)
+  is_real = are_real(distinct)
   Fit { form, poles: found, zeros, error, allowed_error, is_real }
 }
 

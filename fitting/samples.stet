@@ -9,6 +9,11 @@ pub fn Sample.is_among(self, others: [Sample]) -> Bool {
   others.any(other => other.index == @index)
 }
 
+// The samples have to be in the caller's order, and include this one.
+pub fn Sample.position_in(self, samples: [Sample]) -> Size {
+  samples.partition_point(other => other.index < @index)
+}
+
 pub spec fn Sample.is_from(self, points: [Complex], values: [Complex]) -> Bool {
   @index < points.size
     and @index < values.size
@@ -57,4 +62,8 @@ pub fn largest_magnitude(samples: [Sample]) -> F64 {
   var largest = 0.0
   for sample in samples { largest = max(largest, sample.value.abs()) }
   largest
+}
+
+pub fn are_real(samples: [Sample]) -> Bool {
+  samples.all(sample => sample.point.im == 0.0 and sample.value.im == 0.0)
 }

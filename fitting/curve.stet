@@ -1,0 +1,197 @@
+// The function with given poles that fits the samples best, by least squares.
+//
+// It's a barycentric form whose support values are free, so that it needn't pass through any
+// sample's noise. It's the sum of those values gⱼ times the cardinal functions
+//
+//     ℓⱼ(z) = wⱼ / (z - zⱼ)  /  Σ wₖ / (z - zₖ)
+
+import ../numeric/columns { dot, subtract_multiple }
+import ../numeric/complex { Complex, one, zero }
+import ../numeric/qr { Qr }
+import ./barycentric { Barycentric }
+import ./reshape { moved, normalized, with_pole }
+import ./samples { Sample, are_real }
+
+pub type Curve {
+  pub readonly form: Barycentric,
+
+  // Each sample's value less the curve's, and the sum of their squares.
+  pub readonly misses: List<Complex>,
+  pub readonly squares: F64,
+
+  // Each cardinal function at each sample, and those columns factored, with a last row of zeros
+  // that a Tangent needs.
+  pub readonly cardinals: List<List<Complex>>,
+  pub readonly qr: Qr,
+}
+
+// The curve has the shape's support points and poles. The shape's values don't matter.
+pub fn Curve.new(samples: [Sample], shape: Barycentric) -> Curve {
+  weights = normalized(shape, are_real(samples)).weights
+  cardinals = cardinals_at(samples, shape.support, weights)
+  var qr = Qr.new(samples.size + 1)
+  for cardinal in cardinals { qr.push(cardinal + [zero]) }
+
+  var misses = samples.map(sample => sample.value)
+  values = qr.solution(qr.coordinates(misses + [zero]))
+  for j, cardinal in cardinals { subtract_multiple(edit misses, values[j], cardinal) }
+
+  support = List.filled_by(values.size, j => Sample { ..shape.support[j], value: values[j] })
+  squares = dot(misses, misses).re
+  Curve { form: Barycentric { support, weights }, misses, squares, cardinals, qr }
+}
+
+fn cardinals_at(samples: [Sample], support: [Sample], weights: [Complex]) -> List<List<Complex>> {
+  var columns = List.filled_by(support.size, j => {
+    samples.map(sample => weights[j] * (sample.point - support[j].point).reciprocal())
+  })
+
+  var denominators = List.filled(samples.size, zero)
+  for column in columns { subtract_multiple(edit denominators, -one, column) }
+  factors = denominators.map(denominator => denominator.reciprocal())
+  for edit column in columns {
+    for i, factor in factors { column[i] = column[i] * factor }
+  }
+
+  for j, node in support {
+    i = node.position_in(samples)
+    for k in 0..columns.size {
+      columns[k][i] = if k == j { one } else { zero }
+    }
+  }
+
+  columns
+}
+
+// The number of support points, which is one more than the most poles.
+pub fn Curve.size(self) -> Size { @form.support.size }
+
+pub fn Curve.worst_miss(self) -> F64 {
+  var worst = 0.0
+  for miss in @misses { worst = max(worst, miss.abs_squared()) }
+  worst.sqrt()
+}
+
+// Returns the furthest that the two curves are apart at a sample.
+pub fn Curve.distance_to(self, other: Curve) -> F64 {
+  var furthest = 0.0
+  for i, miss in @misses {
+    furthest = max(furthest, (miss - other.misses[i]).abs_squared())
+  }
+
+  furthest.sqrt()
+}
+
+// Returns how many times more a pole could gain by luck where the two curves differ, than if the
+// misses were independent and alike everywhere. They may be larger there, or run alike from one
+// sample to the next, as rounding errors do where the values change slowly.
+pub fn Curve.unevenness(self, other: Curve) -> F64 {
+  var total = 0.0, squares = 0.0, sums = 0.0, differences = 0.0
+  for i, miss in @misses {
+    weight = (miss - other.misses[i]).abs_squared()
+    neighbor = @misses[if i == 0 { 1 } else { i - 1 }]
+    total += weight
+    squares += weight * miss.abs_squared()
+    sums += weight * (miss + neighbor).abs_squared()
+    differences += weight * (miss - neighbor).abs_squared()
+  }
+
+  (squares / total) / (@squares / F64(@misses.size)) * max(1.0, sums / differences)
+}
+
+// A sample that the curve misses by less than this share of the usual miss is as good as on it.
+const close_enough = 0.05
+
+// Returns a form with the curve's poles that passes exactly through samples, and stays near the
+// curve. For that, its support points have to be samples that the curve nearly hits, and spread so
+// that no cardinal function is large. Each in turn is moved to the sample where its cardinal
+// function, divided by the miss there, is largest.
+pub fn Curve.anchored(self, samples: [Sample]) -> Barycentric {
+  support = @form.support.map(node => samples[node.position_in(samples)])
+  var form = Barycentric { support, weights: @form.weights }
+  var merits = @merits(samples)
+  for _ in 0..2 {
+    for node in copy form.support {
+      var best = node.position_in(samples)
+      var most = merits[best]
+      for i, sample in samples {
+        if sample.index == node.index { continue }
+        merits[i] /= (sample.point - node.point).abs_squared()
+        if merits[i] > most and not is_taken(sample, form.support) {
+          best = i
+          most = merits[i]
+        }
+      }
+
+      for i, sample in samples {
+        if i != best {
+          merits[i] *= (sample.point - samples[best].point).abs_squared()
+        }
+      }
+
+      if samples[best].index != node.index { form = moved(form, node, samples[best]) }
+    }
+  }
+
+  normalized(form, false)
+}
+
+// Returns 1 / |denominator × miss|² at each sample, with the weight in place of the denominator at
+// a support point. Dividing that by |z - zⱼ|² ranks the samples for support point j.
+fn Curve.merits(self, samples: [Sample]) -> List<F64> {
+  j = @form.weights.find_max_by(weight => weight.abs_squared()) else panic("there is a weight")
+  var merits = List.filled_by(samples.size, i => {
+    offset = samples[i].point - @form.support[j].point
+    (@cardinals[j][i] * offset).abs_squared() / @form.weights[j].abs_squared()
+  })
+
+  for k, node in @form.support {
+    merits[node.position_in(samples)] = 1.0 / @form.weights[k].abs_squared()
+  }
+
+  floor = close_enough * close_enough * @squares / F64(samples.size)
+  for i, miss in @misses { merits[i] /= miss.abs_squared() + floor }
+  merits
+}
+
+// Returns the curve with two more poles, one on each side of the worst-fitted sample, at the
+// distance where their peak matches the misses best. For real samples they're conjugates.
+pub fn Curve.grown(self, samples: [Sample]) -> Curve {
+  require @size() + 2 <= samples.size
+
+  worst = samples[@misses.find_max_by(miss => miss.abs_squared()) else panic("there is a sample")]
+  center = worst.point
+
+  // The points are scaled, so these widths go from under one gap to about all of them.
+  var spans: List<Complex> = [nearest(samples, center, [worst]).point - center]
+  while spans[spans.size - 1].largest_part() < 1.0 { spans.push(spans[spans.size - 1] * 3.0) }
+  widths = spans.map(span => span * 0.3)
+  across = Complex { re: 0.0, im: 1.0 }
+  width = widths.max_by(along => {
+    @explained(samples, center + along * across) + @explained(samples, center - along * across)
+  }) else panic("there is a first width")
+
+  var shape = copy @form
+  for along in [width, -width] {
+    node = nearest(samples, center + along * 0.4, shape.support)
+    shape = with_pole(shape, center + along * across, node)
+  }
+
+  Curve(samples, shape)
+}
+
+// Returns how much of the sum of squares a multiple of 1 / (z - pole) would take away.
+fn Curve.explained(self, samples: [Sample], pole: Complex) -> F64 {
+  peak = samples.map(sample => (sample.point - pole).reciprocal())
+  dot(peak, @misses).abs_squared() / dot(peak, peak).re
+}
+
+fn nearest(samples: [Sample], z: Complex, except: [Sample]) -> Sample {
+  samples.min_by(sample => (is_taken(sample, except), (sample.point - z).largest_part()))
+    else panic("there is a sample")
+}
+
+// This compares points, because scaling can round two tiny ones to the same float.
+fn is_taken(sample: Sample, support: [Sample]) -> Bool {
+  support.any(node => node.point == sample.point)
+}

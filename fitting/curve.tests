@@ -1,0 +1,26 @@
+import ./helpers { has_just, measured, shape_with, true_poles }
+
+test "with the true poles, a curve misses by just the noise" {
+  samples = measured(1e-3, each(0..5))
+  curve = Curve(samples, shape_with(true_poles, samples))
+  expect 300e-6 < curve.squares < 500e-6 and curve.worst_miss() < 5e-3
+  for i, sample in samples {
+    expect (curve.form.at(sample.point) + curve.misses[i]).distance_to(sample.value) < 1e-13
+  }
+}
+
+test "an anchored curve passes through samples, and stays within the noise of where it was" {
+  samples = measured(1e-3, each(0..20))
+  curve = Curve(samples, shape_with(true_poles, samples))
+  form = curve.anchored(samples)
+  expect has_just(form, true_poles, 1e-12) and form.support.all(node => node == samples[node.index])
+  for sample in samples {
+    expect form.at(sample.point).distance_to(curve.form.at(sample.point)) < 1.5e-3
+  }
+}
+
+test "a curve grows where it lacks a pole" {
+  samples = measured(1e-3, 0)
+  lacking = Curve(samples, shape_with(true_poles[..1], samples))
+  expect lacking.grown(samples).squares < 0.1 * lacking.squares
+}
