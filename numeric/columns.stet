@@ -11,6 +11,14 @@ pub fn dot(a: [Complex], b: [Complex]) -> Complex {
   sum
 }
 
+pub fn squared_distance(a: [Complex], b: [Complex]) -> F64 {
+  require a.size == b.size
+
+  var sum = 0.0
+  for i in 0..a.size { sum += (a[i] - b[i]).abs_squared() }
+  sum
+}
+
 pub fn subtract_multiple(edit column: [Complex], factor: Complex, other: [Complex]) {
   require column.size == other.size
 
