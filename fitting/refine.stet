@@ -1,0 +1,143 @@
+// Moves, removes and adds a curve's poles, until it has just those that stand out from the noise.
+
+import ../numeric/complex { Complex }
+import ../numeric/roots { NoConvergence }
+import ./curve { Curve }
+import ./noise { Gauge }
+import ./samples { Sample, are_real }
+import ./tangent { Tangent }
+
+pub data Refiner {
+  samples: [Sample],
+  gauge: Gauge,
+  allowed: F64,       // The error that the tolerance allows.
+  most_support: Int,  // At most a third of the samples, so that some are left to judge by.
+}
+
+// Returns the standard deviation of the noise. The misses overstate it while a curve still lacks
+// part of the signal, and then the gauge limits it.
+pub fn Refiner.noise(self, curve: Curve) -> F64 {
+  min((curve.squares / @freedom(curve)).sqrt(), 3.0 * @gauge.roughness(curve.misses))
+}
+
+// Returns how many more samples there are than the curve has parameters.
+fn Refiner.freedom(self, curve: Curve) -> F64 { F64(@samples.size - 2 * curve.size() + 1) }
+
+// Returns the most that a pole or a pair could lower the sum of squares by fitting only noise. This
+// is a test of the likelihood ratio. The largest of n normal errors has a square near 2 ln n, and
+// the rest is a margin that noise very seldom passes.
+fn Refiner.luck(self, curve: Curve) -> F64 {
+  threshold = 2.0 * F64(@samples.size).ln() + 16.0
+  @noise(curve).powi(2) * @freedom(curve) * ((threshold / @freedom(curve)).exp() - 1.0)
+}
+
+// Whether the samples call for the richer curve's extra poles. Those always have to gain more than
+// luck would. Real noise is seldom as even as that test assumes, so unless they're what meets the
+// tolerance, they also have to stand above the noise, and beat the luck of the place where they
+// act.
+fn Refiner.is_needed(self, richer: Curve, plainer: Curve) -> Bool {
+  gain = plainer.squares - richer.squares
+  if gain <= @luck(richer) { return false }
+  if richer.worst_miss() <= @allowed < plainer.worst_miss() { return true }
+  if richer.distance_to(plainer) <= 3.0 * @noise(richer) { return false }
+  not gain <= min(richer.unevenness(plainer) * @luck(richer), @decisive_gain(richer))
+}
+
+// Noise of any kind can't account for this large a gain.
+fn Refiner.decisive_gain(self, curve: Curve) -> F64 {
+  max(10.0 * @luck(curve), @noise(curve).powi(2) * F64(@samples.size))
+}
+
+// A curve whose poles are where they fit best, and the tangent of the last step toward it.
+type Settled { curve: Curve, tangent: Tangent }
+
+// A good start settles in a step or two. A pole that only fits noise may wander for ever.
+const max_steps = 20
+
+fn Refiner.settled(self, take start: Curve) -> Settled {
+  var curve = take start, steps = 0
+  loop {
+    tangent = Tangent(@samples, curve)
+
+    // A gain this small would move the poles by less than the noise leaves in doubt.
+    if not tangent.gain > 3.0 * @noise(curve).powi(2) { return Settled { curve, tangent } }
+    next = @downhill(curve, tangent) else return Settled { curve, tangent }
+    gain = curve.squares - next.squares
+    curve = next
+    steps += 1
+
+    // After a step that promised and gained little, nothing is left that would change a decision.
+    slight = max(0.5 * @luck(curve), 0.01 * @noise(curve).powi(2) * F64(@samples.size))
+    is_done = gain < slight and tangent.gain < 2.0 * slight
+    if is_done or steps == max_steps { return Settled { curve, tangent } }
+  }
+}
+
+// Takes the tangent's step, or a shorter one if that overshoots.
+fn Refiner.downhill(self, curve: Curve, tangent: Tangent) -> Curve? {
+  for share in [1.0, 0.3, 0.1, 0.03, 0.01] {
+    next = Curve(@samples, tangent.step(share))
+    if next.squares < curve.squares { return next }
+  }
+
+  none
+}
+
+// Returns the curve with its poles settled, and without those that aren't needed.
+pub fn Refiner.pruned(self, take start: Curve) -> Curve fails NoConvergence {
+  // Points that span hundreds of orders of magnitude overflow a curve, which is then of no use.
+  if not start.squares.is_finite() { return start }
+
+  var best = @settled(start)
+  while @plainer(best) is some(next) { best = next }
+  take best.curve
+}
+
+// Returns a curve with fewer poles that's as good, if there is one. It tries the two cheapest
+// removals, unless the tangent shows that they're hopeless.
+fn Refiner.plainer(self, best: Settled) -> Settled? fails NoConvergence {
+  hopeless = @decisive_gain(best.curve)
+  priced = removals(best.tangent.poles(), are_real(@samples))
+    .map(poles => (best.tangent.cost(poles), poles))
+    .filter(((cost, _)) => cost <= hopeless)
+    .sorted_by(((cost, _)) => cost)
+
+  for (_, poles) in priced.first_items(2) {
+    trial = @settled(Curve(@samples, best.tangent.without(poles)))
+    if not @is_needed(best.curve, trial.curve) { return trial }
+  }
+
+  none
+}
+
+// A real function can lose a conjugate pair, or have it merge into one real pole, but can't lose
+// half of it.
+fn removals(poles: [Complex], is_real: Bool) -> List<List<Complex>> {
+  var found = List<List<Complex>>()
+  for pole in poles {
+    if not is_real or pole.im == 0.0 {
+      found.push([pole])
+    } else if pole.im > 0.0 {
+      found.push([pole, pole.conj()])
+      found.push([Complex { re: pole.re }])
+    }
+  }
+
+  found
+}
+
+// Returns a better curve, found by adding poles, or none if more would only fit noise. It looks two
+// pairs ahead, since one missing resonance makes the noise seem louder, and that can hide another.
+pub fn Refiner.richer(self, curve: Curve) -> Curve? fails NoConvergence {
+  var trial = copy curve
+  for _ in 0..2 {
+    if trial.size() >= @most_support { break }
+    trial = @settled(trial.grown(@samples)).curve
+    if trial.squares < curve.squares and @is_needed(trial, curve) {
+      next = @pruned(trial)
+      return if next.size() <= @most_support and @is_needed(next, curve) { next } else { none }
+    }
+  }
+
+  none
+}

@@ -1,0 +1,23 @@
+import ./helpers { has_just, measured, shape_with, true_poles }
+
+fn refiner_for(samples: [Sample]) -> Refiner {
+  Refiner { samples, gauge: Gauge(samples, 5), allowed: 0.0, most_support: 20 }
+}
+
+test "pruning settles the true poles, and removes the false ones" {
+  samples = measured(1e-3, each(0..10))
+  start = true_poles.map(pole => pole + 0.02) + [Complex { re: 0.1, im: 0.01 }, Complex { re: 2.0 }]
+  expect has_just(
+    refiner_for(samples).pruned(Curve(samples, shape_with(start, samples))).form,
+    true_poles,
+    1e-3,
+  )
+}
+
+test "a constant grows to have the true poles, and no further" {
+  samples = measured(1e-3, each(0..10))
+  refiner = refiner_for(samples)
+  var curve = Curve(samples, shape_with([], samples))
+  while refiner.richer(curve) is some(next) { curve = next }
+  expect has_just(curve.form, true_poles, 1e-3) and 1.2e-3 < refiner.noise(curve) < 1.6e-3
+}
