@@ -1,7 +1,9 @@
-// Removes spurious poles, by giving up the support points next to them and solving again.
+// Removes spurious poles, by giving up the support points next to them and solving again. If the
+// samples are noisy, what's left is then fitted again by least squares.
 
 import ../numeric/roots { NoConvergence }
 import ./barycentric { Barycentric }
+import ./denoise
 import ./goal { Goal }
 import ./greedy { Step }
 import ./loewner { Loewner, OutOfRange }
@@ -28,7 +30,10 @@ pub fn clean_fit(samples: [Sample], tolerance: F64, max_support: Int) -> Barycen
     start = Start.among(steps, goal)
     unwanted = outliers(start.form, kept, goal)
     if unwanted.is_empty() {
-      return unless_overfitted(start.simplified(kept), steps, kept, goal)
+      form = unless_overfitted(start.simplified(kept), steps, kept, goal)
+      confirmed = steps.first_items(kept.size / samples_per_support)
+      most = min(max_support, kept.size / samples_per_support)
+      return denoise.refitted(form, confirmed, kept, goal, most)
     }
 
     // Fitting again without an outlier costs the tolerance, but its pole only hid how far off it

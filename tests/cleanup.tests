@@ -137,3 +137,23 @@ test "weak, narrow resonances in exact samples are all kept" {
   ys = xs.map(x => 1.0 + math.sum_of(centers, center => 1e-9 / ((x - center).powi(2) + 1e-5)))
   expect aaa.fit_real(xs, ys, 1e-12).poles.size == 12
 }
+
+test "a limit that leaves just room for the true poles is enough in noise" {
+  xs = grid(-1.0, 1.0, 1000)
+  fit = aaa.fit_real(xs, noisy(xs.map(runge), 0.01, each(0..20)), 0.1, Options { max_support: 3 })
+  expect fit.poles.size == 2
+  expect fit.poles.any(pole => pole.location.distance_to(complex(0.0, 0.2)) < 0.01)
+}
+
+test "a ripple that a few exact samples only just show isn't taken for noise" {
+  xs = grid(-1.0, 1.0, each(24..50))
+  expect aaa.fit_real(xs, xs.map(x => 10.0 + x + 0.3 * (15.0 * x).sin()), 1e-8).meets_tolerance()
+}
+
+test "exact samples keep the fit that the search found" {
+  xs = grid(-1.0, 1.0, each(300, 2000))
+  ys = xs.map(x => (3.0 * x).tan() + x.exp())
+  tolerance = each(1e-4, 1e-8, 1e-12)
+  plain = aaa.fit_real(xs, ys, tolerance, Options { cleanup: false })
+  expect aaa.fit_real(xs, ys, tolerance).weights() == plain.weights()
+}

@@ -1,7 +1,7 @@
 // Measurements on which slight noise once led the fit astray.
 
 import aaa { Fit, Options }
-import ./helpers { complex, grid, runge }
+import ./helpers { complex, grid, noisy, real, runge }
 import ./sweeps { Mode, has_pole_near, is_clean, log_sweep, response, rounded }
 
 const modes: List<Mode> = [
@@ -50,4 +50,12 @@ test "a noisy bump meets a tolerance of ten standard deviations, with its own tw
   expect fit.poles.size == 2
   expect has_pole_near(fit, complex(0.0, 0.2), 0.04)
     and has_pole_near(fit, complex(0.0, -0.2), 0.04)
+}
+
+// Generated inputs found this. The poles were left where one long step had put them.
+test "a bump's poles settle, however well the first step goes" {
+  pole = complex(0.15799217821850275, 0.2381028882994016)
+  xs = grid(-1.0, 1.0, 355)
+  ys = noisy(xs.map(x => pole.im * pole.im / (real(x) - pole).abs_squared()), 0.01, 17)
+  expect has_pole_near(aaa.fit_real(xs, ys, 0.1, Options { max_support: 25 }), pole, 0.005)
 }

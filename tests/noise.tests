@@ -116,3 +116,17 @@ test "noisy samples that aren't on a line are cleaned too" (seed: u16, is_scatte
   fit = aaa.fit(points, values, 0.0, best_effort)
   expect fit.poles.size == 3 and poles.all(pole => has_pole_near(fit, pole, 0.01))
 }
+
+// Generated inputs found this. A mirror image's pole was left half way, on the wrong side.
+test "a pole that has far to go is followed to the end" {
+  drawn = Measurement { seed: 2, count: 4, spacing: :even, noise: :rounding, decimals: 4 }
+  weak = Mode { frequency: 550.0, damping: 0.03, gain: 1.5 * drawn.deviation() }
+  fit = drawn.fit(drawn.modes() + [weak], 10.0, best_effort)
+  expect fit.poles.count(pole => pole.location.im > 0.0) == 5
+}
+
+// Generated inputs found this too. The search met the tolerance with a pole on the wrong side.
+test "a fit that needs another mirror image gets it" {
+  drawn = Measurement { seed: 21, count: 4, spacing: :even, noise: :rounding, decimals: 4 }
+  expect is_clean(drawn.fit(drawn.modes(), 10.0), drawn.modes())
+}

@@ -98,3 +98,16 @@ test "any floats are fitted or refused" (samples: List<(F64, F64)>, settings: Se
   values = samples.map(((_, y)) => real(y))
   _ = checked_fit(points, values, settings) catch e { expect e is BadSamples(_) | OutOfRange(_) }
 }
+
+type Orders = Int where 0 <= it <= 330
+
+// Noisy samples are fitted again, by arithmetic that points this far apart can overflow.
+test "the rules hold for noisy samples at any spread" (
+  seed: u16,
+  orders: Orders,
+  settings: Settings,
+) {
+  xs = grid(-0.9 * F64(orders) - 1.0, 0.1 * F64(orders), 40).map(power => F64(10.0).pow(power))
+  ys = noisy(xs.map(x => 1.0 / (1.0 + x)), 1e-3, seed)
+  _ = checked_fit(xs.map(real), ys.map(real), settings) catch e { expect e is OutOfRange(_) }
+}

@@ -1,0 +1,102 @@
+// Fits noisy samples again, by least squares.
+//
+// The AAA iteration suits exact samples. On noisy ones it adopts the noisiest as support points,
+// and minimizes the misses times the denominator, not the misses. So its true poles come out
+// displaced, and it adds false ones to make up for that, which can then be neither faint nor
+// removed singly.
+
+import ../numeric/roots { NoConvergence }
+import ./barycentric { Barycentric }
+import ./curve { Curve }
+import ./goal { Goal }
+import ./greedy { Step }
+import ./noise { Gauge }
+import ./poles { poles_of }
+import ./refine { Refiner }
+import ./reshape { without_poles }
+import ./samples { Sample }
+import ./spurious { faint_groups, look_like_noise }
+
+// Fewer samples than this can't show whether they're noisy.
+const fewest_samples = 24
+
+// Returns a fit with just the poles that stand out from the noise, or the form itself if there's no
+// noise to speak of. The steps are those of the search that have at most `most_support` points.
+pub fn refitted(
+  form: Barycentric,
+  steps: [Step],
+  samples: [Sample],
+  goal: Goal,
+  most_support: Int,
+) -> Barycentric fails NoConvergence {
+  if samples.size < fewest_samples { return form }
+  best = greedy.best(steps)
+  is_met = best.error <= goal.allowed
+  if best.error <= goal.quietest_noise or (is_met and form.support.size == 1) { return form }
+
+  // A form with too many support points has no misses left to show the noise.
+  start = if form.support.size <= most_support { form } else { best.form }
+  gauge = Gauge(samples, start.support.size)
+  noise = gauge.noise(i => samples[i].value - start.at(samples[i].point)) else return form
+  if noise <= max(goal.quietest_noise, 1e-4 * best.error) { return form }
+
+  refiner = Refiner { samples, gauge, allowed: goal.allowed, most_support }
+  faint = max(3.0 * noise, if is_met { 0.0 } else { best.error })
+  refit = Refit.search(refiner, start, faint)
+  if refit.is_better_than(form, refiner, goal, noise) { refit.form } else { form }
+}
+
+// A curve, the form through samples that stands for it, and that form's error.
+type Refit { curve: Curve, form: Barycentric, error: F64 }
+
+fn Refit.new(take curve: Curve, samples: [Sample]) -> Refit {
+  form = curve.anchored(samples)
+  Refit { error: error_of(form, samples), curve, form }
+}
+
+fn Refit.search(refiner: Refiner, start: Barycentric, faint: F64) -> Refit fails NoConvergence {
+  samples = refiner.samples
+
+  // Removing a crowd of faint poles one by one would be slow. So they all go, and any that leaves a
+  // miss standing above the noise is found again.
+  poles = poles_of(start)
+  is_crowded = look_like_noise(poles, samples, faint)
+  dropped = if is_crowded { faint_groups(poles, samples, faint).join([]) } else { [] }
+  shape = without_poles(start, dropped.map(pole => pole.location))
+
+  var refit = Refit(refiner.pruned(Curve(samples, shape)), samples)
+  loop {
+    has_lost_one = is_crowded and refit.curve.worst_miss() > 4.5 * refiner.noise(refit.curve)
+    if refit.error <= refiner.allowed and not has_lost_one { break }
+    refit = Refit(refiner.richer(refit.curve) else break, samples)
+  }
+
+  refit
+}
+
+// A refit that misses the tolerance, and by more than the form does, is only better if all that the
+// form gained was to follow noise.
+fn Refit.is_better_than(self, form: Barycentric, refiner: Refiner, goal: Goal, noise: F64) -> Bool {
+  if @error <= goal.allowed { return true }
+  samples = refiner.samples
+  error = error_of(form, samples)
+  if @error < error { return true }
+
+  // It takes no luck to meet a tolerance that's well above the noise, or with no more poles.
+  has_more_poles = form.support.size > @form.support.size
+  if error <= goal.allowed and (goal.allowed > 5.0 * noise or not has_more_poles) { return false }
+
+  // Noise can't be matched far better than its size with samples to spare.
+  has_spare_samples = 20 * form.support.size <= 9 * samples.size
+  if has_spare_samples and error < 1e-3 * noise { return false }
+
+  // What's left has to be slight, and rough over enough samples that it can't be a true ripple.
+  @error.is_finite()
+    and samples.size >= max(40, 4 * @form.support.size)
+    and refiner.noise(@curve) <= 5.0 * goal.loudest_noise
+    and refiner.gauge.noise(i => @curve.misses[i]) is not none
+}
+
+fn error_of(form: Barycentric, samples: [Sample]) -> F64 {
+  form.worst_fitted(samples)?.miss else 0.0
+}
