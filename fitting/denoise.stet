@@ -64,7 +64,7 @@ fn Refit.search(refiner: Refiner, start: Barycentric, faint: F64) -> Refit fails
   dropped = if is_crowded { faint_groups(poles, samples, faint).join([]) } else { [] }
   shape = without_poles(start, dropped.map(pole => pole.location))
 
-  var refit = Refit(refiner.pruned(Curve(samples, shape)), samples)
+  var refit = Refit(refiner.pruned_quickly(shape), samples)
   loop {
     has_lost_one = is_crowded and refit.curve.worst_miss() > 4.5 * refiner.noise(refit.curve)
     if refit.error <= refiner.allowed and not has_lost_one { break }

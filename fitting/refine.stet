@@ -1,9 +1,12 @@
 // Moves, removes and adds a curve's poles, until it has just those that stand out from the noise.
 
+import math
 import ../numeric/complex { Complex }
 import ../numeric/roots { NoConvergence }
+import ./barycentric { Barycentric }
 import ./curve { Curve }
 import ./noise { Gauge }
+import ./poles { poles_of }
 import ./samples { Sample, are_real }
 import ./tangent { Tangent }
 
@@ -84,13 +87,50 @@ fn Refiner.downhill(self, curve: Curve, tangent: Tangent) -> Curve? {
 }
 
 // Returns the curve with its poles settled, and without those that aren't needed.
-pub fn Refiner.pruned(self, take start: Curve) -> Curve fails NoConvergence {
+fn Refiner.pruned(self, take start: Curve) -> Curve fails NoConvergence {
   // Points that span hundreds of orders of magnitude overflow a curve, which is then of no use.
   if not start.squares.is_finite() { return start }
 
   var best = @settled(start)
   while @plainer(best) is some(next) { best = next }
   take best.curve
+}
+
+// This many samples are plenty to place poles and judge them.
+const plenty = 2000
+
+// Prunes a curve of this shape. With very many samples, it does that on a share of them.
+pub fn Refiner.pruned_quickly(self, shape: Barycentric) -> Curve fails NoConvergence {
+  count = max(plenty, 20 * shape.support.size)
+  if @samples.size <= 2 * count { return @pruned(Curve(@samples, shape)) }
+
+  few = thinned(@samples, shape, count)
+  refiner = Refiner { ..self, samples: few, gauge: Gauge(few, shape.support.size) }
+  Curve(@samples, refiner.pruned(Curve(few, shape)).form)
+}
+
+// Returns this many evenly spread samples, the support points, and for each pole up to a hundred of
+// those that feel it most, so that no narrow peak is skipped.
+fn thinned(samples: [Sample], shape: Barycentric, count: Size) -> List<Sample> fails NoConvergence {
+  var shares = List.filled(samples.size, F64(count) / F64(samples.size))
+  for pole in poles_of(shape) {
+    pulls = samples.map(sample => 1.0 / (sample.point - pole.location).abs_squared())
+    per_pull = 100.0 / math.sum(pulls)
+    for i, pull in pulls { shares[i] += pull * per_pull }
+  }
+
+  for node in shape.support { shares[node.position_in(samples)] = 1.0 }
+
+  var kept = List<Sample>(), due = 0.0
+  for i, sample in samples {
+    due += if shares[i] < 1.0 { shares[i] } else { 1.0 }
+    if due >= 1.0 {
+      kept.push(sample)
+      due -= 1.0
+    }
+  }
+
+  kept
 }
 
 // Returns a curve with fewer poles that's as good, if there is one. It tries the two cheapest
