@@ -1,13 +1,7 @@
 # Notes
 
 ## Open questions
-- The spec doesn't say what the tolerance is measured against. Here it's relative to the largest
-  sample value, as in the AAA paper, while the reported error is in the values' own units.
-- The spec doesn't say what happens if the tolerance can't be met. Here the call fails and gives
-  the error that it reached, unless the caller asks for a best effort.
-- The spec doesn't say which wins when a spurious pole is what meets the tolerance. Here the pole
-  stays, apart from the two cases under "Cleanup" below. Those miss the tolerance instead, since
-  such a fit is wrong between the samples.
+None.
 
 ## Rules that must always hold
 1. Every support point is one of my samples, and no point is used twice.
@@ -19,13 +13,21 @@
 7. Cleanup removes the poles that noise made, and keeps the ones that my data needs.
 
 ## Cleanup
+- A fit that meets the tolerance only by following noise or an outlier counts as a miss.
 - A pole is faint if it moves no more than three samples by more than the error that's allowed.
   Faint poles are removed as long as the tolerance is still met.
-- If the tolerance is out of reach, the fit is the simplest one found within twice the least error,
-  or within 1e-14 of the largest value if that's more.
+- If the tolerance is out of reach, a fit of exact samples is the simplest one found within twice the
+  least error, or within 1e-14 of the largest value if that's more.
 - A fit is taken to be following noise if more than three of its poles, and over a third, are faint
   at the level of the noise. It's given up for an earlier one, provided that one is off by less than
-  1% of the fourth largest value. So louder noise than that is fitted like signal.
+  1% of the fourth largest value.
+- Samples are noisy if the fit's misses are rough from one sample to the next, by more than 1e-13 of
+  the largest value and 1e-4 of the error. Other samples keep the fit that the rules above give.
+- Noisy samples are fitted again by least squares. A pole is then kept if it lowers the squared
+  misses by more than luck could, and either moves the fit by over three standard deviations or is
+  what meets the tolerance. Poles are added by the same rule while the tolerance is missed.
+- If that second fit misses the tolerance, and by more than the first, it's only used where what it
+  misses is plainly noise. README.md gives the limits.
 - A sample that only a pole sitting right on it can reach is an outlier. The fit is made again
   without it, and it still counts in the error.
 

@@ -30,8 +30,10 @@ demo/main.stet finds the resonances in a noisy, complex frequency response.
 ## Calls
 
 `fit(points, values, tolerance, options)` takes lists of `Complex { re, im }`, and `fit_real` takes
-lists of F64. The tolerance is relative to the largest value. Set it above your noise, at about ten
-standard deviations. If you don't know the noise, use a small tolerance with `best_effort`.
+lists of F64. The tolerance is relative to the largest value. For noisy samples, set it to about ten
+standard deviations of the noise, divided by that value. A resonance that's lower than the tolerance
+allows may be left out. If you don't know the noise, or want every resonance that stands above it,
+use a small tolerance with `best_effort`, which is slower.
 
 | Option | Default | Meaning |
 |-|-|-|
@@ -64,7 +66,24 @@ straight stretches needs about twenty samples on each side, or the short side is
 and the tolerance is missed.
 
 On one core, bench/main.stet fits 100,000 samples with a dozen poles in 0.2 s. A tolerance below
-the noise runs all 100 steps, which takes 0.4 s for 1,000 samples and 11 s for 100,000.
+the noise runs all 100 steps, which takes 0.2 s for 1,000 samples and 5 s for 100,000.
+
+## Noisy samples
+
+When the samples show noise, cleanup fits them again by least squares, and keeps just the poles that
+stand out from it. The support points are then samples that lie close to that fit. It has limits:
+- A resonance needs a peak of about ten standard deviations, seen by several samples.
+- Poles far from the samples, such as the mirror images of a sweep's resonances, are only roughly
+  placed. There may be fewer of them than there really are, and they may be unstable.
+- One sample that's about five standard deviations off, or more, can't be told from a very narrow
+  resonance. It may keep a pole, which is right next to it.
+- The noise is taken to be about the same size everywhere. If it grows with the values, as in
+  rounding to significant digits, a best effort can keep false poles beside the peaks. Set the
+  tolerance by the noise at the largest value instead.
+- Rounding so coarse that the values run in long flat steps can be fitted as steps by a best effort.
+  Allow an error of three steps instead.
+- With under 24 samples there's no second fit. With under 40, with under four for each pole, or with
+  noise over 5% of the largest values, a tolerance below the noise can leave false poles.
 
 ## What's proved
 
@@ -80,4 +99,4 @@ That the support points are distinct is checked on every call.
 The rest is only tested: that a fit is found at all, the complex arithmetic, `allowed_error`, the
 accuracy of poles, residues and zeros, what cleanup removes and keeps, flags on poles just off the
 interval, and the wrappers `fit_real` and `at_real`. The tests use known functions, generated
-samples and a 50-digit reference. Nothing bounds the error between samples.
+samples, drawn noisy measurements and a 50-digit reference. Nothing bounds the error between samples.
