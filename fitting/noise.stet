@@ -3,7 +3,6 @@
 // A divided difference over a few neighboring samples cancels whatever is smooth, and does so
 // better the more samples it takes. It leaves noise as large as it was, however many it takes.
 
-import arrays
 import ../numeric/columns { divide, length }
 import ../numeric/complex { Complex, one, zero }
 import ./samples { Sample }
@@ -82,7 +81,7 @@ fn Probe.new(points: [Complex], center: Size) -> Probe {
     }
   }
 
-  offsets = arrays.map(members, i => (points[i] - points[center]) / distances[long - 1])
+  offsets = members.map(i => (points[i] - points[center]) / distances[long - 1])
   Probe { members, short_rule: difference(offsets[..short]), long_rule: difference(offsets) }
 }
 
