@@ -87,6 +87,11 @@ pub fn fit(
   tolerance: F64,
   options: Options = Options {},
 ) -> Fit fails BadSamples | BadSetting | ToleranceMissed | OutOfRange | NoConvergence {
+  // Input is called bad exactly when it is.
+  spec are_settings_valid = makes_sense(tolerance, options)
+  claim (fails BadSetting) == not are_settings_valid
+  claim (fails BadSamples) == (are_settings_valid and not samples.are_valid(points, values))
+
   // Each support point is one of the samples, and the fit returns its value bit for bit.
   claim if succeeds {
     every sample in result.support() {
@@ -136,6 +141,12 @@ pub fn fit(
 pub fn fit_real(points: [F64], values: [F64], tolerance: F64, options: Options = Options {}) -> Fit
     fails BadSamples | BadSetting | ToleranceMissed | OutOfRange | NoConvergence {
   fit(points.map(re => Complex { re }), values.map(re => Complex { re }), tolerance, options)
+}
+
+spec fn makes_sense(tolerance: F64, options: Options) -> Bool {
+  0.0 <= tolerance < F64.infinity()
+    and options.max_support >= 1
+    and if options.safe is some(safe) { safe.low <= safe.high } else { true }
 }
 
 fn check_settings(tolerance: F64, options: Options) fails BadSetting {

@@ -21,6 +21,25 @@ pub spec fn Sample.is_from(self, points: [Complex], values: [Complex]) -> Bool {
     and identical(@value, values[@index])
 }
 
+// No two of the samples have the same index or the same point.
+pub spec fn are_distinct(samples: [Sample]) -> Bool {
+  every i in 0..samples.size {
+    every j in 0..samples.size {
+      i == j or (samples[i].index != samples[j].index and samples[i].point != samples[j].point)
+    }
+  }
+}
+
+// There's a value for each point, all are finite, and no point is given two values.
+pub spec fn are_valid(points: [Complex], values: [Complex]) -> Bool {
+  points.size == values.size
+    and points.size >= 1
+    and every i in 0..points.size { points[i].is_finite() and values[i].is_finite() }
+    and every i in 0..points.size {
+      every j in 0..points.size { points[i] != points[j] or values[i] == values[j] }
+    }
+}
+
 pub type BadSamples = empty | sizes_differ(Size, Size) | not_finite(Size) | conflict(Size, Size)
 
 pub BadSamples is Shown {
@@ -36,13 +55,42 @@ pub BadSamples is Shown {
 
 // Returns the samples in the caller's order, without those that repeat an earlier one.
 pub fn distinct_samples(points: [Complex], values: [Complex]) -> List<Sample> fails BadSamples {
+  claim succeeds == are_valid(points, values)
+  claim if succeeds { are_distinct(result) }
+  claim if succeeds {
+    every sample in result { sample.is_from(points, values) }
+  }
+
+  // No sample is lost.
+  claim if succeeds {
+    every i in 0..points.size {
+      any sample in result { sample.point == points[i] and sample.value == values[i] }
+    }
+  }
+
   if points.size != values.size { fail :sizes_differ(points.size, values.size) }
   if points.is_empty() { fail :empty }
 
   var samples = List<Sample>(), first_at = Map<(u64, u64), Size>()
   for index, point in points {
+    invariant are_distinct(samples)
+    invariant every sample in samples { sample.index < index and sample.is_from(points, values) }
+    invariant every i in 0..index { points[i].is_finite() and values[i].is_finite() }
+    invariant every key, at in first_at { at < index and key_of(points[at]) == key }
+    invariant every i in 0..index {
+      first_at.get(key_of(points[i])) is some(at) and values[at] == values[i]
+    }
+
+    invariant every i in 0..index {
+      any sample in samples { sample.point == points[i] and sample.value == values[i] }
+    }
+
     value = values[index]
     if not (point.is_finite() and value.is_finite()) { fail :not_finite(index) }
+
+    prove every i in 0..index { (key_of(points[i]) == key_of(point)) == (points[i] == point) } by {
+      keys_tell_points_apart(points[i], point)
+    }
 
     first = copy first_at.get_or_insert(key_of(point), index)
     if first == index {
@@ -57,6 +105,17 @@ pub fn distinct_samples(points: [Complex], values: [Complex]) -> List<Sample> fa
 
 // Adding 0 turns -0 into 0, which is the same point with other bits.
 fn key_of(point: Complex) -> (u64, u64) { ((point.re + 0.0).bits(), (point.im + 0.0).bits()) }
+
+proof fn keys_tell_points_apart(a: Complex, b: Complex) {
+  claim if a.is_finite() and b.is_finite() { (key_of(a) == key_of(b)) == (a == b) }
+
+  bits_tell_floats_apart(a.re, b.re)
+  bits_tell_floats_apart(a.im, b.im)
+}
+
+proof fn bits_tell_floats_apart(a: F64, b: F64) {
+  claim if a.is_finite() and b.is_finite() { ((a + 0.0).bits() == (b + 0.0).bits()) == (a == b) }
+}
 
 pub fn largest_magnitude(samples: [Sample]) -> F64 {
   var largest = 0.0
