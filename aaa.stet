@@ -99,6 +99,13 @@ pub fn fit(
     }
   }
 
+  // No point is used twice.
+  claim if succeeds {
+    every i, a in result.support() {
+      every j, b in result.support() { i == j or a.point != b.point }
+    }
+  }
+
   // No sample is further from the returned function than the error says, and one is that far.
   claim if succeeds and result.error != F64.infinity() {
     every i in 0..points.size { result.at(points[i]).distance_to(values[i]) <= result.error }
@@ -121,8 +128,8 @@ pub fn fit(
   if not largest.is_finite() { fail OutOfRange {} }
 
   scale = Scale.of(distinct)
-  scaled_form = search(distinct.map(sample => scale.apply(sample)), tolerance, options)
-  form = scaled_form.through(points, values)
+  scaled_form = search(scale.apply(distinct), tolerance, options)
+  form = scaled_form.through(distinct)
 
   allowed_error = tolerance * largest
   error = form.error(points, values)

@@ -5,27 +5,36 @@
 // It passes through each support point (zⱼ, fⱼ) whatever the weights wⱼ are.
 
 import ../numeric/complex { Complex, zero }
-import ./samples { Sample }
+import ./samples { Sample, are_distinct }
 
-pub data Barycentric { support: List<Sample>, weights: List<Complex> }
-  where support.size == weights.size, are_distinct(support)
+pub type Barycentric { pub readonly support: List<Sample>, pub readonly weights: List<Complex> }
+  where support.size == weights.size
+  claim are_distinct(@support)
 
-// A NaN doesn't equal itself, so this rules those out too.
-fn are_distinct(support: [Sample]) -> Bool {
-  every i in 0..support.size {
-    every j in 0..support.size { (support[i].point == support[j].point) == (i == j) }
-  }
+pub fn Barycentric.new(take support: List<Sample>, take weights: List<Complex>) -> Barycentric {
+  proved require are_distinct(support)
+
+  Barycentric { support, weights }
 }
 
-// Returns the form with the same weights, through the caller's own points and values.
-pub fn Barycentric.through(self, points: [Complex], values: [Complex]) -> Barycentric {
-  claim every sample in result.support { sample.is_from(points, values) }
+pub fn Barycentric.with_weights(self, take weights: List<Complex>) -> Barycentric {
+  Barycentric { support: @support, weights }
+}
 
-  support = @support.map(sample => {
-    Sample { index: sample.index, point: points[sample.index], value: values[sample.index] }
-  })
-
+// Returns the form with the same poles that has these values at its support points.
+pub fn Barycentric.with_values(self, values: [Complex]) -> Barycentric {
+  support = List.filled_by(@support.size, j => Sample { ..@support[j], value: values[j] })
   Barycentric { support, weights: @weights }
+}
+
+// Returns the form with the same weights, through the samples that this one's were scaled from.
+pub fn Barycentric.through(self, originals: [Sample]) -> Barycentric {
+  proved require are_distinct(originals)
+  claim every sample in result.support {
+    any original in originals { identical(sample, original) }
+  }
+
+  Barycentric { support: @support.map(node => originals[node.index]), weights: @weights }
 }
 
 // The result isn't finite at a pole, or if z isn't finite.
@@ -89,6 +98,8 @@ pub data Worst { sample: Sample, miss: F64 }
 
 // Returns the worst-fitted of the samples that aren't support points, or none if they all are.
 pub fn Barycentric.worst_fitted(self, samples: [Sample]) -> Worst? {
+  claim if result is some(worst) { not worst.sample.is_among(@support) }
+
   var worst: Worst? = none
   for sample in samples {
     miss = @miss(sample.point, sample.value)

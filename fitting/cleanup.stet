@@ -8,7 +8,7 @@ import ./goal { Goal }
 import ./greedy { Step }
 import ./loewner { Loewner, OutOfRange }
 import ./poles { Pole, poles_of }
-import ./samples { Sample }
+import ./samples { Sample, are_distinct }
 import ./spurious { faint_groups, look_like_noise, outliers }
 
 // Once the error has sunk to the noise, more support points only change it by luck. So where the
@@ -94,6 +94,8 @@ fn Start.simplified(self, samples: [Sample]) -> Barycentric {
 
 // Gives up the nearest support point for each pole. There are always more of those than poles.
 fn support_without(form: Barycentric, unwanted: [Pole]) -> List<Sample> {
+  claim are_distinct(result)
+
   var support = copy form.support
   for pole in unwanted {
     nearest = support.find_min_by(sample => sample.point.distance_to(pole.location))

@@ -27,8 +27,8 @@ pub type Curve {
 
 // The curve has the shape's support points and poles. The shape's values don't matter.
 pub fn Curve.new(samples: [Sample], shape: Barycentric) -> Curve {
-  weights = normalized(shape, are_real(samples)).weights
-  cardinals = cardinals_at(samples, shape.support, weights)
+  form = normalized(shape, are_real(samples))
+  cardinals = cardinals_at(samples, form.support, form.weights)
   var qr = Qr.new(samples.size + 1)
   for cardinal in cardinals { qr.push(cardinal + [zero]) }
 
@@ -36,9 +36,8 @@ pub fn Curve.new(samples: [Sample], shape: Barycentric) -> Curve {
   values = qr.solution(qr.coordinates(misses + [zero]))
   for j, cardinal in cardinals { subtract_multiple(edit misses, values[j], cardinal) }
 
-  support = List.filled_by(values.size, j => Sample { ..shape.support[j], value: values[j] })
   squares = dot(misses, misses).re
-  Curve { form: Barycentric { support, weights }, misses, squares, cardinals, qr }
+  Curve { form: form.with_values(values), misses, squares, cardinals, qr }
 }
 
 fn cardinals_at(samples: [Sample], support: [Sample], weights: [Complex]) -> List<List<Complex>> {
@@ -107,17 +106,16 @@ const close_enough = 0.05
 // that no cardinal function is large. Each in turn is moved to the sample where its cardinal
 // function, divided by the miss there, is largest.
 pub fn Curve.anchored(self, samples: [Sample]) -> Barycentric {
-  support = @form.support.map(node => samples[node.position_in(samples)])
-  var form = Barycentric { support, weights: @form.weights }
+  var form = @form.with_values(@form.support.map(node => samples[node.position_in(samples)].value))
   var merits = @merits(samples)
   for _ in 0..2 {
     for node in copy form.support {
-      var best = node.position_in(samples)
-      var most = merits[best]
+      start = node.position_in(samples)
+      var best = start, most = merits[start]
       for i, sample in samples {
         if sample.index == node.index { continue }
         merits[i] /= (sample.point - node.point).abs_squared()
-        if merits[i] > most and not is_taken(sample, form.support) {
+        if merits[i] > most and sample.is_apart_from(form.support) {
           best = i
           most = merits[i]
         }
@@ -129,7 +127,7 @@ pub fn Curve.anchored(self, samples: [Sample]) -> Barycentric {
         }
       }
 
-      if samples[best].index != node.index { form = moved(form, node, samples[best]) }
+      if best != start { form = moved(form, node, samples[best]) }
     }
   }
 
@@ -155,15 +153,15 @@ fn Curve.merits(self, samples: [Sample]) -> List<F64> {
 }
 
 // Returns the curve with two more poles, one on each side of the worst-fitted sample, at the
-// distance where their peak matches the misses best. For real samples they're conjugates.
-pub fn Curve.grown(self, samples: [Sample]) -> Curve {
-  require @size() + 2 <= samples.size
-
+// distance where their peak matches the misses best. For real samples they're conjugates. It's none
+// if no points are left to support them.
+pub fn Curve.grown(self, samples: [Sample]) -> Curve? {
   worst = samples[@misses.find_max_by(miss => miss.abs_squared()) else panic("there is a sample")]
   center = worst.point
 
   // The points are scaled, so these widths go from under one gap to about all of them.
-  var spans: List<Complex> = [nearest(samples, center, [worst]).point - center]
+  neighbor = try nearest(samples, center, [worst])
+  var spans: List<Complex> = [neighbor.point - center]
   while spans[spans.size - 1].largest_part() < 1.0 { spans.push(spans[spans.size - 1] * 3.0) }
   widths = spans.map(span => span * 0.3)
   across = Complex { re: 0.0, im: 1.0 }
@@ -173,7 +171,7 @@ pub fn Curve.grown(self, samples: [Sample]) -> Curve {
 
   var shape = copy @form
   for along in [width, -width] {
-    node = nearest(samples, center + along * 0.4, shape.support)
+    node = try nearest(samples, center + along * 0.4, shape.support)
     shape = with_pole(shape, center + along * across, node)
   }
 
@@ -186,12 +184,9 @@ fn Curve.explained(self, samples: [Sample], pole: Complex) -> F64 {
   dot(peak, @misses).abs_squared() / dot(peak, peak).re
 }
 
-fn nearest(samples: [Sample], z: Complex, except: [Sample]) -> Sample {
-  samples.min_by(sample => (is_taken(sample, except), (sample.point - z).largest_part()))
-    else panic("there is a sample")
-}
+fn nearest(samples: [Sample], z: Complex, except: [Sample]) -> Sample? {
+  claim if result is some(sample) { sample.is_apart_from(except) }
 
-// This compares points, because scaling can round two tiny ones to the same float.
-fn is_taken(sample: Sample, support: [Sample]) -> Bool {
-  support.any(node => node.point == sample.point)
+  free = samples.filter(sample => sample.is_apart_from(except))
+  free.min_by(sample => (sample.point - z).largest_part())
 }

@@ -22,5 +22,14 @@ test "an anchored curve passes through samples, and stays within the noise of wh
 test "a curve grows where it lacks a pole" {
   samples = measured(1e-3, 0)
   lacking = Curve(samples, shape_with(true_poles[..1], samples))
-  expect lacking.grown(samples).squares < 0.1 * lacking.squares
+  expect lacking.grown(samples) is some(grown) and grown.squares < 0.1 * lacking.squares
+}
+
+// Scaling can round different points to the same float.
+test "a curve doesn't grow onto a point that it already has" {
+  samples = List.filled_by(6, index => {
+    Sample { index, point: Complex { re: F64(index % 2) }, value: Complex { re: F64(index) } }
+  })
+
+  expect Curve(samples, shape_with([], samples)).grown(samples) is none
 }

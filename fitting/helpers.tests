@@ -22,7 +22,7 @@ pub fn measured(deviation: F64, seed: Int) -> List<Sample> {
 }
 
 pub fn shape_with(wanted: [Complex], samples: [Sample]) -> Barycentric {
-  var shape = Barycentric { support: [samples[0]], weights: [one] }
+  var shape = Barycentric([samples[0]], [one])
   for k, pole in wanted { shape = with_pole(shape, pole, samples[37 * (k + 1)]) }
   shape
 }

@@ -7,7 +7,7 @@
 import ../numeric/complex { Complex, one, zero }
 import ../numeric/qr { Qr }
 import ./barycentric { Barycentric }
-import ./samples { Sample }
+import ./samples { Sample, are_distinct }
 
 // The samples span so many orders of magnitude that the matrix doesn't fit in floats.
 pub data OutOfRange {}
@@ -21,12 +21,15 @@ pub OutOfRange is Shown {
 // The rows are factored in blocks. A new support point adds a column to every block, but takes a
 // row from only one, so only that one has to be factored again. This is as stable as starting
 // afresh, which removing a row from a factorization is not.
-pub type Loewner { support: List<Sample>, blocks: List<Block> }
+pub type Loewner { pub readonly support: List<Sample>, blocks: List<Block> }
+  claim are_distinct(@support)
 
 type Block { rows: List<Sample>, qr: Qr }
 
 // The samples have to be scaled, and the support points have to be some that were adopted before.
 pub fn Loewner.new(samples: [Sample], support: [Sample] = []) -> Loewner {
+  proved require are_distinct(support)
+
   // This balances factoring one block against combining them all, for about 100 columns.
   block_size = max((100 * samples.size).isqrt(), 1)
   blocks = samples.chunks(block_size).map(chunk => Block(chunk, support))
@@ -34,6 +37,8 @@ pub fn Loewner.new(samples: [Sample], support: [Sample] = []) -> Loewner {
 }
 
 pub fn Loewner.adopt(edit self, sample: Sample) fails OutOfRange {
+  proved require not sample.is_among(@support)
+
   check_room(sample, @support)
   for block in @blocks { check_room(sample, block.rows) }
 
@@ -68,7 +73,7 @@ pub fn Loewner.solve(self) -> Barycentric fails OutOfRange {
 
   weights = qr.smallest_singular_vector()
   if not weights.all(weight => weight.is_finite()) { fail OutOfRange {} }
-  Barycentric { support: @support, weights }
+  Barycentric(@support, weights)
 }
 
 fn Block.new(samples: [Sample], support: [Sample]) -> Block {
@@ -87,9 +92,13 @@ fn Block.push(edit self, column: Sample) {
 const smallest_gap = 1e-280
 
 fn check_room(sample: Sample, others: [Sample]) fails OutOfRange {
+  claim if succeeds {
+    every other in others { other.index == sample.index or other.point != sample.point }
+  }
+
   for other in others {
-    is_crowded = (other.point - sample.point).largest_part() < smallest_gap
-    if is_crowded and other.index != sample.index { fail OutOfRange {} }
+    has_room = (other.point - sample.point).largest_part() >= smallest_gap
+    if not has_room and other.index != sample.index { fail OutOfRange {} }
   }
 }
 

@@ -172,7 +172,7 @@ pub fn Refiner.richer(self, curve: Curve) -> Curve? fails NoConvergence {
   var trial = copy curve
   for _ in 0..2 {
     if trial.size() >= @most_support { break }
-    trial = @settled(trial.grown(@samples)).curve
+    trial = @settled(try trial.grown(@samples)).curve
     if trial.squares < curve.squares and @is_needed(trial, curve) {
       next = @pruned(trial)
       return if next.size() <= @most_support and @is_needed(next, curve) { next } else { none }

@@ -3,10 +3,12 @@
 import ../numeric/columns { divide, length }
 import ../numeric/complex { Complex, zero }
 import ./barycentric { Barycentric }
-import ./samples { Sample }
+import ./samples { Sample, are_distinct }
 
 // Multiplies the denominator by (z - pole) / (z - sample.point), which adds that support point.
 pub fn with_pole(take form: Barycentric, pole: Complex, sample: Sample) -> Barycentric {
+  proved require sample.is_apart_from(form.support)
+
   var weights = List<Complex>(), denominator = zero
   for j, node in form.support {
     denominator += form.weights[j] / (sample.point - node.point)
@@ -14,11 +16,13 @@ pub fn with_pole(take form: Barycentric, pole: Complex, sample: Sample) -> Baryc
   }
 
   weights.push(denominator * (sample.point - pole))
-  Barycentric { support: form.support + [sample], weights }
+  Barycentric(form.support + [sample], weights)
 }
 
 // Replaces a support point with another sample.
 pub fn moved(take form: Barycentric, node: Sample, sample: Sample) -> Barycentric {
+  proved require sample.is_apart_from(form.support)
+
   // A pole that's exactly on a support point leaves it no weight.
   j = form.support.find(node) else panic("the node is a support point")
   with_pole(form, node.point, sample).without_term(j)
@@ -29,6 +33,8 @@ pub fn moved(take form: Barycentric, node: Sample, sample: Sample) -> Barycentri
 pub fn without_poles(form: Barycentric, poles: [Complex]) -> Barycentric {
   var support = copy form.support, weights = copy form.weights
   for pole in poles {
+    invariant are_distinct(support)
+
     j = support.find_min_by(node => node.point.distance_to(pole))
       else panic("a support point is left")
 
@@ -39,7 +45,7 @@ pub fn without_poles(form: Barycentric, poles: [Complex]) -> Barycentric {
     }
   }
 
-  Barycentric { support, weights }
+  Barycentric(support, weights)
 }
 
 // Scales the weights to length 1. For real samples it also drops their imaginary parts, which are
@@ -47,5 +53,5 @@ pub fn without_poles(form: Barycentric, poles: [Complex]) -> Barycentric {
 pub fn normalized(form: Barycentric, is_real: Bool) -> Barycentric {
   var weights = form.weights.map(weight => if is_real { Complex { re: weight.re } } else { weight })
   divide(edit weights, length(weights))
-  Barycentric { support: form.support, weights }
+  form.with_weights(weights)
 }

@@ -2,11 +2,18 @@
 
 import ../numeric/complex { Complex }
 
-// The index is the sample's position in the caller's lists.
+// The index is the sample's position in the caller's lists. The scaled copies that the search works
+// on are numbered by their position among the distinct samples instead.
 pub data Sample { index: Size, point: Complex, value: Complex }
 
 pub fn Sample.is_among(self, others: [Sample]) -> Bool {
   others.any(other => other.index == @index)
+}
+
+// Whether it could join the others as a support point. The indexes don't settle that, because
+// scaling can round two tiny points to the same float.
+pub fn Sample.is_apart_from(self, others: [Sample]) -> Bool {
+  others.all(other => other.index != @index and other.point != @point)
 }
 
 // The samples have to be in the caller's order, and include this one.

@@ -18,9 +18,12 @@ pub fn Scale.of(samples: [Sample]) -> Scale {
   Scale { point_exponent: point.frexp().1, value_exponent: value.frexp().1 }
 }
 
-pub fn Scale.apply(self, sample: Sample) -> Sample {
-  point = sample.point.ldexp(-@point_exponent)
-  Sample { ..sample, point, value: sample.value.ldexp(-@value_exponent) }
+// Each copy's index is its position, which leads back to the sample that it was made from.
+pub fn Scale.apply(self, samples: [Sample]) -> List<Sample> {
+  List.filled_by(samples.size, index => {
+    point = samples[index].point.ldexp(-@point_exponent)
+    Sample { index, point, value: samples[index].value.ldexp(-@value_exponent) }
+  })
 }
 
 pub fn Scale.restore_point(self, point: Complex) -> Complex { point.ldexp(@point_exponent) }

@@ -91,5 +91,5 @@ fn Tangent.shape(self, coordinates: [Complex], share: F64) -> Barycentric {
   weights =
     List.filled_by(factors.size, j => { @form.weights[j] * (factors[j] * share + (1.0 - share)) })
 
-  Barycentric { support: @form.support, weights }
+  @form.with_weights(weights)
 }
