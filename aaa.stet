@@ -106,16 +106,23 @@ pub fn fit(
     }
   }
 
-  // No sample is further from the returned function than the error says, and one is that far.
-  claim if succeeds and result.error != F64.infinity() {
-    every i in 0..points.size { result.at(points[i]).distance_to(values[i]) <= result.error }
+  // No sample is further from the returned function than the error says, and one is that far. So
+  // the error is infinite just when a miss is.
+  claim if succeeds {
+    every i in 0..points.size { miss(result.at(points[i]), values[i]) <= result.error }
+      and any i in 0..points.size { miss(result.at(points[i]), values[i]) == result.error }
   }
 
-  claim if succeeds and result.error != 0.0 {
-    any i in 0..points.size { result.form.miss(points[i], values[i]) == result.error }
-  }
-
+  // Only a best effort misses the tolerance, and an infinite error never passes for meeting it.
   claim if succeeds and not options.best_effort { result.error <= result.allowed_error }
+  claim if succeeds {
+    result.meets_tolerance() == (result.error <= result.allowed_error and result.error.is_finite())
+  }
+
+  claim if fails ToleranceMissed(missed) {
+    missed.error > missed.allowed_error and not options.best_effort
+  }
+
   claim if succeeds and options.safe is some(safe) {
     every pole in result.poles {
       if pole.location.im == 0.0 and safe.low <= pole.location.re <= safe.high { pole.is_flagged }
@@ -133,6 +140,9 @@ pub fn fit(
 
   allowed_error = tolerance * largest
   error = form.error(points, values)
+
+  // If both have overflowed, there's no telling which is larger.
+  if not (error.is_finite() or allowed_error.is_finite()) { fail OutOfRange {} }
   if not (error <= allowed_error or options.best_effort) {
     fail ToleranceMissed { error, allowed_error }
   }
@@ -148,6 +158,13 @@ pub fn fit(
 pub fn fit_real(points: [F64], values: [F64], tolerance: F64, options: Options = Options {}) -> Fit
     fails BadSamples | BadSetting | ToleranceMissed | OutOfRange | NoConvergence {
   fit(points.map(re => Complex { re }), values.map(re => Complex { re }), tolerance, options)
+}
+
+// The distance between two values, which is infinite if it isn't a number. It's spelled out, so
+// that it shares no slip with the code's own arithmetic.
+spec fn miss(fitted: Complex, value: Complex) -> F64 {
+  distance = (fitted.re - value.re).hypot(fitted.im - value.im)
+  if distance >= 0.0 { distance } else { F64.infinity() }
 }
 
 spec fn makes_sense(tolerance: F64, options: Options) -> Bool {

@@ -81,11 +81,16 @@ pub fn Barycentric.error(self, points: [Complex], values: [Complex]) -> F64 {
   require points.size == values.size
 
   claim every i in 0..points.size { @miss(points[i], values[i]) <= result }
-  claim result == 0.0 or any i in 0..points.size { @miss(points[i], values[i]) == result }
+  claim points.is_empty() or any i in 0..points.size { @miss(points[i], values[i]) == result }
 
   var worst = 0.0
   for i, point in points {
     invariant worst >= 0.0 and every k in 0..i { @miss(points[k], values[k]) <= worst }
+    invariant if i == 0 {
+      worst == 0.0
+    } else {
+      any k in 0..i { @miss(points[k], values[k]) == worst }
+    }
 
     miss = @miss(point, values[i])
     if miss > worst { worst = miss }

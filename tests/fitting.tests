@@ -56,6 +56,22 @@ test "a missed tolerance fails, unless a best effort was asked for" {
   panic("the fit should have failed")
 }
 
+// A constant through either of these misses the other by 3e308, which is too much for a float.
+const extremes: List<F64> = [1.5e308, -1.5e308]
+
+test "an infinite error is a missed tolerance" {
+  options = Options { max_support: 1 }
+  expect aaa.fit_real([0.0, 1.0], extremes, 1.0, options) fails ToleranceMissed { .. }
+  fit = aaa.fit_real([0.0, 1.0], extremes, 1.0, Options { ..options, best_effort: true })
+  expect fit.error == F64.infinity() and not fit.meets_tolerance()
+}
+
+test "an infinite error doesn't meet a tolerance that has overflowed too" {
+  options = Options { max_support: 1, best_effort: each(false, true) }
+  expect aaa.fit_real([0.0, 1.0], extremes, 1.5, options) fails OutOfRange {}
+  expect aaa.fit_real([0.0, 1.0], [1e10, -1e10], 1e300, options).error == 2e10
+}
+
 test "bad input is refused" {
   expect aaa.fit_real(
     [1.0],
