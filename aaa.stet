@@ -13,7 +13,7 @@ import ./fitting/greedy
 import ./fitting/loewner
 import ./fitting/poles { poles_of, zeros_of }
 import ./fitting/safety
-import ./fitting/samples { are_real, distinct_samples, largest_magnitude }
+import ./fitting/samples { are_real, distinct_samples }
 import ./fitting/scale { Scale }
 import ./numeric/complex
 import ./numeric/roots
@@ -113,6 +113,14 @@ pub fn fit(
       and any i in 0..points.size { miss(result.at(points[i]), values[i]) == result.error }
   }
 
+  // The allowed error is the tolerance times the magnitude of the largest value.
+  claim if succeeds {
+    any largest in values {
+      result.allowed_error == tolerance * magnitude(largest)
+        and every value in values { magnitude(value) <= magnitude(largest) }
+    }
+  }
+
   // Only a best effort misses the tolerance, and an infinite error never passes for meeting it.
   claim if succeeds and not options.best_effort { result.error <= result.allowed_error }
   claim if succeeds {
@@ -131,7 +139,7 @@ pub fn fit(
 
   check_settings(tolerance, options)
   distinct = distinct_samples(points, values)
-  largest = largest_magnitude(distinct)
+  largest = values.map(value => value.abs()).max() else panic("there is a value")
   if not largest.is_finite() { fail OutOfRange {} }
 
   scale = Scale.of(distinct)
@@ -160,8 +168,10 @@ pub fn fit_real(points: [F64], values: [F64], tolerance: F64, options: Options =
   fit(points.map(re => Complex { re }), values.map(re => Complex { re }), tolerance, options)
 }
 
-// The distance between two values, which is infinite if it isn't a number. It's spelled out, so
-// that it shares no slip with the code's own arithmetic.
+// These two are spelled out, so that the claims share no slip with the code's own arithmetic.
+spec fn magnitude(z: Complex) -> F64 { z.re.hypot(z.im) }
+
+// The distance between two values, which is infinite if it isn't a number.
 spec fn miss(fitted: Complex, value: Complex) -> F64 {
   distance = (fitted.re - value.re).hypot(fitted.im - value.im)
   if distance >= 0.0 { distance } else { F64.infinity() }

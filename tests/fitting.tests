@@ -59,6 +59,10 @@ test "a missed tolerance fails, unless a best effort was asked for" {
 // A constant through either of these misses the other by 3e308, which is too much for a float.
 const extremes: List<F64> = [1.5e308, -1.5e308]
 
+test "a value whose magnitude overflows has no tolerance to go by" {
+  expect aaa.fit([real(0.0)], [complex(1.5e308, 1.5e308)], 0.1) fails OutOfRange {}
+}
+
 test "an infinite error is a missed tolerance" {
   options = Options { max_support: 1 }
   expect aaa.fit_real([0.0, 1.0], extremes, 1.0, options) fails ToleranceMissed { .. }

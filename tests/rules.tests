@@ -36,6 +36,7 @@ fn checked_fit(points: [Complex], values: [Complex], settings: Settings) -> Fit 
 
   expect misses.max() == fit.error
   allowed = settings.tolerance() * (values.map(value => value.abs()).max() else panic("no values"))
+  expect fit.allowed_error == allowed and fit.meets_tolerance() == (fit.error <= allowed)
   strict = Options { ..settings.options(), best_effort: false }
   if fit.error <= allowed {
     expect aaa.fit(points, values, settings.tolerance(), strict).error == fit.error
