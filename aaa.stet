@@ -131,6 +131,11 @@ pub fn fit(
     missed.error > missed.allowed_error and not options.best_effort
   }
 
+  // No pole or zero is listed at infinity.
+  claim if succeeds {
+    result.poles.all(pole => pole.location.is_finite()) and result.zeros.all(z => z.is_finite())
+  }
+
   claim if succeeds and options.safe is some(safe) {
     every pole in result.poles {
       if pole.location.im == 0.0 and safe.low <= pole.location.re <= safe.high { pole.is_flagged }
@@ -155,8 +160,8 @@ pub fn fit(
     fail ToleranceMissed { error, allowed_error }
   }
 
-  zeros = zeros_of(scaled_form).map(zero => scale.restore_point(zero))
-  var found = poles_of(scaled_form).map(pole => scale.restore_pole(pole))
+  zeros = scale.restore_zeros(zeros_of(scaled_form))
+  var found = scale.restore_poles(poles_of(scaled_form))
   if options.safe is some(safe) { found = safety.flagged(found, safe, distinct) }
   is_real = are_real(distinct)
   Fit { form, poles: found, zeros, error, allowed_error, is_real }

@@ -26,9 +26,17 @@ pub fn Scale.apply(self, samples: [Sample]) -> List<Sample> {
   })
 }
 
-pub fn Scale.restore_point(self, point: Complex) -> Complex { point.ldexp(@point_exponent) }
+// A root that's too far away for a float in the caller's units is as good as at infinity, so these
+// two leave it out.
+pub fn Scale.restore_zeros(self, zeros: [Complex]) -> List<Complex> {
+  zeros.map(zero => zero.ldexp(@point_exponent)).filter(zero => zero.is_finite())
+}
 
-pub fn Scale.restore_pole(self, pole: Pole) -> Pole {
+pub fn Scale.restore_poles(self, poles: [Pole]) -> List<Pole> {
+  poles.map(pole => @restore_pole(pole)).filter(pole => pole.location.is_finite())
+}
+
+fn Scale.restore_pole(self, pole: Pole) -> Pole {
   residue = pole.residue.ldexp(@point_exponent + @value_exponent)
-  Pole { ..pole, location: @restore_point(pole.location), residue }
+  Pole { ..pole, location: pole.location.ldexp(@point_exponent), residue }
 }

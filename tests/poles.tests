@@ -63,6 +63,15 @@ test "poles and residues scale with the units" {
   expect (fit.zeros[0] / across).distance_to(real(0.5)) < 1e-13
 }
 
+test "a pole or a zero that's too far away for a float isn't listed" {
+  xs = grid(0.0, 1.0, 20)
+  points = xs.map(x => x * 1e305)
+  far_pole = aaa.fit_real(points, xs.map(x => (x - 2.0) / (x - 1e4)), 1e-13)
+  expect far_pole.poles.is_empty() and far_pole.zeros.size == 1
+  far_zero = aaa.fit_real(points, xs.map(x => (x - 1e4) / (x - 2.0)), 1e-13)
+  expect far_zero.poles.size == 1 and far_zero.zeros.is_empty()
+}
+
 type Degree = Int where 1 <= it <= 6
 
 test "a sum of complex poles is taken apart again" (seed: u16, degree: Degree) {
