@@ -114,12 +114,7 @@ pub fn fit(
   }
 
   // The allowed error is the tolerance times the magnitude of the largest value.
-  claim if succeeds {
-    any largest in values {
-      result.allowed_error == tolerance * magnitude(largest)
-        and every value in values { magnitude(value) <= magnitude(largest) }
-    }
-  }
+  claim if succeeds { is_share_of_largest(result.allowed_error, tolerance, values) }
 
   // Only a best effort misses the tolerance, and an infinite error never passes for meeting it.
   claim if succeeds and not options.best_effort { result.error <= result.allowed_error }
@@ -136,22 +131,28 @@ pub fn fit(
     result.poles.all(pole => pole.location.is_finite()) and result.zeros.all(z => z.is_finite())
   }
 
+  // Every pole on the safe interval is flagged.
   claim if succeeds and options.safe is some(safe) {
     every pole in result.poles {
       if pole.location.im == 0.0 and safe.low <= pole.location.re <= safe.high { pole.is_flagged }
     }
   }
 
+  // So is one that's right next to it, and no other.
+  claim if succeeds {
+    every pole in result.poles {
+      pole.is_flagged == (options.safe is some(safe) and safe.is_next_to(pole.location, points))
+    }
+  }
+
   check_settings(tolerance, options)
   distinct = distinct_samples(points, values)
-  largest = values.map(value => value.abs()).max() else panic("there is a value")
-  if not largest.is_finite() { fail OutOfRange {} }
+  allowed_error = allowed_by(tolerance, values)
 
   scale = Scale.of(distinct)
   scaled_form = search(scale.apply(distinct), tolerance, options)
   form = scaled_form.through(distinct)
 
-  allowed_error = tolerance * largest
   error = form.error(points, values)
 
   // If both have overflowed, there's no telling which is larger.
@@ -162,7 +163,7 @@ pub fn fit(
 
   zeros = scale.restore_zeros(zeros_of(scaled_form))
   var found = scale.restore_poles(poles_of(scaled_form))
-  if options.safe is some(safe) { found = safety.flagged(found, safe, distinct) }
+  if options.safe is some(safe) { found = safety.flagged(found, safe, points) }
   is_real = are_real(distinct)
   Fit { form, poles: found, zeros, error, allowed_error, is_real }
 }
@@ -182,6 +183,13 @@ spec fn miss(fitted: Complex, value: Complex) -> F64 {
   if distance >= 0.0 { distance } else { F64.infinity() }
 }
 
+spec fn is_share_of_largest(amount: F64, share: F64, values: [Complex]) -> Bool {
+  any largest in values {
+    amount == share * magnitude(largest)
+      and every value in values { magnitude(value) <= magnitude(largest) }
+  }
+}
+
 spec fn makes_sense(tolerance: F64, options: Options) -> Bool {
   0.0 <= tolerance < F64.infinity()
     and options.max_support >= 1
@@ -192,6 +200,16 @@ fn check_settings(tolerance: F64, options: Options) fails BadSetting {
   if not (tolerance.is_finite() and tolerance >= 0.0) { fail :tolerance }
   if options.max_support < 1 { fail :max_support }
   if options.safe is some(safe) and not safe.low <= safe.high { fail :safe }
+}
+
+fn allowed_by(tolerance: F64, values: [Complex]) -> F64 fails OutOfRange {
+  claim if succeeds and tolerance.is_finite() {
+    is_share_of_largest(result, tolerance, values) and not result.is_nan()
+  }
+
+  largest = values.map(value => value.abs()).max() else panic("there is a value")
+  if not largest.is_finite() { fail OutOfRange {} }
+  tolerance * largest
 }
 
 fn search(scaled: [Sample], tolerance: F64, options: Options) -> Barycentric {
@@ -213,7 +231,14 @@ pub fn Fit.at_real(self, x: F64) -> F64 {
 }
 
 // The poles in the interval that was declared safe.
-pub fn Fit.flagged_poles(self) -> List<Pole> { @poles.filter(pole => pole.is_flagged) }
+pub fn Fit.flagged_poles(self) -> List<Pole> {
+  claim result.size == @poles.count(pole => pole.is_flagged)
+  claim every pole in result {
+    pole.is_flagged and any other in @poles { identical(pole, other) }
+  }
+
+  @poles.filter(pole => pole.is_flagged)
+}
 
 // This is false only for a best effort.
 pub fn Fit.meets_tolerance(self) -> Bool { @error <= @allowed_error }

@@ -17,6 +17,10 @@ pub data Pole {
 pub fn Pole.strength(self) -> F64 { @residue.abs() }
 
 pub fn poles_of(form: Barycentric) -> List<Pole> fails NoConvergence {
+  claim if succeeds {
+    every pole in result { not pole.is_flagged }
+  }
+
   below = denominator(form)
   locations = roots(below)
   found = residues(numerator(form), below, locations)

@@ -2,32 +2,72 @@
 
 import ../numeric/complex { Complex }
 import ./poles { Pole }
-import ./samples { Sample }
 
 // A stretch of the real line, including both ends. An end can be infinite.
 pub data Interval { low: F64, high: F64 }
+
+// Whether z is on the interval, within rounding of it, or 100 times closer to it than to any point.
+pub spec fn Interval.is_next_to(self, z: Complex, points: [Complex]) -> Bool {
+  gap = distance(z, Complex { re: min(max(z.re, @low), @high) })
+  (z.im == 0.0 and @low <= z.re <= @high)
+    or gap <= 16.0 * F64.epsilon() * z.re.abs()
+    or ((100.0 * gap).is_finite() and every point in points { 100.0 * gap <= distance(z, point) })
+}
+
+spec fn distance(a: Complex, b: Complex) -> F64 { (a.re - b.re).hypot(a.im - b.im) }
+
+// There are no false alarms. Rounding aside, a pole that's nearer to some sample than to any
+// place in the interval doesn't count.
+pub proof fn far_poles_do_not_count(safe: Interval, z: Complex, points: [Complex], i: Size) {
+  require safe.low <= safe.high, z.is_finite(), i < points.size
+  require not (z.im == 0.0 and safe.low <= z.re <= safe.high)
+  require every re: F64 {
+    if safe.low <= re <= safe.high {
+      distance(z, Complex { re }) > max(distance(z, points[i]), 1e-14 * z.re.abs())
+    }
+  }
+
+  claim not safe.is_next_to(z, points)
+
+  re = min(max(z.re, safe.low), safe.high)
+  gap = distance(z, Complex { re })
+  prove safe.low <= re <= safe.high
+  prove gap > distance(z, points[i]) and gap > 1e-14 * z.re.abs()
+  prove gap > 16.0 * F64.epsilon() * z.re.abs()
+  prove 100.0 * gap >= gap
+}
 
 // Rounding or noise can push a real pole a little off the line or past an end, and splits a double
 // one into a pair on either side. So a pole also counts if it's this many times closer to the
 // interval than to any sample, since the function then spikes far above what the samples show.
 const closeness = 100.0
 
-pub fn flagged(poles: [Pole], safe: Interval, samples: [Sample]) -> List<Pole> {
+pub fn flagged(poles: [Pole], safe: Interval, points: [Complex]) -> List<Pole> {
+  // Only the flags change.
   claim result.size == poles.size
+  claim every k, pole in result {
+    identical(pole, Pole { ..poles[k], is_flagged: pole.is_flagged })
+  }
+
   claim every pole in result {
     if pole.location.im == 0.0 and safe.low <= pole.location.re <= safe.high { pole.is_flagged }
   }
 
+  claim every pole in result { pole.is_flagged == safe.is_next_to(pole.location, points) }
+
   poles.map(pole => {
-    is_flagged = safe.has(pole.location) or safe.nearly_has(pole.location, samples)
+    is_flagged = safe.has(pole.location) or safe.nearly_has(pole.location, points)
     Pole { ..pole, is_flagged }
   })
 }
 
 fn Interval.has(self, z: Complex) -> Bool { z.im == 0.0 and @low <= z.re <= @high }
 
-fn Interval.nearly_has(self, z: Complex, samples: [Sample]) -> Bool {
-  distance = z.distance_to(Complex { re: min(max(z.re, @low), @high) })
-  is_rounding = distance <= 16.0 * F64.epsilon() * z.abs()
-  is_rounding or samples.all(sample => closeness * distance <= z.distance_to(sample.point))
+fn Interval.nearly_has(self, z: Complex, points: [Complex]) -> Bool {
+  gap = z.distance_to(Complex { re: min(max(z.re, @low), @high) })
+  if gap <= 16.0 * F64.epsilon() * z.re.abs() { return true }
+
+  // Two distances that have both overflowed would compare as equal.
+  reach = closeness * gap
+  reach.is_finite() and points.all(point => reach <= z.distance_to(point))
 }

@@ -33,6 +33,11 @@ pub fn Scale.restore_zeros(self, zeros: [Complex]) -> List<Complex> {
 }
 
 pub fn Scale.restore_poles(self, poles: [Pole]) -> List<Pole> {
+  claim every pole in result { pole.location.is_finite() }
+  claim if poles.all(pole => not pole.is_flagged) {
+    every pole in result { not pole.is_flagged }
+  }
+
   poles.map(pole => @restore_pole(pole)).filter(pole => pole.location.is_finite())
 }
 

@@ -39,6 +39,21 @@ test "a resonance that the samples show isn't flagged" {
   expect flags(x => 1.0 / (x * x + 1e-4), safe(-1.0, 1.0)) == 0
 }
 
+// The nearest sample is 0.01 from each of these poles.
+test "a pole off the line is flagged if it's 100 times closer to the interval than to a sample" {
+  zs = grid(-1.0, 1.0, 101).map(real)
+  (height, is_flagged) = each((0.9e-4, true), (-0.9e-4, true), (1.1e-4, false), (-1.1e-4, false))
+  fit = aaa.fit(zs, zs.map(z => 1.0 / (z - complex(0.31, height))), 1e-13, safe(-1.0, 1.0))
+  expect fit.poles.map(pole => pole.is_flagged) == [is_flagged]
+}
+
+test "a pole isn't flagged for being so far away that its distance overflows" {
+  xs = grid(0.0, 1.0, 20)
+  values = xs.map(x => 1.0 / complex(x - 15.0, 15.0))
+  fit = aaa.fit(xs.map(x => real(x * 1e307)), values, 1e-13, safe(0.0, 1.0))
+  expect fit.poles.map(pole => pole.is_flagged) == [false]
+}
+
 test "a real pole in complex samples is flagged, though noise moves it off the line" {
   var rng = random.new(each(0..5))
   zs = grid(-1.0, 1.0, 100).map(real)
