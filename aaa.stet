@@ -126,6 +126,10 @@ pub fn fit(
     missed.error > missed.allowed_error and not options.best_effort
   }
 
+  claim if succeeds {
+    result.is_real == (points.all(z => z.im == 0.0) and values.all(z => z.im == 0.0))
+  }
+
   // No pole or zero is listed at infinity.
   claim if succeeds {
     result.poles.all(pole => pole.location.is_finite()) and result.zeros.all(z => z.is_finite())
@@ -171,6 +175,20 @@ pub fn fit(
 // The same as `fit`, for real points and values.
 pub fn fit_real(points: [F64], values: [F64], tolerance: F64, options: Options = Options {}) -> Fit
     fails BadSamples | BadSetting | ToleranceMissed | OutOfRange | NoConvergence {
+  // It answers just when `fit` does, and with the same fit, so all that's claimed of that holds.
+  spec zs = points.map(re => Complex { re, im: 0.0 })
+  spec ws = values.map(re => Complex { re, im: 0.0 })
+  claim succeeds == (fit(zs, ws, tolerance, options) succeeds)
+  claim if succeeds { identical(result, fit(zs, ws, tolerance, options)) }
+
+  // `at_real` may be called on the result, and gives back each support value bit for bit.
+  claim if succeeds { result.is_real }
+  claim if succeeds {
+    every sample in result.support() {
+      identical(result.at_real(points[sample.index]), values[sample.index])
+    }
+  }
+
   fit(points.map(re => Complex { re }), values.map(re => Complex { re }), tolerance, options)
 }
 
@@ -226,6 +244,8 @@ pub fn Fit.at(self, z: Complex) -> Complex { @form.at(z) }
 // Evaluates a fit of real samples on the real line.
 pub fn Fit.at_real(self, x: F64) -> F64 {
   require @is_real
+
+  claim identical(result, @at(Complex { re: x, im: 0.0 }).re)
 
   @at(Complex { re: x }).re
 }

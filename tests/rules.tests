@@ -70,6 +70,19 @@ fn expect_no_lost_real_pole(fit: Fit) {
   }
 }
 
+// `at_real` drops no imaginary part, so the error is its worst miss too.
+fn expect_same_as_real_fit(fit: Fit, xs: [F64], ys: [F64], settings: Settings) {
+  real_fit = aaa.fit_real(xs, ys, settings.tolerance(), settings.options())
+  expect real_fit.weights() == fit.weights() and real_fit.support() == fit.support()
+  expect fit.weights().all(weight => weight.im == 0.0)
+  misses = List.filled_by(xs.size, i => {
+    miss = (real_fit.at_real(xs[i]) - ys[i]).abs()
+    if miss.is_nan() { F64.infinity() } else { miss }
+  })
+
+  expect misses.max() == real_fit.error
+}
+
 // Small whole numbers make ties, zeros and flat stretches common.
 test "the rules hold for real samples" (first: i8, rest: Map<u8, i8>, settings: Settings) {
   points = [real(-1.0)].list() + rest.map((x, _) => real(F64(x)))
@@ -77,6 +90,7 @@ test "the rules hold for real samples" (first: i8, rest: Map<u8, i8>, settings: 
   fit = checked_fit(points, values, settings)
   expect fit.is_real and fit.weights().all(weight => weight.im == 0.0)
   expect_no_lost_real_pole(fit)
+  expect_same_as_real_fit(fit, points.map(z => z.re), values.map(z => z.re), settings)
 }
 
 test "the rules hold for complex samples" (samples: Map<(i8, i8), (i8, i8)>, settings: Settings) {
@@ -91,7 +105,9 @@ test "the rules hold for complex samples" (samples: Map<(i8, i8), (i8, i8)>, set
 test "the rules hold for noisy samples" (seed: u16, noise: Digits, settings: Settings) {
   xs = grid(-2.0, 2.0, 50)
   ys = noisy(xs.map(x => x.tan()), F64(0.1).powi(noise), seed)
-  expect_no_lost_real_pole(checked_fit(xs.map(real), ys.map(real), settings))
+  fit = checked_fit(xs.map(real), ys.map(real), settings)
+  expect_no_lost_real_pole(fit)
+  expect_same_as_real_fit(fit, xs, ys, settings)
 }
 
 test "any floats are fitted or refused" (samples: List<(F64, F64)>, settings: Settings) {
