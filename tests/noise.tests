@@ -2,6 +2,7 @@
 
 import aaa { Complex, Fit, Options }
 import random
+import ./factors { expect_own_roots }
 import ./helpers { complex, grid, noisy, real, unit_circle }
 import ./sweeps { Mode, has_pole_near, is_clean, log_sweep, response, rounded }
 
@@ -44,7 +45,9 @@ fn Measurement.fit(self, modes: [Mode], deviations: F64, options: Options = Opti
   })
 
   largest = values.map(value => value.abs()).max() else panic("there are values")
-  aaa.fit(points, values, deviations * @deviation() / largest, options)
+  fit = aaa.fit(points, values, deviations * @deviation() / largest, options)
+  expect_own_roots(fit, points)
+  fit
 }
 
 // A short search keeps these tests quick, and still has room for many false poles.
@@ -99,6 +102,7 @@ test "a real bump in loud noise keeps just its two poles" (seed: u16, count: Bum
   ] {
     expect fit.poles.size <= 2 + spikes and fit.error <= 0.07
     expect has_pole_near(fit, pole, 0.02) and has_pole_near(fit, pole.conj(), 0.02)
+    expect_own_roots(fit, xs.map(real))
   }
 }
 
@@ -115,6 +119,7 @@ test "noisy samples that aren't on a line are cleaned too" (seed: u16, is_scatte
 
   fit = aaa.fit(points, values, 0.0, best_effort)
   expect fit.poles.size == 3 and poles.all(pole => has_pole_near(fit, pole, 0.01))
+  expect_own_roots(fit, points)
 }
 
 // Generated inputs found this. A mirror image's pole was left half way, on the wrong side.
