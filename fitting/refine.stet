@@ -170,10 +170,13 @@ fn removals(poles: [Complex], is_real: Bool) -> List<List<Complex>> {
 // pairs ahead, since one missing resonance makes the noise seem louder, and that can hide another.
 pub fn Refiner.richer(self, curve: Curve) -> Curve? fails NoConvergence {
   var trial = copy curve
-  for _ in 0..2 {
+  for pairs in 1..=2 {
     if trial.size() >= @most_support { break }
     trial = @settled(try trial.grown(@samples)).curve
-    if trial.squares < curve.squares and @is_needed(trial, curve) {
+
+    // Each pair has a chance of its own to gain by luck.
+    gain = curve.squares - trial.squares
+    if gain > F64(pairs) * @luck(trial) and @is_needed(trial, curve) {
       next = @pruned(trial)
       return if next.size() <= @most_support and @is_needed(next, curve) { next } else { none }
     }

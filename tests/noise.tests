@@ -86,8 +86,7 @@ test "a weak resonance above the noise is kept, and so is a narrow one" (drawn: 
 
 type BumpSamples = Int where 80 <= it <= 400
 
-test "a real bump in loud noise keeps just its two poles" (seed: u16, count: BumpSamples) {
-  set_time_limit(120s)
+fn expect_clean_bump(seed: Int, count: BumpSamples) {
   var rng = random.new(seed)
   pole = complex(rng.float() - 0.5, 0.1 + 0.2 * rng.float())
   xs = grid(-1.0, 1.0, count)
@@ -104,6 +103,18 @@ test "a real bump in loud noise keeps just its two poles" (seed: u16, count: Bum
     expect has_pole_near(fit, pole, 0.02) and has_pole_near(fit, pole.conj(), 0.02)
     expect_own_roots(fit, xs.map(real))
   }
+}
+
+test "a real bump in loud noise keeps just its two poles" (seed: u16, count: BumpSamples) {
+  set_time_limit(120s)
+  expect_clean_bump(seed, count)
+}
+
+// Generated inputs found these. Two pairs of poles together gained more than one could by luck.
+test "looking two pairs ahead doesn't let noise in" {
+  set_time_limit(120s)
+  (seed, count) = each((19, 111), (199, 99), (283, 117))
+  expect_clean_bump(seed, count)
 }
 
 test "noisy samples that aren't on a line are cleaned too" (seed: u16, is_scattered: Bool) {
