@@ -117,6 +117,9 @@ test "looking two pairs ahead doesn't let noise in" {
   expect_clean_bump(seed, count)
 }
 
+// A longer search found this. The two cheapest removals were both of the true pair.
+test "a spare pole can't hide behind a true pair" { expect_clean_bump(107, 117) }
+
 test "noisy samples that aren't on a line are cleaned too" (seed: u16, is_scattered: Bool) {
   set_time_limit(120s)
   var rng = random.new(seed)
