@@ -92,3 +92,17 @@ test "bad input is refused" {
     0.1,
   ) fails OutOfRange {}
 }
+
+fn refusal(points: [F64], values: [F64], tolerance: F64, options: Options = Options {}) -> Text {
+  _ = aaa.fit_real(points, values, tolerance, options) catch e { return "{e}" }
+  panic("the fit should have failed")
+}
+
+test "a refusal says what's wrong, and where" {
+  expect refusal([1.0, 2.0], [1.0], 0.1) == "there are 2 points but 1 values"
+  expect refusal([1.0, 2.0], [1.0, F64.nan()], 0.1) == "sample 1 has an infinity or a NaN"
+  expect refusal([1.0, 2.0, 1.0], [1.0, 2.0, 3.0], 0.1).starts_with("samples 0 and 2 give")
+  expect refusal([1.0], [1.0], -0.1).starts_with("the tolerance has to be")
+  expect refusal([0.0, 1.0], [0.0, 4.0], 0.25, Options { max_support: 1 })
+    .starts_with("the fit's error is 4, and the tolerance allows 1:")
+}

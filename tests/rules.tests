@@ -44,6 +44,9 @@ fn checked_fit(points: [Complex], values: [Complex], settings: Settings) -> Fit 
     expect aaa.fit(points, values, settings.tolerance(), strict) fails ToleranceMissed { .. }
   }
 
+  expect_in_order(fit.poles.map(pole => pole.location), fit.is_real)
+  expect_in_order(fit.zeros, fit.is_real)
+
   safe = settings.safe()
   for pole in fit.poles {
     if pole.location.im == 0.0 and safe.low <= pole.location.re <= safe.high {
@@ -52,6 +55,18 @@ fn checked_fit(points: [Complex], values: [Complex], settings: Settings) -> Fit 
   }
 
   fit
+}
+
+// Roots are sorted, and those of a real fit are real or come in exact conjugate pairs.
+fn expect_in_order(roots: [Complex], is_real: Bool) {
+  for k in 1..roots.size {
+    expect (roots[k - 1].re, roots[k - 1].im) <= (roots[k].re, roots[k].im)
+  }
+
+  if not is_real { return }
+  for root in roots {
+    expect roots.count(z => z == root) == roots.count(z => z == root.conj())
+  }
 }
 
 // Between neighbouring support points, a real denominator has an odd number of roots exactly when
