@@ -85,6 +85,7 @@ pub fn Barycentric.error(self, points: [Complex], values: [Complex]) -> F64 {
 
   var worst = 0.0
   for i, point in points {
+    // No miss so far is larger than the worst, which is one of them.
     invariant worst >= 0.0 and every k in 0..i { @miss(points[k], values[k]) <= worst }
     invariant if i == 0 {
       worst == 0.0

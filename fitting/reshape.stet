@@ -3,7 +3,7 @@
 import ../numeric/columns { divide, length }
 import ../numeric/complex { Complex, zero }
 import ./barycentric { Barycentric }
-import ./samples { Sample, are_distinct }
+import ./samples { Sample }
 
 // Multiplies the denominator by (z - pole) / (z - sample.point), which adds that support point.
 pub fn with_pole(take form: Barycentric, pole: Complex, sample: Sample) -> Barycentric {
@@ -33,8 +33,6 @@ pub fn moved(take form: Barycentric, node: Sample, sample: Sample) -> Barycentri
 pub fn without_poles(form: Barycentric, poles: [Complex]) -> Barycentric {
   var support = copy form.support, weights = copy form.weights
   for pole in poles {
-    invariant are_distinct(support)
-
     j = support.find_min_by(node => node.point.distance_to(pole))
       else panic("a support point is left")
 

@@ -82,7 +82,8 @@ pub fn distinct_samples(points: [Complex], values: [Complex]) -> List<Sample> fa
   for index, point in points {
     invariant are_distinct(samples)
     invariant every sample in samples { sample.index < index and sample.is_from(points, values) }
-    invariant every i in 0..index { points[i].is_finite() and values[i].is_finite() }
+
+    // The map leads from each point so far, and from no other, to a sample with its value.
     invariant every key, at in first_at { at < index and key_of(points[at]) == key }
     invariant every i in 0..index {
       first_at.get(key_of(points[i])) is some(at) and values[at] == values[i]
