@@ -257,6 +257,10 @@ pub fn Fit.flagged_poles(self) -> List<Pole> {
     pole.is_flagged and any other in @poles { identical(pole, other) }
   }
 
+  claim every pole in @poles {
+    not pole.is_flagged or any other in result { identical(pole, other) }
+  }
+
   @poles.filter(pole => pole.is_flagged)
 }
 

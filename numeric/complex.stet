@@ -61,7 +61,11 @@ pub fn Complex.largest_part(self) -> F64 { max(@re.abs(), @im.abs()) }
 
 pub fn Complex.distance_to(self, other: Complex) -> F64 { (self - other).abs() }
 
-pub fn Complex.is_finite(self) -> Bool { @re.is_finite() and @im.is_finite() }
+pub fn Complex.is_finite(self) -> Bool {
+  claim result == (@re.abs() <= F64.max_value() and @im.abs() <= F64.max_value())
+
+  @re.is_finite() and @im.is_finite()
+}
 
 // Returns this number times 2^exponent.
 pub fn Complex.ldexp(self, exponent: Int) -> Complex {
