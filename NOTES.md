@@ -9,7 +9,7 @@ None.
 3. The reported error is the worst miss of the function that I get, over all of my samples.
 4. I'm never handed a fit that misses my tolerance, unless I asked for a best effort.
 5. The poles, residues and zeros are those of the function that I get.
-6. Every pole found inside my safe interval is flagged.
+6. Every pole found inside my safe interval is flagged, and none that's far from it.
 7. Cleanup removes the poles that noise made, and keeps the ones that my data needs.
 
 ## Cleanup
@@ -25,7 +25,8 @@ None.
   the largest value and 1e-4 of the error. Other samples keep the fit that the rules above give.
 - Noisy samples are fitted again by least squares. A pole is then kept if it lowers the squared
   misses by more than luck could, and either moves the fit by over three standard deviations or is
-  what meets the tolerance. Poles are added by the same rule while the tolerance is missed.
+  what meets the tolerance. Poles are added by the same rule while the tolerance is missed, and two
+  pairs that are added together have to gain twice what luck could.
 - If that second fit misses the tolerance, and by more than the first, it's only used where what it
   misses is plainly noise. README.md gives the limits.
 - A sample that only a pole sitting right on it can reach is an outlier. The fit is made again
@@ -33,13 +34,12 @@ None.
 
 ## Other rules
 - A sample that's repeated exactly counts once. -0 and 0 are the same point.
-- A pole off the safe interval is flagged too if it's within rounding of it, or 100 times closer to
-  it than to any sample.
 - For real samples, each pole and zero is exactly real or has an exact conjugate.
 - Poles and zeros at infinity aren't listed, though rounding can leave one that's finite and very
-  far away. The zero function has no zeros listed.
+  far away. Nor are those that are too far away for a float. The zero function has no zeros listed.
 - If too few samples are left to fix the weights, the denominator's degree is lowered, so two samples
   give a line.
 - A tolerance of 0 is allowed, but rounding usually makes it a miss.
+- If the error and the allowed error both overflow, the fit is `OutOfRange`, even as a best effort.
 - Two points that are closer than 1e-280 of the largest one are `OutOfRange`, if either is needed as
   a support point.

@@ -57,13 +57,16 @@ use a small tolerance with `best_effort`, which is slower.
 | `ToleranceMissed` | The cleaned fit misses the tolerance. It holds the error that was reached |
 | `BadSamples` | The lists are empty or differ in size, hold a NaN or an infinity, or give one point two values |
 | `BadSetting` | The tolerance, `max_support` or `safe` makes no sense |
-| `OutOfRange`, `NoConvergence` | Floats can't hold the problem, or a root wasn't found. In tests, that took samples that span over 100 orders of magnitude |
+| `OutOfRange`, `NoConvergence` | Floats can't hold the problem, or a root wasn't found. In tests, that took samples that span over 100 orders of magnitude, or values near the largest float |
 
 The poles and zeros are those of the fit. Near the samples they approximate your function's, but
 far ones, and strings of them along a branch cut, only stand in for its shape. A double pole comes
 out as two close ones with large, opposite residues. A jump or a kink between exactly flat or
 straight stretches needs about twenty samples on each side, or the short side is taken for outliers
 and the tolerance is missed.
+
+A pole that's thousands of times further off than the samples are wide may have only a few right
+digits in its residue. A residue that's too large for a float is infinite.
 
 On one core, bench/main.stet fits 100,000 samples with a dozen poles in 0.2 s. A tolerance below
 the noise runs all 100 steps, which takes 0.2 s for 1,000 samples and 5 s for 100,000.
@@ -76,7 +79,8 @@ stand out from it. The support points are then samples that lie close to that fi
 - Poles far from the samples, such as the mirror images of a sweep's resonances, are only roughly
   placed. There may be fewer of them than there really are, and they may be unstable.
 - One sample that's about five standard deviations off, or more, can't be told from a very narrow
-  resonance. It may keep a pole, which is right next to it.
+  resonance. It may keep a pole, which is right next to it. Smaller misses can do that together by
+  chance, as they did in 15 of 192,600 drawn fits.
 - The noise is taken to be about the same size everywhere. If it grows with the values, as in
   rounding to significant digits, a best effort can keep false poles beside the peaks. Set the
   tolerance by the noise at the largest value instead.
@@ -88,15 +92,45 @@ stand out from it. The support points are then samples that lie close to that fi
 ## What's proved
 
 For every call of `fit` that returns a fit:
-- Each support point is one of your samples, and `at` returns its value bit for bit.
-- No sample is further from the returned function than `error`, and unless that's 0, one is that
-  far. A sample where the function has no value counts as infinitely far.
-- Unless you set `best_effort`, `error` is at most `allowed_error`.
-- Every reported pole that lies on the safe interval is flagged. Finding the poles is only tested.
+- Each support point is one of your samples, no point is used twice, and `at` returns each one's
+  value bit for bit.
+- `error` is the distance from the returned function to the furthest of all your samples. It's
+  infinite only if that distance overflows, or the function has no finite value at a sample.
+- `allowed_error` is the tolerance times the magnitude of your largest value.
+- Unless you set `best_effort`, `error` is finite and at most `allowed_error`. `meets_tolerance()`
+  says whether it is.
+- A listed pole is flagged exactly when you gave a safe interval and the pole is on it, within
+  rounding of it, or 100 times closer to it than to any sample. So, rounding aside, one that's nearer
+  to a sample than to the interval never is. `flagged_poles()` gives just the flagged ones.
+- Every listed pole and zero is at a finite place.
+- `is_real` is true exactly when all of your points and values are real.
 
-That the support points are distinct is checked on every call.
+`fit` fails with `BadSetting` exactly when a setting is bad, and otherwise with `BadSamples` exactly
+when the samples are. It fails with `ToleranceMissed` only without `best_effort`, and the error in
+that failure is over the allowed one.
 
-The rest is only tested: that a fit is found at all, the complex arithmetic, `allowed_error`, the
-accuracy of poles, residues and zeros, what cleanup removes and keeps, flags on poles just off the
-interval, and the wrappers `fit_real` and `at_real`. The tests use known functions, generated
-samples, drawn noisy measurements and a 50-digit reference. Nothing bounds the error between samples.
+`fit_real` returns a fit exactly when `fit` would for the same numbers, and it's the same fit, so all
+of the list above holds for it. That fit `is_real`. `at_real` is the real part of `at`, and returns
+each support value bit for bit.
+
+The proofs stop here:
+- Distances and products are those of 64-bit floats, with magnitudes by the standard `hypot`.
+- They don't say that a fit is found. A search that always gave up would pass them.
+- They don't say that the listed poles are the function's, or that none is missing.
+- They cover calls that return. Indexes and list sizes are checked at run time, as is `at_real`'s
+  need for `is_real`. The search isn't proved to end.
+- Nothing bounds the error between samples.
+
+## What's only tested
+
+- That a fit is found, with at most `max_support` support points.
+- That the poles, residues and zeros are those of the function that `at` evaluates. Fits of drawn
+  noisy samples are rebuilt from their roots, and have to agree with `at` to nine digits.
+- That they're near the true ones, by known functions, drawn noisy measurements and a 50-digit
+  reference.
+- That they're sorted, and that a real fit's are real or in conjugate pairs.
+- What cleanup removes and keeps.
+- That a real fit has no imaginary part on the real line, so that `error` is the worst miss of
+  `at_real` too.
+- That `fit_real` fails for the same reason as `fit`.
+- The complex arithmetic, and that `at` follows the barycentric formula between support points.
