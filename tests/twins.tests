@@ -1,7 +1,9 @@
 // Samples that all but repeat others, as when two sweeps of the same points are merged.
 
-import aaa
-import ./helpers { complex, grid, noisy, runge }
+import aaa { Complex, Options }
+import random
+import ./helpers { complex, grid, noisy, real, runge }
+import ./sweeps { has_pole_near }
 
 test "a grid that's computed in two ways is fitted as well as one" {
   xs = grid(-1.0, 1.0, 101) + grid(-1.0, 1.0, 101).map(x => x * (1.0 + F64.epsilon()))
@@ -13,4 +15,57 @@ test "two noisy sweeps of nearly the same points show their poles" {
   xs = grid(-1.0, 1.0, 200) + grid(-1.0, 1.0, 200).map(x => x + 1e-9)
   fit = aaa.fit_real(xs, noisy(xs.map(runge), 1e-6, 1), 1e-5)
   expect fit.poles.size == 2 and fit.poles[1].location.distance_to(complex(0.0, 0.2)) < 1e-5
+}
+
+type Orders = Int where 1 <= it <= 14
+type Sweeps = Int where 1 <= it <= 6
+type Noise = exact | slight | loud
+
+// Each sweep is shifted from the last by 10^-orders of the spacing.
+data Survey { seed: u16, orders: Orders, sweeps: Sweeps, noise: Noise, is_shuffled: Bool }
+
+fn Survey.shift(self) -> F64 { 0.02 * F64(0.1).powi(@orders) }
+
+fn Survey.poles(self) -> List<Complex> {
+  var rng = random.stream(@seed, 0)
+  List.filled_by(3, k => complex(0.5 * F64(k) - 0.6 + 0.2 * rng.float(), 0.05 + 0.1 * rng.float()))
+}
+
+fn Survey.points(self) -> List<Complex> {
+  List.filled_by(@sweeps, k => grid(-1.0, 1.0, 101).map(x => real(x + F64(k) * @shift()))).join([])
+}
+
+// The function has a peak of this height at each pole.
+fn Survey.expect_found(self, take points: List<Complex>, peaks: [(Complex, F64)]) {
+  var rng = random.stream(@seed, 1), zs = Map.of(points, z => (z.re.bits(), z)).values()
+  if @is_shuffled { rng.shuffle(edit zs) }
+  deviation = match @noise {
+    :exact => 0.0
+    :slight => 1e-7
+    :loud => 1e-4
+  }
+
+  values = zs.map(z => {
+    var sum = complex(rng.normal(), rng.normal()) * deviation
+    for (pole, height) in peaks { sum += height * pole.im / (z - pole) }
+    sum
+  })
+
+  fit = aaa.fit(zs, values, max(15.0 * deviation, 1e-11), Options { max_support: 12 })
+  expect fit.poles.size == peaks.size
+  for (pole, _) in peaks { expect has_pole_near(fit, pole, 0.1 * pole.im) }
+}
+
+test "more sweeps never spoil a fit, however close their points are" (survey: Survey) {
+  set_time_limit(120s)
+  survey.expect_found(survey.points(), survey.poles().map(pole => (pole, 1.0)))
+}
+
+test "close samples that show a narrow peak count, however low it is" (survey: Survey) {
+  set_time_limit(120s)
+  width = max(survey.shift(), 1e-10) / 10.0
+  narrow = complex(0.91, width)
+  zoom = grid(-10.0, 10.0, 20).map(x => real(narrow.re + x * width))
+  peaks = survey.poles().map(pole => (pole, 1.0)) + [(narrow, each(1.0, 0.02))]
+  survey.expect_found(grid(-1.0, 1.0, 101).map(real) + zoom, peaks)
 }
