@@ -34,6 +34,7 @@ None.
 
 ## Other rules
 - A sample that's repeated exactly counts once. -0 and 0 are the same point.
+- Up to 100 samples may all but repeat a point, as when sweeps are merged, without spoiling the fit.
 - For real samples, each pole and zero is exactly real or has an exact conjugate.
 - Poles and zeros at infinity aren't listed, though rounding can leave one that's finite and very
   far away. Nor are those that are too far away for a float. The zero function has no zeros listed.

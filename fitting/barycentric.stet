@@ -116,6 +116,10 @@ pub fn Barycentric.worst_fitted(self, samples: [Sample]) -> Worst? {
   worst
 }
 
+pub fn Barycentric.worst_miss(self, samples: [Sample]) -> F64 {
+  @worst_fitted(samples)?.miss else 0.0
+}
+
 // Drops one support point, and leaves the other weights as they are.
 pub fn Barycentric.without_term(self, j: Size) -> Barycentric {
   var support = copy @support, weights = copy @weights

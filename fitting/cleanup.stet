@@ -78,7 +78,7 @@ fn Start.simplified(self, samples: [Sample]) -> Barycentric {
   while needed < groups.size {
     unwanted = groups[needed..].first_items(batch).flat_map(group => group)
     trial = Loewner(samples, support_without(form, unwanted)).solve()
-    if (trial.worst_fitted(samples)?.miss else 0.0) <= @budget {
+    if trial.worst_miss(samples) <= @budget {
       form = trial
       groups = faint_groups(poles_of(form), samples, @budget)
       batch = groups.size

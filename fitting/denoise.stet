@@ -51,7 +51,7 @@ type Refit { curve: Curve, form: Barycentric, error: F64 }
 
 fn Refit.new(take curve: Curve, samples: [Sample]) -> Refit {
   form = curve.anchored(samples)
-  Refit { error: error_of(form, samples), curve, form }
+  Refit { error: form.worst_miss(samples), curve, form }
 }
 
 fn Refit.search(refiner: Refiner, start: Barycentric, faint: F64) -> Refit fails NoConvergence {
@@ -79,7 +79,7 @@ fn Refit.search(refiner: Refiner, start: Barycentric, faint: F64) -> Refit fails
 fn Refit.is_better_than(self, form: Barycentric, refiner: Refiner, goal: Goal, noise: F64) -> Bool {
   if @error <= goal.allowed { return true }
   samples = refiner.samples
-  error = error_of(form, samples)
+  error = form.worst_miss(samples)
   if @error < error { return true }
 
   // It takes no luck to meet a tolerance that's well above the noise, or with no more poles.
@@ -95,8 +95,4 @@ fn Refit.is_better_than(self, form: Barycentric, refiner: Refiner, goal: Goal, n
     and samples.size >= max(40, 4 * @form.support.size)
     and refiner.noise(@curve) <= 5.0 * goal.loudest_noise
     and refiner.gauge.noise(i => @curve.misses[i]) is not none
-}
-
-fn error_of(form: Barycentric, samples: [Sample]) -> F64 {
-  form.worst_fitted(samples)?.miss else 0.0
 }

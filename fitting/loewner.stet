@@ -8,6 +8,7 @@ import ../numeric/complex { Complex, one, zero }
 import ../numeric/qr { Qr }
 import ./barycentric { Barycentric }
 import ./samples { Sample, are_distinct }
+import ./twins { twins_of }
 
 // The samples span so many orders of magnitude that the matrix doesn't fit in floats.
 pub data OutOfRange {}
@@ -19,9 +20,16 @@ pub OutOfRange is Shown {
 }
 
 // The rows are factored in blocks. A new support point adds a column to every block, but takes a
-// row from only one, so only that one has to be factored again. This is as stable as starting
-// afresh, which removing a row from a factorization is not.
-pub type Loewner { pub readonly support: List<Sample>, blocks: List<Block> }
+// row from only one, so only that one and any with its twins have to be factored again. This is as
+// stable as starting afresh, which removing a row from a factorization is not.
+pub type Loewner {
+  samples: [Sample],
+  pub readonly support: List<Sample>,
+  blocks: List<Block>,
+
+  // The twins of the support points, whose rows are kept out of the blocks.
+  twins: List<Sample>,
+}
   claim are_distinct(@support)
 
 type Block { rows: List<Sample>, qr: Qr }
@@ -30,22 +38,28 @@ type Block { rows: List<Sample>, qr: Qr }
 pub fn Loewner.new(samples: [Sample], support: [Sample] = []) -> Loewner {
   proved require are_distinct(support)
 
+  var twins = support.flat_map(node => twins_of(node, samples))
+  twins.sort_by(twin => twin.index)
+  twins.dedup_by(twin => twin.index)
+
   // This balances factoring one block against combining them all, for about 100 columns.
   block_size = max((100 * samples.size).isqrt(), 1)
-  blocks = samples.chunks(block_size).map(chunk => Block(chunk, support))
-  Loewner { support, blocks }
+  blocks = samples.chunks(block_size).map(chunk => Block(other_than(chunk, twins), support))
+  Loewner { samples, support, blocks, twins }
 }
 
 pub fn Loewner.adopt(edit self, sample: Sample) fails OutOfRange {
   proved require not sample.is_among(@support)
 
   check_room(sample, @support)
-  for block in @blocks { check_room(sample, block.rows) }
+  check_room(sample, @samples)
 
   @support.push(sample)
+  twins = twins_of(sample, @samples)
+  for twin in twins { @twins.push_unique(twin) }
   for edit block in @blocks {
-    if sample.is_among(block.rows) {
-      block = Block(block.rows, @support)
+    if sample.is_among(block.rows) or twins.any(twin => twin.is_among(block.rows)) {
+      block = Block(other_than(block.rows, twins), @support)
     } else {
       block.push(sample)
     }
@@ -54,20 +68,30 @@ pub fn Loewner.adopt(edit self, sample: Sample) fails OutOfRange {
 
 // Returns the function through the support points that fits the other samples best.
 pub fn Loewner.solve(self) -> Barycentric fails OutOfRange {
+  whole = @solve_with(@twins)
+  if @twins.is_empty() { return whole }
+
+  // A twin's row is divided by so small a distance that the rounding or noise in its value can
+  // outweigh every other row. But close samples may also be all that shows a narrow peak, so the
+  // misses decide whether those rows count.
+  without = @solve_with([])
+  if without.worst_miss(@samples) < whole.worst_miss(@samples) { without } else { whole }
+}
+
+fn Loewner.solve_with(self, twins: [Sample]) -> Barycentric fails OutOfRange {
+  last = Block(twins, @support)
+
   // With too few rows, many functions pass through every sample. Each extra row picks among them by
   // lowering the denominator's degree, so that two samples give a line.
   count = @support.size
-  extra_rows = max(0, count - 1 - @blocks.sum(block => block.rows.size))
+  extra_rows = max(0, count - 1 - @blocks.sum(block => block.rows.size) - last.rows.size)
 
   // The blocks' triangles, one above another, have the whole matrix's singular vectors.
-  var qr = Qr.new(@blocks.size * count + extra_rows)
+  var qr = Qr.new((@blocks.size + 1) * count + extra_rows)
   for j, sample in @support {
     var column = List<Complex>()
-    for block in @blocks {
-      column.extend(block.qr.triangle[j])
-      column.grow_by(count - 1 - j, zero)
-    }
-
+    for block in @blocks { block.extend_column(edit column, j) }
+    last.extend_column(edit column, j)
     qr.push(column + powers(sample.point - @support[0].point, extra_rows))
   }
 
@@ -77,7 +101,7 @@ pub fn Loewner.solve(self) -> Barycentric fails OutOfRange {
 }
 
 fn Block.new(samples: [Sample], support: [Sample]) -> Block {
-  rows = samples.filter(sample => not sample.is_among(support))
+  rows = other_than(samples, support)
   var block = Block { qr: Qr.new(rows.size), rows }
   for sample in support { block.push(sample) }
   block
@@ -85,6 +109,16 @@ fn Block.new(samples: [Sample], support: [Sample]) -> Block {
 
 fn Block.push(edit self, column: Sample) {
   @qr.push(@rows.map(row => (row.value - column.value) / (row.point - column.point)))
+}
+
+// Adds column j of the block's triangle, with the zeros below its diagonal.
+fn Block.extend_column(self, edit column: List<Complex>, j: Size) {
+  column.extend(@qr.triangle[j])
+  column.grow_by(@qr.triangle.size - 1 - j, zero)
+}
+
+fn other_than(samples: [Sample], others: [Sample]) -> List<Sample> {
+  samples.filter(sample => not sample.is_among(others))
 }
 
 // Scaled points that are closer than this leave no room in a float for the digits of a root between
