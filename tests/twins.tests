@@ -61,11 +61,22 @@ test "more sweeps never spoil a fit, however close their points are" (survey: Su
   survey.expect_found(survey.points(), survey.poles().map(pole => (pole, 1.0)))
 }
 
-test "close samples that show a narrow peak count, however low it is" (survey: Survey) {
-  set_time_limit(120s)
-  width = max(survey.shift(), 1e-10) / 10.0
+fn Survey.expect_narrow_peak(self, height: F64) {
+  width = max(@shift(), 1e-10) / 10.0
   narrow = complex(0.91, width)
   zoom = grid(-10.0, 10.0, 20).map(x => real(narrow.re + x * width))
-  peaks = survey.poles().map(pole => (pole, 1.0)) + [(narrow, each(1.0, 0.02))]
-  survey.expect_found(grid(-1.0, 1.0, 101).map(real) + zoom, peaks)
+  peaks = @poles().map(pole => (pole, 1.0)) + [(narrow, height)]
+  @expect_found(grid(-1.0, 1.0, 101).map(real) + zoom, peaks)
+}
+
+test "close samples that show a narrow peak count, however low it is" (survey: Survey) {
+  set_time_limit(120s)
+  survey.expect_narrow_peak(each(1.0, 0.02))
+}
+
+// Generated inputs found this. Three true poles seemed cheaper to remove than the spare one.
+test "a spare pole can't hide behind several true ones" {
+  Survey { seed: 24, orders: 9, sweeps: 1, noise: :slight, is_shuffled: false }.expect_narrow_peak(
+    1.0
+  )
 }
