@@ -134,8 +134,8 @@ fn thinned(samples: [Sample], shape: Barycentric, count: Size) -> List<Sample> f
 }
 
 // Returns a curve with fewer poles that's as good, if there is one. It tries the two cheapest
-// removals, unless the tangent shows that they're hopeless. A true pair can seem the cheapest when
-// there's a spare pole to take its place, so it tries a third if that costs no more than luck.
+// removals, unless the tangent shows that they're hopeless. Any true pole can seem cheap when
+// there's a spare one to take its place, so it also tries all that cost no more than luck.
 fn Refiner.plainer(self, best: Settled) -> Settled? fails NoConvergence {
   hopeless = @decisive_gain(best.curve)
   priced = removals(best.tangent.poles(), are_real(@samples))
@@ -143,8 +143,8 @@ fn Refiner.plainer(self, best: Settled) -> Settled? fails NoConvergence {
     .filter(((cost, _)) => cost <= hopeless)
     .sorted_by(((cost, _)) => cost)
 
-  for rank, (cost, poles) in priced.first_items(3) {
-    if rank == 2 and cost > @luck(best.curve) { break }
+  for rank, (cost, poles) in priced {
+    if rank >= 2 and cost > @luck(best.curve) { break }
     trial = @settled(Curve(@samples, best.tangent.without(poles)))
     if not @is_needed(best.curve, trial.curve) { return trial }
   }
