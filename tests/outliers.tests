@@ -1,6 +1,6 @@
 // Samples that a fit can reach only by a pole that sits right on them.
 
-import aaa { Options, ToleranceMissed }
+import aaa { Fit, Options, ToleranceMissed }
 import ./helpers { grid }
 
 const best_effort = Options { best_effort: true }
@@ -17,4 +17,66 @@ test "five samples aren't met by a flat line with poles of no strength" {
   ys = each([0.0, 1.0, 0.0, 0.0, 1.0], [1.0, 0.0, 0.0, 0.0, 1.0])
   fit = aaa.fit_real(grid(0.0, 4.0, 5), ys, 1e-12)
   expect fit.poles.all(pole => pole.strength() > 1e-3)
+}
+
+// Whether it meets the tolerance or not, a fit is the same right next to a sample as on it.
+fn expect_no_jump(fit: Fit, xs: [F64]) {
+  step = 1e-5 * (xs[1] - xs[0])
+  for x in xs {
+    for beside in [x - step, x + step] { expect fit.at_real(beside).is_near(fit.at_real(x), 0.05) }
+  }
+}
+
+type Length = Int where 2 <= it <= 8
+
+test "no fit of a few small whole numbers jumps at a sample" (digits: [u8; 8], length: Length) {
+  set_time_limit(120s)
+  xs = List.filled_by(length, i => F64(i))
+  ys = digits[..length].map(digit => F64(digit % 3))
+  expect_no_jump(aaa.fit_real(xs, ys, 1e-10, best_effort), xs)
+}
+
+type Shape = pulse | growth | ripple
+type Count = Int where 100 <= it <= 250
+type Digits = Int where 8 <= it <= 12
+
+fn Shape.at(self, x: F64) -> F64 {
+  match self {
+    :pulse => (-30.0 * x * x).exp()
+    :growth => (20.0 * (x - 1.0)).exp()
+    :ripple => (8.0 * x).sin()
+  }
+}
+
+test "a spike in exact samples of any shape is left out, unless its pole is felt" (
+  shape: Shape,
+  count: Count,
+  place: u8,
+  digits: Digits,
+) {
+  set_time_limit(120s)
+  xs = grid(-1.0, 1.0, count)
+  var ys = xs.map(x => shape.at(x))
+  (spike, spacing, tolerance) = (Int(place) % count, xs[1] - xs[0], F64(0.1).powi(digits))
+  ys[spike] += 0.3
+  fit = aaa.fit_real(xs, ys, tolerance, best_effort)
+
+  // A pole that the next sample feels can't be told from a narrow resonance, so it may stay.
+  is_felt = fit.poles.any(pole => {
+    (pole.location - xs[spike]).abs() < 1e-3 * spacing
+      and pole.strength() / spacing > 0.1 * tolerance
+  })
+
+  if not is_felt {
+    expect fit.error.is_near(0.3, 1e-3)
+    expect_no_jump(fit, xs)
+  }
+}
+
+test "a narrow resonance that one sample lands on is kept, if the others feel it" {
+  xs = grid(-1.0, 1.0, 101)
+  height = each(1.0, 1e6)
+  ys = xs.map(x => Shape.pulse.at(x) + height * 1e-9 / (x - 1e-9))
+  fit = aaa.fit_real(xs, ys, 1e-11)
+  expect fit.poles.any(pole => pole.location.abs() < 1e-8)
 }
