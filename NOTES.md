@@ -29,8 +29,9 @@ None.
   pairs that are added together have to gain twice what luck could.
 - If that second fit misses the tolerance, and by more than the first, it's only used where what it
   misses is plainly noise. README.md gives the limits.
-- A sample that only a pole sitting right on it can reach is an outlier. The fit is made again
-  without it, and it still counts in the error.
+- A sample that only a pole sitting right on it can reach is an outlier, unless the pole also moves
+  the next sample by more than the tolerance allows the other values. The fit is made again without
+  an outlier, and it still counts in the error.
 
 ## Other rules
 - A sample that's repeated exactly counts once. -0 and 0 are the same point.

@@ -5,7 +5,7 @@ import ../numeric/roots { NoConvergence }
 import ./barycentric { Barycentric }
 import ./denoise
 import ./goal { Goal }
-import ./greedy { Step }
+import ./greedy { Step, is_degenerate }
 import ./loewner { Loewner, OutOfRange }
 import ./poles { Pole, poles_of }
 import ./samples { Sample, are_distinct }
@@ -28,12 +28,16 @@ pub fn clean_fit(samples: [Sample], tolerance: F64, max_support: Int) -> Barycen
     goal = Goal(kept, tolerance)
     steps = greedy.steps(kept, goal, max_support)
     start = Start.among(steps, goal)
-    unwanted = outliers(start.form, kept, goal)
+    var unwanted = outliers(start.form, kept, goal)
     if unwanted.is_empty() {
-      form = unless_overfitted(start.simplified(kept), steps, kept, goal)
+      form = unless_overfitted(start.simplified(kept, goal), steps, kept, goal)
       confirmed = steps.first_items(kept.size / samples_per_support)
       most = min(max_support, kept.size / samples_per_support)
-      return denoise.refitted(form, confirmed, kept, goal, most)
+      cleaned = denoise.refitted(form, confirmed, kept, goal, most)
+
+      // Removing poles can leave another one on a sample.
+      unwanted = outliers(cleaned, kept, goal)
+      if unwanted.is_empty() { return cleaned }
     }
 
     // Fitting again without an outlier costs the tolerance, but its pole only hid how far off it
@@ -57,7 +61,7 @@ fn unless_overfitted(
 
   noise = min(max(goal.allowed, greedy.best(confirmed).error), goal.loudest_noise)
   if not look_like_noise(poles_of(form), samples, noise) { return form }
-  Start.among(earlier, goal).simplified(samples)
+  Start.among(earlier, goal).simplified(samples, goal)
 }
 
 // The first step that's good enough, and how large an error still counts as good enough.
@@ -72,13 +76,13 @@ fn Start.among(steps: [Step], goal: Goal) -> Start {
 
 // Removes what faint poles it can while the error stays within the budget. It tries them all at
 // once, then the fainter half and so on, and passes over one that can't be removed by itself.
-fn Start.simplified(self, samples: [Sample]) -> Barycentric {
+fn Start.simplified(self, samples: [Sample], goal: Goal) -> Barycentric {
   var form = copy @form, needed = 0
   var groups = faint_groups(poles_of(form), samples, @budget), batch = groups.size
   while needed < groups.size {
     unwanted = groups[needed..].first_items(batch).flat_map(group => group)
     trial = Loewner(samples, support_without(form, unwanted)).solve()
-    if trial.worst_miss(samples) <= @budget {
+    if trial.worst_miss(samples) <= @budget and not is_degenerate(trial, samples, goal) {
       form = trial
       groups = faint_groups(poles_of(form), samples, @budget)
       batch = groups.size

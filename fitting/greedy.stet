@@ -21,13 +21,9 @@ pub fn steps(samples: [Sample], goal: Goal, max_support: Int) -> List<Step>
     form = matrix.solve()
     worst = form.worst_fitted(samples)
     step = Step { form, error: worst?.miss else 0.0 }
-    is_saturated = can_match_anything(form, samples)
-
-    // Some samples, such as three on a parabola, have no interpolant of the usual degree, and so
-    // one of them looks like an outlier. More support points mend that.
-    is_degenerate = is_saturated and not outliers(form, samples, goal).is_empty()
-    if not is_degenerate {
+    if not is_degenerate(form, samples, goal) {
       taken.push(step)
+      is_saturated = can_match_anything(form, samples)
 
       // Chasing rounding would end in a polynomial through every sample, which swings between them.
       if step.error <= goal.allowed or (is_saturated and step.error <= goal.rounding) { break }
@@ -37,6 +33,12 @@ pub fn steps(samples: [Sample], goal: Goal, max_support: Int) -> List<Step>
   }
 
   taken
+}
+
+// Some samples, such as three on a parabola, have no interpolant of the usual degree, and so one of
+// them looks like an outlier. More support points mend that.
+pub fn is_degenerate(form: Barycentric, samples: [Sample], goal: Goal) -> Bool fails NoConvergence {
+  can_match_anything(form, samples) and not outliers(form, samples, goal).is_empty()
 }
 
 // With m support points a fit has 2m - 1 free parameters.

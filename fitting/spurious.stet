@@ -8,6 +8,7 @@ import ../numeric/roots { NoConvergence }
 import ./barycentric { Barycentric }
 import ./goal { Goal }
 import ./poles { Pole, poles_of }
+import ./reshape { without_poles }
 import ./samples { Sample }
 
 // A pole is faint if it moves no more than this many samples by more than the noise.
@@ -36,21 +37,45 @@ pub fn look_like_noise(poles: [Pole], samples: [Sample], noise: F64) -> Bool {
 // A pole sits on a sample if it's this much closer to it than to the next.
 const coincidence = 1e-6
 
-// Returns the support points that the fit reaches only by a pole that sits on them, and has a
-// negligible effect on every other sample. Such a fit is right at the point but not next to it.
+// Returns the samples that the fit reaches only by a pole that sits on them, and that the values
+// don't bear out. Such a fit is right at the point but not next to it.
 pub fn outliers(form: Barycentric, samples: [Sample], goal: Goal) -> List<Sample>
     fails NoConvergence {
-  poles_of(form).filter_map(pole => {
-    next = try smallest_distances(pole.location, samples, 2).get(1)
-    if pole.strength() / next > goal.negligible { return none }
-    j = try form.support.find_where(sample => {
-      sample.point.distance_to(pole.location) <= coincidence * next
-    })
+  sitting = poles_of(form).filter_map(pole => SittingPole.of(pole, samples))
+  if sitting.is_empty() { return [] }
 
-    sample = form.support[j]
-    miss = form.without_term(j).miss(sample.point, sample.value)
-    if miss > max(goal.allowed, goal.rounding) { sample } else { none }
+  // A sample that's on a true pole dwarfs the rest, and would make every pole seem weak. So these
+  // poles are judged by the other values, after the top few.
+  suspects = sitting.map(pole => pole.sample)
+  others = samples.filter(sample => not sample.is_among(suspects))
+  sizes = others.map(sample => sample.value.abs()).sorted()
+  high = sizes[max(sizes.size - 4, sizes.size / 2)]
+
+  sitting.filter_map(pole => {
+    if pole.is_shown(high, goal) { return none }
+    miss = without_poles(form, [pole.location]).miss(pole.sample.point, pole.sample.value)
+    if miss > max(goal.allowed, goal.rounding) { pole.sample } else { none }
   })
+}
+
+// A pole, the sample that it sits on, and how far it moves the next one.
+type SittingPole { location: Complex, sample: Sample, effect: F64 }
+
+fn SittingPole.of(pole: Pole, samples: [Sample]) -> SittingPole? {
+  [nearest, next] = smallest_distances(pole.location, samples, 2) else return none
+  if nearest > coincidence * next { return none }
+  sample = samples.min_by(sample => sample.point.distance_to(pole.location))
+    else panic("there are two samples")
+
+  SittingPole { location: pole.location, sample, effect: pole.strength() / next }
+}
+
+// Whether the values bear the pole out, where the other samples' are about this high. It has to be
+// felt at the next sample, and far more at its own. Values of zero show no pole at all.
+fn SittingPole.is_shown(self, high: F64, goal: Goal) -> Bool {
+  high > 0.0
+    and @effect > goal.negligible * high
+    and 100.0 * min(@effect, high) <= @sample.value.abs() + high
 }
 
 // Returns the distances from z to the nearest samples, in order.

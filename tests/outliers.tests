@@ -36,6 +36,13 @@ test "no fit of a few small whole numbers jumps at a sample" (digits: [u8; 8], l
   expect_no_jump(aaa.fit_real(xs, ys, 1e-10, best_effort), xs)
 }
 
+// Generated inputs found this. The usual interpolant has a strong pole exactly on the fourth
+// sample.
+test "a sample of ordinary size has no pole on it" {
+  xs = grid(0.0, 7.0, 8)
+  expect_no_jump(aaa.fit_real(xs, [2.0, 2.0, 0.0, 1.0, 2.0, 0.0, 0.0, 2.0], 1e-10), xs)
+}
+
 type Shape = pulse | growth | ripple
 type Count = Int where 100 <= it <= 250
 type Digits = Int where 8 <= it <= 12
