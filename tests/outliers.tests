@@ -1,7 +1,9 @@
 // Samples that a fit can reach only by a pole that sits right on them.
 
 import aaa { Fit, Options, ToleranceMissed }
-import ./helpers { grid }
+import math
+import random
+import ./helpers { complex, grid, noisy, real }
 
 const best_effort = Options { best_effort: true }
 
@@ -86,4 +88,36 @@ test "a narrow resonance that one sample lands on is kept, if the others feel it
   ys = xs.map(x => Shape.pulse.at(x) + height * 1e-9 / (x - 1e-9))
   fit = aaa.fit_real(xs, ys, 1e-11)
   expect fit.poles.any(pole => pole.location.abs() < 1e-8)
+}
+
+test "a crowd of glitches is left out, and not given a pole each" {
+  set_time_limit(120s)
+  (shape, deviation, count) = (each(Shape.pulse, Shape.ripple), each(1e-2, 1e-5), each(25, 70))
+  var rng = random.new(count)
+  xs = grid(-1.0, 1.0, 1000)
+  var ys = noisy(xs.map(x => shape.at(x)), deviation, count)
+  for i in rng.sample(List.filled_by(xs.size, i => i), count) {
+    ys[i] += (0.5 + 0.5 * rng.float()).copysign(rng.normal())
+  }
+
+  fit = aaa.fit_real(xs, ys, 10.0 * deviation, Options { ..best_effort, max_support: 60 })
+  expect not fit.meets_tolerance()
+  expect xs.count(x => not fit.at_real(x).is_near(shape.at(x), fit.allowed_error)) < count / 2
+}
+
+test "a dozen narrow lines in noisy samples are all kept" {
+  set_time_limit(120s)
+  var rng = random.new(each(0..4))
+  centers = List.filled_by(12, k => 0.15 * (F64(k) + 0.5 * rng.float()) - 0.9)
+  xs = grid(-1.0, 1.0, 400)
+  exact = xs.map(x => math.sum_of(centers, center => 2e-7 / ((x - center).powi(2) + 1e-6)))
+  fit = aaa.fit_real(xs, noisy(exact, 1e-3, 1), 0.05, Options { max_support: 40 })
+  expect fit.meets_tolerance()
+}
+
+test "samples that all differ from their neighbors aren't all left out" {
+  points = List.filled_by(80, i => complex(F64(i / 2), 0.9 * F64(i % 2)))
+  values = List.filled_by(80, i => real(F64((i / 2 + i) % 2)))
+  fit = aaa.fit(points, values, 1e-6, Options { ..best_effort, max_support: 1 })
+  expect fit.error.is_near(1.0, 1e-14)
 }
