@@ -32,6 +32,8 @@ None.
 - A sample that only a pole sitting right on it can reach is an outlier, unless the pole also moves
   the next sample by more than the tolerance allows the other values. The fit is made again without
   an outlier, and it still counts in the error.
+- A spike is a sample whose miss is further from its neighbors' than the tolerance allows, and 20
+  times further than theirs are from each other. If a fit leaves more than 16 spikes, they're outliers.
 
 ## Other rules
 - A sample that's repeated exactly counts once. -0 and 0 are the same point.

@@ -3,7 +3,8 @@
 
 import ../numeric/roots { NoConvergence }
 import ./barycentric { Barycentric }
-import ./denoise
+import ./denoise { Outcome }
+import ./glitches { glitches }
 import ./goal { Goal }
 import ./greedy { Step, is_degenerate }
 import ./loewner { Loewner, OutOfRange }
@@ -25,25 +26,33 @@ pub fn clean_fit(samples: [Sample], tolerance: F64, max_support: Int) -> Barycen
   loop {
     decreases kept.size
 
-    goal = Goal(kept, tolerance)
-    steps = greedy.steps(kept, goal, max_support)
-    start = Start.among(steps, goal)
-    var unwanted = outliers(start.form, kept, goal)
-    if unwanted.is_empty() {
-      form = unless_overfitted(start.simplified(kept, goal), steps, kept, goal)
-      confirmed = steps.first_items(kept.size / samples_per_support)
-      most = min(max_support, kept.size / samples_per_support)
-      cleaned = denoise.refitted(form, confirmed, kept, goal, most)
-
-      // Removing poles can leave another one on a sample.
-      unwanted = outliers(cleaned, kept, goal)
-      if unwanted.is_empty() { return cleaned }
-    }
-
     // Fitting again without an outlier costs the tolerance, but its pole only hid how far off it
     // is.
-    kept.retain(sample => not sample.is_among(unwanted))
+    match attempt(kept, tolerance, max_support) {
+      :fitted(form) => return form
+      :outliers(unwanted) => kept.retain(sample => not sample.is_among(unwanted))
+    }
   }
+}
+
+fn attempt(samples: [Sample], tolerance: F64, max_support: Int) -> Outcome {
+  goal = Goal(samples, tolerance)
+  steps = greedy.steps(samples, goal, max_support)
+  start = Start.among(steps, goal)
+  first_outliers = outliers(start.form, samples, goal)
+  if not first_outliers.is_empty() { return :outliers(first_outliers) }
+
+  form = unless_overfitted(start.simplified(samples, goal), steps, samples, goal)
+  confirmed = steps.first_items(samples.size / samples_per_support)
+  most = min(max_support, samples.size / samples_per_support)
+  outcome = denoise.refitted(form, confirmed, samples, goal, most)
+  :fitted(cleaned) = outcome else return outcome
+
+  // Removing poles can leave another one on a sample, and glitches can outnumber the poles.
+  misses = samples.map(sample => sample.value - cleaned.at(sample.point))
+  least_glitch = max(goal.allowed, goal.quietest_noise)
+  unwanted = outliers(cleaned, samples, goal) + glitches(misses, samples, least_glitch)
+  if unwanted.is_empty() { outcome } else { :outliers(unwanted) }
 }
 
 // With enough poles, a fit meets any tolerance by following the noise from sample to sample. Such a

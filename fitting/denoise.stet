@@ -8,6 +8,7 @@
 import ../numeric/roots { NoConvergence }
 import ./barycentric { Barycentric }
 import ./curve { Curve }
+import ./glitches { glitches }
 import ./goal { Goal }
 import ./greedy { Step }
 import ./noise { Gauge }
@@ -20,6 +21,9 @@ import ./spurious { faint_groups, look_like_noise }
 // Fewer samples than this can't show whether they're noisy.
 const fewest_samples = 24
 
+// Either a fit, or the samples that have to be left out before there can be one.
+pub type Outcome = fitted(Barycentric) | outliers(List<Sample>)
+
 // Returns a fit with just the poles that stand out from the noise, or the form itself if there's no
 // noise to speak of. The steps are those of the search that have at most `most_support` points.
 pub fn refitted(
@@ -28,22 +32,26 @@ pub fn refitted(
   samples: [Sample],
   goal: Goal,
   most_support: Int,
-) -> Barycentric fails NoConvergence {
-  if samples.size < fewest_samples { return form }
+) -> Outcome fails NoConvergence {
+  if samples.size < fewest_samples { return :fitted(form) }
   best = greedy.best(steps)
   is_met = best.error <= goal.allowed
-  if best.error <= goal.quietest_noise or (is_met and form.support.size == 1) { return form }
+  if best.error <= goal.quietest_noise or (is_met and form.support.size == 1) {
+    return :fitted(form)
+  }
 
   // A form with too many support points has no misses left to show the noise.
   start = if form.support.size <= most_support { form } else { best.form }
   gauge = Gauge(samples, start.support.size)
-  noise = gauge.noise(i => samples[i].value - start.at(samples[i].point)) else return form
-  if noise <= max(goal.quietest_noise, 1e-4 * best.error) { return form }
+  noise = gauge.noise(i => samples[i].value - start.at(samples[i].point)) else return :fitted(form)
+  if noise <= max(goal.quietest_noise, 1e-4 * best.error) { return :fitted(form) }
 
   refiner = Refiner { samples, gauge, allowed: goal.allowed, most_support }
   faint = max(3.0 * noise, if is_met { 0.0 } else { best.error })
   refit = Refit.search(refiner, start, faint)
-  if refit.is_better_than(form, refiner, goal, noise) { refit.form } else { form }
+  unwanted = refit.glitches(refiner)
+  if not unwanted.is_empty() { return :outliers(unwanted) }
+  :fitted(if refit.is_better_than(form, refiner, goal, noise) { refit.form } else { form })
 }
 
 // A curve, the form through samples that stands for it, and that form's error.
@@ -68,10 +76,17 @@ fn Refit.search(refiner: Refiner, start: Barycentric, faint: F64) -> Refit fails
   loop {
     has_lost_one = is_crowded and refit.curve.worst_miss() > 4.5 * refiner.noise(refit.curve)
     if refit.error <= refiner.allowed and not has_lost_one { break }
+
+    // Adding a pole for each glitch would take minutes, and every one of them would be false.
+    if not refit.glitches(refiner).is_empty() { break }
     refit = Refit(refiner.richer(refit.curve) else break, samples)
   }
 
   refit
+}
+
+fn Refit.glitches(self, refiner: Refiner) -> List<Sample> {
+  glitches(@curve.misses, refiner.samples, refiner.allowed)
 }
 
 // A refit that misses the tolerance, and by more than the form does, is only better if all that the
