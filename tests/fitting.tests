@@ -106,3 +106,8 @@ test "a refusal says what's wrong, and where" {
   expect refusal([0.0, 1.0], [0.0, 4.0], 0.25, Options { max_support: 1 })
     .starts_with("the fit's error is 4, and the tolerance allows 1:")
 }
+
+test "a line through points near the largest float is right between them" {
+  fit = aaa.fit_real([-1e308, 1e308], [-1.0, 1.0], 1e-12)
+  expect fit.at_real(9e307).is_near(0.9, 1e-14)
+}
