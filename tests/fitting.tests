@@ -111,3 +111,17 @@ test "a line through points near the largest float is right between them" {
   fit = aaa.fit_real([-1e308, 1e308], [-1.0, 1.0], 1e-12)
   expect fit.at_real(9e307).is_near(0.9, 1e-14)
 }
+
+type Exponent = Int where -1000 <= it <= 1023
+
+// A power of two changes no digits, so the answers have to be the same.
+test "a fit is the same function in any unit of its points" (exponent: Exponent, at: (i8, i8)) {
+  xs = grid(-1.9, 1.9, 20)
+  ys = xs.map(x => 1.0 / (1.0 + x * x) + x)
+  z = complex(F64(at.0), F64(at.1)) / 64.5
+  plain = aaa.fit_real(xs, ys, 1e-12).at(z)
+  for power in [exponent, 1023] {
+    fit = aaa.fit_real(xs.map(x => x.ldexp(power)), ys, 1e-12)
+    expect fit.at(z.ldexp(power)).distance_to(plain) <= 1e-12 * (1.0 + plain.abs_squared())
+  }
+}
