@@ -44,29 +44,28 @@ pub fn Barycentric.at(self, z: Complex) -> Complex {
   }
 
   if @support.first_where(sample => sample.point == z) is some(sample) { return sample.value }
-  @between_support(z)
+  if z.largest_part() <= 1e290 { return between_support(@support, @weights, z) }
+
+  // Only a huge z can be too far from a support point for a float. Halving both changes no ratio.
+  halved = @support.map(sample => Sample { ..sample, point: sample.point * 0.5 })
+  between_support(halved, @weights, z * 0.5)
 }
 
-fn Barycentric.between_support(self, z: Complex) -> Complex {
-  // Only a huge z can be too far from a support point for a float, so then both are halved.
-  shrink = if z.largest_part() > 1e290 { 0.5 } else { 1.0 }
-  shrunk = z * shrink
+fn between_support(support: [Sample], weights: [Complex], z: Complex) -> Complex {
+  require support.size == weights.size
 
   // Distances are measured in units of the smallest, which cancels out of the ratio. Then no term
   // overflows, however close z is to a support point and whatever the scale of the points.
   var nearest = F64.infinity()
-  for sample in @support {
-    nearest = min(nearest, (shrunk - sample.point * shrink).largest_part())
-  }
-
+  for sample in support { nearest = min(nearest, (z - sample.point).largest_part()) }
   per_unit = 1.0 / max(nearest, F64.smallest_normal())
 
   var numerator = zero, denominator = zero
-  for j, sample in @support {
-    offset = (shrunk - sample.point * shrink) * per_unit
+  for j, sample in support {
+    offset = (z - sample.point) * per_unit
     square = offset.abs_squared()
     if square == F64.infinity() { continue }  // This term is under 1e-154 of its weight.
-    term = @weights[j] * offset.conj() * (1.0 / square)
+    term = weights[j] * offset.conj() * (1.0 / square)
     numerator += term * sample.value
     denominator += term
   }
