@@ -68,6 +68,8 @@ pub fn Loewner.adopt(edit self, sample: Sample) fails OutOfRange {
 
 // Returns the function through the support points that fits the other samples best.
 pub fn Loewner.solve(self) -> Barycentric fails OutOfRange {
+  claim if succeeds { identical(result.support, @support) }
+
   whole = @solve_with(@twins)
   if @twins.is_empty() { return whole }
 
@@ -79,6 +81,8 @@ pub fn Loewner.solve(self) -> Barycentric fails OutOfRange {
 }
 
 fn Loewner.solve_with(self, twins: [Sample]) -> Barycentric fails OutOfRange {
+  claim if succeeds { identical(result.support, @support) }
+
   last = Block(twins, @support)
 
   // With too few rows, many functions pass through every sample. Each extra row picks among them by
