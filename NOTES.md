@@ -1,7 +1,17 @@
 # Notes
 
 ## Open questions
-None.
+1. Should a lone spike in noisy samples keep a pole? Today up to 16 do, however tall, and the
+   tolerance is met, since each could be a narrow resonance. Leaving them out would lose those.
+2. Should a pole off the line be flagged more readily? Today it has to be 100 times closer to the safe
+   interval than to any sample, which a noisy double pole can fail. A smaller factor would also flag
+   sharp resonances that fall between samples.
+3. Should a sample that lands on a pole set the tolerance? Today it does, so 101 samples of tan from
+   0 to π meet 1e-13 while they're off by 0.64. The tolerance could go by a typical value instead.
+4. Should a safe interval with no end flag far poles that only stand in for growth? Today it does,
+   even for a cubic. The alternative is to flag none beyond some multiple of the samples' width.
+5. Should a fit that passes through every one of a few noisy samples meet the tolerance? Today 30
+   samples with 2% noise meet 1e-6, with false poles. Refusing would also refuse sparse exact ones.
 
 ## Rules that must always hold
 1. Every support point is one of my samples, and no point is used twice.
@@ -29,11 +39,12 @@ None.
   pairs that are added together have to gain twice what luck could.
 - If that second fit misses the tolerance, and by more than the first, it's only used where what it
   misses is plainly noise. README.md gives the limits.
-- A sample that only a pole sitting right on it can reach is an outlier, unless the pole also moves
-  the next sample by more than the tolerance allows the other values. The fit is made again without
-  an outlier, and it still counts in the error.
+- A sample that only a pole sitting right on it can reach is an outlier, unless the values bear
+  the pole out: it moves the next sample by more than the tolerance allows the other values, and its
+  own sample far more. The fit is made again without an outlier, which still counts in the error.
 - A spike is a sample whose miss is further from its neighbors' than the tolerance allows, and 20
-  times further than theirs are from each other. If a fit leaves more than 16 spikes, they're outliers.
+  times further than theirs are from each other, there or usually. If a fit leaves more than 16
+  spikes, and they're at most half of the samples, they're outliers.
 
 ## Other rules
 - A sample that's repeated exactly counts once. -0 and 0 are the same point.

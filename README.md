@@ -61,9 +61,16 @@ use a small tolerance with `best_effort`, which is slower.
 
 The poles and zeros are those of the fit. Near the samples they approximate your function's, but
 far ones, and strings of them along a branch cut, only stand in for its shape. A double pole comes
-out as two close ones with large, opposite residues. A jump or a kink between exactly flat or
-straight stretches needs about twenty samples on each side, or the short side is taken for outliers
-and the tolerance is missed.
+out as two close ones with large, opposite residues, and a multiple zero as a ring of them. Even a
+polynomial usually gets far poles, which a safe interval with no end can flag. A jump or a kink
+between exactly flat or straight stretches needs about twenty samples on each side, or the short side
+is taken for outliers and the tolerance is missed.
+
+A sample that lands on a pole, as tan's does at π/2, has a huge value. The tolerance is relative to
+that, so the fit can be far off everywhere else. Leave such a sample out.
+
+A bad sample among exact ones is left out of the fit, and still counts in `error`. But among the
+first or last three it often keeps a pole, as it now and then does elsewhere.
 
 A pole that's thousands of times further off than the samples are wide may have only a few right
 digits in its residue. A residue that's too large for a float is infinite.
@@ -81,6 +88,10 @@ stand out from it. The support points are then samples that lie close to that fi
 - One sample that's about five standard deviations off, or more, can't be told from a very narrow
   resonance. It may keep a pole, which is right next to it. Smaller misses can do that together by
   chance, as they did in 15 of 192,600 drawn fits.
+- If a fit leaves more than 16 tall spikes, they're taken for glitches and left out, so the tolerance
+  is missed. A best effort then follows the other samples, though some glitches may keep a pole.
+- Noise can split a double pole on the real line into a pair that's too far off it to be flagged.
+  That began at noise of a millionth of the values beside the pole, and was common at 1e-4.
 - The noise is taken to be about the same size everywhere. If it grows with the values, as in
   rounding to significant digits, a best effort can keep false poles beside the peaks. Set the
   tolerance by the noise at the largest value instead.
@@ -123,13 +134,13 @@ The proofs stop here:
 
 ## What's only tested
 
-- That a fit is found, with at most `max_support` support points.
+- That a fit is found, with at most `max_support` support points, even where points nearly repeat.
 - That the poles, residues and zeros are those of the function that `at` evaluates. Fits of drawn
   noisy samples are rebuilt from their roots, and have to agree with `at` to nine digits.
 - That they're near the true ones, by known functions, drawn noisy measurements and a 50-digit
   reference.
 - That they're sorted, and that a real fit's are real or in conjugate pairs.
-- What cleanup removes and keeps.
+- What cleanup removes and keeps, and which samples it leaves out.
 - That a real fit has no imaginary part on the real line, so that `error` is the worst miss of
   `at_real` too.
 - That `fit_real` fails for the same reason as `fit`.
