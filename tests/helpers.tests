@@ -11,6 +11,9 @@ pub fn grid(low: F64, high: F64, count: Size) -> List<F64> {
   List.filled_by(count, i => low + (high - low) * F64(i) / F64(count - 1))
 }
 
+// Returns the hundredths from -1 to 1. Rounding leaves number 130 just 5.6e-17 above 0.3.
+pub fn plain_grid() -> List<F64> { List.filled_by(201, k => -1.0 + F64(k) / 100.0) }
+
 pub fn unit_circle(count: Size) -> List<Complex> {
   List.filled_by(count, i => Complex.polar(1.0, tau * F64(i) / F64(count)))
 }

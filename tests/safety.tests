@@ -1,6 +1,6 @@
 import aaa { BadSetting, Interval, Options }
 import random
-import ./helpers { complex, grid, real }
+import ./helpers { complex, grid, plain_grid, real }
 
 fn safe(low: F64, high: F64) -> Options { Options { safe: Interval { low, high } } }
 
@@ -33,6 +33,30 @@ test "the interval can reach past the samples, and have no end" {
 test "a double pole is flagged, though rounding splits it" {
   center = F64(each(-7..8)) / 10.0
   expect flags(x => 1.0 / ((x - center) * (x - center)), safe(-1.0, 1.0)) == 2
+}
+
+fn to_three_digits(y: F64) -> F64 {
+  unit = F64(10.0).pow(y.log10().floor() - 2.0)
+  (y / unit).round() * unit
+}
+
+test "a double pole is flagged in samples that have only three digits" {
+  xs = plain_grid()
+  ys = xs.map(x => to_three_digits(1.0 / (x - 0.303).powi(2)))
+  (high, is_flagged) = each((1.0, true), (0.29, false))
+  fit = aaa.fit_real(xs, ys, 0.01, safe(-1.0, high))
+  expect fit.poles.all(pole => pole.location.distance_to(real(0.303)) < 0.001)
+  expect fit.poles.map(pole => pole.is_flagged) == [is_flagged, is_flagged]
+}
+
+// These poles are 12.5 and 8.4 times closer to the interval than to any sample.
+test "a resonance between two samples is flagged if it's sharp enough" {
+  xs = plain_grid()
+  (width, is_flagged) = each((0.0004, true), (0.0006, false))
+  ys = xs.map(x => 1.0 / ((x - 0.305).powi(2) + width * width))
+  fit = aaa.fit_real(xs, ys, 1e-12, safe(-1.0, 1.0))
+  expect fit.poles.map(pole => pole.is_flagged) == [is_flagged, is_flagged]
+  expect fit.poles[1].location.distance_to(complex(0.305, width)) < 1e-9
 }
 
 test "a resonance that the samples show isn't flagged" {
