@@ -6,12 +6,12 @@ import ./poles { Pole }
 // A stretch of the real line, including both ends. An end can be infinite.
 pub data Interval { low: F64, high: F64 }
 
-// Whether z is on the interval, within rounding of it, or 100 times closer to it than to any point.
+// Whether z is on the interval, within rounding of it, or 10 times closer to it than to any point.
 pub spec fn Interval.is_next_to(self, z: Complex, points: [Complex]) -> Bool {
   gap = distance(z, Complex { re: min(max(z.re, @low), @high) })
   (z.im == 0.0 and @low <= z.re <= @high)
     or gap <= 16.0 * F64.epsilon() * z.re.abs()
-    or ((100.0 * gap).is_finite() and every point in points { 100.0 * gap <= distance(z, point) })
+    or ((10.0 * gap).is_finite() and every point in points { 10.0 * gap <= distance(z, point) })
 }
 
 spec fn distance(a: Complex, b: Complex) -> F64 { (a.re - b.re).hypot(a.im - b.im) }
@@ -34,7 +34,7 @@ pub proof fn far_poles_do_not_count(safe: Interval, z: Complex, points: [Complex
   prove safe.low <= re <= safe.high
   prove gap > distance(z, points[i]) and gap > 1e-14 * z.re.abs()
   prove gap > 16.0 * F64.epsilon() * z.re.abs()
-  prove 100.0 * gap >= gap
+  prove 10.0 * gap >= gap
 }
 
 // Rounding or noise can push a real pole a little off the line or past an end, and splits a double

@@ -1,6 +1,6 @@
 import aaa { BadSetting, Interval, Options }
 import random
-import ./helpers { complex, grid, plain_grid, real }
+import ./helpers { complex, grid, noisy, plain_grid, real }
 
 fn safe(low: F64, high: F64) -> Options { Options { safe: Interval { low, high } } }
 
@@ -49,6 +49,15 @@ test "a double pole is flagged in samples that have only three digits" {
   expect fit.poles.map(pole => pole.is_flagged) == [is_flagged, is_flagged]
 }
 
+test "a double pole well between two samples is flagged, whatever its slight noise" (seed: u16) {
+  var rng = random.new(seed)
+  xs = plain_grid()
+  center = xs[20 + rng.below(160)] + 0.003 + 0.004 * rng.float()
+  exact = xs.map(x => 1.0 / (x - center).powi(2))
+  ys = noisy(exact, 1e-5 * (exact.max() else panic("no values")), seed)
+  expect aaa.fit_real(xs, ys, 1e-4, safe(-1.0, 1.0)).flagged_poles().size == 2
+}
+
 // These poles are 12.5 and 8.4 times closer to the interval than to any sample.
 test "a resonance between two samples is flagged if it's sharp enough" {
   xs = plain_grid()
@@ -64,9 +73,9 @@ test "a resonance that the samples show isn't flagged" {
 }
 
 // The nearest sample is 0.01 from each of these poles.
-test "a pole off the line is flagged if it's 100 times closer to the interval than to a sample" {
+test "a pole off the line is flagged if it's 10 times closer to the interval than to a sample" {
   zs = grid(-1.0, 1.0, 101).map(real)
-  (height, is_flagged) = each((0.9e-4, true), (-0.9e-4, true), (1.1e-4, false), (-1.1e-4, false))
+  (height, is_flagged) = each((0.9e-3, true), (-0.9e-3, true), (1.1e-3, false), (-1.1e-3, false))
   fit = aaa.fit(zs, zs.map(z => 1.0 / (z - complex(0.31, height))), 1e-13, safe(-1.0, 1.0))
   expect fit.poles.map(pole => pole.is_flagged) == [is_flagged]
 }
