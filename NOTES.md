@@ -3,14 +3,11 @@
 ## Open questions
 1. Should a lone spike in noisy samples keep a pole? Today up to 16 do, however tall, and the
    tolerance is met, since each could be a narrow resonance. Leaving them out would lose those.
-2. Should a pole off the line be flagged more readily? Today it has to be 100 times closer to the safe
-   interval than to any sample, which a noisy double pole can fail. A smaller factor would also flag
-   sharp resonances that fall between samples.
-3. Should a sample that lands on a pole set the tolerance? Today it does, so 101 samples of tan from
+2. Should a sample that lands on a pole set the tolerance? Today it does, so 101 samples of tan from
    0 to π meet 1e-13 while they're off by 0.64. The tolerance could go by a typical value instead.
-4. Should a safe interval with no end flag far poles that only stand in for growth? Today it does,
+3. Should a safe interval with no end flag far poles that only stand in for growth? Today it does,
    even for a cubic. The alternative is to flag none beyond some multiple of the samples' width.
-5. Should a fit that passes through every one of a few noisy samples meet the tolerance? Today 30
+4. Should a fit that passes through every one of a few noisy samples meet the tolerance? Today 30
    samples with 2% noise meet 1e-6, with false poles. Refusing would also refuse sparse exact ones.
 
 ## Rules that must always hold
@@ -19,7 +16,8 @@
 3. The reported error is the worst miss of the function that I get, over all of my samples.
 4. I'm never handed a fit that misses my tolerance, unless I asked for a best effort.
 5. The poles, residues and zeros are those of the function that I get.
-6. Every pole found inside my safe interval is flagged, and none that's far from it.
+6. Every pole found on my safe interval, or 10 times closer to it than to any sample, is flagged, and
+   none that's far from it.
 7. Cleanup removes the poles that noise made, and keeps the ones that my data needs.
 
 ## Cleanup

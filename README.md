@@ -66,6 +66,9 @@ polynomial usually gets far poles, which a safe interval with no end can flag. A
 between exactly flat or straight stretches needs about twenty samples on each side, or the short side
 is taken for outliers and the tolerance is missed.
 
+A pole off the safe interval is flagged if it's at least 10 times closer to the interval than to any
+sample. So a sharp resonance between two samples is flagged too.
+
 A sample that lands on a pole, as tan's does at π/2, has a huge value. The tolerance is relative to
 that, so the fit can be far off everywhere else. Leave such a sample out.
 
@@ -91,7 +94,10 @@ stand out from it. The support points are then samples that lie close to that fi
 - If a fit leaves more than 16 tall spikes, they're taken for glitches and left out, so the tolerance
   is missed. A best effort then follows the other samples, though some glitches may keep a pole.
 - Noise can split a double pole on the real line into a pair that's too far off it to be flagged.
-  That began at noise of a millionth of the values beside the pole, and was common at 1e-4.
+  The nearer it is to a sample, the less noise that takes. As a share of the largest value, escapes
+  began at noise of 1e-3 for a pole midway between two samples, at 1e-4 for one 0.3 of the way, at
+  1e-5 for 0.1, and at 1e-8 for 0.01. Of poles placed at random, 4% escaped at 1e-6, 20% at 1e-4 and
+  40% at 1e-3.
 - The noise is taken to be about the same size everywhere. If it grows with the values, as in
   rounding to significant digits, a best effort can keep false poles beside the peaks. Set the
   tolerance by the noise at the largest value instead.
@@ -111,7 +117,7 @@ For every call of `fit` that returns a fit:
 - Unless you set `best_effort`, `error` is finite and at most `allowed_error`. `meets_tolerance()`
   says whether it is.
 - A listed pole is flagged exactly when you gave a safe interval and the pole is on it, within
-  rounding of it, or 100 times closer to it than to any sample. So, rounding aside, one that's nearer
+  rounding of it, or 10 times closer to it than to any sample. So, rounding aside, one that's nearer
   to a sample than to the interval never is. `flagged_poles()` gives just the flagged ones.
 - Every listed pole and zero is at a finite place.
 - `is_real` is true exactly when all of your points and values are real.

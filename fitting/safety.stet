@@ -40,7 +40,7 @@ pub proof fn far_poles_do_not_count(safe: Interval, z: Complex, points: [Complex
 // Rounding or noise can push a real pole a little off the line or past an end, and splits a double
 // one into a pair on either side. So a pole also counts if it's this many times closer to the
 // interval than to any sample, since the function then spikes far above what the samples show.
-const closeness = 100.0
+const closeness = 10.0
 
 pub fn flagged(poles: [Pole], safe: Interval, points: [Complex]) -> List<Pole> {
   // Only the flags change.
