@@ -1,8 +1,9 @@
 // Samples that dwarf the rest, because they land on a pole or are overload readings.
 
-import aaa { Fit, Interval, Options, ToleranceMissed }
+import aaa { Complex, Fit, Interval, Options, ToleranceMissed }
 import math { pi }
-import ./helpers { plain_grid, real }
+import random
+import ./helpers { complex, grid, plain_grid, real }
 
 const overload = 9.9e37
 
@@ -57,4 +58,52 @@ test "an overload reading is left out, and counts in the error" {
   fit = aaa.fit_real(xs, ys, 1e-12, Options { ..safe_across(xs), best_effort: true })
   expect fit.error == overload and fit.at_real(0.5).is_near(1.6487212707001282, 1e-10)
   expect_flagged(fit, [])
+}
+
+// The fit follows the samples up to this magnitude about as closely as a fit of those alone does.
+fn expect_unspoiled(fit: Fit, points: [Complex], values: [Complex], limit: F64, tolerance: F64) {
+  others = List.filled_by(points.size, i => i).filter(i => values[i].abs() <= limit)
+  expect 0 < points.size - others.size <= points.size / 10
+  options = Options { best_effort: true }
+  alone = aaa.fit(others.map(i => points[i]), others.map(i => values[i]), tolerance, options)
+  within = max(alone.allowed_error, 10.0 * alone.error)
+  for i in others { expect fit.at(points[i]).distance_to(values[i]) <= within }
+}
+
+// What happens at one of a few places along the samples.
+type Event = nothing | pole_between | pole_on_sample | overload
+type Count = Int where 80 <= it <= 200
+type Digits = Int where 4 <= it <= 12
+data Scan { seed: u16, count: Count, digits: Digits, is_real: Bool, is_noisy: Bool }
+
+test "no huge samples spoil the fit of the others, or hide a pole" (
+  scan: Scan,
+  others: [Event; 3],
+) {
+  set_time_limit(120s)
+  var rng = random.new(scan.seed)
+  events = others.list() + [each(Event.pole_on_sample, Event.overload)]
+  xs = grid(-1.0, 1.0, scan.count)
+  (spacing, tolerance) = (xs[1] - xs[0], F64(0.1).powi(scan.digits))
+  noise = if scan.is_noisy { 0.05 * tolerance } else { 0.0 }
+  var values = xs.map(x => real(x.exp() + noise * rng.normal())), poles = List<F64>()
+  for k, event in events {
+    place = (2 * k + 1) * scan.count / 8 + rng.below(5)
+    if event is :overload { values[place] = real(overload * (0.5 + rng.float())) }
+    if event is :nothing | :overload { continue }
+
+    offset = spacing * if event is :pole_between { 0.4 } else { F64(0.1).powi(8 + rng.below(9)) }
+    residue = complex(0.5 + rng.float(), if scan.is_real { 0.0 } else { rng.float() }) * spacing
+    for i, x in xs { values[i] += residue / (x - xs[place] - offset) }
+    poles.push(xs[place] + offset)
+  }
+
+  fit = aaa.fit(xs.map(real), values, tolerance, Options { ..safe_across(xs), best_effort: true })
+  expect_unspoiled(fit, xs.map(real), values, 100.0, tolerance)
+  expect fit.meets_tolerance() == not events.has(:overload)
+  flagged = fit.flagged_poles()
+  expect flagged.size == poles.size
+  for k, pole in poles {
+    expect flagged[k].location.distance_to(real(pole)) < 0.01 * spacing
+  }
 }
