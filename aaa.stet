@@ -7,14 +7,14 @@
 pub module
 
 import ./fitting/barycentric { Barycentric }
-import ./fitting/cleanup
 import ./fitting/goal { Goal }
 import ./fitting/greedy
+import ./fitting/huge { Split }
+import ./fitting/joining
 import ./fitting/loewner
 import ./fitting/poles { poles_of, zeros_of }
 import ./fitting/safety
 import ./fitting/samples { are_real, distinct_samples }
-import ./fitting/scale { Scale }
 import ./numeric/complex
 import ./numeric/roots
 
@@ -153,8 +153,8 @@ pub fn fit(
   distinct = distinct_samples(points, values)
   allowed_error = allowed_by(tolerance, values)
 
-  scale = Scale.of(distinct)
-  scaled_form = search(scale.apply(distinct), tolerance, options)
+  split = if options.cleanup { Split.of(distinct) } else { Split.whole(distinct) }
+  scaled_form = search(split, tolerance, options)
   form = scaled_form.through(distinct)
 
   error = form.error(points, values)
@@ -165,8 +165,8 @@ pub fn fit(
     fail ToleranceMissed { error, allowed_error }
   }
 
-  zeros = scale.restore_zeros(zeros_of(scaled_form))
-  var found = scale.restore_poles(poles_of(scaled_form))
+  zeros = split.scale.restore_zeros(zeros_of(scaled_form))
+  var found = split.scale.restore_poles(poles_of(scaled_form))
   if options.safe is some(safe) { found = safety.flagged(found, safe, points) }
   is_real = are_real(distinct)
   Fit { form, poles: found, zeros, error, allowed_error, is_real }
@@ -230,12 +230,13 @@ fn allowed_by(tolerance: F64, values: [Complex]) -> F64 fails OutOfRange {
   tolerance * largest
 }
 
-fn search(scaled: [Sample], tolerance: F64, options: Options) -> Barycentric {
+fn search(split: Split, tolerance: F64, options: Options) -> Barycentric {
   if options.cleanup {
-    return cleanup.clean_fit(scaled, tolerance, options.max_support)
+    return joining.joined_fit(split, tolerance, options.max_support)
   }
 
-  greedy.best(greedy.steps(scaled, Goal(scaled, tolerance), options.max_support)).form
+  goal = Goal(split.ordinary, tolerance)
+  greedy.best(greedy.steps(split.ordinary, goal, options.max_support)).form
 }
 
 // Evaluates the fit. The result isn't finite at a pole, or if z isn't finite.

@@ -19,8 +19,11 @@ const slack = 2.0
 // A fit that has seen this many samples for each support point can't have matched them by chance.
 const samples_per_support = 3
 
+// A fit, and the samples that it follows, which are all but the outliers.
+pub data Cleaned { form: Barycentric, kept: List<Sample> }
+
 // Returns a fit without spurious poles.
-pub fn clean_fit(samples: [Sample], tolerance: F64, max_support: Int) -> Barycentric
+pub fn clean_fit(samples: [Sample], tolerance: F64, max_support: Int) -> Cleaned
     fails OutOfRange | NoConvergence {
   var kept = copy samples
   loop {
@@ -29,7 +32,7 @@ pub fn clean_fit(samples: [Sample], tolerance: F64, max_support: Int) -> Barycen
     // Fitting again without an outlier costs the tolerance, but its pole only hid how far off it
     // is.
     match attempt(kept, tolerance, max_support) {
-      :fitted(form) => return form
+      :fitted(form) => return Cleaned { form, kept }
       :outliers(unwanted) => kept.retain(sample => not sample.is_among(unwanted))
     }
   }

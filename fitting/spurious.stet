@@ -78,6 +78,10 @@ fn SittingPole.is_shown(self, high: F64, goal: Goal) -> Bool {
     and 100.0 * min(@effect, high) <= @sample.value.abs() + high
 }
 
+pub fn distance_to_nearest(z: Complex, samples: [Sample]) -> F64 {
+  smallest_distances(z, samples, 1)[0]
+}
+
 // Returns the distances from z to the nearest samples, in order.
 fn smallest_distances(z: Complex, samples: [Sample], count: Size) -> List<F64> {
   var distances = List<F64>()

@@ -107,3 +107,54 @@ test "no huge samples spoil the fit of the others, or hide a pole" (
     expect flagged[k].location.distance_to(real(pole)) < 0.01 * spacing
   }
 }
+
+test "a sample on a multiple pole is fitted" {
+  xs = plain_grid()
+  (order, tolerance) = (each(2, 3), each(1e-4, 1e-12))
+  ys = xs.map(x => x.exp() / (x - 0.3).powi(order))
+  fit = aaa.fit_real(xs, ys, tolerance, safe_across(xs))
+  expect_unspoiled(fit, xs.map(real), ys.map(real), 1e7, tolerance)
+  expect fit.flagged_poles().size == order
+}
+
+test "the largest float can stand for the value at a pole" {
+  xs = plain_grid()
+  ys = xs.map(x => if x == 0.0 { F64.max_value() } else { 1.0 / x + x.sin() })
+  expect_flagged(aaa.fit_real(xs, ys, 1e-12, safe_across(xs)), [(0.0, 1.0)])
+}
+
+test "a huge sample that the others' growth leads to is fitted" {
+  xs = plain_grid() + [200.0]
+  fit = aaa.fit_real(xs, xs.map(x => x * x * x), 1e-12)
+  expect fit.at_real(0.505).is_near(F64(0.505).powi(3), 1e-12)
+}
+
+test "an overload at a kink, or beside a pole, gets no pole of its own" {
+  xs = plain_grid()
+  var ys = each(
+    xs.map(x => (x - 0.3).abs()),
+    xs.map(x => (x - 0.3).abs().sqrt()),
+    xs.map(x => 1.0 / (x - 0.303)),
+    xs.map(x => 1.0 / (x - 0.300001)),
+  )
+  ys[130] = overload
+  tolerance = each(1e-6, 1e-10)
+  fit = aaa.fit_real(xs, ys, tolerance, Options { best_effort: true })
+  expect fit.error == overload
+  expect_unspoiled(fit, xs.map(real), ys.map(real), 1e3, tolerance)
+}
+
+test "an ordinary outlier is left out beside a sample on a pole" {
+  xs = plain_grid()
+  var ys = xs.map(x => 1.0 / (x - 0.3))
+  ys[40] += 0.5
+  fit = aaa.fit_real(xs, ys, 1e-12, safe_across(xs))
+  expect fit.error.is_near(0.5, 1e-10)
+  expect_flagged(fit, [(0.3, 1.0)])
+}
+
+test "without cleanup, a huge sample is like any other" {
+  xs = tan_grid(100)
+  fit = aaa.fit_real(xs, xs.map(x => x.tan()), 1e-13, Options { cleanup: false })
+  expect fit.support().size == 2
+}

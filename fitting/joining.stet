@@ -1,0 +1,75 @@
+// Fits the ordinary samples alone, and then joins the huge ones that they bear out to that fit.
+//
+// Next to a pole, the last bit of its location changes the value beyond any tolerance. So a sample
+// there is joined by making it a support point, which moves the pole by as little as it takes.
+
+import ../numeric/roots { NoConvergence }
+import ./barycentric { Barycentric }
+import ./cleanup { Cleaned, clean_fit }
+import ./evidence { Evidence }
+import ./goal { Goal }
+import ./huge { Split, is_huge }
+import ./loewner { OutOfRange }
+import ./projection { projected }
+import ./reshape { moved }
+import ./samples { Sample }
+
+// A fit that's only just within the tolerance, or can't meet it, may get this much worse.
+const slack = 10.0
+
+// Returns a fit without spurious poles, which no huge sample has spoiled.
+pub fn joined_fit(split: Split, tolerance: F64, max_support: Int) -> Barycentric
+    fails OutOfRange | NoConvergence {
+  plain = clean_fit(split.ordinary, tolerance, max_support)
+  if split.huge.is_empty() { return plain.form }
+
+  goal = Goal(plain.kept, tolerance)
+  error = plain.form.worst_miss(plain.kept)
+  budget = max(goal.allowed, slack * max(error, goal.rounding))
+  Joiner { ordinary: plain.kept, huge: split.huge, budget }.joined(plain)
+}
+
+type Joiner {
+  ordinary: [Sample],
+  huge: [Sample],
+  budget: F64,  // The most that a fit may miss an ordinary sample by.
+}
+
+fn Joiner.allows(self, form: Barycentric) -> Bool { form.worst_miss(@ordinary) <= @budget }
+
+fn Joiner.joined(self, fit: Cleaned) -> Barycentric {
+  evidence = Evidence(fit.form, fit.kept)
+  @through(fit.form, @huge.filter(sample => evidence.bears_out(sample)))
+}
+
+// Makes support points of as many of the samples as the budget allows. It tries them all at once,
+// and then each half.
+fn Joiner.through(self, take form: Barycentric, wanted: [Sample]) -> Barycentric {
+  if wanted.is_empty() { return form }
+  if swapped(form, wanted) is some(shape) {
+    trial = projected(shape, @traced(form))
+    if @allows(trial) { return trial }
+  }
+
+  if wanted.size == 1 { return form }
+  half = wanted.size / 2
+  @through(@through(form, wanted[..half]), wanted[half..])
+}
+
+// Returns the form's values at the ordinary points, which have none of the samples' noise.
+fn Joiner.traced(self, form: Barycentric) -> List<Sample> {
+  @ordinary.map(sample => Sample { ..sample, value: form.at(sample.point) })
+}
+
+// Puts each sample in place of the nearest ordinary support point, and keeps the poles.
+fn swapped(form: Barycentric, wanted: [Sample]) -> Barycentric? {
+  var shape = copy form
+  for sample in wanted {
+    if not sample.is_apart_from(shape.support) { return none }
+    spare = shape.support.filter(node => not is_huge(node))
+    nearest = try spare.min_by(node => node.point.distance_to(sample.point))
+    shape = moved(shape, nearest, sample)
+  }
+
+  shape
+}

@@ -1,0 +1,33 @@
+// Chooses the weights that keep a form near a known function, when some of its support values are
+// huge. Unlike a Loewner, it minimizes the misses themselves, so it doesn't displace the poles that
+// least squares has placed.
+
+import ../numeric/complex { zero }
+import ../numeric/qr { Qr }
+import ./barycentric { Barycentric }
+import ./samples { Sample }
+
+// Returns the function through the shape's support points that's nearest to the targets. The
+// shape's poles have to be about right already.
+pub fn projected(shape: Barycentric, targets: [Sample]) -> Barycentric {
+  rows = targets.filter(target => not target.is_among(shape.support))
+
+  // A row of the Loewner matrix gives a miss times the denominator, which this divides out.
+  factors = rows.map(row => {
+    var denominator = zero
+    for j, node in shape.support { denominator += shape.weights[j] / (row.point - node.point) }
+    1.0 / denominator.abs()
+  })
+
+  // A huge value's column would overflow, so it's scaled down, and then so is its weight.
+  units = shape.support.map(node => max(1.0, node.value.largest_part()))
+  var qr = Qr.new(rows.size)
+  for j, node in shape.support {
+    qr.push(List.filled_by(rows.size, i => {
+      (rows[i].value - node.value) / units[j] * factors[i] / (rows[i].point - node.point)
+    }))
+  }
+
+  scaled = qr.smallest_singular_vector()
+  shape.with_weights(List.filled_by(units.size, j => scaled[j] / units[j]))
+}
