@@ -17,6 +17,11 @@ import ./samples { Sample }
 // A fit that's only just within the tolerance, or can't meet it, may get this much worse.
 const slack = 10.0
 
+// A closer look goes down to rounding. This many more support points get a smooth function there,
+// and stop noisy samples from running every step.
+const close_tolerance = 1e-13
+const close_support = 16
+
 // Returns a fit without spurious poles, which no huge sample has spoiled.
 pub fn joined_fit(split: Split, tolerance: F64, max_support: Int) -> Barycentric
     fails OutOfRange | NoConvergence {
@@ -26,8 +31,18 @@ pub fn joined_fit(split: Split, tolerance: F64, max_support: Int) -> Barycentric
   goal = Goal(plain.kept, tolerance)
   error = plain.form.worst_miss(plain.kept)
   budget = max(goal.allowed, slack * max(error, goal.rounding))
-  Joiner { ordinary: plain.kept, huge: split.huge, budget }.joined(plain)
+  joiner = Joiner { ordinary: plain.kept, huge: split.huge, budget }
+  first = joiner.joined(plain)
+  could_be_closer = goal.quietest_noise < error <= goal.allowed
+  if count_joined(first) == split.huge.size or not could_be_closer { return first }
+
+  // A sample may be on a pole that the tolerance was too loose to find, or to place.
+  most = min(max_support, plain.form.support.size + close_support)
+  second = joiner.joined(clean_fit(plain.kept, close_tolerance, most))
+  if count_joined(second) > count_joined(first) and joiner.allows(second) { second } else { first }
 }
+
+fn count_joined(form: Barycentric) -> Size { form.support.count(is_huge) }
 
 type Joiner {
   ordinary: [Sample],

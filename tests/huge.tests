@@ -158,3 +158,12 @@ test "without cleanup, a huge sample is like any other" {
   fit = aaa.fit_real(xs, xs.map(x => x.tan()), 1e-13, Options { cleanup: false })
   expect fit.support().size == 2
 }
+
+test "a sample on a pole that's too weak for the tolerance is fitted" {
+  xs = plain_grid()
+  (residue, tolerance) = (each(1e-4, 1e-7), each(0.1, 1e-2, 1e-4))
+  ys = xs.map(x => x.exp() + residue / (x - 0.3))
+  fit = aaa.fit_real(xs, ys, tolerance, safe_across(xs))
+  expect_unspoiled(fit, xs.map(real), ys.map(real), 10.0, tolerance)
+  expect_flagged(fit, [(0.3, residue)])
+}
