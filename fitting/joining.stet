@@ -12,7 +12,8 @@ import ./huge { Split, is_huge }
 import ./loewner { OutOfRange }
 import ./projection { projected }
 import ./reshape { moved }
-import ./samples { Sample }
+import ./samples { Sample, largest_magnitude }
+import ./spurious { distance_to_nearest }
 
 // A fit that's only just within the tolerance, or can't meet it, may get this much worse.
 const slack = 10.0
@@ -31,7 +32,7 @@ pub fn joined_fit(split: Split, tolerance: F64, max_support: Int) -> Barycentric
   goal = Goal(plain.kept, tolerance)
   error = plain.form.worst_miss(plain.kept)
   budget = max(goal.allowed, slack * max(error, goal.rounding))
-  joiner = Joiner { ordinary: plain.kept, huge: split.huge, budget }
+  joiner = Joiner { ordinary: plain.kept, huge: split.huge, tolerance, budget }
   first = joiner.joined(plain)
   could_be_closer = goal.quietest_noise < error <= goal.allowed
   if count_joined(first) == split.huge.size or not could_be_closer { return first }
@@ -47,6 +48,7 @@ fn count_joined(form: Barycentric) -> Size { form.support.count(is_huge) }
 type Joiner {
   ordinary: [Sample],
   huge: [Sample],
+  tolerance: F64,
   budget: F64,  // The most that a fit may miss an ordinary sample by.
 }
 
@@ -54,7 +56,27 @@ fn Joiner.allows(self, form: Barycentric) -> Bool { form.worst_miss(@ordinary) <
 
 fn Joiner.joined(self, fit: Cleaned) -> Barycentric {
   evidence = Evidence(fit.form, fit.kept)
-  @through(fit.form, @huge.filter(sample => evidence.bears_out(sample)))
+  borne_out = @huge.filter(sample => evidence.bears_out(sample))
+  form = @through(fit.form, @leaders(borne_out))
+
+  // The other samples on a pole can show its residue better than the ordinary ones do.
+  allowed = @tolerance * largest_magnitude(borne_out)
+  if count_joined(form) == 0 or form.worst_miss(borne_out) <= allowed { return form }
+  trial = projected(form, @traced(form) + borne_out)
+  if trial.worst_miss(borne_out) <= allowed and @allows(trial) { trial } else { form }
+}
+
+// Returns the largest sample on each pole. Two support points that close would cancel each other's
+// digits everywhere else.
+fn Joiner.leaders(self, samples: [Sample]) -> List<Sample> {
+  var rest = samples.sorted_by(sample => sample.value.abs()), found = List<Sample>()
+  while rest.pop() is some(leader) {
+    reach = 0.5 * distance_to_nearest(leader.point, @ordinary)
+    rest.retain(sample => sample.point.distance_to(leader.point) > reach)
+    found.push(leader)
+  }
+
+  found
 }
 
 // Makes support points of as many of the samples as the budget allows. It tries them all at once,

@@ -5,18 +5,21 @@
 import ../numeric/complex { zero }
 import ../numeric/qr { Qr }
 import ./barycentric { Barycentric }
-import ./samples { Sample }
+import ./huge { is_huge }
+import ./samples { Sample, largest_magnitude }
 
 // Returns the function through the shape's support points that's nearest to the targets. The
 // shape's poles have to be about right already.
 pub fn projected(shape: Barycentric, targets: [Sample]) -> Barycentric {
   rows = targets.filter(target => not target.is_among(shape.support))
 
-  // A row of the Loewner matrix gives a miss times the denominator, which this divides out.
+  // A row of the Loewner matrix gives a miss times the denominator, which this divides out. A huge
+  // target's miss is taken as a share of the largest value, as the tolerance is.
+  largest = largest_magnitude(shape.support)
   factors = rows.map(row => {
     var denominator = zero
     for j, node in shape.support { denominator += shape.weights[j] / (row.point - node.point) }
-    1.0 / denominator.abs()
+    1.0 / denominator.abs() / if is_huge(row) { largest } else { 1.0 }
   })
 
   // A huge value's column would overflow, so it's scaled down, and then so is its weight.

@@ -167,3 +167,14 @@ test "a sample on a pole that's too weak for the tolerance is fitted" {
   expect_unspoiled(fit, xs.map(real), ys.map(real), 10.0, tolerance)
   expect_flagged(fit, [(0.3, residue)])
 }
+
+test "close samples across a very tall peak are all fitted by its one pole" {
+  (width, tolerance) = (each(1e-10, 1e-12), each(1e-3, 1e-8, 1e-12))
+  pole = complex(0.305, width)
+  zs = (plain_grid() + grid(-3.0, 3.0, 20).map(x => pole.re + x * width)).map(real)
+  values = zs.map(z => real(z.re.exp()) + 0.002 / (z - pole))
+  fit = aaa.fit(zs, values, tolerance)
+  expect_unspoiled(fit, zs, values, 10.0, tolerance)
+  peaks = fit.poles.filter(found => found.location.distance_to(pole) < 0.1)
+  expect peaks.size == 1 and peaks[0].location.distance_to(pole) < 0.01 * width
+}
