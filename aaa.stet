@@ -12,6 +12,7 @@ import ./fitting/greedy
 import ./fitting/huge { Split }
 import ./fitting/joining
 import ./fitting/loewner
+import ./fitting/pinning { pinned }
 import ./fitting/poles { poles_of, zeros_of }
 import ./fitting/safety
 import ./fitting/samples { are_real, distinct_samples }
@@ -155,7 +156,7 @@ pub fn fit(
 
   split = if options.cleanup { Split.of(distinct) } else { Split.whole(distinct) }
   scaled_form = search(split, tolerance, options)
-  form = scaled_form.through(distinct)
+  form = pinned(scaled_form, split.huge, tolerance, options.max_support).through(distinct)
 
   error = form.error(points, values)
 

@@ -178,3 +178,12 @@ test "close samples across a very tall peak are all fitted by its one pole" {
   peaks = fit.poles.filter(found => found.location.distance_to(pole) < 0.1)
   expect peaks.size == 1 and peaks[0].location.distance_to(pole) < 0.01 * width
 }
+
+test "merged sweeps that both land on a pole are fitted, though rounding decides their values" {
+  shift = each(1.2e-16, 5e-16, 1e-14)
+  xs = plain_grid() + plain_grid().map(x => x + shift)
+  ys = xs.map(x => (pi * x).tan())
+  fit = aaa.fit_real(xs, ys, 1e-12, safe_across(xs))
+  expect_unspoiled(fit, xs.map(real), ys.map(real), 100.0, 1e-12)
+  expect_flagged(fit, [(-0.5, -1.0 / pi), (0.5, -1.0 / pi)])
+}
