@@ -17,7 +17,7 @@ import ./spurious { faint_groups, look_like_noise, outliers }
 const slack = 2.0
 
 // A fit that has seen this many samples for each support point can't have matched them by chance.
-const samples_per_support = 3
+pub const samples_per_support = 3
 
 // A fit, and the samples that it follows, which are all but the outliers.
 pub data Cleaned { form: Barycentric, kept: List<Sample> }

@@ -40,6 +40,9 @@ pub fn Evidence.bears_out(self, huge: Sample) -> Bool {
   effect > @error and offset <= doubt.clamp(0.01, 0.2)
 }
 
+// Returns how many poles are at least twice as close to the sample as to any ordinary one.
+pub fn Evidence.count_beside(self, huge: Sample) -> Size { @beside(huge).size }
+
 fn Evidence.beside(self, huge: Sample) -> List<Sighting> {
   @sightings.filter(sighting => sighting.offset(huge) <= 0.5)
 }

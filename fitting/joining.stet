@@ -5,11 +5,11 @@
 
 import ../numeric/roots { NoConvergence }
 import ./barycentric { Barycentric }
-import ./cleanup { Cleaned, clean_fit }
+import ./cleanup { Cleaned, clean_fit, samples_per_support }
 import ./evidence { Evidence }
 import ./goal { Goal }
 import ./huge { Split, is_huge }
-import ./loewner { OutOfRange }
+import ./loewner { Loewner, OutOfRange }
 import ./projection { projected }
 import ./reshape { moved }
 import ./samples { Sample, largest_magnitude }
@@ -32,7 +32,7 @@ pub fn joined_fit(split: Split, tolerance: F64, max_support: Int) -> Barycentric
   goal = Goal(plain.kept, tolerance)
   error = plain.form.worst_miss(plain.kept)
   budget = max(goal.allowed, slack * max(error, goal.rounding))
-  joiner = Joiner { ordinary: plain.kept, huge: split.huge, tolerance, budget }
+  joiner = Joiner { ordinary: plain.kept, huge: split.huge, tolerance, max_support, budget }
   first = joiner.joined(plain)
   could_be_closer = goal.quietest_noise < error <= goal.allowed
   if count_joined(first) == split.huge.size or not could_be_closer { return first }
@@ -49,6 +49,7 @@ type Joiner {
   ordinary: [Sample],
   huge: [Sample],
   tolerance: F64,
+  max_support: Int,
   budget: F64,  // The most that a fit may miss an ordinary sample by.
 }
 
@@ -81,16 +82,30 @@ fn Joiner.leaders(self, samples: [Sample]) -> List<Sample> {
 
 // Makes support points of as many of the samples as the budget allows. It tries them all at once,
 // and then each half.
-fn Joiner.through(self, take form: Barycentric, wanted: [Sample]) -> Barycentric {
+fn Joiner.through(self, take form: Barycentric, wanted: [Sample]) -> Barycentric
+    fails NoConvergence {
   if wanted.is_empty() { return form }
   if swapped(form, wanted) is some(shape) {
     trial = projected(shape, @traced(form))
     if @allows(trial) { return trial }
   }
 
-  if wanted.size == 1 { return form }
+  if wanted is [sample] { return @extended(form, sample) else form }
   half = wanted.size / 2
   @through(@through(form, wanted[..half]), wanted[half..])
+}
+
+// A fit of few samples can have no freedom left to move a pole, and then needs one more support
+// point. That's no good if the sample just gets a pole of its own, beside the one that was there.
+fn Joiner.extended(self, form: Barycentric, sample: Sample) -> Barycentric? fails NoConvergence {
+  is_confirmed = samples_per_support * form.support.size <= @ordinary.size
+  if is_confirmed or form.support.size >= @max_support { return none }
+  if not sample.is_apart_from(form.support) { return none }
+  trial = Loewner(@ordinary, form.support + [sample]).solve() catch OutOfRange(_) { return none }
+  if not @allows(trial) { return none }
+
+  before = Evidence(form, @ordinary).count_beside(sample)
+  if Evidence(trial, @ordinary).count_beside(sample) <= before { trial } else { none }
 }
 
 // Returns the form's values at the ordinary points, which have none of the samples' noise.

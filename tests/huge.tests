@@ -187,3 +187,12 @@ test "merged sweeps that both land on a pole are fitted, though rounding decides
   expect_unspoiled(fit, xs.map(real), ys.map(real), 100.0, 1e-12)
   expect_flagged(fit, [(-0.5, -1.0 / pi), (0.5, -1.0 / pi)])
 }
+
+test "a sample on a pole is fitted among as few as ten" {
+  (count, place) = (each(10..=21), each(0, 3, 5, 9))
+  xs = List.filled_by(count, k => 0.5 * pi + 2.0 * F64(k - place) / F64(count))
+  ys = xs.map(x => x.tan())
+  fit = aaa.fit_real(xs, ys, 1e-13)
+  expect_unspoiled(fit, xs.map(real), ys.map(real), 100.0, 1e-13)
+  expect fit.poles.count(pole => pole.location.distance_to(real(0.5 * pi)) < 0.01) == 1
+}
