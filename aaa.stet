@@ -12,7 +12,7 @@ import ./fitting/greedy
 import ./fitting/huge { Split }
 import ./fitting/joining
 import ./fitting/loewner
-import ./fitting/pinning { pinned }
+import ./fitting/pinning { Pinned }
 import ./fitting/poles { poles_of, zeros_of }
 import ./fitting/safety
 import ./fitting/samples { are_real, distinct_samples }
@@ -155,8 +155,8 @@ pub fn fit(
   allowed_error = allowed_by(tolerance, values)
 
   split = if options.cleanup { Split.of(distinct) } else { Split.whole(distinct) }
-  scaled_form = search(split, tolerance, options)
-  form = pinned(scaled_form, split.huge, tolerance, options.max_support).through(distinct)
+  scaled = search(split, tolerance, options)
+  form = scaled.whole().through(distinct)
 
   error = form.error(points, values)
 
@@ -166,8 +166,8 @@ pub fn fit(
     fail ToleranceMissed { error, allowed_error }
   }
 
-  zeros = split.scale.restore_zeros(zeros_of(scaled_form))
-  var found = split.scale.restore_poles(poles_of(scaled_form))
+  zeros = split.scale.restore_zeros(zeros_of(scaled.form))
+  var found = split.scale.restore_poles(poles_of(scaled.form))
   if options.safe is some(safe) { found = safety.flagged(found, safe, points) }
   is_real = are_real(distinct)
   Fit { form, poles: found, zeros, error, allowed_error, is_real }
@@ -231,13 +231,13 @@ fn allowed_by(tolerance: F64, values: [Complex]) -> F64 fails OutOfRange {
   tolerance * largest
 }
 
-fn search(split: Split, tolerance: F64, options: Options) -> Barycentric {
+fn search(split: Split, tolerance: F64, options: Options) -> Pinned {
   if options.cleanup {
     return joining.joined_fit(split, tolerance, options.max_support)
   }
 
   goal = Goal(split.ordinary, tolerance)
-  greedy.best(greedy.steps(split.ordinary, goal, options.max_support)).form
+  Pinned { form: greedy.best(greedy.steps(split.ordinary, goal, options.max_support)).form }
 }
 
 // Evaluates the fit. The result isn't finite at a pole, or if z isn't finite.

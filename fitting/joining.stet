@@ -10,6 +10,8 @@ import ./evidence { Evidence }
 import ./goal { Goal }
 import ./huge { Split, is_huge }
 import ./loewner { Loewner, OutOfRange }
+import ./pinning { Pinned, is_rounding }
+import ./poles { poles_of }
 import ./projection { projected }
 import ./reshape { moved }
 import ./samples { Sample, largest_magnitude }
@@ -24,10 +26,10 @@ const close_tolerance = 1e-13
 const close_support = 16
 
 // Returns a fit without spurious poles, which no huge sample has spoiled.
-pub fn joined_fit(split: Split, tolerance: F64, max_support: Int) -> Barycentric
+pub fn joined_fit(split: Split, tolerance: F64, max_support: Int) -> Pinned
     fails OutOfRange | NoConvergence {
   plain = clean_fit(split.ordinary, tolerance, max_support)
-  if split.huge.is_empty() { return plain.form }
+  if split.huge.is_empty() { return Pinned { form: plain.form } }
 
   goal = Goal(plain.kept, tolerance)
   error = plain.form.worst_miss(plain.kept)
@@ -40,10 +42,14 @@ pub fn joined_fit(split: Split, tolerance: F64, max_support: Int) -> Barycentric
   // A sample may be on a pole that the tolerance was too loose to find, or to place.
   most = min(max_support, plain.form.support.size + close_support)
   second = joiner.joined(clean_fit(plain.kept, close_tolerance, most))
-  if count_joined(second) > count_joined(first) and joiner.allows(second) { second } else { first }
+  if count_joined(second) > count_joined(first) and joiner.allows(second.form) {
+    second
+  } else {
+    first
+  }
 }
 
-fn count_joined(form: Barycentric) -> Size { form.support.count(is_huge) }
+fn count_joined(fit: Pinned) -> Size { fit.form.support.count(is_huge) }
 
 type Joiner {
   ordinary: [Sample],
@@ -55,16 +61,27 @@ type Joiner {
 
 fn Joiner.allows(self, form: Barycentric) -> Bool { form.worst_miss(@ordinary) <= @budget }
 
-fn Joiner.joined(self, fit: Cleaned) -> Barycentric {
+fn Joiner.joined(self, fit: Cleaned) -> Pinned {
   evidence = Evidence(fit.form, fit.kept)
   borne_out = @huge.filter(sample => evidence.bears_out(sample))
-  form = @through(fit.form, @leaders(borne_out))
-
-  // The other samples on a pole can show its residue better than the ordinary ones do.
   allowed = @tolerance * largest_magnitude(borne_out)
-  if count_joined(form) == 0 or form.worst_miss(borne_out) <= allowed { return form }
-  trial = projected(form, @traced(form) + borne_out)
-  if trial.worst_miss(borne_out) <= allowed and @allows(trial) { trial } else { form }
+  form = @corrected(@through(fit.form, @leaders(borne_out)), borne_out, allowed)
+
+  poles = poles_of(form)
+  var pins = borne_out.filter(sample => {
+    miss = form.miss(sample.point, sample.value)
+    miss > allowed and is_rounding(miss, sample, poles)
+  })
+
+  pins.truncate(@max_support - form.support.size)
+  Pinned { form, pins }
+}
+
+// The other samples on a pole can show its residue better than the ordinary ones do.
+fn Joiner.corrected(self, take form: Barycentric, wanted: [Sample], allowed: F64) -> Barycentric {
+  if not form.support.any(is_huge) or form.worst_miss(wanted) <= allowed { return form }
+  trial = projected(form, @traced(form) + wanted)
+  if trial.worst_miss(wanted) <= allowed and @allows(trial) { trial } else { form }
 }
 
 // Returns the largest sample on each pole. Two support points that close would cancel each other's
@@ -84,13 +101,15 @@ fn Joiner.leaders(self, samples: [Sample]) -> List<Sample> {
 // and then each half.
 fn Joiner.through(self, take form: Barycentric, wanted: [Sample]) -> Barycentric
     fails NoConvergence {
+  decreases wanted.size
+
   if wanted.is_empty() { return form }
   if swapped(form, wanted) is some(shape) {
     trial = projected(shape, @traced(form))
     if @allows(trial) { return trial }
   }
 
-  if wanted is [sample] { return @extended(form, sample) else form }
+  if wanted.size == 1 { return @extended(form, wanted[0]) else form }
   half = wanted.size / 2
   @through(@through(form, wanted[..half]), wanted[half..])
 }

@@ -196,3 +196,10 @@ test "a sample on a pole is fitted among as few as ten" {
   expect_unspoiled(fit, xs.map(real), ys.map(real), 100.0, 1e-13)
   expect fit.poles.count(pole => pole.location.distance_to(real(0.5 * pi)) < 0.01) == 1
 }
+
+test "samples on poles are fitted at a tolerance that rounding puts out of the others' reach" {
+  set_time_limit(120s)
+  xs = List.filled_by(2001, k => -1.0 + F64(k) / 1000.0)
+  fit = aaa.fit_real(xs, xs.map(x => (10.0 * pi * x).tan()), 1e-13)
+  expect fit.at_real(0.0125).is_near((0.125 * pi).tan(), 1e-10)
+}
