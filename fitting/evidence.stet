@@ -25,7 +25,7 @@ pub fn Evidence.new(form: Barycentric, ordinary: [Sample]) -> Evidence fails NoC
 
 // Whether the fit predicts the sample's value, or has a pole on it as far as the fit can tell.
 pub fn Evidence.bears_out(self, huge: Sample) -> Bool {
-  if @form.miss(huge.point, huge.value) <= 0.5 * huge.value.abs() { return true }
+  if @form.miss(huge.point, huge.value) < 0.5 * huge.value.abs() { return true }
 
   // An error splits a multiple pole into several, whose offsets multiply to that of a single one.
   var offset = 1.0, effect = 0.0

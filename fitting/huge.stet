@@ -10,7 +10,7 @@ import ./scale { Scale }
 const ratio = 1e6
 
 // Scaled samples. The scale is that of the ordinary ones, so that they're fitted as they would be
-// alone. A huge one that overflows in it is in neither list, since no float could be its weight.
+// alone. So a huge one's value may be infinite, and if its point overflows, it's in neither list.
 pub data Split { scale: Scale, ordinary: List<Sample>, huge: List<Sample> }
 
 // Takes every sample to be ordinary.
@@ -27,8 +27,7 @@ pub fn Split.of(samples: [Sample]) -> Split {
   while largest_ordinary(sizes.filter(size => size <= limit)) is some(lower) { limit = lower }
 
   scale = Scale.of(samples.filter(sample => sample.value.abs() <= limit))
-  scaled = scale.apply(samples)
-    .filter(sample => { sample.point.is_finite() and sample.value.abs().is_finite() })
+  scaled = scale.apply(samples).filter(sample => { sample.point.is_finite() })
 
   Split {
     scale,

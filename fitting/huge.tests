@@ -38,5 +38,5 @@ test "samples that are huge among the remaining ones are set apart too" {
 
 test "a huge sample doesn't scale the others out of a float's range" {
   split = split_of(List.filled(9, 1e-300) + [1e300])
-  expect split.ordinary.count(sample => sample.value.re >= 0.5) == 9 and split.huge.is_empty()
+  expect split.ordinary.count(sample => sample.value.re >= 0.5) == 9 and split.huge.size == 1
 }

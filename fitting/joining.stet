@@ -49,7 +49,7 @@ pub fn joined_fit(split: Split, tolerance: F64, max_support: Int) -> Pinned
   }
 }
 
-fn count_joined(fit: Pinned) -> Size { fit.form.support.count(is_huge) }
+fn count_joined(fit: Pinned) -> Size { fit.form.support.count(is_huge) + fit.pins.size }
 
 type Joiner {
   ordinary: [Sample],
@@ -64,8 +64,11 @@ fn Joiner.allows(self, form: Barycentric) -> Bool { form.worst_miss(@ordinary) <
 fn Joiner.joined(self, fit: Cleaned) -> Pinned {
   evidence = Evidence(fit.form, fit.kept)
   borne_out = @huge.filter(sample => evidence.bears_out(sample))
-  allowed = @tolerance * largest_magnitude(borne_out)
-  form = @corrected(@through(fit.form, @leaders(borne_out)), borne_out, allowed)
+
+  // No float is small enough to be the weight of a value that has overflowed.
+  wanted = borne_out.filter(sample => sample.value.abs().is_finite())
+  allowed = @tolerance * largest_magnitude(wanted)
+  form = @corrected(@through(fit.form, @leaders(wanted)), wanted, allowed)
 
   poles = poles_of(form)
   var pins = borne_out.filter(sample => {

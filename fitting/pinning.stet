@@ -31,6 +31,7 @@ const rounding = 16.0 * F64.epsilon()
 // Whether rounding accounts for the miss. Moving a point by a share of its distance from a pole
 // changes its value by about that share.
 pub fn is_rounding(miss: F64, sample: Sample, poles: [Pole]) -> Bool {
-  share = min(miss / sample.value.abs(), 1.0)
+  size = sample.value.abs()
+  share = if miss < size { miss / size } else { 1.0 }
   poles.any(pole => share * pole.location.distance_to(sample.point) <= rounding)
 }

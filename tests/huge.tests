@@ -119,8 +119,9 @@ test "a sample on a multiple pole is fitted" {
 
 test "the largest float can stand for the value at a pole" {
   xs = plain_grid()
-  ys = xs.map(x => if x == 0.0 { F64.max_value() } else { 1.0 / x + x.sin() })
-  expect_flagged(aaa.fit_real(xs, ys, 1e-12, safe_across(xs)), [(0.0, 1.0)])
+  (unit, tolerance) = (each(1.0, 1e-3), each(1e-9, 1e-12))
+  ys = xs.map(x => if x == 0.0 { F64.max_value() } else { unit * (1.0 / x + x.sin()) })
+  expect_flagged(aaa.fit_real(xs, ys, tolerance, safe_across(xs)), [(0.0, unit)])
 }
 
 test "a huge sample that the others' growth leads to is fitted" {
