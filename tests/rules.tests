@@ -125,6 +125,24 @@ test "the rules hold for noisy samples" (seed: u16, noise: Digits, settings: Set
   expect_same_as_real_fit(fit, xs, ys, settings)
 }
 
+// The first sample is on a pole, and the last all but repeats it.
+test "the rules hold for huge samples" (
+  seed: u16,
+  noise: Digits,
+  overloads: [(u8, u8); 3],
+  settings: Settings,
+) {
+  xs = grid(0.0, 2.0, 49) + [1e-16]
+  var ys = noisy(xs.map(x => 1.0 / (x + 1e-17).tan()), F64(0.1).powi(noise), seed)
+  for (place, power) in overloads {
+    if place < xs.size { ys[place] = F64(10.0).powi(Int(power) + 9) }
+  }
+
+  fit = checked_fit(xs.map(real), ys.map(real), settings)
+  expect_no_lost_real_pole(fit)
+  expect_same_as_real_fit(fit, xs, ys, settings)
+}
+
 test "any floats are fitted or refused" (samples: List<(F64, F64)>, settings: Settings) {
   points = samples.map(((x, _)) => real(x))
   values = samples.map(((_, y)) => real(y))
