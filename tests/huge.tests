@@ -76,13 +76,8 @@ type Count = Int where 80 <= it <= 200
 type Digits = Int where 4 <= it <= 12
 data Scan { seed: u16, count: Count, digits: Digits, is_real: Bool, is_noisy: Bool }
 
-test "no huge samples spoil the fit of the others, or hide a pole" (
-  scan: Scan,
-  others: [Event; 3],
-) {
-  set_time_limit(120s)
+fn expect_found(scan: Scan, events: [Event]) {
   var rng = random.new(scan.seed)
-  events = others.list() + [each(Event.pole_on_sample, Event.overload)]
   xs = grid(-1.0, 1.0, scan.count)
   (spacing, tolerance) = (xs[1] - xs[0], F64(0.1).powi(scan.digits))
   noise = if scan.is_noisy { 0.05 * tolerance } else { 0.0 }
@@ -106,6 +101,20 @@ test "no huge samples spoil the fit of the others, or hide a pole" (
   for k, pole in poles {
     expect flagged[k].location.distance_to(real(pole)) < 0.01 * spacing
   }
+}
+
+test "no huge samples spoil the fit of the others, or hide a pole" (
+  scan: Scan,
+  others: [Event; 3],
+) {
+  set_time_limit(120s)
+  expect_found(scan, others.list() + [each(Event.pole_on_sample, Event.overload)])
+}
+
+// Generated inputs found this. The closer look has a false pole right by one of the overloads.
+test "a pole that rounding made doesn't bear an overload out" {
+  scan = Scan { seed: 3, count: 101, digits: 12, is_real: false, is_noisy: true }
+  expect_found(scan, [:nothing, :overload, :overload, :overload])
 }
 
 test "a sample on a multiple pole is fitted" {
