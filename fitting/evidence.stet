@@ -23,8 +23,9 @@ pub fn Evidence.new(form: Barycentric, ordinary: [Sample]) -> Evidence fails NoC
   Evidence { form, error: form.worst_miss(ordinary), sightings }
 }
 
-// Whether the fit predicts the sample's value, or has a pole on it as far as the fit can tell.
-pub fn Evidence.bears_out(self, huge: Sample) -> Bool {
+// Whether the fit predicts the sample's value, or has a pole on it as far as the fit can tell. That
+// pole has to move an ordinary sample by more than noise could have.
+pub fn Evidence.bears_out(self, huge: Sample, noise: F64) -> Bool {
   if @form.miss(huge.point, huge.value) < 0.5 * huge.value.abs() { return true }
 
   // An error splits a multiple pole into several, whose offsets multiply to that of a single one.
@@ -37,7 +38,7 @@ pub fn Evidence.bears_out(self, huge: Sample) -> Bool {
   // The poles that trace a kink come within a tenth of the gap. So one that's as far off as that
   // only counts if the fit is too rough to place it better, as it is at an end of noisy samples.
   doubt = 1000.0 * @error / effect
-  effect > @error and offset <= doubt.clamp(0.01, 0.2)
+  effect > noise and offset <= doubt.clamp(0.01, 0.2)
 }
 
 // Returns how many poles are at least twice as close to the sample as to any ordinary one.

@@ -27,7 +27,7 @@ pub fn Split.of(samples: [Sample]) -> Split {
   while largest_ordinary(sizes.filter(size => size <= limit)) is some(lower) { limit = lower }
 
   scale = Scale.of(samples.filter(sample => sample.value.abs() <= limit))
-  scaled = scale.apply(samples).filter(sample => { sample.point.is_finite() })
+  scaled = scale.apply(samples).filter(sample => sample.point.is_finite())
 
   Split {
     scale,

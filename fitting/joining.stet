@@ -25,6 +25,10 @@ const slack = 10.0
 const close_tolerance = 1e-13
 const close_support = 16
 
+// A fit that has chased rounding or noise can have false poles, which move a sample by up to this
+// many times its error.
+const margin = 30.0
+
 // Returns a fit without spurious poles, which no huge sample has spoiled.
 pub fn joined_fit(split: Split, tolerance: F64, max_support: Int) -> Pinned
     fails OutOfRange | NoConvergence {
@@ -35,13 +39,15 @@ pub fn joined_fit(split: Split, tolerance: F64, max_support: Int) -> Pinned
   error = plain.form.worst_miss(plain.kept)
   budget = max(goal.allowed, slack * max(error, goal.rounding))
   joiner = Joiner { ordinary: plain.kept, huge: split.huge, tolerance, max_support, budget }
-  first = joiner.joined(plain)
+  first = joiner.joined(plain, max(error, margin * goal.quietest_noise))
   could_be_closer = goal.quietest_noise < error <= goal.allowed
   if count_joined(first) == split.huge.size or not could_be_closer { return first }
 
   // A sample may be on a pole that the tolerance was too loose to find, or to place.
   most = min(max_support, plain.form.support.size + close_support)
-  second = joiner.joined(clean_fit(plain.kept, close_tolerance, most))
+  closer = clean_fit(plain.kept, close_tolerance, most)
+  noise = margin * max(closer.form.worst_miss(closer.kept), goal.quietest_noise)
+  second = joiner.joined(closer, noise)
   if count_joined(second) > count_joined(first) and joiner.allows(second.form) {
     second
   } else {
@@ -61,9 +67,9 @@ type Joiner {
 
 fn Joiner.allows(self, form: Barycentric) -> Bool { form.worst_miss(@ordinary) <= @budget }
 
-fn Joiner.joined(self, fit: Cleaned) -> Pinned {
+fn Joiner.joined(self, fit: Cleaned, noise: F64) -> Pinned {
   evidence = Evidence(fit.form, fit.kept)
-  borne_out = @huge.filter(sample => evidence.bears_out(sample))
+  borne_out = @huge.filter(sample => evidence.bears_out(sample, noise))
 
   // No float is small enough to be the weight of a value that has overflowed.
   wanted = borne_out.filter(sample => sample.value.abs().is_finite())
