@@ -76,7 +76,9 @@ fn Joiner.joined(self, fit: Cleaned, noise: F64) -> Pinned {
   allowed = @tolerance * largest_magnitude(wanted)
   form = @corrected(@through(fit.form, @leaders(wanted)), wanted, allowed)
 
-  poles = poles_of(form)
+  // Rounding blurs the roots at a multiple pole, so a support point that's on it marks it better.
+  poles =
+    poles_of(form).map(pole => pole.location) + form.support.filter(is_huge).map(node => node.point)
   var pins = borne_out.filter(sample => {
     miss = form.miss(sample.point, sample.value)
     miss > allowed and is_rounding(miss, sample, poles)

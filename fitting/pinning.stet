@@ -5,9 +5,8 @@
 // its pole moved at all. A support point with no weight gives its own value, and changes the
 // function nowhere else.
 
-import ../numeric/complex { zero }
+import ../numeric/complex { Complex, zero }
 import ./barycentric { Barycentric }
-import ./poles { Pole }
 import ./samples { Sample }
 
 // The poles and zeros are the form's, since a pin is a root of both numerator and denominator.
@@ -30,8 +29,8 @@ const rounding = 16.0 * F64.epsilon()
 
 // Whether rounding accounts for the miss. Moving a point by a share of its distance from a pole
 // changes its value by about that share.
-pub fn is_rounding(miss: F64, sample: Sample, poles: [Pole]) -> Bool {
+pub fn is_rounding(miss: F64, sample: Sample, poles: [Complex]) -> Bool {
   size = sample.value.abs()
   share = if miss < size { miss / size } else { 1.0 }
-  poles.any(pole => share * pole.location.distance_to(sample.point) <= rounding)
+  poles.any(pole => share * pole.distance_to(sample.point) <= rounding)
 }

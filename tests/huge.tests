@@ -198,6 +198,15 @@ test "merged sweeps that both land on a pole are fitted, though rounding decides
   expect_flagged(fit, [(-0.5, -1.0 / pi), (0.5, -1.0 / pi)])
 }
 
+test "merged sweeps that both land on a multiple pole are fitted" {
+  xs = plain_grid() + plain_grid().map(x => x + 2.3e-16)
+  order = each(2, 3)
+  ys = xs.map(x => x.exp() / (x - 0.3).powi(order))
+  fit = aaa.fit_real(xs, ys, each(1e-9, 1e-12, 1e-13), safe_across(xs))
+  found = fit.poles.filter(pole => pole.location.distance_to(real(0.3)) < 1e-5)
+  expect found.size == order and found.any(pole => pole.is_flagged)
+}
+
 test "a sample on a pole is fitted among as few as ten" {
   (count, place) = (each(10..=21), each(0, 3, 5, 9))
   xs = List.filled_by(count, k => 0.5 * pi + 2.0 * F64(k - place) / F64(count))
