@@ -1,15 +1,5 @@
 # Notes
 
-## Open questions
-1. Should a lone spike in noisy samples keep a pole? Today up to 16 do, however tall, and the
-   tolerance is met, since each could be a narrow resonance. Leaving them out would lose those.
-2. Should a sample that lands on a pole set the tolerance? Today it does, so 101 samples of tan from
-   0 to π meet 1e-13 while they're off by 0.64. The tolerance could go by a typical value instead.
-3. Should a safe interval with no end flag far poles that only stand in for growth? Today it does,
-   even for a cubic. The alternative is to flag none beyond some multiple of the samples' width.
-4. Should a fit that passes through every one of a few noisy samples meet the tolerance? Today 30
-   samples with 2% noise meet 1e-6, with false poles. Refusing would also refuse sparse exact ones.
-
 ## Rules that must always hold
 1. Every support point is one of my samples, and no point is used twice.
 2. Evaluating the fit at a support point gives back my value exactly.
@@ -19,6 +9,7 @@
 6. Every pole found on my safe interval, or 10 times closer to it than to any sample, is flagged, and
    none that's far from it.
 7. Cleanup removes the poles that noise made, and keeps the ones that my data needs.
+8. A sample that lands on a pole doesn't spoil the fit of my other samples, or hide their poles.
 
 ## Cleanup
 - A fit that meets the tolerance only by following noise or an outlier counts as a miss.
@@ -43,8 +34,24 @@
 - A spike is a sample whose miss is further from its neighbors' than the tolerance allows, and 20
   times further than theirs are from each other, there or usually. If a fit leaves more than 16
   spikes, and they're at most half of the samples, they're outliers.
+- Up to 16 lone spikes in noisy samples may keep their poles, since each could be a narrow resonance.
+- A fit through every one of a few noisy samples meets its tolerance, false poles and all.
+
+## Huge samples
+README.md defines them. These rules are for a fit with cleanup.
+- If the remaining samples have huge ones of their own, those are huge too, and so on.
+- Fitting huge samples may take the error on the remaining ones, outliers aside, up to the largest
+  of: the tolerance times their largest value, 10 times their error alone, and 1e-13 of that value.
+  A huge sample that would cost more is an outlier.
+- The others bear a huge sample out if their fit gives its value to within half, or has a pole that
+  stands above their noise and is 100 times closer to it than to any of them. As little as 5 times
+  will do for a fit that's too rough to place the pole better. A multiple pole's factors multiply.
+- A huge sample that isn't borne out is an outlier among noisy samples too.
+- Before one is left out, the others are fitted again at 1e-13, with up to 16 more support points.
+  That fit is used if it reaches more huge samples.
 
 ## Other rules
+- A safe interval with no end flags far poles, since the fit does blow up there.
 - A sample that's repeated exactly counts once. -0 and 0 are the same point.
 - Up to 100 samples may all but repeat a point, as when sweeps are merged, without spoiling the fit.
 - For real samples, each pole and zero is exactly real or has an exact conjugate.

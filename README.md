@@ -39,7 +39,7 @@ use a small tolerance with `best_effort`, which is slower.
 |-|-|-|
 | `safe` | none | A real `Interval`, ends included, whose poles are flagged |
 | `max_support` | 100 | The most support points, and so one more than the most poles |
-| `cleanup` | true | Remove spurious poles |
+| `cleanup` | true | Remove spurious poles, and keep huge samples from spoiling the fit |
 | `best_effort` | false | Return a fit even if it misses the tolerance |
 
 | On a `Fit` | What it gives |
@@ -69,17 +69,39 @@ is taken for outliers and the tolerance is missed.
 A pole off the safe interval is flagged if it's at least 10 times closer to the interval than to any
 sample. So a sharp resonance between two samples is flagged too.
 
-A sample that lands on a pole, as tan's does at π/2, has a huge value. The tolerance is relative to
-that, so the fit can be far off everywhere else. Leave such a sample out.
-
-A bad sample among exact ones is left out of the fit, and still counts in `error`. But among the
-first or last three it often keeps a pole, as it now and then does elsewhere.
+A bad sample among exact ones is left out of the fit at a tight tolerance, and still counts in
+`error`. At a loose tolerance it's common for it to keep a pole, so that the call succeeds. With 0.1
+added to one sample away from the ends, 8 of 16 calls succeeded at 1e-4, two at 1e-6 and none at
+1e-10. Among the first or last three samples, it often keeps a pole at any tolerance.
 
 A pole that's thousands of times further off than the samples are wide may have only a few right
 digits in its residue. A residue that's too large for a float is infinite.
 
 On one core, bench/main.stet fits 100,000 samples with a dozen poles in 0.2 s. A tolerance below
 the noise runs all 100 steps, which takes 0.2 s for 1,000 samples and 5 s for 100,000.
+
+## Huge samples
+
+A sample that lands on a pole, as tan's does at π/2, dwarfs the rest, and so does an overload reading.
+Some samples are *huge* if they're at most a tenth of all, each one's magnitude is over a million
+times that of every remaining one, and the remaining values aren't all zero. If several sets qualify,
+the largest counts. With cleanup on:
+- The fit follows the remaining samples about as closely as a best effort on those alone would, at
+  the same tolerance, and finds their poles.
+- Huge samples on those poles are fitted too, so the call succeeds.
+- A huge sample that the others don't bear out is left out, and counts in `error`.
+- `allowed_error` is still the tolerance times the largest of all the values, and with `error` it
+  still decides whether the call fails. So neither says how well the remaining samples are fitted.
+
+That has limits:
+- The remaining samples have to show the pole. If they're too sparse or noisy to place it, the huge
+  sample is left out. That's likeliest for a weak or multiple pole, or at an end.
+- True values are left out too if they're huge but on no pole, unless the others' fit predicts them.
+  That goes for 1/√|x| at 1e-17, for growth of a million times from one sample to the next, and for a
+  Gaussian pulse that's a few samples wide, with exact tails. Turn cleanup off for those.
+- A sample that's very large but not huge still loosens the fit of the others. Lower the tolerance.
+- A huge sample that's missed only by the rounding of its point, as when merged sweeps both land on
+  a pole, is a support point with a weight of 0. It adds no pole or zero.
 
 ## Noisy samples
 
@@ -97,7 +119,7 @@ stand out from it. The support points are then samples that lie close to that fi
   The nearer it is to a sample, the less noise that takes. As a share of the largest value, escapes
   began at noise of 1e-3 for a pole midway between two samples, at 1e-4 for one 0.3 of the way, at
   1e-5 for 0.1, and at 1e-8 for 0.01. Of poles placed at random, 4% escaped at 1e-6, 20% at 1e-4 and
-  40% at 1e-3.
+  40% at 1e-3. If a sample all but lands on the pole, the fit's own error can do it with no noise.
 - The noise is taken to be about the same size everywhere. If it grows with the values, as in
   rounding to significant digits, a best effort can keep false poles beside the peaks. Set the
   tolerance by the noise at the largest value instead.
@@ -147,6 +169,8 @@ The proofs stop here:
   reference.
 - That they're sorted, and that a real fit's are real or in conjugate pairs.
 - What cleanup removes and keeps, and which samples it leaves out.
+- Which samples are huge, that they don't spoil the fit of the others, and that those on poles are
+  fitted.
 - That a real fit has no imaginary part on the real line, so that `error` is the worst miss of
   `at_real` too.
 - That `fit_real` fails for the same reason as `fit`.

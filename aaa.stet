@@ -34,7 +34,7 @@ pub data Options {
   // The fit has at most this many support points, and so fewer poles than this.
   max_support: Int = 100,
 
-  // Remove spurious poles.
+  // Remove spurious poles, and keep huge samples from spoiling the fit of the others.
   cleanup: Bool = true,
 
   // If the tolerance can't be met, return the best fit that was found instead of failing.
