@@ -10,6 +10,11 @@
    none that's far from it.
 7. Cleanup removes the poles that noise made, and keeps the ones that my data needs.
 8. A sample that lands on a pole doesn't spoil the fit of my other samples, or hide their poles.
+9. A system's fit is always real, and it's stable unless I said that it may not be.
+10. A system's constant and modes are those of the function that I evaluate.
+
+Rules 1 to 8 hold for a system too. Its support points are never mirror images, and its safe interval
+is a band of frequencies along the imaginary axis.
 
 ## Cleanup
 - A fit that meets the tolerance only by following noise or an outlier counts as a miss.
@@ -49,6 +54,13 @@ README.md defines them. These rules are for a fit with cleanup.
 - A huge sample that isn't borne out is an outlier among noisy samples too.
 - Before one is left out, the others are fitted again at 1e-13, with up to 16 more support points.
   That fit is used if it reaches more huge samples.
+
+## Systems
+- A system's fit tends to a real constant, so it has no pole at infinity.
+- Cleanup keeps or removes a conjugate pair whole, and counts it as one pole in the rules above. It
+  leaves no pole that's there just to make the count odd or even.
+- A frequency of -0 is 0, and isn't negative. If samples are bad in another way too, that's reported
+  before a negative frequency.
 
 ## Other rules
 - A safe interval with no end flags far poles, since the fit does blow up there.
