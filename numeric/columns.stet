@@ -1,5 +1,6 @@
 // Arithmetic on columns of complex numbers.
 
+import math
 import ./complex { Complex, zero }
 
 // Returns the inner product, in which `a` is conjugated.
@@ -9,6 +10,13 @@ pub fn dot(a: [Complex], b: [Complex]) -> Complex {
   var sum = zero
   for i in 0..a.size { sum += a[i].conj() * b[i] }
   sum
+}
+
+// Returns the real part of the inner product.
+pub fn real_dot(a: [Complex], b: [Complex]) -> F64 {
+  require a.size == b.size
+
+  math.sum_of_pairs(a, b, (x, y) => x.re * y.re + x.im * y.im)
 }
 
 pub fn squared_distance(a: [Complex], b: [Complex]) -> F64 {

@@ -1,11 +1,15 @@
 // A Householder QR factorization that grows by a column at a time. It solves least-squares
 // problems, and finds the vector that its matrix shrinks most.
+//
+// Its unknowns can be kept real. Each row then stands for two, its real and its imaginary part, so
+// R is real, and so are all coordinates and solutions.
 
-import ./columns { divide, dot, largest_part, length, subtract_multiple }
+import ./columns { divide, dot, largest_part, length, real_dot, subtract_multiple }
 import ./complex { Complex, one, zero }
 
 pub type Qr {
   rows: Size,
+  has_real_unknowns: Bool,
 
   // Reflector k is a unit vector v, or zero, and stands for I - 2vv* on the rows from k on.
   reflectors: List<List<Complex>>,
@@ -14,7 +18,13 @@ pub type Qr {
   pub readonly triangle: List<List<Complex>>,
 }
 
-pub fn Qr.new(rows: Size) -> Qr { Qr { rows, reflectors: [], triangle: [] } }
+pub fn Qr.new(rows: Size, has_real_unknowns: Bool = false) -> Qr {
+  Qr { rows, has_real_unknowns, reflectors: [], triangle: [] }
+}
+
+fn Qr.equations(self) -> Size {
+  if @has_real_unknowns { 2 * @rows } else { @rows }
+}
 
 // Adds a column to the matrix, which may come to have more columns than rows.
 pub fn Qr.push(edit self, take column: List<Complex>) {
@@ -23,24 +33,56 @@ pub fn Qr.push(edit self, take column: List<Complex>) {
   entries = @reflected(column)
   diagonal = @triangle.size
   var upper = copy entries.first_items(diagonal)
-  if diagonal < @rows {
+  if diagonal < @equations() {
     var reflector = copy entries[diagonal..]
     upper.push(make_reflector(edit reflector))
-    @reflectors.push(reflector)
+    @reflectors.push(
+      if @has_real_unknowns {
+        packed(List.filled(diagonal % 2, zero) + reflector)
+      } else {
+        reflector
+      }
+    )
   }
 
   upper.grow_to(diagonal + 1, zero)
   @triangle.push(upper)
 }
 
+// The result has an entry for each equation.
 fn Qr.reflected(self, take column: List<Complex>) -> List<Complex> {
   var entries = take column
+  if @has_real_unknowns {
+    for k, reflector in @reflectors { reflect_parts(edit entries[k / 2..], reflector) }
+    return unpacked(entries)
+  }
+
   for k, reflector in @reflectors {
     along = dot(reflector, entries[k..])
     subtract_multiple(edit entries[k..], along * 2.0, reflector)
   }
 
   entries
+}
+
+fn reflect_parts(edit entries: [Complex], reflector: [Complex]) {
+  require entries.size == reflector.size
+
+  along = 2.0 * real_dot(reflector, entries)
+  for i in 0..entries.size { entries[i] -= reflector[i] * along }
+}
+
+// Makes one row of each two real entries. That's a quarter of the work of a complex row for each.
+pub fn packed(reals: [Complex]) -> List<Complex> {
+  require reals.size % 2 == 0
+
+  List.filled_by(reals.size / 2, i => Complex { re: reals[2 * i].re, im: reals[2 * i + 1].re })
+}
+
+fn unpacked(rows: [Complex]) -> List<Complex> {
+  List.filled_by(2 * rows.size, i => Complex {
+    re: if i % 2 == 0 { rows[i / 2].re } else { rows[i / 2].im },
+  })
 }
 
 // Turns a column into the reflector that moves all of it to its first entry, and returns that
@@ -63,7 +105,7 @@ fn make_reflector(edit column: [Complex]) -> Complex {
 // Returns the vector Ax that's nearest to b, as coordinates along Q's columns. Those are
 // orthonormal, so two such vectors are as far apart as their coordinates.
 pub fn Qr.coordinates(self, take b: List<Complex>) -> List<Complex> {
-  require b.size == @rows, @triangle.size <= @rows
+  require b.size == @rows, @triangle.size <= @equations()
 
   copy @reflected(b)[..@triangle.size]
 }

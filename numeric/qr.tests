@@ -77,3 +77,28 @@ test "a solution that's held to zero in some entries is that of the other column
   wanted = List.filled(2, zero) + part.solution(part.coordinates(b))
   for k in 0..4 { expect x[k].distance_to(wanted[k]) < 1e-10 }
 }
+
+test "real unknowns are those of a matrix with a row for each part" (
+  seed: u16,
+  rows: Side,
+  count: Side,
+) {
+  var rng = random.new(seed), qr = Qr.new(rows, has_real_unknowns: true)
+  matrix = List.filled_by(count, _ => random_column(edit rng, rows))
+  for column in matrix { qr.push(column) }
+  plain = factored(matrix.map(column => parts(column)))
+  least = length_of_product(matrix, plain.smallest_singular_vector())
+  vector = qr.smallest_singular_vector()
+  expect vector.all(x => x.im == 0.0) and length_of_product(matrix, vector).is_near(least, 1e-12)
+
+  if count > 2 * rows { return }
+  target = random_column(edit rng, rows)
+  wanted = plain.solution(plain.coordinates(parts(target)))
+  for k, x in qr.solution(qr.coordinates(target)) {
+    expect x.im == 0.0 and x.distance_to(wanted[k]) <= 1e-9 * length(wanted)
+  }
+}
+
+fn parts(column: [Complex]) -> List<Complex> {
+  column.map(z => Complex { re: z.re }) + column.map(z => Complex { re: z.im })
+}
