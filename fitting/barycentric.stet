@@ -3,12 +3,24 @@
 //     r(z) = Σ wⱼ fⱼ / (z - zⱼ)  /  Σ wⱼ / (z - zⱼ)
 //
 // It passes through each support point (zⱼ, fⱼ) whatever the weights wⱼ are.
+//
+// A system's form is mirrored. Its support points are on the imaginary axis, from 0 up, and each
+// adds a second term to both sums, with the conjugates of its point, value and weight. So r is
+// real.
 
 import ../numeric/complex { Complex, zero }
-import ./samples { Sample, are_distinct }
+import ./samples { Sample, are_distinct, count_with_images }
 
-pub type Barycentric { pub readonly support: List<Sample>, pub readonly weights: List<Complex> }
-  where support.size == weights.size
+// A node at infinity, which adds its weight to the lower sum, and its weight times its value to the
+// upper one. Mirrored support points add poles two at a time, and this adds one.
+pub data FarNode { weight: F64, value: F64 }
+
+pub type Barycentric {
+  pub readonly support: List<Sample>,
+  pub readonly weights: List<Complex>,
+  pub readonly is_mirrored: Bool = false,
+  pub readonly far_node: FarNode? = none,  // Only a mirrored form has one.
+} where support.size == weights.size
   claim are_distinct(@support)
 
 pub fn Barycentric.new(take support: List<Sample>, take weights: List<Complex>) -> Barycentric {
@@ -17,14 +29,30 @@ pub fn Barycentric.new(take support: List<Sample>, take weights: List<Complex>) 
   Barycentric { support, weights }
 }
 
+pub fn Barycentric.mirrored(
+  take support: List<Sample>,
+  take weights: List<Complex>,
+  far_node: FarNode?,
+) -> Barycentric {
+  proved require are_distinct(support)
+
+  Barycentric { support, weights, is_mirrored: true, far_node }
+}
+
+// The number of poles, counting any at infinity.
+pub fn Barycentric.degree(self) -> Int {
+  nodes = if @is_mirrored { count_with_images(@support) } else { @support.size }
+  if @far_node is none { nodes - 1 } else { nodes }
+}
+
 pub fn Barycentric.with_weights(self, take weights: List<Complex>) -> Barycentric {
-  Barycentric { support: @support, weights }
+  Barycentric { ..self, weights }
 }
 
 // Returns the form with the same poles that has these values at its support points.
 pub fn Barycentric.with_values(self, values: [Complex]) -> Barycentric {
   support = List.filled_by(@support.size, j => Sample { ..@support[j], value: values[j] })
-  Barycentric { support, weights: @weights }
+  Barycentric { ..self, support }
 }
 
 // Returns the form with the same weights, through the samples that this one's were scaled from.
@@ -44,21 +72,52 @@ pub fn Barycentric.at(self, z: Complex) -> Complex {
   }
 
   if @support.first_where(sample => sample.point == z) is some(sample) { return sample.value }
-  if z.largest_part() <= 1e290 { return between_support(@support, @weights, z) }
+  if @is_mirrored and @support.first_where(sample => sample.point == z.conj()) is some(sample) {
+    return sample.value.conj()
+  }
+
+  if z.largest_part() <= 1e290 { return @between(@support, z, 1.0) }
 
   // Only a huge z can be too far from a support point for a float. Halving both changes no ratio.
   halved = @support.map(sample => Sample { ..sample, point: sample.point * 0.5 })
-  between_support(halved, @weights, z * 0.5)
+  @between(halved, z * 0.5, 0.5)
 }
 
-fn between_support(support: [Sample], weights: [Complex], z: Complex) -> Complex {
-  require support.size == weights.size
-
+// The support points and z have both been multiplied by the scale.
+fn Barycentric.between(self, support: [Sample], z: Complex, scale: F64) -> Complex {
   // Distances are measured in units of the smallest, which cancels out of the ratio. Then no term
   // overflows, however close z is to a support point and whatever the scale of the points.
+  upper = if @is_mirrored { z.upper() } else { z }
   var nearest = F64.infinity()
-  for sample in support { nearest = min(nearest, (z - sample.point).largest_part()) }
+  for sample in support {
+    nearest = min(nearest, (upper - sample.point).largest_part())
+  }
+
   per_unit = 1.0 / max(nearest, F64.smallest_normal())
+
+  (above, below) = sums(support, @weights, z, per_unit)
+  if not @is_mirrored { return above / below }
+  if not z.is_finite() { return z }
+
+  // Summing the images apart makes the values at z and at its conjugate exact conjugates.
+  (images_above, images_below) = sums(support, @weights, z.conj(), per_unit)
+  (numerator, denominator) = (above + images_above.conj(), below + images_below.conj())
+  far = @far_node else return numerator / denominator
+  weight = far.weight / per_unit / scale
+  if weight.abs() <= 1.0 {
+    return (numerator + weight * far.value) / (denominator + weight)
+  }
+
+  (numerator / weight + far.value) / (denominator / weight + 1.0)
+}
+
+inline fn sums(
+  support: [Sample],
+  weights: [Complex],
+  z: Complex,
+  per_unit: F64,
+) -> (Complex, Complex) {
+  require support.size == weights.size
 
   var numerator = zero, denominator = zero
   for j, sample in support {
@@ -70,7 +129,7 @@ fn between_support(support: [Sample], weights: [Complex], z: Complex) -> Complex
     denominator += term
   }
 
-  numerator / denominator
+  (numerator, denominator)
 }
 
 // Returns how far the function is from a value, which is infinite if it has a pole at the point.

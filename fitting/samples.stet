@@ -134,3 +134,8 @@ pub fn largest_magnitude(samples: [Sample]) -> F64 {
 pub fn are_real(samples: [Sample]) -> Bool {
   samples.all(sample => sample.point.im == 0.0 and sample.value.im == 0.0)
 }
+
+// Counts the points and their mirror images. A real point is its own image.
+pub fn count_with_images(samples: [Sample]) -> Int {
+  samples.size + samples.count(sample => sample.point.im != 0.0)
+}

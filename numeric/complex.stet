@@ -40,6 +40,14 @@ pub fn Complex.reciprocal(self) -> Complex { @conj() * (1.0 / @abs_squared()) }
 
 pub fn Complex.conj(self) -> Complex { Complex { re: @re, im: -@im } }
 
+// Returns this number or its conjugate, whichever isn't below the real line.
+pub fn Complex.upper(self) -> Complex { Complex { re: @re, im: @im.abs() } }
+
+// Returns the numbers, and the conjugates of those that aren't real.
+pub fn with_conjugates(numbers: [Complex]) -> List<Complex> {
+  numbers + numbers.filter(z => z.im != 0.0).map(z => z.conj())
+}
+
 // Returns the square root whose real part isn't negative.
 pub fn Complex.sqrt(self) -> Complex {
   if self == zero { return zero }
