@@ -186,7 +186,7 @@ fn beside(nodes: [Complex], at: Size, turn: Int) -> Complex {
 
 // Restores the symmetry of a real sum's roots. A root is real unless another is nearer to its
 // mirror image than it is itself.
-fn symmetrical(estimates: [Complex]) -> List<Complex> {
+pub fn symmetrical(estimates: [Complex]) -> List<Complex> {
   // The roots nearest to the real line go first, so that no true pair can take one as a partner.
   var rest = estimates.sorted_by(z => -z.im.abs()), found = List<Complex>()
   while rest.pop() is some(z) {
