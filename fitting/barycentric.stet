@@ -15,6 +15,13 @@ import ./samples { Sample, are_distinct, count_with_images }
 // upper one. Mirrored support points add poles two at a time, and this adds one.
 pub data FarNode { weight: F64, value: F64 }
 
+// Returns the node that adds these to the upper and the lower sum. A negligible weight stands in
+// for 0, which no value would bring up to the first.
+pub fn FarNode.adding(above: F64, below: F64) -> FarNode {
+  weight = if below.abs() < 1e-100 { 1e-100 } else { below }
+  FarNode { weight, value: above / weight }
+}
+
 pub type Barycentric {
   pub readonly support: List<Sample>,
   pub readonly weights: List<Complex>,

@@ -32,3 +32,24 @@ pub fn has_just(form: Barycentric, wanted: [Complex], within: F64) -> Bool {
   found.size == wanted.size
     and wanted.all(z => found.any(pole => pole.location.distance_to(z) <= within))
 }
+
+// A system's poles on and above the real line: a lag and two modes.
+pub const system_poles: List<Complex> = [
+  Complex { re: -0.1 },
+  Complex { re: -0.02, im: 0.3 },
+  Complex { re: -0.03, im: 0.7 },
+]
+
+// Returns 200 samples from 0 up to i, of the system that has these poles and a constant of 0.25.
+pub fn swept(poles: [Complex], deviation: F64 = 0.0, seed: Int = 0) -> List<Sample> {
+  var rng = random.new(seed)
+  List.filled_by(200, index => {
+    point = Complex { re: 0.0, im: F64(index) / 200.0 }
+    var value = Complex { re: rng.normal(), im: rng.normal() } * deviation + 0.25
+    for pole in poles {
+      value += 0.01 / (point - pole) + 0.01 / (point - pole.conj())
+    }
+
+    Sample { index, point, value }
+  })
+}

@@ -3,11 +3,15 @@
 // The Loewner matrix has a row for each other sample i, a column for each support point j, and the
 // entries (fᵢ - fⱼ) / (zᵢ - zⱼ). Its product with the weights is the fit's misses, each times the
 // denominator there, so the weights are the unit vector that makes that product smallest.
+//
+// A mirrored form's matrix has real unknowns. Its first two columns are fᵢ and -1, for what a far
+// node adds to the two sums.
 
 import ../numeric/complex { Complex, one, zero }
-import ../numeric/qr { Qr }
-import ./barycentric { Barycentric }
-import ./samples { Sample, are_distinct }
+import ../numeric/qr { Qr, packed }
+import ./barycentric { Barycentric, FarNode }
+import ./mirror { folded, unfolded }
+import ./samples { Sample, are_distinct, count_with_images }
 import ./twins { twins_of }
 
 // The samples span so many orders of magnitude that the matrix doesn't fit in floats.
@@ -24,6 +28,7 @@ pub OutOfRange is Shown {
 // stable as starting afresh, which removing a row from a factorization is not.
 pub type Loewner {
   samples: [Sample],
+  is_mirrored: Bool,
   pub readonly support: List<Sample>,
   blocks: List<Block>,
 
@@ -32,10 +37,14 @@ pub type Loewner {
 }
   claim are_distinct(@support)
 
-type Block { rows: List<Sample>, qr: Qr }
+type Block { rows: List<Sample>, qr: Qr, is_mirrored: Bool }
 
 // The samples have to be scaled, and the support points have to be some that were adopted before.
-pub fn Loewner.new(samples: [Sample], support: [Sample] = []) -> Loewner {
+pub fn Loewner.new(
+  samples: [Sample],
+  support: [Sample] = [],
+  is_mirrored: Bool = false,
+) -> Loewner {
   proved require are_distinct(support)
 
   var twins = support.flat_map(node => twins_of(node, samples))
@@ -44,8 +53,9 @@ pub fn Loewner.new(samples: [Sample], support: [Sample] = []) -> Loewner {
 
   // This balances factoring one block against combining them all, for about 100 columns.
   block_size = max((100 * samples.size).isqrt(), 1)
-  blocks = samples.chunks(block_size).map(chunk => Block(other_than(chunk, twins), support))
-  Loewner { samples, support, blocks, twins }
+  blocks =
+    samples.chunks(block_size).map(chunk => Block(other_than(chunk, twins), support, is_mirrored))
+  Loewner { samples, is_mirrored, support, blocks, twins }
 }
 
 pub fn Loewner.adopt(edit self, sample: Sample) fails OutOfRange {
@@ -53,66 +63,117 @@ pub fn Loewner.adopt(edit self, sample: Sample) fails OutOfRange {
 
   check_room(sample, @support)
   check_room(sample, @samples)
+  if @is_mirrored and 0.0 < sample.point.im < smallest_gap { fail OutOfRange {} }
 
   @support.push(sample)
   twins = twins_of(sample, @samples)
   for twin in twins { @twins.push_unique(twin) }
   for edit block in @blocks {
     if sample.is_among(block.rows) or twins.any(twin => twin.is_among(block.rows)) {
-      block = Block(other_than(block.rows, twins), @support)
+      block = Block(other_than(block.rows, twins), @support, @is_mirrored)
     } else {
       block.push(sample)
     }
   }
 }
 
-// Returns the function through the support points that fits the other samples best.
-pub fn Loewner.solve(self) -> Barycentric fails OutOfRange {
-  claim if succeeds { identical(result.support, @support) }
+// Returns the function through the support points that fits the other samples best. A mirrored one
+// has a far node if it needs that to have this many poles.
+pub fn Loewner.solve(self, degree: Int = 0) -> Barycentric fails OutOfRange {
+  @solutions().first_where(form => form.degree() >= degree)
+    else panic("there's support for that degree")
+}
 
-  whole = @solve_with(@twins)
+// Returns the best function of each degree that the support points allow, lowest first.
+pub fn Loewner.solutions(self) -> List<Barycentric> fails OutOfRange {
+  whole = @solutions_with(@twins)
   if @twins.is_empty() { return whole }
 
   // A twin's row is divided by so small a distance that the rounding or noise in its value can
   // outweigh every other row. But close samples may also be all that shows a narrow peak, so the
   // misses decide whether those rows count.
-  without = @solve_with([])
-  if without.worst_miss(@samples) < whole.worst_miss(@samples) { without } else { whole }
+  without = @solutions_with([])
+  List.filled_by(whole.size, k => {
+    if without[k].worst_miss(@samples) < whole[k].worst_miss(@samples) {
+      without[k]
+    } else {
+      whole[k]
+    }
+  })
 }
 
-fn Loewner.solve_with(self, twins: [Sample]) -> Barycentric fails OutOfRange {
-  claim if succeeds { identical(result.support, @support) }
+fn Loewner.solutions_with(self, twins: [Sample]) -> List<Barycentric> fails OutOfRange {
+  last = Block(twins, @support, @is_mirrored)
+  if @is_mirrored { @mirrored_solutions(last) } else { [@plain_solution(last)] }
+}
 
-  last = Block(twins, @support)
-
+fn Loewner.plain_solution(self, last: Block) -> Barycentric fails OutOfRange {
   // With too few rows, many functions pass through every sample. Each extra row picks among them by
   // lowering the denominator's degree, so that two samples give a line.
   count = @support.size
   extra_rows = max(0, count - 1 - @blocks.sum(block => block.rows.size) - last.rows.size)
 
-  // The blocks' triangles, one above another, have the whole matrix's singular vectors.
   var qr = Qr.new((@blocks.size + 1) * count + extra_rows)
   for j, sample in @support {
-    var column = List<Complex>()
-    for block in @blocks { block.extend_column(edit column, j) }
-    last.extend_column(edit column, j)
-    qr.push(column + powers(sample.point - @support[0].point, extra_rows))
+    qr.push(@stacked(last, j) + powers(sample.point - @support[0].point, extra_rows))
   }
 
-  weights = qr.smallest_singular_vector()
-  if not weights.all(weight => weight.is_finite()) { fail OutOfRange {} }
-  Barycentric(@support, weights)
+  Barycentric(@support, null_vector(qr))
 }
 
-fn Block.new(samples: [Sample], support: [Sample]) -> Block {
+const far_columns = 2
+
+// The far node's columns go in last, so that one factorization gives the forms without and with it.
+fn Loewner.mirrored_solutions(self, last: Block) -> List<Barycentric> fails OutOfRange {
+  count = far_columns + count_with_images(@support)
+  var qr = Qr.new(((@blocks.size + 1) * count).ceil_div(2), has_real_unknowns: true)
+  for j in far_columns..count { qr.push(packed(@stacked(last, j))) }
+  var forms = List<Barycentric>()
+  if not @support.is_empty() {
+    forms.push(Barycentric.mirrored(@support, unfolded(@support, null_vector(qr)), none))
+  }
+
+  for j in 0..far_columns { qr.push(packed(@stacked(last, j))) }
+  var weights = unfolded(@support, null_vector(qr))
+  far = weights.split_off(@support.size)
+  forms + [Barycentric.mirrored(@support, weights, FarNode.adding(far[1].re, far[0].re))]
+}
+
+// Returns column j of the blocks' triangles, one above another. They have the whole matrix's
+// singular vectors.
+fn Loewner.stacked(self, last: Block, j: Size) -> List<Complex> {
+  var column = List<Complex>()
+  for block in @blocks { block.extend_column(edit column, j) }
+  last.extend_column(edit column, j)
+  column
+}
+
+fn null_vector(qr: Qr) -> List<Complex> fails OutOfRange {
+  vector = qr.smallest_singular_vector()
+  if not vector.all(entry => entry.is_finite()) { fail OutOfRange {} }
+  vector
+}
+
+fn Block.new(samples: [Sample], support: [Sample], is_mirrored: Bool) -> Block {
   rows = other_than(samples, support)
-  var block = Block { qr: Qr.new(rows.size), rows }
+  var qr = Qr.new(rows.size, has_real_unknowns: is_mirrored)
+  if is_mirrored {
+    qr.push(rows.map(row => row.value))
+    qr.push(List.filled(rows.size, -one))
+  }
+
+  var block = Block { rows, qr, is_mirrored }
   for sample in support { block.push(sample) }
   block
 }
 
-fn Block.push(edit self, column: Sample) {
-  @qr.push(@rows.map(row => (row.value - column.value) / (row.point - column.point)))
+fn Block.push(edit self, node: Sample) {
+  if not @is_mirrored { return @qr.push(@column(node)) }
+  for column in folded(node, @column(node), @column(node.image())) { @qr.push(column) }
+}
+
+fn Block.column(self, node: Sample) -> List<Complex> {
+  @rows.map(row => (row.value - node.value) / (row.point - node.point))
 }
 
 // Adds column j of the block's triangle, with the zeros below its diagonal.

@@ -1,5 +1,7 @@
 import random
 import ../numeric/columns { dot }
+import ./helpers { has_just, swept, system_poles }
+import ./poles { constant_of }
 
 // Factors the whole matrix in one piece, straight from its definition.
 fn plain_weights(samples: [Sample], support: [Sample]) -> List<Complex> {
@@ -31,4 +33,17 @@ test "factoring in blocks gives the weights that one piece does" {
     expect dot(matrix.solve().weights, wanted).abs().is_near(1.0, 1e-13)
     expect dot(Loewner(samples, support).solve().weights, wanted).abs().is_near(1.0, 1e-13)
   }
+}
+
+test "a mirrored matrix finds an odd or an even number of poles, with or without support at 0" {
+  (poles, degree) = each((system_poles[..], 5), (system_poles[1..], 4))
+  samples = swept(poles)
+  var matrix = Loewner(samples, is_mirrored: true)
+  for i in [each(0, 20), 60, 140] {
+    if count_with_images(matrix.support) < degree { matrix.adopt(samples[i]) }
+  }
+
+  form = matrix.solve(degree)
+  expect form.degree() == degree and form.worst_miss(samples) < 1e-12
+  expect has_just(form, poles, 1e-12) and constant_of(form).is_near(0.25, 1e-12)
 }

@@ -1,6 +1,10 @@
 // The poles, residues and zeros of a barycentric form.
+//
+// A mirrored form's are listed only on and above the real line, as its support points are. So each
+// that isn't real stands for a pair, and the search can't part the two.
 
 import ../numeric/complex { Complex }
+import ../numeric/real_sum { RealSum }
 import ../numeric/roots { Fraction, NoConvergence, residues, roots }
 import ./barycentric { Barycentric }
 
@@ -21,13 +25,42 @@ pub fn poles_of(form: Barycentric) -> List<Pole> fails NoConvergence {
     every pole in result { not pole.is_flagged }
   }
 
+  if form.is_mirrored { return mirrored_poles(form) }
   below = denominator(form)
   locations = roots(below)
   found = residues(numerator(form), below, locations)
   List.filled_by(locations.size, k => Pole { location: locations[k], residue: found[k] })
 }
 
-pub fn zeros_of(form: Barycentric) -> List<Complex> fails NoConvergence { roots(numerator(form)) }
+fn mirrored_poles(form: Barycentric) -> List<Pole> fails NoConvergence {
+  below = real_denominator(form)
+  locations = below.roots()
+  found = real_numerator(form).residues(below, locations)
+  List.filled_by(locations.size, k => Pole { location: snapped(locations[k]), residue: found[k] })
+}
+
+// A pole that's right of the imaginary axis by less than its last bit is on it.
+fn snapped(pole: Complex) -> Complex {
+  if 0.0 < pole.re <= F64.epsilon() * pole.im { Complex { ..pole, re: 0.0 } } else { pole }
+}
+
+pub fn zeros_of(form: Barycentric) -> List<Complex> fails NoConvergence {
+  if form.is_mirrored { real_numerator(form).roots() } else { roots(numerator(form)) }
+}
+
+// Returns a mirrored form's value at infinity.
+pub fn constant_of(form: Barycentric) -> F64 {
+  form.far_node?.value else (real_numerator(form).leading() / real_denominator(form).leading())
+}
+
+// These two are a mirrored form's whole sums.
+pub fn real_numerator(form: Barycentric) -> RealSum {
+  RealSum { fractions: numerator(form), constant: form.far_node.map(far => far.weight * far.value) }
+}
+
+pub fn real_denominator(form: Barycentric) -> RealSum {
+  RealSum { fractions: denominator(form), constant: form.far_node?.weight }
+}
 
 fn numerator(form: Barycentric) -> List<Fraction> {
   List.filled_by(form.support.size, j => {

@@ -16,6 +16,10 @@ pub fn Sample.is_apart_from(self, others: [Sample]) -> Bool {
   others.all(other => other.index != @index and other.point != @point)
 }
 
+pub fn Sample.image(self) -> Sample {
+  Sample { index: @index, point: @point.conj(), value: @value.conj() }
+}
+
 // The samples have to be in the caller's order, and include this one.
 pub fn Sample.position_in(self, samples: [Sample]) -> Size {
   samples.partition_point(other => other.index < @index)

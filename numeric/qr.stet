@@ -72,11 +72,9 @@ fn reflect_parts(edit entries: [Complex], reflector: [Complex]) {
   for i in 0..entries.size { entries[i] -= reflector[i] * along }
 }
 
-// Makes one row of each two real entries. That's a quarter of the work of a complex row for each.
+// Makes one row of each two real entries, and pads an odd one with 0.
 pub fn packed(reals: [Complex]) -> List<Complex> {
-  require reals.size % 2 == 0
-
-  List.filled_by(reals.size / 2, i => Complex { re: reals[2 * i].re, im: reals[2 * i + 1].re })
+  reals.chunks(2).map(pair => Complex { re: pair[0].re, im: pair.get(1)?.re else 0.0 })
 }
 
 fn unpacked(rows: [Complex]) -> List<Complex> {
