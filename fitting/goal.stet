@@ -2,6 +2,13 @@
 
 import ./samples { Sample, largest_magnitude }
 
+// What's fitted: any function, a real system, or a real and stable one.
+pub table Kind | is_mirrored: Bool {
+  plain        | false
+  real         | true
+  stable       | true
+}
+
 pub data Goal {
   allowed: F64,         // What the tolerance allows.
   rounding: F64,        // An error this small may be all rounding, which more support can't mend.

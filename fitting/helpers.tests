@@ -1,6 +1,7 @@
 import random
-import ../numeric/complex { Complex, one }
+import ../numeric/complex { Complex, one, with_conjugates }
 import ./barycentric { Barycentric }
+import ./loewner { Loewner }
 import ./poles { poles_of }
 import ./reshape { with_pole }
 import ./samples { Sample }
@@ -52,4 +53,13 @@ pub fn swept(poles: [Complex], deviation: F64 = 0.0, seed: Int = 0) -> List<Samp
 
     Sample { index, point, value }
   })
+}
+
+// Returns the exact fit of such a system.
+pub fn system_with(poles: [Complex]) -> Barycentric {
+  samples = swept(poles)
+  degree = with_conjugates(poles).size
+  var matrix = Loewner(samples, is_mirrored: true)
+  for k in 0..degree.ceil_div(2) { matrix.adopt(samples[20 + 55 * k]) }
+  matrix.solve(degree)
 }

@@ -21,7 +21,7 @@ pub fn RealSum.at(self, z: Complex) -> Complex {
   sum
 }
 
-pub fn RealSum.nodes(self) -> List<Complex> {
+fn RealSum.nodes(self) -> List<Complex> {
   with_conjugates(@fractions.map(fraction => fraction.node))
 }
 
@@ -56,6 +56,35 @@ pub fn RealSum.residues(self, below: RealSum, poles: [Complex]) -> List<Complex>
   if all.size < below.degree() { return residues(@plain(), below.plain(), poles) }
   leading = below.leading()
   List.filled_by(poles.size, k => @deflated(all, k) / leading)
+}
+
+// A point that's clear of the scaled samples, and that no round number's root is near.
+const probe = Complex { re: 1.618, im: 1.414 }
+
+// Returns the sum over these nodes whose numerator is this one's, with some roots added and
+// removed.
+pub fn RealSum.remade(
+  self,
+  nodes: [Complex],
+  has_constant: Bool,
+  added: [Complex],
+  removed: [Complex],
+) -> RealSum {
+  (before, after) = (@nodes(), with_conjugates(nodes))
+  above = with_conjugates(added) + before.filter(node => not after.has(node))
+  below = with_conjugates(removed) + after.filter(node => not before.has(node))
+  fractions = nodes.map(node => {
+    whole = @precisely_at(node) * ratio_at(node, above, below.filter(other => other != node))
+    Fraction {
+      node,
+      coefficient: if node.im == 0.0 { Complex { re: 0.5 * whole.re } } else { whole },
+    }
+  })
+
+  sum = RealSum { fractions, constant: none }
+  if not has_constant { return sum }
+  rest = @precisely_at(probe) * ratio_at(probe, above, below) - sum.precisely_at(probe)
+  RealSum { ..sum, constant: rest.re }
 }
 
 // A real point that's clear of the scaled samples.
@@ -113,7 +142,7 @@ fn RealSum.deflated(self, points: [Complex], k: Size) -> Complex {
 }
 
 // Returns the sum, even where its terms all but cancel. At a node, it's that node's coefficient.
-pub fn RealSum.precisely_at(self, z: Complex) -> Complex {
+fn RealSum.precisely_at(self, z: Complex) -> Complex {
   var parts: List<Complex> = [Complex { re: @constant else 0.0 }]
   for j, Fraction { node, coefficient } in @fractions {
     if z == node and z.im == 0.0 { return coefficient + coefficient.conj() }
@@ -140,7 +169,7 @@ fn remainder(top: Complex, quotient: Complex, z: Complex, node: Complex) -> Comp
 }
 
 // Returns Π (z - above) / Π (z - below), in an order that keeps it from overflowing on the way.
-pub fn ratio_at(z: Complex, above: [Complex], below: [Complex]) -> Complex {
+fn ratio_at(z: Complex, above: [Complex], below: [Complex]) -> Complex {
   var ratio = one, i = 0, k = 0
   while i < above.size or k < below.size {
     if k == below.size or (i < above.size and ratio.largest_part() >= 1.0) {
