@@ -236,7 +236,7 @@ fn search(split: Split, tolerance: F64, options: Options) -> Pinned {
     return joining.joined_fit(split, tolerance, options.max_support)
   }
 
-  goal = Goal(split.ordinary, tolerance)
+  goal = Goal(split.ordinary, tolerance, :plain)
   Pinned { form: greedy.best(greedy.steps(split.ordinary, goal, options.max_support)).form }
 }
 

@@ -5,10 +5,11 @@ import ../numeric/roots { NoConvergence }
 import ./barycentric { Barycentric }
 import ./denoise { Outcome }
 import ./glitches { glitches }
-import ./goal { Goal }
+import ./goal { Goal, Kind }
 import ./greedy { Step, is_degenerate }
 import ./loewner { Loewner, OutOfRange }
 import ./poles { Pole, poles_of }
+import ./reshape { without_poles }
 import ./samples { Sample, are_distinct }
 import ./spurious { faint_groups, look_like_noise, outliers }
 
@@ -23,7 +24,7 @@ pub const samples_per_support = 3
 pub data Cleaned { form: Barycentric, kept: List<Sample> }
 
 // Returns a fit without spurious poles.
-pub fn clean_fit(samples: [Sample], tolerance: F64, max_support: Int) -> Cleaned
+pub fn clean_fit(samples: [Sample], tolerance: F64, max_support: Int, kind: Kind) -> Cleaned
     fails OutOfRange | NoConvergence {
   var kept = copy samples
   loop {
@@ -31,24 +32,23 @@ pub fn clean_fit(samples: [Sample], tolerance: F64, max_support: Int) -> Cleaned
 
     // Fitting again without an outlier costs the tolerance, but its pole only hid how far off it
     // is.
-    match attempt(kept, tolerance, max_support) {
+    match attempt(kept, tolerance, max_support, kind) {
       :fitted(form) => return Cleaned { form, kept }
       :outliers(unwanted) => kept.retain(sample => not sample.is_among(unwanted))
     }
   }
 }
 
-fn attempt(samples: [Sample], tolerance: F64, max_support: Int) -> Outcome {
-  goal = Goal(samples, tolerance)
+fn attempt(samples: [Sample], tolerance: F64, max_support: Int, kind: Kind) -> Outcome {
+  goal = Goal(samples, tolerance, kind)
   steps = greedy.steps(samples, goal, max_support)
   start = Start.among(steps, goal)
   first_outliers = outliers(start.form, samples, goal)
   if not first_outliers.is_empty() { return :outliers(first_outliers) }
 
   form = unless_overfitted(start.simplified(samples, goal), steps, samples, goal)
-  confirmed = steps.first_items(samples.size / samples_per_support)
   most = min(max_support, samples.size / samples_per_support)
-  outcome = denoise.refitted(form, confirmed, samples, goal, most)
+  outcome = denoise.refitted(form, confirmed_among(steps, samples), samples, goal, most)
   :fitted(cleaned) = outcome else return outcome
 
   // Removing poles can leave another one on a sample, and glitches can outnumber the poles.
@@ -56,6 +56,12 @@ fn attempt(samples: [Sample], tolerance: F64, max_support: Int) -> Outcome {
   least_glitch = max(goal.allowed, goal.quietest_noise)
   unwanted = outliers(cleaned, samples, goal) + glitches(misses, samples, least_glitch)
   if unwanted.is_empty() { outcome } else { :outliers(unwanted) }
+}
+
+fn confirmed_among(steps: [Step], samples: [Sample]) -> [Step] {
+  steps[
+    ..steps.partition_point(step => samples_per_support * step.form.support.size <= samples.size)
+  ]
 }
 
 // With enough poles, a fit meets any tolerance by following the noise from sample to sample. Such a
@@ -67,7 +73,7 @@ fn unless_overfitted(
   samples: [Sample],
   goal: Goal,
 ) -> Barycentric {
-  confirmed = steps.first_items(samples.size / samples_per_support)
+  confirmed = confirmed_among(steps, samples)
   earlier = confirmed.first_items(steps.size - 1)
   if earlier.is_empty() or greedy.best(earlier).error > goal.loudest_noise { return form }
 
@@ -93,8 +99,8 @@ fn Start.simplified(self, samples: [Sample], goal: Goal) -> Barycentric {
   var groups = faint_groups(poles_of(form), samples, @budget), batch = groups.size
   while needed < groups.size {
     unwanted = groups[needed..].first_items(batch).flat_map(group => group)
-    trial = Loewner(samples, support_without(form, unwanted)).solve()
-    if trial.worst_miss(samples) <= @budget and not is_degenerate(trial, samples, goal) {
+    trial = solved_without(form, unwanted, samples)
+    if @allows(trial, samples, goal) {
       form = trial
       groups = faint_groups(poles_of(form), samples, @budget)
       batch = groups.size
@@ -105,7 +111,30 @@ fn Start.simplified(self, samples: [Sample], goal: Goal) -> Barycentric {
     }
   }
 
-  form
+  @without_odd_pole(form, samples, goal) else form
+}
+
+// A mirrored fit with room for one pole too many puts it on the real line. If it's far away it acts
+// as a constant, and so it needn't be faint.
+fn Start.without_odd_pole(self, form: Barycentric, samples: [Sample], goal: Goal) -> Barycentric? {
+  if not form.is_mirrored { return none }
+  reals = poles_of(form).filter(pole => pole.location.im == 0.0)
+  trial = solved_without(form, [try reals.max_by(pole => pole.location.abs())], samples)
+  if @allows(trial, samples, goal) { trial } else { none }
+}
+
+fn Start.allows(self, form: Barycentric, samples: [Sample], goal: Goal) -> Bool {
+  form.worst_miss(samples) <= @budget and not is_degenerate(form, samples, goal)
+}
+
+fn solved_without(form: Barycentric, unwanted: [Pole], samples: [Sample]) -> Barycentric
+    fails OutOfRange {
+  if not form.is_mirrored {
+    return Loewner(samples, support_without(form, unwanted)).solve()
+  }
+
+  shape = without_poles(form, unwanted.map(pole => pole.location))
+  Loewner(samples, shape.support, is_mirrored: true).solve(shape.degree())
 }
 
 // Gives up the nearest support point for each pole. There are always more of those than poles.

@@ -1,4 +1,5 @@
-// The sizes of error that the search and the cleanup go by, in the units of the values.
+// The kind of function to find, and the sizes of error that the search and the cleanup go by, in
+// the units of the values.
 
 import ./samples { Sample, largest_magnitude }
 
@@ -10,6 +11,7 @@ pub table Kind | is_mirrored: Bool {
 }
 
 pub data Goal {
+  kind: Kind,
   allowed: F64,         // What the tolerance allows.
   rounding: F64,        // An error this small may be all rounding, which more support can't mend.
   quietest_noise: F64,  // Samples with less noise than this count as exact.
@@ -17,7 +19,7 @@ pub data Goal {
   negligible: F64,      // A pole that moves a sample by this share of a high value isn't felt.
 }
 
-pub fn Goal.new(samples: [Sample], tolerance: F64) -> Goal {
+pub fn Goal.new(samples: [Sample], tolerance: F64, kind: Kind) -> Goal {
   largest = largest_magnitude(samples)
 
   // A sample that's next to a true pole dwarfs the rest, so noise is judged by the largest value
@@ -25,6 +27,7 @@ pub fn Goal.new(samples: [Sample], tolerance: F64) -> Goal {
   magnitudes = samples.map(sample => sample.value.abs()).sorted()
   high = magnitudes[max(magnitudes.size - 4, 0)]
   Goal {
+    kind,
     allowed: tolerance * largest,
     rounding: 1e-14 * largest,
     quietest_noise: 1e-13 * largest,

@@ -5,34 +5,73 @@ import ../numeric/roots { NoConvergence }
 import ./barycentric { Barycentric }
 import ./goal { Goal }
 import ./loewner { Loewner, OutOfRange }
-import ./samples { Sample }
+import ./samples { Sample, count_with_images }
 import ./spurious { outliers }
 
 pub data Step { form: Barycentric, error: F64 }
 
-// Returns the fits with one support point, two and so on, until one is within the allowed error.
+// Returns the fits with no pole, one and so on, until one is within the allowed error.
 pub fn steps(samples: [Sample], goal: Goal, max_support: Int) -> List<Step>
     fails OutOfRange | NoConvergence {
   require samples.size >= 1, max_support >= 1
 
-  var taken = List<Step>(), matrix = Loewner(samples), next = farthest_from_mean(samples)
-  for _ in 0..max_support {
-    matrix.adopt(next)
-    form = matrix.solve()
-    worst = form.worst_fitted(samples)
-    step = Step { form, error: worst?.miss else 0.0 }
-    if not is_degenerate(form, samples, goal) {
-      taken.push(step)
-      is_saturated = can_match_anything(form, samples)
+  // A mirrored form starts as a constant, with no support point.
+  var taken = List<Step>(), matrix = Loewner(samples, is_mirrored: goal.kind.is_mirrored)
+  if not goal.kind.is_mirrored { matrix.adopt(farthest_from_mean(samples)) }
+  loop {
+    var next: Sample? = none, least = F64.infinity()
+    for form in matrix.solutions() {
+      worst = form.worst_fitted(samples)
+      step = Step { form, error: worst?.miss else 0.0 }
+      if not is_degenerate(form, samples, goal) {
+        taken.push(step)
 
-      // Chasing rounding would end in a polynomial through every sample, which swings between them.
-      if step.error <= goal.allowed or (is_saturated and step.error <= goal.rounding) { break }
+        // Chasing rounding would end in a polynomial through every sample, which swings between
+        // them.
+        is_rounding = step.error <= goal.rounding and can_match_anything(form, samples)
+        if step.error <= goal.allowed or is_rounding { return taken }
+      }
+
+      if worst is some(found) and step.error <= least {
+        least = step.error
+        next = if form.is_mirrored {
+          clear_of_image(found.sample, form, samples)
+        } else {
+          found.sample
+        }
+      }
     }
 
-    next = worst?.sample else break
+    if matrix.support.size >= max_support { break }
+    matrix.adopt(next else break)
   }
 
   taken
+}
+
+// Returns the sample to adopt for the worst-fitted one. Below a system's poles its response is
+// level, and a support point there is all but repeated by its image, which would cost the weights
+// their digits. So the point is taken from where the misses stop being level.
+fn clear_of_image(worst: Sample, form: Barycentric, samples: [Sample]) -> Sample? {
+  if worst.point == zero and worst.can_be_mirrored() { return worst }
+
+  miss = worst.value - form.at(worst.point)
+  var edge = F64.infinity()
+  for sample in samples {
+    if sample.point.im < edge and form.miss(sample.point, sample.value - miss) > 0.1 * miss.abs() {
+      edge = sample.point.im
+    }
+  }
+
+  higher =
+    samples.filter(sample => sample.point.im > worst.point.im and not sample.is_among(form.support))
+  last =
+    higher.filter(sample => sample.point.im < edge).max_by(sample => sample.point.im) else worst
+  beyond = higher.filter(sample => sample.point.im >= edge).min_by(sample => sample.point.im)
+  is_all_but_zero = beyond is some(sample)
+    and 100.0 * last.point.im < sample.point.im
+    and 100.0 * miss.im.abs() < miss.abs()
+  if is_all_but_zero or not last.can_be_mirrored() { beyond } else { last }
 }
 
 // Some samples, such as three on a parabola, have no interpolant of the usual degree, and so one of
@@ -41,9 +80,9 @@ pub fn is_degenerate(form: Barycentric, samples: [Sample], goal: Goal) -> Bool f
   can_match_anything(form, samples) and not outliers(form, samples, goal).is_empty()
 }
 
-// With m support points a fit has 2m - 1 free parameters.
-fn can_match_anything(form: Barycentric, samples: [Sample]) -> Bool {
-  2 * form.support.size - 1 >= samples.size
+// With n poles a fit has 2n + 1 free parameters. A mirrored one's are real, and match a part each.
+pub fn can_match_anything(form: Barycentric, samples: [Sample]) -> Bool {
+  2 * form.degree() + 1 >= if form.is_mirrored { count_with_images(samples) } else { samples.size }
 }
 
 pub fn best(steps: [Step]) -> read Step {

@@ -32,10 +32,10 @@ const margin = 30.0
 // Returns a fit without spurious poles, which no huge sample has spoiled.
 pub fn joined_fit(split: Split, tolerance: F64, max_support: Int) -> Pinned
     fails OutOfRange | NoConvergence {
-  plain = clean_fit(split.ordinary, tolerance, max_support)
+  plain = clean_fit(split.ordinary, tolerance, max_support, :plain)
   if split.huge.is_empty() { return Pinned { form: plain.form } }
 
-  goal = Goal(plain.kept, tolerance)
+  goal = Goal(plain.kept, tolerance, :plain)
   error = plain.form.worst_miss(plain.kept)
   budget = max(goal.allowed, slack * max(error, goal.rounding))
   joiner = Joiner { ordinary: plain.kept, huge: split.huge, tolerance, max_support, budget }
@@ -45,7 +45,7 @@ pub fn joined_fit(split: Split, tolerance: F64, max_support: Int) -> Pinned
 
   // A sample may be on a pole that the tolerance was too loose to find, or to place.
   most = min(max_support, plain.form.support.size + close_support)
-  closer = clean_fit(plain.kept, close_tolerance, most)
+  closer = clean_fit(plain.kept, close_tolerance, most, :plain)
   noise = margin * max(closer.form.worst_miss(closer.kept), goal.quietest_noise)
   second = joiner.joined(closer, noise)
   if count_joined(second) > count_joined(first) and joiner.allows(second.form) {

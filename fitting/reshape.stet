@@ -68,7 +68,7 @@ pub fn without_poles(form: Barycentric, poles: [Complex]) -> Barycentric {
 
 // Gives up the support points that a mirrored form can spare without these poles. A pole shapes the
 // response near its natural frequency, so those go first.
-pub fn mirrored_support_without(form: Barycentric, poles: [Complex]) -> List<Sample> {
+fn mirrored_support_without(form: Barycentric, poles: [Complex]) -> List<Sample> {
   claim are_distinct(result)
 
   var support = copy form.support, degree = form.degree()

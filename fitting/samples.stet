@@ -20,6 +20,9 @@ pub fn Sample.image(self) -> Sample {
   Sample { index: @index, point: @point.conj(), value: @value.conj() }
 }
 
+// No real function passes through a sample at a real point, unless its value is real too.
+pub fn Sample.can_be_mirrored(self) -> Bool { @point.im != 0.0 or @value.im == 0.0 }
+
 // The samples have to be in the caller's order, and include this one.
 pub fn Sample.position_in(self, samples: [Sample]) -> Size {
   samples.partition_point(other => other.index < @index)

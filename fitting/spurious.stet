@@ -48,6 +48,7 @@ pub fn outliers(form: Barycentric, samples: [Sample], goal: Goal) -> List<Sample
   // poles are judged by the other values, after the top few.
   suspects = sitting.map(pole => pole.sample)
   others = samples.filter(sample => not sample.is_among(suspects))
+  if others.is_empty() { return [] }
   sizes = others.map(sample => sample.value.abs()).sorted()
   high = sizes[max(sizes.size - 4, sizes.size / 2)]
 
