@@ -52,14 +52,26 @@ pub fn Barycentric.degree(self) -> Int {
   if @far_node is none { nodes - 1 } else { nodes }
 }
 
-pub fn Barycentric.with_weights(self, take weights: List<Complex>) -> Barycentric {
-  Barycentric { ..self, weights }
+// The nodes are the support points, and then any far node.
+pub fn Barycentric.node_count(self) -> Size { @support.size + Int(@far_node is not none) }
+
+pub fn Barycentric.node_weights(self) -> List<Complex> {
+  if @far_node is some(far) { @weights + [Complex { re: far.weight }] } else { @weights }
 }
 
-// Returns the form with the same poles that has these values at its support points.
+// There's a weight for each node.
+pub fn Barycentric.with_weights(self, weights: [Complex]) -> Barycentric {
+  require weights.size == @node_count()
+
+  far_node = @far_node.map(far => FarNode { ..far, weight: weights[@support.size].re })
+  Barycentric { ..self, weights: weights[..@support.size], far_node }
+}
+
+// Returns the form with the same poles that has these values at its nodes.
 pub fn Barycentric.with_values(self, values: [Complex]) -> Barycentric {
   support = List.filled_by(@support.size, j => Sample { ..@support[j], value: values[j] })
-  Barycentric { ..self, support }
+  far_node = @far_node.map(far => FarNode { ..far, value: values[@support.size].re })
+  Barycentric { ..self, support, far_node }
 }
 
 // Returns the form with the same weights, through the samples that this one's were scaled from.

@@ -26,3 +26,11 @@ test "an outlier's pair is removed whole" {
   cleaned = clean_fit(samples, 1e-13, 100, :real)
   expect cleaned.kept.size == 199 and has_just(cleaned.form, system_poles, 1e-11)
 }
+
+test "noisy samples of a system give just its poles, however many" {
+  set_time_limit(120s)
+  poles = system_poles[each(0..=3)..]
+  samples = swept(poles, 1e-4, each(0..5))
+  form = clean_fit(samples, each(0.0, 4e-3), 15, :real).form
+  expect has_just(form, poles, 1e-3) and form.worst_miss(samples) < 5e-4
+}

@@ -8,7 +8,9 @@
 import ../numeric/columns { dot, subtract_multiple }
 import ../numeric/complex { Complex, one, zero }
 import ../numeric/qr { Qr }
+import ./anchoring
 import ./barycentric { Barycentric }
+import ./mirror { node_columns, node_unknowns, terms_of }
 import ./reshape { moved, normalized, with_pole }
 import ./samples { Sample, are_real }
 
@@ -19,8 +21,8 @@ pub type Curve {
   pub readonly misses: List<Complex>,
   pub readonly squares: F64,
 
-  // Each cardinal function at each sample, and those columns factored, with a last row of zeros
-  // that a Tangent needs.
+  // Each term's cardinal function at each sample, and those columns factored, with a last row of
+  // zeros that a Tangent needs.
   pub readonly cardinals: List<List<Complex>>,
   pub readonly qr: Qr,
 }
@@ -28,21 +30,25 @@ pub type Curve {
 // The curve has the shape's support points and poles. The shape's values don't matter.
 pub fn Curve.new(samples: [Sample], shape: Barycentric) -> Curve {
   form = normalized(shape, are_real(samples))
-  cardinals = cardinals_at(samples, form.support, form.weights)
-  var qr = Qr.new(samples.size + 1)
-  for cardinal in cardinals { qr.push(cardinal + [zero]) }
+  cardinals = cardinals_at(samples, form)
+  var qr = Qr.new(samples.size + 1, has_real_unknowns: form.is_mirrored)
+  for j in 0..form.node_count() {
+    for column in node_columns(form, j, k => cardinals[k] + [zero]) { qr.push(column) }
+  }
 
   var misses = samples.map(sample => sample.value)
-  values = qr.solution(qr.coordinates(misses + [zero]))
-  for j, cardinal in cardinals { subtract_multiple(edit misses, values[j], cardinal) }
+  fitted = form.with_values(node_unknowns(form, qr.solution(qr.coordinates(misses + [zero]))))
+  for k, term in terms_of(fitted) { subtract_multiple(edit misses, term.value, cardinals[k]) }
 
   squares = dot(misses, misses).re
-  Curve { form: form.with_values(values), misses, squares, cardinals, qr }
+  Curve { form: fitted, misses, squares, cardinals, qr }
 }
 
-fn cardinals_at(samples: [Sample], support: [Sample], weights: [Complex]) -> List<List<Complex>> {
-  var columns = List.filled_by(support.size, j => {
-    samples.map(sample => weights[j] * (sample.point - support[j].point).reciprocal())
+fn cardinals_at(samples: [Sample], form: Barycentric) -> List<List<Complex>> {
+  terms = terms_of(form)
+  var columns = terms.map(term => {
+    point = term.point else return List.filled(samples.size, term.weight)
+    samples.map(sample => term.weight * (sample.point - point).reciprocal())
   })
 
   var denominators = List.filled(samples.size, zero)
@@ -52,7 +58,7 @@ fn cardinals_at(samples: [Sample], support: [Sample], weights: [Complex]) -> Lis
     for i, factor in factors { column[i] = column[i] * factor }
   }
 
-  for j, node in support {
+  for j, node in form.support {
     i = node.position_in(samples)
     for k in 0..columns.size {
       columns[k][i] = if k == j { one } else { zero }
@@ -62,7 +68,7 @@ fn cardinals_at(samples: [Sample], support: [Sample], weights: [Complex]) -> Lis
   columns
 }
 
-// The number of support points, which is one more than the most poles.
+// The number of support points.
 pub fn Curve.size(self) -> Size { @form.support.size }
 
 pub fn Curve.worst_miss(self) -> F64 {
@@ -106,6 +112,8 @@ const close_enough = 0.05
 // that no cardinal function is large. Each in turn is moved to the sample where its cardinal
 // function, divided by the miss there, is largest.
 pub fn Curve.anchored(self, samples: [Sample]) -> Barycentric {
+  if @form.is_mirrored { return anchoring.anchored(@form, samples) }
+
   var form = @form.with_values(@form.support.map(node => samples[node.position_in(samples)].value))
   var merits = @merits(samples)
   for _ in 0..2 {

@@ -36,9 +36,7 @@ pub fn refitted(
   if samples.size < fewest_samples { return :fitted(form) }
   best = greedy.best(steps)
   is_met = best.error <= goal.allowed
-  if best.error <= goal.quietest_noise or (is_met and form.support.size == 1) {
-    return :fitted(form)
-  }
+  if best.error <= goal.quietest_noise or (is_met and form.degree() == 0) { return :fitted(form) }
 
   // A form with too many support points has no misses left to show the noise.
   start = if form.support.size <= most_support { form } else { best.form }
@@ -98,7 +96,7 @@ fn Refit.is_better_than(self, form: Barycentric, refiner: Refiner, goal: Goal, n
   if @error < error { return true }
 
   // It takes no luck to meet a tolerance that's well above the noise, or with no more poles.
-  has_more_poles = form.support.size > @form.support.size
+  has_more_poles = form.degree() > @form.degree()
   if error <= goal.allowed and (goal.allowed > 5.0 * noise or not has_more_poles) { return false }
 
   // Noise can't be matched far better than its size with samples to spare.

@@ -23,8 +23,12 @@ pub fn Refiner.noise(self, curve: Curve) -> F64 {
   min((curve.squares / @freedom(curve)).sqrt(), 3.0 * @gauge.roughness(curve.misses))
 }
 
-// Returns how many more samples there are than the curve has parameters.
-fn Refiner.freedom(self, curve: Curve) -> F64 { F64(@samples.size - 2 * curve.size() + 1) }
+// Returns how many more samples there are than the curve has parameters. A mirrored one's are real,
+// and count half.
+fn Refiner.freedom(self, curve: Curve) -> F64 {
+  parameters = F64(2 * curve.form.degree() + 1)
+  F64(@samples.size) - if curve.form.is_mirrored { 0.5 * parameters } else { parameters }
+}
 
 // Returns the most that a pole or a pair could lower the sum of squares by fitting only noise. This
 // is a test of the likelihood ratio. The largest of n normal errors has a square near 2 ln n, and
@@ -138,7 +142,7 @@ fn thinned(samples: [Sample], shape: Barycentric, count: Size) -> List<Sample> f
 // there's a spare one to take its place, so it also tries all that cost no more than luck.
 fn Refiner.plainer(self, best: Settled) -> Settled? fails NoConvergence {
   hopeless = @decisive_gain(best.curve)
-  priced = removals(best.tangent.poles(), are_real(@samples))
+  priced = removals(best.tangent.poles(), are_real(@samples), best.curve.form.is_mirrored)
     .map(poles => (best.tangent.cost(poles), poles))
     .filter(((cost, _)) => cost <= hopeless)
     .sorted_by(((cost, _)) => cost)
@@ -154,13 +158,13 @@ fn Refiner.plainer(self, best: Settled) -> Settled? fails NoConvergence {
 
 // A real function can lose a conjugate pair, or have it merge into one real pole, but can't lose
 // half of it.
-fn removals(poles: [Complex], is_real: Bool) -> List<List<Complex>> {
+fn removals(poles: [Complex], is_real: Bool, is_mirrored: Bool) -> List<List<Complex>> {
   var found = List<List<Complex>>()
   for pole in poles {
-    if not is_real or pole.im == 0.0 {
+    if not (is_real or is_mirrored) or pole.im == 0.0 {
       found.push([pole])
     } else if pole.im > 0.0 {
-      found.push([pole, pole.conj()])
+      found.push(if is_mirrored { [pole] } else { [pole, pole.conj()] })
       found.push([Complex { re: pole.re }])
     }
   }

@@ -110,7 +110,8 @@ pub fn remade(
 // Scales the weights to length 1. For real samples it also drops their imaginary parts, which are
 // what rounding leaves when a pole and then its conjugate is added or removed.
 pub fn normalized(form: Barycentric, is_real: Bool) -> Barycentric {
-  var weights = form.weights.map(weight => if is_real { Complex { re: weight.re } } else { weight })
+  var weights =
+    form.node_weights().map(weight => if is_real { Complex { re: weight.re } } else { weight })
   divide(edit weights, length(weights))
   form.with_weights(weights)
 }

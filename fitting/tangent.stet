@@ -11,6 +11,7 @@ import ../numeric/qr { Qr }
 import ../numeric/roots { NoConvergence }
 import ./barycentric { Barycentric }
 import ./curve { Curve }
+import ./mirror { node_columns, node_unknowns, terms_of }
 import ./poles { poles_of }
 import ./reshape { without_poles }
 import ./samples { Sample }
@@ -25,18 +26,30 @@ pub type Tangent {
 }
 
 pub fn Tangent.new(samples: [Sample], curve: Curve) -> Tangent {
-  var qr = copy curve.qr, total = zero
-  for j, cardinal in curve.cardinals {
-    value = curve.form.support[j].value
-    var column = List.filled_by(samples.size, i => {
-      cardinal[i] * (value - samples[i].value + curve.misses[i])
-    })
-
+  var total = zero
+  averages = curve.cardinals.map(cardinal => {
     var sum = zero
     for entry in cardinal { sum += entry }
-    column.push(sum / F64(samples.size).sqrt())
-    total += column[samples.size]
-    qr.push(column)
+    sum / F64(samples.size).sqrt()
+  })
+
+  for average in averages { total += average }
+
+  terms = terms_of(curve.form)
+  var qr = copy curve.qr
+  for j in 0..curve.form.node_count() {
+    var columns = node_columns(curve.form, j, k => {
+      (cardinal, value) = (curve.cardinals[k][..], terms[k].value)
+      List.filled_by(samples.size, i => cardinal[i] * (value - samples[i].value + curve.misses[i]))
+        + [averages[k]]
+    })
+
+    // Only a real factor can scale a mirrored form's weights, so the last row is one equation.
+    if curve.form.is_mirrored {
+      for edit column in columns { column[samples.size].im = 0.0 }
+    }
+
+    for column in take columns { qr.push(column) }
   }
 
   best = qr.coordinates(curve.misses + [total])
@@ -63,33 +76,53 @@ pub fn Tangent.without(self, poles: [Complex]) -> Barycentric {
 // Returns the best change after which the denominator and the numerator are both zero at each of
 // these points, so that a pole there cancels.
 fn Tangent.cancelling(self, poles: [Complex]) -> List<Complex> {
+  terms = terms_of(@form)
   var conditions = List<List<Complex>>()
   for pole in poles {
     nearest = @form.support.min_by(node => (node.point - pole).largest_part())
       else panic("there is a support point")
 
     // These are the terms wⱼ / (pole - zⱼ), scaled so that they're finite on a support point too.
-    terms = List.filled_by(@form.support.size, j => {
-      point = @form.support[j].point
-      ratio = if point == nearest.point { one } else { (pole - nearest.point) / (pole - point) }
-      (@form.weights[j] * ratio).conj()
+    offset = pole - nearest.point
+    unit = if @form.is_mirrored { Complex { re: offset.abs() } } else { offset }
+    sizes = terms.map(term => {
+      point = term.point else return (term.weight * unit).conj()
+      is_unit = point == nearest.point and unit == offset
+      (term.weight * if is_unit { one } else { unit / (pole - point) }).conj()
     })
 
-    conditions.push(List.filled(terms.size, zero) + terms)
-    conditions.push(
-      terms + List.filled_by(terms.size, j => {
-        terms[j] * (@form.support[j].value - nearest.value).conj()
-      })
-    )
+    changes = List.filled_by(terms.size, k => sizes[k] * (terms[k].value - nearest.value).conj())
+    conditions += @conditions(pole, List.filled(terms.size, zero), sizes)
+    conditions += @conditions(pole, sizes, changes)
   }
 
   @qr.constrained(@best, conditions)
 }
 
-fn Tangent.shape(self, coordinates: [Complex], share: F64) -> Barycentric {
-  factors = @qr.solution(coordinates).last_items(@form.weights.size)
-  weights =
-    List.filled_by(factors.size, j => { @form.weights[j] * (factors[j] * share + (1.0 - share)) })
+// Restates a condition at a pole, on each term's d and u, in the unknowns that were solved for.
+fn Tangent.conditions(
+  self,
+  pole: Complex,
+  on_values: [Complex],
+  on_weights: [Complex],
+) -> List<List<Complex>> {
+  if not @form.is_mirrored { return [on_values + on_weights] }
 
-  @form.with_weights(weights)
+  var row = List<Complex>()
+  for half in [on_values, on_weights] {
+    for j in 0..@form.node_count() {
+      row += node_columns(@form, j, k => [half[k].conj()]).join([])
+    }
+  }
+
+  (re, im) = (row.map(z => Complex { re: z.re }), row.map(z => Complex { re: z.im }))
+  if pole.im == 0.0 { [re] } else { [re, im] }
+}
+
+fn Tangent.shape(self, coordinates: [Complex], share: F64) -> Barycentric {
+  factors = node_unknowns(@form, @qr.solution(coordinates)[coordinates.size / 2..])
+  weights = @form.node_weights()
+  @form.with_weights(
+    List.filled_by(factors.size, j => weights[j] * (factors[j] * share + (1.0 - share)))
+  )
 }
