@@ -233,7 +233,7 @@ fn allowed_by(tolerance: F64, values: [Complex]) -> F64 fails OutOfRange {
 
 fn search(split: Split, tolerance: F64, options: Options) -> Pinned {
   if options.cleanup {
-    return joining.joined_fit(split, tolerance, options.max_support)
+    return joining.joined_fit(split, tolerance, options.max_support, :plain)
   }
 
   goal = Goal(split.ordinary, tolerance, :plain)

@@ -204,6 +204,13 @@ pub fn Barycentric.worst_miss(self, samples: [Sample]) -> F64 {
   @worst_fitted(samples)?.miss else 0.0
 }
 
+// Adds a support point, and leaves the other weights as they are.
+pub fn Barycentric.with_term(self, sample: Sample, weight: Complex) -> Barycentric {
+  proved require sample.is_apart_from(@support)
+
+  Barycentric { ..self, support: @support + [sample], weights: @weights + [weight] }
+}
+
 // Drops one support point, and leaves the other weights as they are.
 pub fn Barycentric.without_term(self, j: Size) -> Barycentric {
   var support = copy @support, weights = copy @weights

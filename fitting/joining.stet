@@ -7,15 +7,16 @@ import ../numeric/roots { NoConvergence }
 import ./barycentric { Barycentric }
 import ./cleanup { Cleaned, clean_fit, samples_per_support }
 import ./evidence { Evidence }
-import ./goal { Goal }
+import ./goal { Goal, Kind }
 import ./huge { Split, is_huge }
 import ./loewner { Loewner, OutOfRange }
 import ./pinning { Pinned, is_rounding }
 import ./poles { poles_of }
 import ./projection { projected }
-import ./reshape { moved }
-import ./samples { Sample, largest_magnitude }
+import ./reshape { moved, remade }
+import ./samples { Sample, count_with_images, largest_magnitude }
 import ./spurious { distance_to_nearest }
+import ./taming { tamed }
 
 // A fit that's only just within the tolerance, or can't meet it, may get this much worse.
 const slack = 10.0
@@ -30,22 +31,23 @@ const close_support = 16
 const margin = 30.0
 
 // Returns a fit without spurious poles, which no huge sample has spoiled.
-pub fn joined_fit(split: Split, tolerance: F64, max_support: Int) -> Pinned
+pub fn joined_fit(split: Split, tolerance: F64, max_support: Int, kind: Kind) -> Pinned
     fails OutOfRange | NoConvergence {
-  plain = clean_fit(split.ordinary, tolerance, max_support, :plain)
+  plain = clean_fit(split.ordinary, tolerance, max_support, kind)
   if split.huge.is_empty() { return Pinned { form: plain.form } }
 
-  goal = Goal(plain.kept, tolerance, :plain)
+  goal = Goal(plain.kept, tolerance, kind)
   error = plain.form.worst_miss(plain.kept)
   budget = max(goal.allowed, slack * max(error, goal.rounding))
-  joiner = Joiner { ordinary: plain.kept, huge: split.huge, tolerance, max_support, budget }
+  huge = split.huge.filter(sample => sample.can_be_mirrored() or not kind.is_mirrored)
+  joiner = Joiner { ordinary: plain.kept, huge, tolerance, max_support, kind, budget }
   first = joiner.joined(plain, max(error, margin * goal.quietest_noise))
   could_be_closer = goal.quietest_noise < error <= goal.allowed
-  if count_joined(first) == split.huge.size or not could_be_closer { return first }
+  if count_joined(first) == huge.size or not could_be_closer { return first }
 
   // A sample may be on a pole that the tolerance was too loose to find, or to place.
   most = min(max_support, plain.form.support.size + close_support)
-  closer = clean_fit(plain.kept, close_tolerance, most, :plain)
+  closer = clean_fit(plain.kept, close_tolerance, most, kind)
   noise = margin * max(closer.form.worst_miss(closer.kept), goal.quietest_noise)
   second = joiner.joined(closer, noise)
   if count_joined(second) > count_joined(first) and joiner.allows(second.form) {
@@ -62,10 +64,20 @@ type Joiner {
   huge: [Sample],
   tolerance: F64,
   max_support: Int,
+  kind: Kind,
   budget: F64,  // The most that a fit may miss an ordinary sample by.
 }
 
 fn Joiner.allows(self, form: Barycentric) -> Bool { form.worst_miss(@ordinary) <= @budget }
+
+// Moving a system's pole onto a sample can take it across the axis, and moving it back has a cost
+// too.
+fn Joiner.admitted(self, take form: Barycentric) -> Barycentric? fails NoConvergence {
+  if not @allows(form) { return none }
+  if not form.is_mirrored { return form }
+  trial = try tamed(form, @kind)
+  if @allows(trial) { trial } else { none }
+}
 
 fn Joiner.joined(self, fit: Cleaned, noise: F64) -> Pinned {
   evidence = Evidence(fit.form, fit.kept)
@@ -91,8 +103,8 @@ fn Joiner.joined(self, fit: Cleaned, noise: F64) -> Pinned {
 // The other samples on a pole can show its residue better than the ordinary ones do.
 fn Joiner.corrected(self, take form: Barycentric, wanted: [Sample], allowed: F64) -> Barycentric {
   if not form.support.any(is_huge) or form.worst_miss(wanted) <= allowed { return form }
-  trial = projected(form, @traced(form) + wanted)
-  if trial.worst_miss(wanted) <= allowed and @allows(trial) { trial } else { form }
+  trial = @admitted(projected(form, @traced(form) + wanted)) else return form
+  if trial.worst_miss(wanted) <= allowed { trial } else { form }
 }
 
 // Returns the largest sample on each pole. Two support points that close would cancel each other's
@@ -116,8 +128,7 @@ fn Joiner.through(self, take form: Barycentric, wanted: [Sample]) -> Barycentric
 
   if wanted.is_empty() { return form }
   if swapped(form, wanted) is some(shape) {
-    trial = projected(shape, @traced(form))
-    if @allows(trial) { return trial }
+    if @admitted(projected(shape, @traced(form))) is some(trial) { return trial }
   }
 
   if wanted.size == 1 { return @extended(form, wanted[0]) else form }
@@ -131,8 +142,12 @@ fn Joiner.extended(self, form: Barycentric, sample: Sample) -> Barycentric? fail
   is_confirmed = samples_per_support * form.support.size <= @ordinary.size
   if is_confirmed or form.support.size >= @max_support { return none }
   if not sample.is_apart_from(form.support) { return none }
-  trial = Loewner(@ordinary, form.support + [sample]).solve() catch OutOfRange(_) { return none }
-  if not @allows(trial) { return none }
+  matrix = Loewner(@ordinary, form.support + [sample], form.is_mirrored)
+  solved = matrix.solve(form.degree() + count_with_images([sample])) catch OutOfRange(_) {
+    return none
+  }
+
+  trial = try @admitted(solved)
 
   before = Evidence(form, @ordinary).count_beside(sample)
   if Evidence(trial, @ordinary).count_beside(sample) <= before { trial } else { none }
@@ -145,6 +160,8 @@ fn Joiner.traced(self, form: Barycentric) -> List<Sample> {
 
 // Puts each sample in place of the nearest ordinary support point, and keeps the poles.
 fn swapped(form: Barycentric, wanted: [Sample]) -> Barycentric? {
+  if form.is_mirrored { return swapped_with_images(form, wanted) }
+
   var shape = copy form
   for sample in wanted {
     if not sample.is_apart_from(shape.support) { return none }
@@ -154,4 +171,19 @@ fn swapped(form: Barycentric, wanted: [Sample]) -> Barycentric? {
   }
 
   shape
+}
+
+// A sample at 0 has no image, so it isn't traded one for one.
+fn swapped_with_images(form: Barycentric, wanted: [Sample]) -> Barycentric? {
+  var support = copy form.support
+  for sample in wanted {
+    if not sample.is_apart_from(support) { return none }
+    support.push(sample)
+    while count_with_images(support) > form.degree() + 1 {
+      j = try support.find_min_by(node => (is_huge(node), node.point.distance_to(sample.point)))
+      if is_huge(support.remove(j)) { return none }
+    }
+  }
+
+  remade(form, support, form.degree())
 }

@@ -38,6 +38,11 @@ pub fn unfolded(support: [Sample], reals: [Complex]) -> List<Complex> {
 // What a node or an image adds to a form's sums. A far node has no point.
 pub data Term { point: Complex?, value: Complex, weight: Complex }
 
+// Returns the amount divided by z's offset from the term's point, if it has one.
+pub fn Term.share(self, amount: Complex, z: Complex) -> Complex {
+  if @point is some(point) { amount / (z - point) } else { amount }
+}
+
 // Returns the terms of any form: those of its nodes, and then those of their images.
 pub fn terms_of(form: Barycentric) -> List<Term> {
   own = List.filled_by(form.support.size, j => {

@@ -16,9 +16,7 @@ pub data Pinned { form: Barycentric, pins: List<Sample> = [] }
 pub fn Pinned.whole(self) -> Barycentric {
   var form = copy @form
   for pin in @pins {
-    if pin.is_apart_from(form.support) {
-      form = Barycentric(form.support + [pin], form.weights + [zero])
-    }
+    if pin.is_apart_from(form.support) { form = form.with_term(pin, zero) }
   }
 
   form
