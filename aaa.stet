@@ -7,15 +7,17 @@
 pub module
 
 import ./fitting/barycentric { Barycentric }
-import ./fitting/goal { Goal }
+import ./fitting/goal { Goal, Kind }
 import ./fitting/greedy
 import ./fitting/huge { Split }
 import ./fitting/joining
 import ./fitting/loewner
+import ./fitting/pairs { paired_poles, paired_zeros }
 import ./fitting/pinning { Pinned }
-import ./fitting/poles { poles_of, zeros_of }
+import ./fitting/poles { constant_of, poles_of, zeros_of }
 import ./fitting/safety
 import ./fitting/samples { are_real, distinct_samples }
+import ./fitting/stable { admissible }
 import ./numeric/complex
 import ./numeric/roots
 
@@ -31,7 +33,8 @@ pub data Options {
   // Where the function should have no poles. Any that the fit has there are flagged.
   safe: Interval? = none,
 
-  // The fit has at most this many support points, and so fewer poles than this.
+  // The fit has at most this many support points, and so fewer poles than this. A system's may have
+  // twice as many poles.
   max_support: Int = 100,
 
   // Remove spurious poles, and keep huge samples from spoiling the fit of the others.
@@ -76,8 +79,11 @@ pub type Fit {
   // The tolerance times the magnitude of the largest value.
   pub readonly allowed_error: F64,
 
-  // Whether all of the points and values were real, so that the fit is real on the real line.
+  // Whether the fit is real on the real line: it's a system's, or all of its samples were real.
   pub readonly is_real: Bool,
+
+  // Only a system's fit has this.
+  value_at_infinity: F64? = none,
 }
 
 // Fits `values[i]` at `points[i]`. The tolerance is relative to the largest value, and should be
@@ -155,16 +161,11 @@ pub fn fit(
   allowed_error = allowed_by(tolerance, values)
 
   split = if options.cleanup { Split.of(distinct) } else { Split.whole(distinct) }
-  scaled = search(split, tolerance, options)
+  scaled = search(split, tolerance, options, :plain)
   form = scaled.whole().through(distinct)
 
   error = form.error(points, values)
-
-  // If both have overflowed, there's no telling which is larger.
-  if not (error.is_finite() or allowed_error.is_finite()) { fail OutOfRange {} }
-  if not (error <= allowed_error or options.best_effort) {
-    fail ToleranceMissed { error, allowed_error }
-  }
+  check_error(error, allowed_error, options)
 
   zeros = split.scale.restore_zeros(zeros_of(scaled.form))
   var found = split.scale.restore_poles(poles_of(scaled.form))
@@ -191,6 +192,50 @@ pub fn fit_real(points: [F64], values: [F64], tolerance: F64, options: Options =
   }
 
   fit(points.map(re => Complex { re }), values.map(re => Complex { re }), tolerance, options)
+}
+
+// Fits a frequency response as a real system that can be simulated, with `values[i]` at the point
+// s = i × `frequencies[i]`. It's stable unless `may_be_unstable` is set. `options.safe` is a band
+// of frequencies.
+pub fn fit_system(
+  frequencies: [F64],
+  values: [Complex],
+  tolerance: F64,
+  options: Options = Options {},
+  may_be_unstable: Bool = false,
+) -> Fit fails BadSamples | BadSetting | ToleranceMissed | OutOfRange | NoConvergence {
+  check_settings(tolerance, options)
+  points = frequencies.map(im => Complex { re: 0.0, im })
+  distinct = distinct_samples(points, values)
+  if frequencies.find_where(frequency => frequency < 0.0) is some(index) {
+    fail BadSamples.negative_frequency(index)
+  }
+
+  allowed_error = allowed_by(tolerance, values)
+
+  var split = if options.cleanup { Split.of(distinct) } else { Split.whole(distinct) }
+  split.ease_zero(distinct, tolerance)
+  scaled = search(split, tolerance, options, if may_be_unstable { :real } else { :stable })
+  whole = scaled.whole().through(distinct)
+  form =
+    Barycentric.mirrored(whole.support, whole.weights, split.scale.restore_far_node(whole.far_node))
+
+  error = form.error(points, values)
+  check_error(error, allowed_error, options)
+
+  zeros = paired_zeros(split.scale.restore_zeros(zeros_of(scaled.form)))
+  var upper = split.scale.restore_poles(poles_of(scaled.form))
+  if not (may_be_unstable or upper.all(pole => pole.location.re <= 0.0)) {
+    panic("the search only gives a stable fit")
+  }
+
+  if options.safe is some(band) { upper = safety.flagged_in_band(upper, band, frequencies) }
+  found = paired_poles(upper)
+
+  // Without a pole that's too far away for a float, the others wouldn't add up to the fit.
+  if found.size != scaled.form.degree() { fail OutOfRange {} }
+  value_at_infinity = split.scale.restore_constant(constant_of(scaled.form))
+  Fit { form, poles: found, zeros, error, allowed_error, is_real: true, value_at_infinity }
 }
 
 // These two are spelled out, so that the claims share no slip with the code's own arithmetic.
@@ -231,25 +276,53 @@ fn allowed_by(tolerance: F64, values: [Complex]) -> F64 fails OutOfRange {
   tolerance * largest
 }
 
-fn search(split: Split, tolerance: F64, options: Options) -> Pinned {
+fn check_error(error: F64, allowed_error: F64, options: Options)
+    fails ToleranceMissed | OutOfRange {
+  // If both have overflowed, there's no telling which is larger.
+  if not (error.is_finite() or allowed_error.is_finite()) { fail OutOfRange {} }
+  if not (error <= allowed_error or options.best_effort) {
+    fail ToleranceMissed { error, allowed_error }
+  }
+}
+
+fn search(split: Split, tolerance: F64, options: Options, kind: Kind) -> Pinned {
   if options.cleanup {
-    return joining.joined_fit(split, tolerance, options.max_support, :plain)
+    return joining.joined_fit(split, tolerance, options.max_support, kind)
   }
 
-  goal = Goal(split.ordinary, tolerance, :plain)
-  Pinned { form: greedy.best(greedy.steps(split.ordinary, goal, options.max_support)).form }
+  goal = Goal(split.ordinary, tolerance, kind)
+  steps = greedy.steps(split.ordinary, goal, options.max_support)
+  Pinned { form: admissible(greedy.best(steps).form, split.ordinary, goal) }
 }
 
 // Evaluates the fit. The result isn't finite at a pole, or if z isn't finite.
 pub fn Fit.at(self, z: Complex) -> Complex { @form.at(z) }
 
-// Evaluates a fit of real samples on the real line.
+// Evaluates a real fit on the real line.
 pub fn Fit.at_real(self, x: F64) -> F64 {
   require @is_real
 
   claim identical(result, @at(Complex { re: x, im: 0.0 }).re)
 
   @at(Complex { re: x }).re
+}
+
+// Whether the fit came from `fit_system`.
+pub fn Fit.is_system(self) -> Bool { @value_at_infinity is not none }
+
+// Evaluates a system at s = i × frequency.
+pub fn Fit.at_frequency(self, frequency: F64) -> Complex {
+  require @is_system()
+
+  @at(Complex { re: 0.0, im: frequency })
+}
+
+// What a system tends to as the frequency grows. The fit is this plus each pole's
+// `residue / (s - location)`.
+pub fn Fit.constant(self) -> F64 {
+  require @is_system()
+
+  @value_at_infinity else panic("a system has a constant")
 }
 
 // The poles in the interval that was declared safe.
@@ -274,3 +347,7 @@ pub fn Fit.support(self) -> [Sample] { @form.support }
 
 // The barycentric weight of each support point.
 pub fn Fit.weights(self) -> [Complex] { @form.weights }
+
+// A system's form also has a term for each support point's mirror image, and one with this weight
+// for its constant.
+pub fn Fit.constant_weight(self) -> F64 { @form.far_node?.weight else 0.0 }

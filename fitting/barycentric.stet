@@ -81,7 +81,7 @@ pub fn Barycentric.through(self, originals: [Sample]) -> Barycentric {
     any original in originals { identical(sample, original) }
   }
 
-  Barycentric { support: @support.map(node => originals[node.index]), weights: @weights }
+  Barycentric { ..self, support: @support.map(node => originals[node.index]) }
 }
 
 // The result isn't finite at a pole, or if z isn't finite.

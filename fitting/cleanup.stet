@@ -12,6 +12,7 @@ import ./poles { Pole, poles_of }
 import ./reshape { without_poles }
 import ./samples { Sample, are_distinct }
 import ./spurious { faint_groups, look_like_noise, outliers }
+import ./stable { admissible }
 
 // Once the error has sunk to the noise, more support points only change it by luck. So where the
 // tolerance is out of reach, a fit within this factor of the best is taken to be as good.
@@ -30,17 +31,18 @@ pub fn clean_fit(samples: [Sample], tolerance: F64, max_support: Int, kind: Kind
   loop {
     decreases kept.size
 
+    goal = Goal(kept, tolerance, kind)
+
     // Fitting again without an outlier costs the tolerance, but its pole only hid how far off it
     // is.
-    match attempt(kept, tolerance, max_support, kind) {
-      :fitted(form) => return Cleaned { form, kept }
+    match attempt(kept, goal, max_support) {
+      :fitted(form) => return Cleaned { form: admissible(form, kept, goal), kept }
       :outliers(unwanted) => kept.retain(sample => not sample.is_among(unwanted))
     }
   }
 }
 
-fn attempt(samples: [Sample], tolerance: F64, max_support: Int, kind: Kind) -> Outcome {
-  goal = Goal(samples, tolerance, kind)
+fn attempt(samples: [Sample], goal: Goal, max_support: Int) -> Outcome {
   steps = greedy.steps(samples, goal, max_support)
   start = Start.among(steps, goal)
   first_outliers = outliers(start.form, samples, goal)

@@ -4,7 +4,7 @@
 // times that of every other, and the others aren't all zero.
 
 import sorted
-import ./samples { Sample }
+import ./samples { Sample, largest_magnitude }
 import ./scale { Scale }
 
 const ratio = 1e6
@@ -34,6 +34,21 @@ pub fn Split.of(samples: [Sample]) -> Split {
     ordinary: scaled.filter(sample => not is_huge(sample)),
     huge: scaled.filter(is_huge),
   }
+}
+
+// No real fit can take up the imaginary part of a value at 0. If that alone misses the tolerance,
+// the search would chase it in vain. So it's cut to a trace, which still bars the sample from the
+// support.
+pub fn Split.ease_zero(edit self, originals: [Sample], tolerance: F64) {
+  index = originals.find_where(sample => not sample.can_be_mirrored()) else return
+  allowed = tolerance * largest_magnitude(@ordinary)
+  for edit sample in @ordinary {
+    if sample.index == index and not 0.0 < sample.value.im.abs() <= allowed {
+      sample.value.im = F64.smallest_normal()
+    }
+  }
+
+  @huge.retain(sample => sample.index != index)
 }
 
 // The sample has to come from a Split, whose scale leaves each part of an ordinary value under 1.

@@ -3,7 +3,8 @@
 import ../numeric/complex { Complex }
 import ./poles { Pole }
 
-// A stretch of the real line, including both ends. An end can be infinite.
+// A stretch of the real line, or a system's band of frequencies, including both ends. An end can be
+// infinite.
 pub data Interval { low: F64, high: F64 }
 
 // Whether z is on the interval, within rounding of it, or 10 times closer to it than to any point.
@@ -58,6 +59,16 @@ pub fn flagged(poles: [Pole], safe: Interval, points: [Complex]) -> List<Pole> {
   poles.map(pole => {
     is_flagged = safe.has(pole.location) or safe.nearly_has(pole.location, points)
     Pole { ..pole, is_flagged }
+  })
+}
+
+// The same for a band of frequencies. Swapping a pole's parts lays the imaginary axis on the real
+// line.
+pub fn flagged_in_band(poles: [Pole], band: Interval, frequencies: [F64]) -> List<Pole> {
+  points = frequencies.map(re => Complex { re })
+  poles.map(pole => {
+    z = Complex { re: pole.location.im.abs(), im: pole.location.re }
+    Pole { ..pole, is_flagged: band.has(z) or band.nearly_has(z, points) }
   })
 }
 

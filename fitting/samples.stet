@@ -54,7 +54,12 @@ pub spec fn are_valid(points: [Complex], values: [Complex]) -> Bool {
     }
 }
 
-pub type BadSamples = empty | sizes_differ(Size, Size) | not_finite(Size) | conflict(Size, Size)
+pub type BadSamples =
+  | empty
+  | sizes_differ(Size, Size)
+  | not_finite(Size)
+  | conflict(Size, Size)
+  | negative_frequency(Size)
 
 pub BadSamples is Shown {
   fn text(self) -> Text {
@@ -63,6 +68,7 @@ pub BadSamples is Shown {
       :sizes_differ(points, values) => "there are {points} points but {values} values"
       :not_finite(index) => "sample {index} has an infinity or a NaN"
       :conflict(first, second) => "samples {first} and {second} give one point different values"
+      :negative_frequency(index) => "sample {index} has a negative frequency"
     }
   }
 }

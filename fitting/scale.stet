@@ -1,7 +1,10 @@
 // Brings the points and the values near 1, so that the caller's units can't make a quotient or a
-// residue overflow or vanish. Scaling by powers of two changes no digits, and no weights.
+// residue overflow or vanish. Scaling by powers of two changes no digits, and no weights but
+// a far node's.
 
 import ../numeric/complex { Complex }
+import ./barycentric { FarNode }
+import ./loewner { OutOfRange }
 import ./poles { Pole }
 import ./samples { Sample }
 
@@ -44,4 +47,17 @@ pub fn Scale.restore_poles(self, poles: [Pole]) -> List<Pole> {
 fn Scale.restore_pole(self, pole: Pole) -> Pole {
   residue = pole.residue.ldexp(@point_exponent + @value_exponent)
   Pole { ..pole, location: pole.location.ldexp(@point_exponent), residue }
+}
+
+pub fn Scale.restore_constant(self, constant: F64) -> F64 fails OutOfRange {
+  restored = constant.ldexp(@value_exponent)
+  if not restored.is_finite() { fail OutOfRange {} }
+  restored
+}
+
+pub fn Scale.restore_far_node(self, node: FarNode?) -> FarNode? fails OutOfRange {
+  far = try node
+  weight = far.weight.ldexp(-@point_exponent)
+  if weight.ldexp(@point_exponent) != far.weight { fail OutOfRange {} }
+  FarNode { weight, value: @restore_constant(far.value) }
 }

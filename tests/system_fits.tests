@@ -1,0 +1,95 @@
+// Fits of known systems.
+
+import aaa { BadSamples, BadSetting, Interval, Options, ToleranceMissed }
+import ./helpers { complex, real }
+import ./sweeps { rounded }
+import ./systems { Sweep, even_frequencies, log_frequencies, mode, structure }
+
+const best_effort = Options { best_effort: true }
+
+test "an exact sweep of a structure gives its six poles" {
+  sweep = Sweep(log_frequencies(), structure)
+  fit = sweep.fit(1e-12)
+  expect fit.poles.size == 6 and fit.constant().is_near(0.0, 1e-8)
+  expect fit.at_frequency(0.0).distance_to(real(3.0)) <= 1e-8
+
+  limited = sweep.fit(1e-12, Options { ..best_effort, max_support: 2 })
+  expect limited.support().size <= 2 and limited.poles.size <= 4
+}
+
+test "so does a rounded one" {
+  (decimals, tolerance) = each((3, 1e-4), (1, 0.01))
+  fit = Sweep(log_frequencies(), s => rounded(structure(s), decimals)).fit(tolerance)
+  expect fit.poles.size == 6
+}
+
+test "a branch point doesn't hide the structure" {
+  fit = Sweep(log_frequencies(), s => structure(s) + 1.0 / (s + 1.0).sqrt()).fit(1e-6)
+  expect fit.meets_tolerance()
+}
+
+fn lag_and_mode() -> Sweep {
+  Sweep(even_frequencies(), s => 2.0 + 1.0 / (s + 1.0) + mode(s, 10.0, 0.1))
+}
+
+test "a real pole and a constant are found beside a pair" {
+  fit = lag_and_mode().fit(1e-12)
+  expect fit.poles.size == 3 and fit.constant().is_near(2.0, 1e-8)
+  expect fit.poles.filter(pole => pole.location.im == 0.0) is [lag]
+    and lag.location.re.is_near(-1.0, 1e-8)
+    and lag.residue.re.is_near(1.0, 1e-8)
+}
+
+test "a value at 0 that isn't real counts in the error, and isn't a support point" {
+  var sweep = lag_and_mode()
+  sweep.values[0] += complex(0.0, 0.001)
+  expect sweep.fit(1e-12) fails ToleranceMissed { .. }
+  fit = sweep.fit(1e-3)
+  expect fit.error >= 0.000999 and fit.support().all(sample => sample.index != 0)
+
+  closest = sweep.fit(1e-12, Options { ..best_effort, cleanup: each(true, false) })
+  expect closest.poles.size == 3 and closest.error.is_near(0.001, 1e-12)
+}
+
+test "an unstable system misses the tolerance, unless it's allowed" {
+  set_time_limit(120s)
+  sweep = Sweep(even_frequencies(), s => mode(s, 10.0, -0.1))
+  expect sweep.fit(1e-9) fails ToleranceMissed { .. }
+  for cleanup in [true, false] {
+    expect not sweep.fit(1e-9, Options { ..best_effort, cleanup }).meets_tolerance()
+  }
+
+  fit = sweep.fit(1e-9, may_be_unstable: true)
+  expect fit.poles.size == 2
+}
+
+test "an undamped pair is stable, and is flagged if it's in the safe band" {
+  sweep = Sweep(even_frequencies(), s => 1.0 / (s * s + 10.0) + mode(s, 10.0, 0.1))
+  fit = sweep.fit(1e-10, Options { safe: Interval { low: 0.0, high: 50.0 } })
+  expect fit.poles.size == 4 and fit.flagged_poles().size == 2
+  for pole in fit.flagged_poles() {
+    expect pole.location.upper().distance_to(complex(0.0, 3.1622776602)) <= 1e-8
+  }
+
+  expect sweep.fit(1e-10, Options { safe: Interval { low: 4.0, high: 50.0 } })
+    .flagged_poles()
+    .is_empty()
+}
+
+test "an overload is left out of a structure's fit" {
+  var sweep = Sweep(log_frequencies(), structure)
+  sweep.values[250] = real(9.9e37)
+  expect sweep.fit(1e-12) fails ToleranceMissed(missed) and missed.error == 9.9e37
+  fit = sweep.fit(1e-12, best_effort)
+  expect fit.error == 9.9e37 and fit.poles.size == 6
+}
+
+test "a negative frequency is a bad sample, and other bad input fails as for any fit" {
+  ones = List.filled(3, real(1.0))
+  expect aaa.fit_system([1.0, -2.0, 3.0], ones, 1e-9) fails BadSamples(:negative_frequency(1))
+  expect aaa.fit_system([1.0, F64.nan(), 3.0], ones, 1e-9) fails BadSamples(:not_finite(1))
+  expect aaa.fit_system([1.0, 2.0], ones, 1e-9) fails BadSamples(:sizes_differ(2, 3))
+  expect aaa.fit_system([], [], 1e-9) fails BadSamples(:empty)
+  expect aaa.fit_system([1.0, -2.0, 3.0], ones, -1.0) fails BadSetting(:tolerance)
+  expect aaa.fit_system([1.0, -0.0, 3.0], ones, 1e-9).poles.is_empty()
+}

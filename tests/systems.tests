@@ -1,0 +1,94 @@
+// Sweeps of known systems, and the rules that every system's fit has to keep.
+
+import aaa { Complex, Fit, Options }
+import ./helpers { complex, real }
+
+pub fn log_frequencies() -> List<F64> { List.filled_by(401, k => F64(10.0).pow(F64(k) / 100.0)) }
+
+pub fn even_frequencies() -> List<F64> { List.filled_by(201, k => F64(k) / 4.0) }
+
+pub fn mode(s: Complex, natural: F64, damping: F64) -> Complex {
+  natural * natural / (s * s + s * (2.0 * damping * natural) + natural * natural)
+}
+
+pub fn structure(s: Complex) -> Complex {
+  mode(s, 10.0, 0.02) + mode(s, 55.0, 0.01) + mode(s, 300.0, 0.03)
+}
+
+pub data Sweep { frequencies: List<F64>, values: List<Complex> }
+
+pub fn Sweep.new(take frequencies: List<F64>, f: fn(Complex) -> Complex) -> Sweep {
+  Sweep { values: frequencies.map(frequency => f(complex(0.0, frequency))), frequencies }
+}
+
+// Fits the sweep, and tries the rules that hold without rounding.
+pub fn Sweep.checked_fit(self, tolerance: F64, options: Options, may_be_unstable: Bool) -> Fit {
+  fit = aaa.fit_system(@frequencies, @values, tolerance, options, may_be_unstable)
+  expect fit.meets_tolerance() or options.best_effort
+  expect may_be_unstable or fit.poles.all(pole => pole.location.re <= 0.0)
+  expect_real(fit)
+
+  support = fit.support()
+  expect support.size <= options.max_support and fit.poles.size <= 2 * support.size
+  for sample in support {
+    frequency = @frequencies[sample.index]
+    expect sample.point == complex(0.0, frequency)
+      and fit.at_frequency(frequency) == @values[sample.index]
+    expect support.count(other => other.point == sample.point) == 1
+    expect frequency > 0.0 or sample.value.im == 0.0
+  }
+
+  misses =
+    List.filled_by(@values.size, i => fit.at_frequency(@frequencies[i]).distance_to(@values[i]))
+  expect misses.map(miss => if miss.is_nan() { F64.infinity() } else { miss }).max() == fit.error
+  fit
+}
+
+fn expect_real(fit: Fit) {
+  expect fit.is_real and fit.zeros.all(z => fit.zeros.has(z.conj()))
+  for pole in fit.poles {
+    expect fit.poles.any(other => {
+      other.location == pole.location.conj()
+        and other.residue == pole.residue.conj()
+        and other.is_flagged == pole.is_flagged
+    })
+  }
+}
+
+// Also tries that the fit is its constant plus its poles' terms, and is what its weights say.
+pub fn Sweep.fit(
+  self,
+  tolerance: F64,
+  options: Options = Options {},
+  may_be_unstable: Bool = false,
+) -> Fit {
+  fit = @checked_fit(tolerance, options, may_be_unstable)
+  probes = @frequencies.chunks(7).map(chunk => complex(0.01, 1.0) * (chunk[0] + 0.1))
+  height = probes.map(s => fit.at(s).abs()).max() else panic("there is a probe")
+  for s in probes {
+    var sum = real(fit.constant()), size = height + fit.constant().abs()
+    for pole in fit.poles {
+      sum += pole.residue / (s - pole.location)
+      size += pole.strength() / s.distance_to(pole.location)
+    }
+
+    expect fit.at(s).distance_to(sum) <= 1e-11 * size
+    expect fit.at(s).distance_to(by_weights(fit, s)) <= 1e-11 * height
+    expect fit.at(s.conj()) == fit.at(s).conj()
+  }
+
+  fit
+}
+
+// This is README.md's formula.
+fn by_weights(fit: Fit, s: Complex) -> Complex {
+  var below = real(fit.constant_weight()), above = below * fit.constant()
+  for j, sample in fit.support() {
+    (own, image) =
+      (fit.weights()[j] / (s - sample.point), fit.weights()[j].conj() / (s - sample.point.conj()))
+    above += own * sample.value + image * sample.value.conj()
+    below += own + image
+  }
+
+  above / below
+}
