@@ -12,6 +12,7 @@ import ./fitting/greedy
 import ./fitting/huge { Split }
 import ./fitting/joining
 import ./fitting/loewner
+import ./fitting/modes { modes_of }
 import ./fitting/pairs { paired_poles, paired_zeros }
 import ./fitting/pinning { Pinned }
 import ./fitting/poles { constant_of, poles_of, zeros_of }
@@ -24,6 +25,7 @@ import ./numeric/roots
 pub type Complex = complex.Complex
 pub type Sample = samples.Sample
 pub type Pole = poles.Pole
+pub type Mode = modes.Mode
 pub type Interval = safety.Interval
 pub type BadSamples = samples.BadSamples
 pub type OutOfRange = loewner.OutOfRange
@@ -323,6 +325,13 @@ pub fn Fit.constant(self) -> F64 {
   require @is_system()
 
   @value_at_infinity else panic("a system has a constant")
+}
+
+// A system's conjugate pairs of poles, sorted by natural frequency and then by damping ratio.
+pub fn Fit.modes(self) -> List<Mode> {
+  require @is_system()
+
+  modes_of(@poles)
 }
 
 // The poles in the interval that was declared safe.

@@ -1,16 +1,29 @@
 // Fits of known systems.
 
-import aaa { BadSamples, BadSetting, Interval, Options, ToleranceMissed }
+import aaa { BadSamples, BadSetting, Fit, Interval, Options, ToleranceMissed }
 import ./helpers { complex, real }
 import ./sweeps { rounded }
 import ./systems { Sweep, even_frequencies, log_frequencies, mode, structure }
 
 const best_effort = Options { best_effort: true }
 
+// Each is a natural frequency and a damping ratio.
+const structure_modes = [(10.0, 0.02), (55.0, 0.01), (300.0, 0.03)]
+
+fn expect_structure(fit: Fit, frequency_error: F64, damping_error: F64) {
+  expect fit.poles.size == 6 and fit.modes().size == 3
+  for k, (frequency, damping) in structure_modes {
+    expect fit.modes()[k].natural_frequency.is_near(frequency, frequency_error)
+    expect fit.modes()[k].damping_ratio.is_near(damping, damping_error)
+  }
+}
+
 test "an exact sweep of a structure gives its six poles" {
   sweep = Sweep(log_frequencies(), structure)
   fit = sweep.fit(1e-12)
-  expect fit.poles.size == 6 and fit.constant().is_near(0.0, 1e-8)
+  expect_structure(fit, 1e-7, 1e-9)
+  expect fit.modes()[0].residue.distance_to(complex(0.0, -5.0010003001)) <= 1e-7
+  expect fit.constant().is_near(0.0, 1e-8)
   expect fit.at_frequency(0.0).distance_to(real(3.0)) <= 1e-8
 
   limited = sweep.fit(1e-12, Options { ..best_effort, max_support: 2 })
@@ -18,14 +31,20 @@ test "an exact sweep of a structure gives its six poles" {
 }
 
 test "so does a rounded one" {
-  (decimals, tolerance) = each((3, 1e-4), (1, 0.01))
+  (decimals, tolerance, frequency_error, damping_error) =
+    each((3, 1e-4, 0.01, 1e-4), (1, 0.01, 0.3, 0.001))
   fit = Sweep(log_frequencies(), s => rounded(structure(s), decimals)).fit(tolerance)
-  expect fit.poles.size == 6
+  expect_structure(fit, frequency_error, damping_error)
 }
 
 test "a branch point doesn't hide the structure" {
   fit = Sweep(log_frequencies(), s => structure(s) + 1.0 / (s + 1.0).sqrt()).fit(1e-6)
-  expect fit.meets_tolerance()
+  for (frequency, damping) in structure_modes {
+    expect fit.modes().any(
+      found => found.natural_frequency.is_near(frequency, 0.01)
+        and found.damping_ratio.is_near(damping, 1e-4)
+    )
+  }
 }
 
 fn lag_and_mode() -> Sweep {
@@ -34,7 +53,7 @@ fn lag_and_mode() -> Sweep {
 
 test "a real pole and a constant are found beside a pair" {
   fit = lag_and_mode().fit(1e-12)
-  expect fit.poles.size == 3 and fit.constant().is_near(2.0, 1e-8)
+  expect fit.poles.size == 3 and fit.modes().size == 1 and fit.constant().is_near(2.0, 1e-8)
   expect fit.poles.filter(pole => pole.location.im == 0.0) is [lag]
     and lag.location.re.is_near(-1.0, 1e-8)
     and lag.residue.re.is_near(1.0, 1e-8)
@@ -60,13 +79,16 @@ test "an unstable system misses the tolerance, unless it's allowed" {
   }
 
   fit = sweep.fit(1e-9, may_be_unstable: true)
-  expect fit.poles.size == 2
+  expect fit.poles.size == 2 and fit.modes().size == 1
+  expect fit.modes()[0].natural_frequency.is_near(10.0, 1e-7)
+  expect fit.modes()[0].damping_ratio.is_near(-0.1, 1e-8)
 }
 
 test "an undamped pair is stable, and is flagged if it's in the safe band" {
   sweep = Sweep(even_frequencies(), s => 1.0 / (s * s + 10.0) + mode(s, 10.0, 0.1))
   fit = sweep.fit(1e-10, Options { safe: Interval { low: 0.0, high: 50.0 } })
   expect fit.poles.size == 4 and fit.flagged_poles().size == 2
+  expect fit.modes().map(found => found.is_flagged) == [true, false]
   for pole in fit.flagged_poles() {
     expect pole.location.upper().distance_to(complex(0.0, 3.1622776602)) <= 1e-8
   }
@@ -81,7 +103,8 @@ test "an overload is left out of a structure's fit" {
   sweep.values[250] = real(9.9e37)
   expect sweep.fit(1e-12) fails ToleranceMissed(missed) and missed.error == 9.9e37
   fit = sweep.fit(1e-12, best_effort)
-  expect fit.error == 9.9e37 and fit.poles.size == 6
+  expect fit.error == 9.9e37
+  expect_structure(fit, 1e-7, 1e-9)
 }
 
 test "a negative frequency is a bad sample, and other bad input fails as for any fit" {
