@@ -177,9 +177,11 @@ pub fn Curve.grown(self, samples: [Sample]) -> Curve? {
     @explained(samples, center + along * across) + @explained(samples, center - along * across)
   }) else panic("there is a first width")
 
+  // A sample at 0 has no image, so it can't support a pair.
+  unfit = samples.filter(sample => @form.is_mirrored and sample.point == zero)
   var shape = copy @form
   for along in [width, -width] {
-    node = try nearest(samples, center + along * 0.4, shape.support)
+    node = try nearest(samples, center + along * 0.4, shape.support + unfit)
     shape = with_pole(shape, center + along * across, node)
   }
 

@@ -46,3 +46,10 @@ test "a mirrored curve misses by just the noise, and stays within it when it's a
     expect form.at(sample.point).distance_to(curve.form.at(sample.point)) < 1.5e-3
   }
 }
+
+test "a mirrored curve grows beside 0 without a support point there" {
+  var samples = swept([])
+  samples[each(0, 1)].value += 1.0
+  expect Curve(samples, system_with([])).grown(samples) is some(grown)
+    and grown.form.support.all(node => node.index != 0)
+}
