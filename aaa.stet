@@ -7,8 +7,8 @@
 pub module
 
 import ./fitting/barycentric { Barycentric }
-import ./fitting/goal { Goal, Kind }
-import ./fitting/greedy
+import ./fitting/cleanup { raw_fit }
+import ./fitting/goal { Kind }
 import ./fitting/huge { Split }
 import ./fitting/joining
 import ./fitting/loewner
@@ -18,7 +18,6 @@ import ./fitting/pinning { Pinned }
 import ./fitting/poles { constant_of, poles_of, zeros_of }
 import ./fitting/safety
 import ./fitting/samples { are_real, distinct_samples }
-import ./fitting/stable { admissible }
 import ./numeric/complex
 import ./numeric/roots
 
@@ -292,9 +291,7 @@ fn search(split: Split, tolerance: F64, options: Options, kind: Kind) -> Pinned 
     return joining.joined_fit(split, tolerance, options.max_support, kind)
   }
 
-  goal = Goal(split.ordinary, tolerance, kind)
-  steps = greedy.steps(split.ordinary, goal, options.max_support)
-  Pinned { form: admissible(greedy.best(steps).form, split.ordinary, goal) }
+  Pinned { form: raw_fit(split.ordinary, tolerance, options.max_support, kind) }
 }
 
 // Evaluates the fit. The result isn't finite at a pole, or if z isn't finite.

@@ -11,7 +11,11 @@ import ./poles { real_denominator }
 import ./reshape { remade }
 import ./samples { Sample, are_distinct, count_with_images }
 
-const sweeps = 3
+// Support points that crowd together magnify the noise, and no one move mends that. So they're
+// first spread out, by moving each to where it acts most.
+type Aim = spreading | fitting
+
+const sweeps: [Aim; 5] = [:spreading, :spreading, :fitting, :fitting, :fitting]
 
 // Returns a form with the curve's poles that passes exactly through samples, and stays near the
 // curve.
@@ -39,8 +43,8 @@ fn settled(curve: Barycentric, samples: [Sample]) -> Barycentric {
   start = curve.with_values(values)
 
   var anchors = Anchors(start, samples)
-  for _ in 0..sweeps {
-    for j in 0..start.support.size { anchors.improve(j) }
+  for aim in sweeps {
+    for j in 0..start.support.size { anchors.improve(j, aim) }
   }
 
   shape = remade(start, anchors.support, start.degree())
@@ -76,7 +80,7 @@ fn factor(sample: Sample, node: Sample) -> F64 {
   (node.point.im - sample.point.im) * (node.point.im + sample.point.im)
 }
 
-fn Anchors.improve(edit self, j: Size) {
+fn Anchors.improve(edit self, j: Size, aim: Aim) {
   node = @support[j]
   if node.point == zero { return }
   var g = List.filled_by(@samples.size, i => @heights[i] / factor(@samples[i], node))
@@ -84,9 +88,16 @@ fn Anchors.improve(edit self, j: Size) {
     if k != j { g[other.position_in(@samples)] = zero }
   }
 
-  i = @best_place(g) else return
+  place = match aim {
+    :spreading => List
+      .filled_by(g.size, i => g[i].abs_squared() * @samples[i].point.im)
+      .find_max_by(area => area)
+    :fitting => @best_place(g)
+  }
+
+  i = place else return
   sample = @samples[i]
-  if not sample.is_apart_from(@support) { return }
+  if sample.point == zero or not sample.is_apart_from(@support) { return }
 
   (a, b) = reaching(sample, @misses[i], g[i])
   for k, other in @samples {

@@ -31,33 +31,43 @@ pub fn clean_fit(samples: [Sample], tolerance: F64, max_support: Int, kind: Kind
   loop {
     decreases kept.size
 
-    goal = Goal(kept, tolerance, kind)
-
     // Fitting again without an outlier costs the tolerance, but its pole only hid how far off it
     // is.
-    match attempt(kept, goal, max_support) {
-      :fitted(form) => return Cleaned { form: admissible(form, kept, goal), kept }
+    match attempt(kept, tolerance, max_support, kind) {
+      :fitted(form) => return Cleaned { form, kept }
       :outliers(unwanted) => kept.retain(sample => not sample.is_among(unwanted))
     }
   }
 }
 
-fn attempt(samples: [Sample], goal: Goal, max_support: Int) -> Outcome {
+// Returns the search's best fit, spurious poles and all.
+pub fn raw_fit(samples: [Sample], tolerance: F64, max_support: Int, kind: Kind) -> Barycentric
+    fails OutOfRange | NoConvergence {
+  goal = Goal(samples, tolerance, kind)
+  steps = greedy.steps(samples, goal, max_support)
+  most = min(max_support, samples.size / samples_per_support)
+  admissible(greedy.best(steps).form, confirmed_among(steps, samples), samples, goal, most)
+}
+
+fn attempt(samples: [Sample], tolerance: F64, max_support: Int, kind: Kind) -> Outcome {
+  goal = Goal(samples, tolerance, kind)
   steps = greedy.steps(samples, goal, max_support)
   start = Start.among(steps, goal)
   first_outliers = outliers(start.form, samples, goal)
   if not first_outliers.is_empty() { return :outliers(first_outliers) }
 
   form = unless_overfitted(start.simplified(samples, goal), steps, samples, goal)
+  confirmed = confirmed_among(steps, samples)
   most = min(max_support, samples.size / samples_per_support)
-  outcome = denoise.refitted(form, confirmed_among(steps, samples), samples, goal, most)
+  outcome = denoise.refitted(form, confirmed, samples, goal, most)
   :fitted(cleaned) = outcome else return outcome
 
   // Removing poles can leave another one on a sample, and glitches can outnumber the poles.
   misses = samples.map(sample => sample.value - cleaned.at(sample.point))
   least_glitch = max(goal.allowed, goal.quietest_noise)
   unwanted = outliers(cleaned, samples, goal) + glitches(misses, samples, least_glitch)
-  if unwanted.is_empty() { outcome } else { :outliers(unwanted) }
+  if not unwanted.is_empty() { return :outliers(unwanted) }
+  :fitted(admissible(cleaned, confirmed, samples, goal, most))
 }
 
 fn confirmed_among(steps: [Step], samples: [Sample]) -> [Step] {

@@ -177,15 +177,25 @@ pub fn Curve.grown(self, samples: [Sample]) -> Curve? {
     @explained(samples, center + along * across) + @explained(samples, center - along * across)
   }) else panic("there is a first width")
 
-  // A sample at 0 has no image, so it can't support a pair.
-  unfit = samples.filter(sample => @form.is_mirrored and sample.point == zero)
   var shape = copy @form
   for along in [width, -width] {
-    node = try nearest(samples, center + along * 0.4, shape.support + unfit)
-    shape = with_pole(shape, center + along * across, node)
+    shape = try with_pole_near(shape, center + along * across, center + along * 0.4, samples)
   }
 
   Curve(samples, shape)
+}
+
+// Adds a pole, with the free sample that's nearest to a place as its support point, if there is
+// one.
+pub fn with_pole_near(
+  form: Barycentric,
+  pole: Complex,
+  place: Complex,
+  samples: [Sample],
+) -> Barycentric? {
+  // A sample at 0 has no image, so it can't support a pair.
+  unfit = samples.filter(sample => form.is_mirrored and sample.point == zero)
+  with_pole(form, pole, try nearest(samples, place, form.support + unfit))
 }
 
 // Returns how much of the sum of squares a multiple of 1 / (z - pole) would take away.

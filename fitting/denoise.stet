@@ -16,7 +16,7 @@ import ./poles { poles_of }
 import ./refine { Refiner }
 import ./reshape { without_poles }
 import ./samples { Sample }
-import ./spurious { faint_groups, look_like_noise }
+import ./spurious { faint_crowd }
 
 // Fewer samples than this can't show whether they're noisy.
 const fewest_samples = 24
@@ -65,10 +65,9 @@ fn Refit.search(refiner: Refiner, start: Barycentric, faint: F64) -> Refit fails
 
   // Removing a crowd of faint poles one by one would be slow. So they all go, and any that leaves a
   // miss standing above the noise is found again.
-  poles = poles_of(start)
-  is_crowded = look_like_noise(poles, samples, faint)
-  dropped = if is_crowded { faint_groups(poles, samples, faint).join([]) } else { [] }
-  shape = without_poles(start, dropped.map(pole => pole.location))
+  crowd = faint_crowd(poles_of(start), samples, faint)
+  is_crowded = not crowd.is_empty()
+  shape = without_poles(start, crowd)
 
   var refit = Refit(refiner.pruned_quickly(shape), samples)
   loop {

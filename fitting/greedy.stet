@@ -10,6 +10,10 @@ import ./spurious { outliers }
 
 pub data Step { form: Barycentric, error: F64 }
 
+pub fn Step.new(take form: Barycentric, samples: [Sample]) -> Step {
+  Step { error: form.worst_miss(samples), form }
+}
+
 // Returns the fits with no pole, one and so on, until one is within the allowed error.
 pub fn steps(samples: [Sample], goal: Goal, max_support: Int) -> List<Step>
     fails OutOfRange | NoConvergence {

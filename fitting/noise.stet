@@ -16,7 +16,7 @@ pub type Gauge { positions: List<Size>, values: List<Complex>, probes: List<Prob
 type Probe { members: [Size; long], short_rule: [Complex; long], long_rule: [Complex; long] }
 
 const short = 5
-const long = 8
+pub const long = 8
 const most_probes = 24
 
 // The gauge is for fits with about this many support points, whose misses wave that many times.

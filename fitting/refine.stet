@@ -5,9 +5,11 @@ import ../numeric/complex { Complex }
 import ../numeric/roots { NoConvergence }
 import ./barycentric { Barycentric }
 import ./curve { Curve }
+import ./goal { Kind }
 import ./noise { Gauge }
 import ./poles { poles_of }
 import ./samples { Sample, are_real }
+import ./taming { tamed }
 import ./tangent { Tangent }
 
 pub data Refiner {
@@ -15,6 +17,13 @@ pub data Refiner {
   gauge: Gauge,
   allowed: F64,       // The error that the tolerance allows.
   most_support: Int,  // At most a third of the samples, so that some are left to judge by.
+
+  // Unless this is plain, each shape is tamed before it's tried.
+  kind: Kind = :plain,
+}
+
+fn Refiner.curve(self, take shape: Barycentric) -> Curve? fails NoConvergence {
+  Curve(@samples, try tamed(shape, @kind))
 }
 
 // Returns the standard deviation of the noise. The misses overstate it while a curve still lacks
@@ -64,7 +73,7 @@ const max_steps = 20
 fn Refiner.settled(self, take start: Curve) -> Settled {
   var curve = take start, steps = 0
   loop {
-    tangent = Tangent(@samples, curve)
+    tangent = @tangent(curve)
 
     // A gain this small would move the poles by less than the noise leaves in doubt.
     if not tangent.gain > 3.0 * @noise(curve).powi(2) { return Settled { curve, tangent } }
@@ -80,10 +89,41 @@ fn Refiner.settled(self, take start: Curve) -> Settled {
   }
 }
 
+// A stable curve's step holds the poles that it would soon take across the axis, or they'd stop the
+// others from settling.
+fn Refiner.tangent(self, curve: Curve) -> Tangent fails NoConvergence {
+  var tangent = Tangent(@samples, curve)
+  if @kind is not :stable { return tangent }
+
+  poles = tangent.poles()
+  var held = List<Complex>()
+  loop {
+    stray = first_unstable(tangent) else break
+    nearest =
+      poles.min_by(pole => pole.distance_to(-stray.conj()) / (pole.abs() + stray.abs())) else break
+    if held.has(nearest) { break }
+    held.push(nearest)
+    tangent.hold(held)
+  }
+
+  tangent
+}
+
+fn first_unstable(tangent: Tangent) -> Complex? fails NoConvergence {
+  if not tangent.gain.is_finite() { return none }
+  for share in [0.001, 0.01, 0.1] {
+    if poles_of(tangent.step(share)).first_where(pole => pole.location.re > 0.0) is some(pole) {
+      return pole.location
+    }
+  }
+
+  none
+}
+
 // Takes the tangent's step, or a shorter one if that overshoots.
 fn Refiner.downhill(self, curve: Curve, tangent: Tangent) -> Curve? {
   for share in [1.0, 0.3, 0.1, 0.03, 0.01] {
-    next = Curve(@samples, tangent.step(share))
+    next = @curve(tangent.step(share)) else continue
     if next.squares < curve.squares { return next }
   }
 
@@ -149,7 +189,7 @@ fn Refiner.plainer(self, best: Settled) -> Settled? fails NoConvergence {
 
   for rank, (cost, poles) in priced {
     if rank >= 2 and cost > @luck(best.curve) { break }
-    trial = @settled(Curve(@samples, best.tangent.without(poles)))
+    trial = @settled(@curve(best.tangent.without(poles)) else continue)
     if not @is_needed(best.curve, trial.curve) { return trial }
   }
 

@@ -34,6 +34,12 @@ pub fn look_like_noise(poles: [Pole], samples: [Sample], noise: F64) -> Bool {
   count > few and 3 * count > poles.size
 }
 
+// Returns where the faint poles are if they look like noise, and otherwise nothing.
+pub fn faint_crowd(poles: [Pole], samples: [Sample], noise: F64) -> List<Complex> {
+  if not look_like_noise(poles, samples, noise) { return [] }
+  faint_groups(poles, samples, noise).join([]).map(pole => pole.location)
+}
+
 // A pole sits on a sample if it's this much closer to it than to the next.
 const coincidence = 1e-6
 

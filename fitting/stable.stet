@@ -1,14 +1,114 @@
 // Finds a fit that can be simulated, in place of one whose poles are unstable or at infinity.
+//
+// Samples of a stable system can give an unstable pole. Rounding or noise can push a lightly damped
+// one across the axis, and reflecting it mends that. But one that stands in for what's outside the
+// band can be anywhere, and it may take several stable poles to do its job.
 
+import ../numeric/complex { Complex }
 import ../numeric/roots { NoConvergence }
 import ./barycentric { Barycentric }
+import ./curve { Curve, with_pole_near }
 import ./goal { Goal }
+import ./greedy { Step }
 import ./loewner { Loewner, OutOfRange }
+import ./noise { Gauge }
+import ./poles { poles_of }
+import ./refine { Refiner }
+import ./reshape { without_poles }
 import ./samples { Sample }
-import ./taming { tamed }
+import ./spurious { faint_crowd }
+import ./taming { furthest, tamed }
 
-// Returns a form of the goal's kind, which is the form itself if it's one already.
-pub fn admissible(take form: Barycentric, samples: [Sample], goal: Goal) -> Barycentric
-    fails OutOfRange | NoConvergence {
-  tamed(form, goal.kind) else Loewner(samples, is_mirrored: true).solve()
+// Where the tolerance is out of reach, an error within this factor of another is as good.
+const slack = 1.25
+
+// A far pole costs a sum of partial fractions as many digits as it's far, so it's brought as near
+// as the tolerance allows. At the first of these, the fit is off by as much as that sum.
+const reaches = [1e8, 1e10, 1e12, furthest]
+
+// Returns a form of the goal's kind, which is the form itself if it's one already. The steps are
+// those of the search that have at most `most_support` points.
+pub fn admissible(
+  take form: Barycentric,
+  steps: [Step],
+  samples: [Sample],
+  goal: Goal,
+  most_support: Int,
+) -> Barycentric fails OutOfRange | NoConvergence {
+  if not form.is_mirrored { return form }
+
+  error = form.worst_miss(samples)
+  budget = if error <= goal.allowed { goal.allowed } else { max(slack * error, goal.rounding) }
+  var tried = List<Step>()
+  for reach in reaches {
+    step = Step(tamed(form, goal.kind, reach) else continue, samples)
+    if step.error <= budget { return step.form }
+    tried = [step]
+  }
+
+  // A gauge takes this many samples.
+  if samples.size >= noise.long {
+    start = if form.support.size <= most_support {
+      Step { form, error }
+    } else {
+      greedy.best(steps)
+    }
+
+    tried += refits(start, samples, goal, budget, most_support)
+  }
+
+  // The first step is a constant, which is always stable.
+  tried.push(steps[0])
+  least = greedy.best(tried).error
+  good_enough = if least <= budget { budget } else { slack * least }
+  tried.first_where(step => step.error <= good_enough)?.form else panic("the best is good enough")
+}
+
+// Where more poles may help. They're tried in turn.
+type Growth = above_band | reflections | worst_miss
+
+// An unstable system's error can creep down for ever, so each of those gets only this many tries.
+const max_rounds = 3
+
+// Returns least-squares fits with more and more poles, until one is within the budget or no kind of
+// growth pays.
+fn refits(start: Step, samples: [Sample], goal: Goal, budget: F64, most_support: Int) -> List<Step>
+    fails NoConvergence {
+  crowd = faint_crowd(poles_of(start.form), samples, max(start.error, goal.rounding))
+  var shape = without_poles(start.form, crowd)
+  unstable = poles_of(shape).map(pole => pole.location).filter(pole => pole.re > 0.0)
+  gauge = Gauge(samples, shape.support.size)
+  refiner = Refiner { samples, gauge, allowed: budget, most_support, kind: goal.kind }
+
+  var found = List<Step>(), least = F64.infinity(), idle = 0
+  for turn in 0..=max_rounds * Growth.all.size {
+    curve = refiner.pruned_quickly(tamed(shape, goal.kind) else break)
+    if not curve.squares.is_finite() or curve.size() > most_support { break }
+    step = Step(tamed(curve.anchored(samples), goal.kind) else break, samples)
+    found.push(step)
+
+    idle = if slack * step.error < least { 0 } else { idle + 1 }
+    least = min(least, step.error)
+    if step.error <= budget or idle == Growth.all.size { break }
+    shape = Growth.all[turn % Growth.all.size].applied(step.form, unstable, samples) else break
+  }
+
+  found
+}
+
+// It's none if no points are left to support the poles.
+fn Growth.applied(self, form: Barycentric, unstable: [Complex], samples: [Sample]) -> Barycentric? {
+  top = samples.map(sample => sample.point.im).max() else panic("there is a sample")
+  added: List<Complex> = match self {
+    :above_band => [Complex { re: -0.1, im: 1.5 } * top]
+    :reflections => unstable.last_items(2).map(pole => -pole.conj() * 1.5)
+    :worst_miss => return Curve(samples, form).grown(samples)?.form
+  }
+
+  var shape = copy form
+  for pole in added {
+    shape = try with_pole_near(shape, pole, Complex { re: 0.0, im: pole.abs() }, samples)
+  }
+
+  shape
 }

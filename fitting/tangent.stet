@@ -22,6 +22,10 @@ pub type Tangent {
 
   // The coordinates of the best change, and how much it should lower the sum of squares.
   best: List<Complex>,
+  best_gain: F64,
+
+  // The same for the step, which differs if some poles are held.
+  aim: List<Complex>,
   pub readonly gain: F64,
 }
 
@@ -54,11 +58,12 @@ pub fn Tangent.new(samples: [Sample], curve: Curve) -> Tangent {
 
   best = qr.coordinates(curve.misses + [total])
   unchanged = qr.coordinates(List.filled(samples.size, zero) + [total])
-  Tangent { form: curve.form, qr, best, gain: squared_distance(best, unchanged) }
+  gain = squared_distance(best, unchanged)
+  Tangent { form: curve.form, qr, best, best_gain: gain, aim: best, gain }
 }
 
 // Returns the shape that's this share of the way to the best one.
-pub fn Tangent.step(self, share: F64) -> Barycentric { @shape(@best, share) }
+pub fn Tangent.step(self, share: F64) -> Barycentric { @shape(@aim, share) }
 
 // The poles that `cost` and `without` know, which are the curve's before the step.
 pub fn Tangent.poles(self) -> List<Complex> fails NoConvergence {
@@ -79,24 +84,49 @@ fn Tangent.cancelling(self, poles: [Complex]) -> List<Complex> {
   terms = terms_of(@form)
   var conditions = List<List<Complex>>()
   for pole in poles {
-    nearest = @form.support.min_by(node => (node.point - pole).largest_part())
-      else panic("there is a support point")
-
-    // These are the terms wⱼ / (pole - zⱼ), scaled so that they're finite on a support point too.
-    offset = pole - nearest.point
-    unit = if @form.is_mirrored { Complex { re: offset.abs() } } else { offset }
-    sizes = terms.map(term => {
-      point = term.point else return (term.weight * unit).conj()
-      is_unit = point == nearest.point and unit == offset
-      (term.weight * if is_unit { one } else { unit / (pole - point) }).conj()
-    })
-
-    changes = List.filled_by(terms.size, k => sizes[k] * (terms[k].value - nearest.value).conj())
+    (sizes, value) = (@terms_at(pole), @nearest(pole).value)
+    changes = List.filled_by(terms.size, k => sizes[k] * (terms[k].value - value).conj())
     conditions += @conditions(pole, List.filled(terms.size, zero), sizes)
     conditions += @conditions(pole, sizes, changes)
   }
 
   @qr.constrained(@best, conditions)
+}
+
+fn Tangent.nearest(self, pole: Complex) -> Sample {
+  @form.support.min_by(node => (node.point - pole).largest_part())
+    else panic("there is a support point")
+}
+
+// Returns the conjugates of wⱼ / (pole - zⱼ), scaled so that they're finite on a support point too.
+fn Tangent.terms_at(self, pole: Complex) -> List<Complex> {
+  nearest = @nearest(pole).point
+  offset = pole - nearest
+  unit = if @form.is_mirrored { Complex { re: offset.abs() } } else { offset }
+  terms_of(@form).map(term => {
+    is_unit = term.point == nearest and unit == offset
+    (term.weight * if is_unit { one } else { term.share(unit, pole) }).conj()
+  })
+}
+
+// Turns a mirrored form's step so that it leaves the real parts of these poles as they are. A pole
+// moves by the change in the denominator there, over the denominator's slope.
+pub fn Tangent.hold(edit self, poles: [Complex]) {
+  terms = terms_of(@form)
+  conditions = poles.flat_map(pole => {
+    sizes = @terms_at(pole)
+    var slope = zero
+    for k, term in terms {
+      if term.point is some(point) { slope += sizes[k] / (pole - point).conj() }
+    }
+
+    // A far pole can also cross by way of infinity, so both of its parts are held.
+    parts = @conditions(pole, List.filled(terms.size, zero), sizes.map(size => size / slope))
+    copy parts.first_items(if pole.abs() > 10.0 { 2 } else { 1 })
+  })
+
+  @aim = @qr.constrained(@best, conditions)
+  @gain = @best_gain - squared_distance(@aim, @best)
 }
 
 // Restates a condition at a pole, on each term's d and u, in the unknowns that were solved for.
