@@ -71,9 +71,8 @@ fn attempt(samples: [Sample], tolerance: F64, max_support: Int, kind: Kind) -> O
 }
 
 fn confirmed_among(steps: [Step], samples: [Sample]) -> [Step] {
-  steps[
-    ..steps.partition_point(step => samples_per_support * step.form.support.size <= samples.size)
-  ]
+  count = steps.find_where(step => samples_per_support * step.form.support.size > samples.size)
+  steps.first_items(count else steps.size)
 }
 
 // With enough poles, a fit meets any tolerance by following the noise from sample to sample. Such a
@@ -99,7 +98,7 @@ type Start { form: Barycentric, budget: F64 }
 
 fn Start.among(steps: [Step], goal: Goal) -> Start {
   least = greedy.best(steps).error
-  budget = if least <= goal.allowed { goal.allowed } else { max(slack * least, goal.rounding) }
+  budget = if least <= goal.allowed { goal.allowed } else { max(slack * least, goal.floor()) }
   first = steps.first_where(step => step.error <= budget) else panic("the best is in budget")
   Start { form: first.form, budget }
 }

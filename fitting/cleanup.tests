@@ -34,3 +34,10 @@ test "noisy samples of a system give just its poles, however many" {
   form = clean_fit(samples, each(0.0, 4e-3), 15, :real).form
   expect has_just(form, poles, 1e-3) and form.worst_miss(samples) < 5e-4
 }
+
+test "the search for a noisy system's fit ends soon after it has the poles" {
+  samples = swept(system_poles, 1e-4, each(0..10))
+  goal = Goal(samples, 7e-4, :real)
+  steps = greedy.steps(samples, goal, 30)
+  expect greedy.best(steps).error <= goal.allowed and steps.size < 20
+}

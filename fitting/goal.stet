@@ -35,3 +35,9 @@ pub fn Goal.new(samples: [Sample], tolerance: F64, kind: Kind) -> Goal {
     negligible: max(tolerance, 1e-13),
   }
 }
+
+// Where the tolerance is out of reach, poles aren't added to get below this error. A system's
+// support point may serve two real poles that are decades apart, which takes about a digit more.
+pub fn Goal.floor(self) -> F64 {
+  if @kind.is_mirrored { 10.0 * @rounding } else { @rounding }
+}

@@ -5,6 +5,7 @@ import ../numeric/roots { NoConvergence }
 import ./barycentric { Barycentric }
 import ./goal { Goal }
 import ./loewner { Loewner, OutOfRange }
+import ./polishing
 import ./samples { Sample, count_with_images }
 import ./spurious { outliers }
 
@@ -44,6 +45,11 @@ pub fn steps(samples: [Sample], goal: Goal, max_support: Int) -> List<Step>
           found.sample
         }
       }
+    }
+
+    if goal.kind.is_mirrored and polishing.shortcut(taken, samples, goal) is some(step) {
+      taken.insert(taken.partition_point(other => other.form.degree() <= step.form.degree()), step)
+      if step.error <= goal.allowed { break }
     }
 
     if matrix.support.size >= max_support { break }

@@ -38,7 +38,7 @@ pub fn admissible(
   if not form.is_mirrored { return form }
 
   error = form.worst_miss(samples)
-  budget = if error <= goal.allowed { goal.allowed } else { max(slack * error, goal.rounding) }
+  budget = if error <= goal.allowed { goal.allowed } else { max(slack * error, goal.floor()) }
   var tried = List<Step>()
   for reach in reaches {
     step = Step(tamed(form, goal.kind, reach) else continue, samples)
@@ -74,7 +74,7 @@ const max_rounds = 3
 // growth pays.
 fn refits(start: Step, samples: [Sample], goal: Goal, budget: F64, most_support: Int) -> List<Step>
     fails NoConvergence {
-  crowd = faint_crowd(poles_of(start.form), samples, max(start.error, goal.rounding))
+  crowd = faint_crowd(poles_of(start.form), samples, max(start.error, goal.floor()))
   var shape = without_poles(start.form, crowd)
   unstable = poles_of(shape).map(pole => pole.location).filter(pole => pole.re > 0.0)
   gauge = Gauge(samples, shape.support.size)
@@ -82,6 +82,7 @@ fn refits(start: Step, samples: [Sample], goal: Goal, budget: F64, most_support:
 
   var found = List<Step>(), least = F64.infinity(), idle = 0
   for turn in 0..=max_rounds * Growth.all.size {
+    if greedy.can_match_anything(shape, samples) { break }
     curve = refiner.pruned_quickly(tamed(shape, goal.kind) else break)
     if not curve.squares.is_finite() or curve.size() > most_support { break }
     step = Step(tamed(curve.anchored(samples), goal.kind) else break, samples)

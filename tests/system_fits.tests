@@ -1,7 +1,8 @@
 // Fits of known systems.
 
 import aaa { BadSamples, BadSetting, Fit, Interval, Options, ToleranceMissed }
-import ./helpers { complex, real }
+import math
+import ./helpers { complex, grid, real }
 import ./sweeps { rounded }
 import ./systems { Sweep, even_frequencies, log_frequencies, mode, structure }
 
@@ -115,4 +116,13 @@ test "a negative frequency is a bad sample, and other bad input fails as for any
   expect aaa.fit_system([], [], 1e-9) fails BadSamples(:empty)
   expect aaa.fit_system([1.0, -2.0, 3.0], ones, -1.0) fails BadSetting(:tolerance)
   expect aaa.fit_system([1.0, -0.0, 3.0], ones, 1e-9).poles.is_empty()
+}
+
+test "rounding adds no poles to lags that a sweep passes by many decades" {
+  set_time_limit(120s)
+  corners = [1.0, 1e-3, 1e3][..each(1, 2, 3)]
+  frequencies = grid(-6.0, 6.0, 401).map(power => F64(10.0).pow(power))
+  sweep = Sweep(frequencies, s => math.sum_of(corners, corner => corner / (s + corner)))
+  fit = sweep.fit(each(1e-12, 0.0), Options { ..best_effort, max_support: 20 })
+  expect fit.poles.size == corners.size and fit.error <= 3e-12
 }
