@@ -127,7 +127,7 @@ fn Joiner.through(self, take form: Barycentric, wanted: [Sample]) -> Barycentric
   decreases wanted.size
 
   if wanted.is_empty() { return form }
-  if swapped(form, wanted) is some(shape) {
+  if swapped(form, wanted) is some(shape) and shape.support.size <= @max_support {
     if @admitted(projected(shape, @traced(form))) is some(trial) { return trial }
   }
 

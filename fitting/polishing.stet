@@ -15,31 +15,42 @@ import ./refine { Refiner }
 import ./reshape { without_poles }
 import ./samples { Sample }
 import ./spurious { faint_crowd }
+import ./barycentric
 
-// Returns a better fit than any step so far, if now is a time to look for one and there is one.
+// Returns a closer or simpler fit than the best step, if now is a time to look for one and there is
+// one.
 pub fn shortcut(steps: [Step], samples: [Sample], goal: Goal) -> Step? fails NoConvergence {
   count = steps[steps.size - 1].form.support.size
   if samples.size < max(noise.long, samples_per_support * count) { return none }
 
-  // The error drops steeply at a system's last pole. Stalls are looked at less and less often.
+  // With exact samples, the error drops steeply at the system's last pole.
   best = greedy.best(steps)
-  earlier = steps.filter(step => step.form.support.size < count)
-  is_all_but_exact =
-    best.error < 1e6 * goal.rounding and earlier.all(step => step.error > 1e3 * best.error)
-  has_stalled = count is 2 | 4 | 6 | 8 | 12 | 16 | 24 | 32
-    and earlier.any(step => step.error < 2.0 * best.error)
-  if not (is_all_but_exact or (has_stalled and best.error < 100.0 * goal.allowed)) { return none }
-
-  var shape = without_poles(best.form, faint_crowd(poles_of(best.form), samples, best.error))
-  if is_all_but_exact { shape = anchored(shape, samples) }
-  gauge = Gauge(samples, shape.support.size)
-  curve =
-    Refiner { samples, gauge, allowed: goal.allowed, most_support: count }.pruned_quickly(shape)
-  wanted = if is_all_but_exact { best.error } else { goal.allowed }
-  if not (curve.squares.is_finite() and (is_all_but_exact or curve.worst_miss() < wanted)) {
-    return none
+  drop = steps.first_where(step => step.error <= 1e3 * best.error) else panic("the best is one")
+  if best.error < 1e6 * goal.rounding and drop.form.support.size == count {
+    return polished(anchored(drop.form, samples), samples, goal, max(best.error, goal.floor()))
   }
 
+  // With noisy ones it stalls, and that's looked at less and less often.
+  has_stalled = steps.any(step => step.form.support.size < count and step.error < 2.0 * best.error)
+  is_due = count is 2 | 4 | 6 | 8 | 12 | 16 | 24 | 32
+  if not (has_stalled and is_due and best.error < 100.0 * goal.allowed) { return none }
+  crowd = faint_crowd(poles_of(best.form), samples, best.error)
+  polished(without_poles(best.form, crowd), samples, goal, goal.allowed)
+}
+
+// It's none unless its error is within the one that's wanted.
+fn polished(shape: barycentric.Barycentric, samples: [Sample], goal: Goal, wanted: F64) -> Step?
+    fails NoConvergence {
+  most_support = shape.support.size
+  refiner = Refiner {
+    samples,
+    gauge: Gauge(samples, most_support),
+    allowed: goal.allowed,
+    most_support,
+  }
+
+  curve = refiner.pruned_quickly(shape)
+  if not (curve.squares.is_finite() and curve.worst_miss() <= wanted) { return none }
   step = Step(curve.anchored(samples), samples)
-  if step.error < wanted { step } else { none }
+  if step.error <= wanted { step } else { none }
 }

@@ -46,7 +46,7 @@ pub fn RealSum.leading(self) -> F64 {
 // Returns the numerator's finite roots.
 pub fn RealSum.roots(self) -> List<Complex> fails NoConvergence {
   var found = roots(@plain())
-  if found.size == @degree() { @polish(edit found) }
+  if found.size == @degree() { found = @polished(found) else found }
   symmetrical(found).filter(root => root.im >= 0.0)
 }
 
@@ -108,24 +108,26 @@ fn RealSum.plain(self) -> List<Fraction> {
 }
 
 // Simple roots take two sweeps, and a cluster a few dozen.
-const max_sweeps = 1000
+const max_sweeps = 200
 
-// Improves estimates of all of the roots, by the Weierstrass iteration.
-fn RealSum.polish(self, edit estimates: [Complex]) fails NoConvergence {
+// Improves estimates of all of the roots, by the Weierstrass iteration. It's none if they don't
+// settle, as where nodes are so close that their terms cancel even in twice the precision.
+fn RealSum.polished(self, rough: [Complex]) -> List<Complex>? {
+  var estimates = copy rough
   leading = @leading()
   for _ in 0..max_sweeps {
     var is_settled = true
     for k in 0..estimates.size {
       step = @deflated(estimates, k) / leading
-      if not step.is_finite() { continue }
+      if not step.is_finite() { return none }
       estimates[k] -= step
       if step.largest_part() > @rounding_at(estimates[k]) { is_settled = false }
     }
 
-    if is_settled { return }
+    if is_settled { return estimates }
   }
 
-  fail NoConvergence {}
+  none
 }
 
 fn RealSum.rounding_at(self, z: Complex) -> F64 {
@@ -168,18 +170,19 @@ fn remainder(top: Complex, quotient: Complex, z: Complex, node: Complex) -> Comp
   }
 }
 
-// Returns Π (z - above) / Π (z - below), in an order that keeps it from overflowing on the way.
+// Returns Π (z - above) / Π (z - below). The exponent is kept apart, so that nothing overflows on
+// the way.
 fn ratio_at(z: Complex, above: [Complex], below: [Complex]) -> Complex {
-  var ratio = one, i = 0, k = 0
-  while i < above.size or k < below.size {
-    if k == below.size or (i < above.size and ratio.largest_part() >= 1.0) {
-      ratio = ratio * (z - above[i])
-      i += 1
-    } else {
-      ratio = ratio / (z - below[k])
-      k += 1
+  var ratio = one, exponent = 0
+  for k in 0..max(above.size, below.size) {
+    if k < above.size { ratio = ratio * (z - above[k]) }
+    if k < below.size { ratio = ratio / (z - below[k]) }
+    if not 1e-20 < ratio.largest_part() < 1e20 {
+      shift = ratio.largest_part().frexp().1
+      ratio = ratio.ldexp(-shift)
+      exponent += shift
     }
   }
 
-  ratio
+  ratio.ldexp(exponent)
 }

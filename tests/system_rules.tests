@@ -1,0 +1,82 @@
+// Tries the rules in NOTES.md on systems' fits of generated samples, most of which no system gave.
+
+import aaa { BadSamples, Complex, Interval, Options, OutOfRange, ToleranceMissed }
+import random
+import ./helpers { complex, grid, real }
+import ./systems { Sweep, mode }
+
+type Digits = Int where 0 <= it <= 16
+type Limit = Int where 1 <= it <= 12
+data Settings { digits: Digits, max_support: Limit, cleanup: Bool, may_be_unstable: Bool }
+
+fn expect_rules(sweep: Sweep, settings: Settings) {
+  Settings { digits, max_support, cleanup, may_be_unstable } = settings
+  tolerance = if digits == 16 { 0.0 } else { F64(0.1).powi(digits) }
+  options = Options { safe: Interval { low: 0.0, high: 5.0 }, max_support, cleanup }
+  fit = sweep.checked_fit(tolerance, Options { ..options, best_effort: true }, may_be_unstable)
+  expect fit.constant().is_finite()
+  if not fit.meets_tolerance() {
+    expect sweep.checked_fit(tolerance, options, may_be_unstable) fails ToleranceMissed { .. }
+  }
+}
+
+// Small whole numbers make ties, zeros and flat stretches common.
+test "the rules hold for any small numbers" (samples: Map<u8, (i8, i8)>, settings: Settings) {
+  set_time_limit(120s)
+  if samples.size == 0 { return }
+  frequencies = samples.map((frequency, _) => F64(frequency))
+  values = samples.map((_, (re, im)) => complex(F64(re), F64(im)))
+  expect_rules(Sweep { frequencies: frequencies + frequencies, values: values + values }, settings)
+}
+
+// Two samples are on poles, one of them at 0, and a third pole is unstable.
+test "the rules hold for noisy and huge samples" (
+  seed: u16,
+  noise: Digits,
+  overload: (u8, u8),
+  settings: Settings,
+) {
+  set_time_limit(120s)
+  var rng = random.new(seed)
+  var sweep = Sweep(grid(0.0, 10.0, 31), s => {
+    exact = 1.0 / (s + 1e-17) + mode(s, 3.0 + 1e-15, 0.0) + 1.0 / (s - 30.0)
+    exact + complex(rng.normal(), s.im * rng.normal()) * F64(0.1).powi(noise)
+  })
+
+  (place, power) = overload
+  if place < sweep.values.size { sweep.values[place] = real(F64(10.0).powi(Int(power) + 9)) }
+  expect_rules(sweep, settings)
+}
+
+test "any floats are fitted or refused" (samples: List<(F64, Complex)>, settings: Settings) {
+  set_time_limit(120s)
+  sweep = Sweep {
+    frequencies: samples.map(((x, _)) => x.abs()),
+    values: samples.map(((_, y)) => y),
+  }
+
+  expect_rules(sweep, settings) catch e { expect e is BadSamples(_) | OutOfRange(_) }
+}
+
+// Drawn inputs found that these can keep roots from being polished, or grow more poles than they
+// can settle.
+test "the rules hold for a few samples that all but repeat their frequencies" {
+  set_time_limit(120s)
+  var rng = random.new(each(0..40))
+  frequencies =
+    List.filled_by(each(6, 9, 12), i => F64(i / 2) + F64(i % 2) * F64(0.1).powi(1 + rng.below(13)))
+  sweep = Sweep(frequencies, _ => real(F64(rng.below(3))))
+  expect_rules(sweep, Settings {
+    digits: 9,
+    max_support: 12,
+    cleanup: true,
+    may_be_unstable: false,
+  })
+}
+
+// Generated inputs found this. A support point at 0 can take the place of the far node.
+test "joining a huge sample at 0 doesn't pass the limit on support points" {
+  sweep = Sweep(grid(0.0, 10.0, 31), s => 1.0 / (s + 1e-17) + 1.0 / (s + 3.0))
+  expect sweep.fit(1e-9, Options { max_support: 1, best_effort: true }).poles.size == 2
+  expect sweep.fit(1e-9, Options { max_support: 2 }).poles.size == 2
+}
