@@ -15,7 +15,7 @@ import ./refine { Refiner }
 import ./reshape { without_poles }
 import ./samples { Sample }
 import ./spurious { faint_crowd }
-import ./barycentric
+import ./barycentric { Barycentric }
 
 // Returns a closer or simpler fit than the best step, if now is a time to look for one and there is
 // one.
@@ -39,7 +39,7 @@ pub fn shortcut(steps: [Step], samples: [Sample], goal: Goal) -> Step? fails NoC
 }
 
 // It's none unless its error is within the one that's wanted.
-fn polished(shape: barycentric.Barycentric, samples: [Sample], goal: Goal, wanted: F64) -> Step?
+fn polished(shape: Barycentric, samples: [Sample], goal: Goal, wanted: F64) -> Step?
     fails NoConvergence {
   most_support = shape.support.size
   refiner = Refiner {

@@ -2,6 +2,7 @@
 
 import aaa { BadSamples, BadSetting, Fit, Interval, Options, ToleranceMissed }
 import math
+import random
 import ./helpers { complex, grid, real }
 import ./sweeps { rounded }
 import ./systems { Sweep, even_frequencies, log_frequencies, mode, structure }
@@ -125,4 +126,52 @@ test "rounding adds no poles to lags that a sweep passes by many decades" {
   sweep = Sweep(frequencies, s => math.sum_of(corners, corner => corner / (s + corner)))
   fit = sweep.fit(each(1e-12, 0.0), Options { ..best_effort, max_support: 20 })
   expect fit.poles.size == corners.size and fit.error <= 3e-12
+}
+
+test "an inductor's pole at infinity is brought in, and leaves the sum half of its digits" {
+  fit = Sweep(even_frequencies(), s => s * 0.0173 + 0.31).fit(1e-6)
+  [far] = fit.poles else panic("there is one pole")
+  expect (fit.constant() - far.residue / far.location).distance_to(real(0.31)) < 1e-6
+}
+
+test "a critically damped mode and a free mass have two poles, which add up to the fit" {
+  damping = each(0.0, 10.0)
+  fit = Sweep(log_frequencies(), s => 1.0 / ((s + damping) * (s + damping))).fit(1e-12)
+  sum = math.sum_of(fit.poles, pole => pole.residue / (3.0 - pole.location)) + fit.constant()
+  expect fit.poles.size == 2 and (sum.re * (3.0 + damping).powi(2)).is_near(1.0, 1e-5)
+}
+
+test "a noisy resistor has no poles" {
+  var rng = random.new(each(0..5))
+  fit = Sweep(even_frequencies(), _ => complex(rng.normal(), rng.normal()) * 0.01 + 50.0).fit(2e-3)
+  expect fit.poles.is_empty() and fit.constant().is_near(50.0, 0.005)
+}
+
+test "the units don't matter, and the fit tends to its constant" {
+  (unit, size) = (each(1e-150, 1.0, 1e150), each(1e-150, 1e150))
+  Sweep { frequencies, values } = lag_and_mode()
+  fit = aaa.fit_system(
+    frequencies.map(frequency => frequency * unit),
+    values.map(value => value * size),
+    1e-12,
+  )
+  expect fit.poles.size == 3 and (fit.modes()[0].natural_frequency / unit).is_near(10.0, 1e-9)
+  expect (fit.constant() / size).is_near(2.0, 1e-9)
+  expect (fit.at_frequency(F64.max_value()) / size).distance_to(real(2.0)) < 1e-9
+}
+
+test "a bad sample is left out, and one on an undamped pole is fitted" {
+  var sweep = Sweep(log_frequencies(), s => structure(s) + mode(s, 100.0 + 1e-13, 0.0))
+  options = Options { safe: Interval { low: 0.0, high: 1e4 } }
+  expect sweep.fit(1e-12, options).modes().map(found => found.is_flagged)
+    == [false, false, true, false]
+
+  sweep.values[50] += 0.5
+  fit = sweep.fit(1e-12, options)
+  expect fit.poles.size == 8 and fit.error.is_near(0.5, 1e-9)
+}
+
+test "a stable fit can match a system whose unstable pole is far from the band" {
+  sweep = Sweep(even_frequencies(), s => mode(s, 10.0, 0.1) + 1.0 / (s - 200.0))
+  expect sweep.fit(1e-6).meets_tolerance()
 }
