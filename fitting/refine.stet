@@ -22,7 +22,7 @@ pub data Refiner {
   kind: Kind = :plain,
 }
 
-fn Refiner.curve(self, take shape: Barycentric) -> Curve? fails NoConvergence {
+fn Refiner.curve(self, shape: Barycentric) -> Curve? fails NoConvergence {
   Curve(@samples, try tamed(shape, @kind))
 }
 
@@ -145,17 +145,17 @@ const plenty = 2000
 
 // Prunes a curve of this shape. With very many samples, it does that on a share of them.
 pub fn Refiner.pruned_quickly(self, shape: Barycentric) -> Curve fails NoConvergence {
-  count = max(plenty, 20 * shape.support.size)
-  if @samples.size <= 2 * count { return @pruned(Curve(@samples, shape)) }
-
-  few = thinned(@samples, shape, count)
+  few = thinned(@samples, shape) else return @pruned(Curve(@samples, shape))
   refiner = Refiner { ..self, samples: few, gauge: Gauge(few, shape.support.size) }
   Curve(@samples, refiner.pruned(Curve(few, shape)).form)
 }
 
-// Returns this many evenly spread samples, the support points, and for each pole up to a hundred of
-// those that feel it most, so that no narrow peak is skipped.
-fn thinned(samples: [Sample], shape: Barycentric, count: Size) -> List<Sample> fails NoConvergence {
+// Returns plenty of evenly spread samples, the support points, and for each pole up to a hundred of
+// those that feel it most, so that no narrow peak is skipped. It's none if that would save little.
+pub fn thinned(samples: [Sample], shape: Barycentric) -> List<Sample>? fails NoConvergence {
+  count = max(plenty, 20 * shape.support.size)
+  if samples.size <= 2 * count { return none }
+
   var shares = List.filled(samples.size, F64(count) / F64(samples.size))
   for pole in poles_of(shape) {
     pulls = samples.map(sample => 1.0 / (sample.point - pole.location).abs_squared())

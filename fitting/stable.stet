@@ -13,7 +13,7 @@ import ./greedy { Step }
 import ./loewner { Loewner, OutOfRange }
 import ./noise { Gauge }
 import ./poles { poles_of }
-import ./refine { Refiner }
+import ./refine { Refiner, thinned }
 import ./reshape { without_poles }
 import ./samples { Sample }
 import ./spurious { faint_crowd }
@@ -29,7 +29,7 @@ const reaches = [1e8, 1e10, 1e12, furthest]
 // Returns a form of the goal's kind, which is the form itself if it's one already. The steps are
 // those of the search that have at most `most_support` points.
 pub fn admissible(
-  take form: Barycentric,
+  form: Barycentric,
   steps: [Step],
   samples: [Sample],
   goal: Goal,
@@ -77,21 +77,22 @@ fn refits(start: Step, samples: [Sample], goal: Goal, budget: F64, most_support:
   crowd = faint_crowd(poles_of(start.form), samples, max(start.error, goal.floor()))
   var shape = without_poles(start.form, crowd)
   unstable = poles_of(shape).map(pole => pole.location).filter(pole => pole.re > 0.0)
-  gauge = Gauge(samples, shape.support.size)
-  refiner = Refiner { samples, gauge, allowed: budget, most_support, kind: goal.kind }
+  few = thinned(samples, shape) else samples
+  gauge = Gauge(few, shape.support.size)
+  refiner = Refiner { samples: few, gauge, allowed: budget, most_support, kind: goal.kind }
 
   var found = List<Step>(), least = F64.infinity(), idle = 0
   for turn in 0..=max_rounds * Growth.all.size {
     if greedy.can_match_anything(shape, samples) { break }
     curve = refiner.pruned_quickly(tamed(shape, goal.kind) else break)
     if not curve.squares.is_finite() or curve.size() > most_support { break }
-    step = Step(tamed(curve.anchored(samples), goal.kind) else break, samples)
+    step = Step(tamed(curve.anchored(few), goal.kind) else break, samples)
     found.push(step)
 
     idle = if slack * step.error < least { 0 } else { idle + 1 }
     least = min(least, step.error)
     if step.error <= budget or idle == Growth.all.size { break }
-    shape = Growth.all[turn % Growth.all.size].applied(step.form, unstable, samples) else break
+    shape = Growth.all[turn % Growth.all.size].applied(step.form, unstable, few) else break
   }
 
   found

@@ -16,11 +16,11 @@ pub const furthest = 1e13
 const max_rounds = 25
 
 // Returns a form of this kind with no pole far beyond the reach, or none if rounding prevents it.
-pub fn tamed(take form: Barycentric, kind: Kind, reach: F64 = furthest) -> Barycentric?
+pub fn tamed(form: Barycentric, kind: Kind, reach: F64 = furthest) -> Barycentric?
     fails NoConvergence {
   if not kind.is_mirrored { return form }
 
-  var shape = take form
+  var shape = copy form
   for round in 0..max_rounds {
     push = F64(3.0).powi(round)
     poles = poles_of(shape).map(pole => pole.location)
