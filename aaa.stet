@@ -205,8 +205,85 @@ pub fn fit_system(
   options: Options = Options {},
   may_be_unstable: Bool = false,
 ) -> Fit fails BadSamples | BadSetting | ToleranceMissed | OutOfRange | NoConvergence {
+  spec zs = frequencies.map(im => Complex { re: 0.0, im })
+  spec are_settings_valid = makes_sense(tolerance, options)
+  spec are_samples_valid =
+    samples.are_valid(zs, values) and not frequencies.any(frequency => frequency < 0.0)
+  claim (fails BadSetting) == not are_settings_valid
+  claim (fails BadSamples) == (are_settings_valid and not are_samples_valid)
+  claim if fails BadSamples(:negative_frequency(i)) {
+    i < frequencies.size and frequencies[i] < 0.0
+  }
+
+  // The support points, the error and the tolerance keep the rules of `fit`.
+  claim if succeeds {
+    every sample in result.support() {
+      sample.is_from(zs, values) and identical(result.at(sample.point), sample.value)
+    }
+  }
+
+  claim if succeeds {
+    every i, a in result.support() {
+      every j, b in result.support() { i == j or a.point != b.point }
+    }
+  }
+
+  claim if succeeds {
+    every i in 0..zs.size { miss(result.at(zs[i]), values[i]) <= result.error }
+      and any i in 0..zs.size { miss(result.at(zs[i]), values[i]) == result.error }
+  }
+
+  claim if succeeds { is_share_of_largest(result.allowed_error, tolerance, values) }
+  claim if succeeds and not options.best_effort { result.error <= result.allowed_error }
+  claim if succeeds {
+    result.meets_tolerance() == (result.error <= result.allowed_error and result.error.is_finite())
+  }
+
+  claim if fails ToleranceMissed(missed) {
+    missed.error > missed.allowed_error and not options.best_effort
+  }
+
+  claim if succeeds {
+    result.poles.all(pole => pole.location.is_finite()) and result.zeros.all(z => z.is_finite())
+  }
+
+  // It's real.
+  claim if succeeds {
+    result.is_system() and result.is_real and result.constant().is_finite()
+  }
+
+  claim if succeeds { pairs.are_paired(result.poles) }
+  claim if succeeds {
+    every z in result.zeros {
+      any other in result.zeros { other.re == z.re and other.im == -z.im }
+    }
+  }
+
+  // It's stable, which is checked below.
+  claim if succeeds and not may_be_unstable {
+    every pole in result.poles { pole.location.re <= 0.0 }
+  }
+
+  // Every undamped pole in the safe band is flagged. So is one that's right next to it, and no
+  // other.
+  claim if succeeds and options.safe is some(band) {
+    every pole in result.poles {
+      if pole.location.re == 0.0 and band.low <= pole.location.im.abs() <= band.high {
+        pole.is_flagged
+      }
+    }
+  }
+
+  claim if succeeds {
+    every pole in result.poles {
+      pole.is_flagged
+        == (options.safe is some(band) and band.is_band_next_to(pole.location, frequencies))
+    }
+  }
+
   check_settings(tolerance, options)
   points = frequencies.map(im => Complex { re: 0.0, im })
+  prove identical(points, zs)
   distinct = distinct_samples(points, values)
   if frequencies.find_where(frequency => frequency < 0.0) is some(index) {
     fail BadSamples.negative_frequency(index)
@@ -223,6 +300,12 @@ pub fn fit_system(
 
   error = form.error(points, values)
   check_error(error, allowed_error, options)
+  prove every i in 0..zs.size {
+    miss(form.at(zs[i]), values[i]) == form.miss(points[i], values[i])
+  }
+
+  prove every i in 0..zs.size { miss(form.at(zs[i]), values[i]) <= error }
+  prove any i in 0..zs.size { miss(form.at(zs[i]), values[i]) == error }
 
   zeros = paired_zeros(split.scale.restore_zeros(zeros_of(scaled.form)))
   var upper = split.scale.restore_poles(poles_of(scaled.form))
@@ -313,6 +396,8 @@ pub fn Fit.is_system(self) -> Bool { @value_at_infinity is not none }
 pub fn Fit.at_frequency(self, frequency: F64) -> Complex {
   require @is_system()
 
+  claim identical(result, @at(Complex { re: 0.0, im: frequency }))
+
   @at(Complex { re: 0.0, im: frequency })
 }
 
@@ -327,6 +412,16 @@ pub fn Fit.constant(self) -> F64 {
 // A system's conjugate pairs of poles, sorted by natural frequency and then by damping ratio.
 pub fn Fit.modes(self) -> List<Mode> {
   require @is_system()
+
+  // There's a mode for each pole above the real line, and no other.
+  claim result.size == @poles.count(pole => pole.location.im > 0.0)
+  claim every mode in result {
+    any pole in @poles { pole.location.im > 0.0 and mode.describes(pole) }
+  }
+
+  claim every pole in @poles {
+    not pole.location.im > 0.0 or any mode in result { mode.describes(pole) }
+  }
 
   modes_of(@poles)
 }

@@ -205,7 +205,7 @@ pub fn Barycentric.worst_miss(self, samples: [Sample]) -> F64 {
 }
 
 // Adds a support point, and leaves the other weights as they are.
-pub fn Barycentric.with_term(self, sample: Sample, weight: Complex) -> Barycentric {
+pub fn Barycentric.with_term(take self, sample: Sample, weight: Complex) -> Barycentric {
   proved require sample.is_apart_from(@support)
 
   Barycentric { ..self, support: @support + [sample], weights: @weights + [weight] }

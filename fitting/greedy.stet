@@ -26,6 +26,8 @@ pub fn steps(samples: [Sample], goal: Goal, max_support: Int) -> List<Step>
   loop {
     var next: Sample? = none, least = F64.infinity()
     for form in matrix.solutions() {
+      invariant if next is some(sample) { not sample.is_among(matrix.support) }
+
       worst = form.worst_fitted(samples)
       step = Step { form, error: worst?.miss else 0.0 }
       if not is_degenerate(form, samples, goal) {
@@ -63,6 +65,10 @@ pub fn steps(samples: [Sample], goal: Goal, max_support: Int) -> List<Step>
 // level, and a support point there is all but repeated by its image, which would cost the weights
 // their digits. So the point is taken from where the misses stop being level.
 fn clear_of_image(worst: Sample, form: Barycentric, samples: [Sample]) -> Sample? {
+  claim if result is some(sample) and not worst.is_among(form.support) {
+    not sample.is_among(form.support)
+  }
+
   if worst.point == zero and worst.can_be_mirrored() { return worst }
 
   miss = worst.value - form.at(worst.point)

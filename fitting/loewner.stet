@@ -80,12 +80,18 @@ pub fn Loewner.adopt(edit self, sample: Sample) fails OutOfRange {
 // Returns the function through the support points that fits the other samples best. A mirrored one
 // has a far node if it needs that to have this many poles.
 pub fn Loewner.solve(self, degree: Int = 0) -> Barycentric fails OutOfRange {
+  claim if succeeds { identical(result.support, @support) }
+
   @solutions().first_where(form => form.degree() >= degree)
     else panic("there's support for that degree")
 }
 
 // Returns the best function of each degree that the support points allow, lowest first.
 pub fn Loewner.solutions(self) -> List<Barycentric> fails OutOfRange {
+  claim if succeeds {
+    every form in result { identical(form.support, @support) }
+  }
+
   whole = @solutions_with(@twins)
   if @twins.is_empty() { return whole }
 
@@ -103,6 +109,10 @@ pub fn Loewner.solutions(self) -> List<Barycentric> fails OutOfRange {
 }
 
 fn Loewner.solutions_with(self, twins: [Sample]) -> List<Barycentric> fails OutOfRange {
+  claim if succeeds {
+    every form in result { identical(form.support, @support) }
+  }
+
   last = Block(twins, @support, @is_mirrored)
   if @is_mirrored { @mirrored_solutions(last) } else { [@plain_solution(last)] }
 }

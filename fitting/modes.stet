@@ -13,6 +13,13 @@ pub data Mode {
   damping_ratio: F64,  // This is negative for an unstable mode.
 }
 
+pub spec fn Mode.describes(self, pole: Pole) -> Bool {
+  size = pole.location.re.hypot(pole.location.im)
+  identical(Pole { location: @pole, residue: @residue, is_flagged: @is_flagged }, pole)
+    and identical(@natural_frequency, size)
+    and identical(@damping_ratio, (0.0 - pole.location.re) / size)
+}
+
 fn Mode.of(upper: Pole) -> Mode {
   Pole { location, residue, is_flagged } = upper
   natural_frequency = location.abs()

@@ -15,6 +15,12 @@ pub spec fn Interval.is_next_to(self, z: Complex, points: [Complex]) -> Bool {
     or ((10.0 * gap).is_finite() and every point in points { 10.0 * gap <= distance(z, point) })
 }
 
+// The same for a band of frequencies along the imaginary axis, and z or its conjugate above the
+// real one.
+pub spec fn Interval.is_band_next_to(self, z: Complex, frequencies: [F64]) -> Bool {
+  @is_next_to(Complex { re: z.im.abs(), im: z.re }, frequencies.map(re => Complex { re }))
+}
+
 spec fn distance(a: Complex, b: Complex) -> F64 { (a.re - b.re).hypot(a.im - b.im) }
 
 // There are no false alarms. Rounding aside, a pole that's nearer to some sample than to any
@@ -65,6 +71,15 @@ pub fn flagged(poles: [Pole], safe: Interval, points: [Complex]) -> List<Pole> {
 // The same for a band of frequencies. Swapping a pole's parts lays the imaginary axis on the real
 // line.
 pub fn flagged_in_band(poles: [Pole], band: Interval, frequencies: [F64]) -> List<Pole> {
+  claim result.size == poles.size
+  claim every k, pole in result {
+    identical(pole, Pole { ..poles[k], is_flagged: pole.is_flagged })
+  }
+
+  claim every pole in result {
+    pole.is_flagged == band.is_band_next_to(pole.location, frequencies)
+  }
+
   points = frequencies.map(re => Complex { re })
   poles.map(pole => {
     z = Complex { re: pole.location.im.abs(), im: pole.location.re }

@@ -77,7 +77,7 @@ fn refits(start: Step, samples: [Sample], goal: Goal, budget: F64, most_support:
   crowd = faint_crowd(poles_of(start.form), samples, max(start.error, goal.floor()))
   var shape = without_poles(start.form, crowd)
   unstable = poles_of(shape).map(pole => pole.location).filter(pole => pole.re > 0.0)
-  few = thinned(samples, shape) else samples
+  few = thinned(samples, shape) else copy samples
   gauge = Gauge(few, shape.support.size)
   refiner = Refiner { samples: few, gauge, allowed: budget, most_support, kind: goal.kind }
 
