@@ -59,6 +59,16 @@ README.md defines them. These rules are for a fit with cleanup.
 - A system's fit tends to a real constant, so it has no pole at infinity.
 - Cleanup keeps or removes a conjugate pair whole, and counts it as one pole in the rules above. It
   leaves no pole that's there just to make the count odd or even.
+- If the tolerance is out of reach, 1e-13 takes the place of the 1e-14 above.
+- A pole that's right of the imaginary axis by less than the last bit of its imaginary part is listed
+  on the axis.
+- Other unstable poles are reflected. If that costs the tolerance, stable poles are fitted by least
+  squares, and added or removed as the samples call for, even without cleanup. That needs 8 samples,
+  and uses at most a third of them as support points.
+- If that misses too, a best effort is the first stable fit tried that's within 1.25 times the least
+  error. It may be a constant.
+- With or without cleanup, a search that stalls is ended by least squares if that meets the tolerance.
+- A system whose constant, constant's weight or furthest pole doesn't fit in a float is `OutOfRange`.
 - A frequency of -0 is 0, and isn't negative. If samples are bad in another way too, that's reported
   before a negative frequency.
 

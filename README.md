@@ -3,6 +3,7 @@
 Approximates real or complex samples with a ratio of polynomials, by the AAA algorithm (Nakatsukasa,
 Sète and Trefethen, 2018). You get a function to evaluate, its zeros, and its poles with their
 strengths. Poles that noise made are removed, and any in an interval that you declare safe are flagged.
+A frequency response can be fitted as a real, stable system, with its modes (see Systems).
 
 Add it to your program with `stet add PATH/TO/THIS/FOLDER local/aaa`, and then:
 
@@ -38,13 +39,13 @@ use a small tolerance with `best_effort`, which is slower.
 | Option | Default | Meaning |
 |-|-|-|
 | `safe` | none | A real `Interval`, ends included, whose poles are flagged |
-| `max_support` | 100 | The most support points, and so one more than the most poles |
+| `max_support` | 100 | The most support points, and so one more than the most poles. A system may have twice as many poles |
 | `cleanup` | true | Remove spurious poles, and keep huge samples from spoiling the fit |
 | `best_effort` | false | Return a fit even if it misses the tolerance |
 
 | On a `Fit` | What it gives |
 |-|-|
-| `at(z)`, `at_real(x)` | The function's value. `at_real` requires real samples (`is_real`) |
+| `at(z)`, `at_real(x)` | The function's value. `at_real` requires real samples or a system (`is_real`) |
 | `poles` | Each one's `location`, `residue`, `strength()` (the residue's magnitude) and `is_flagged` |
 | `flagged_poles()` | Those in the safe interval |
 | `zeros` | Where the function is zero |
@@ -55,7 +56,7 @@ use a small tolerance with `best_effort`, which is slower.
 | Failure | When |
 |-|-|
 | `ToleranceMissed` | The cleaned fit misses the tolerance. It holds the error that was reached |
-| `BadSamples` | The lists are empty or differ in size, hold a NaN or an infinity, or give one point two values |
+| `BadSamples` | The lists are empty or differ in size, hold a NaN or an infinity, or give one point two values. Or a system's frequency is negative |
 | `BadSetting` | The tolerance, `max_support` or `safe` makes no sense |
 | `OutOfRange`, `NoConvergence` | Floats can't hold the problem, or a root wasn't found. In tests, that took samples that span over 100 orders of magnitude, or values near the largest float |
 
@@ -79,6 +80,89 @@ digits in its residue. A residue that's too large for a float is infinite.
 
 On one core, bench/main.stet fits 100,000 samples with a dozen poles in 0.2 s. A tolerance below
 the noise runs all 100 steps, which takes 0.2 s for 1,000 samples and 5 s for 100,000.
+
+## Systems
+
+`fit_system(frequencies, values, tolerance, options)` fits a frequency response as a model that you
+can simulate. The frequencies are 0 or more, in any order, and ω stands for the point s = iω.
+
+```stet
+import local/aaa { Complex }
+
+// A resonance at 10 with 2% damping, a lag and a constant, measured to three decimals.
+fn measure(frequency: F64) -> Complex {
+  s = Complex { re: 0.0, im: frequency }
+  value = 100.0 / (s * s + s * 0.4 + 100.0) + 1.0 / (s + 1.0) + 2.0
+  Complex { re: value.re.round_to(3), im: value.im.round_to(3) }
+}
+
+fn main() {
+  frequencies = List.filled_by(201, k => F64(k) / 4.0)
+  fit = aaa.fit_system(frequencies, frequencies.map(measure), 1e-4)
+
+  Console.print("{fit.poles.size} poles, and a constant of {fit.constant().to_fixed(3)}")
+  Console.print("the gain at 10.1 is {fit.at_frequency(10.1).abs().to_fixed(2)}")
+  for mode in fit.modes() {
+    damping = mode.damping_ratio.to_fixed(4)
+    Console.print("mode at {mode.natural_frequency.to_fixed(3)}, damping ratio {damping}")
+  }
+}
+```
+```text
+3 poles, and a constant of 2.000
+the gain at 10.1 is 21.43
+mode at 10.000, damping ratio 0.0200
+```
+
+It returns a `Fit` in s. The options, the failures and the rest of this page apply to it too.
+- **It's real.** Each pole and zero is exactly real or has an exact conjugate, and so do the residues.
+  A value at frequency 0 that isn't real is never a support point, and its miss counts in `error`.
+- **It's stable.** No pole has a positive real part, even in a best effort or without cleanup. If no
+  stable fit is found within the tolerance, the tolerance is missed. Pass `may_be_unstable: true` to
+  `fit_system` to lift just this rule.
+- **`safe` is a band of frequencies.** A pole on or above the real axis is flagged by the usual rule,
+  with the band along the imaginary axis. Its conjugate gets the same flag.
+
+| On a system's `Fit` | What it gives |
+|-|-|
+| `is_system()` | True. The next three require it |
+| `at_frequency(ω)` | The value at iω |
+| `constant()` | What the fit tends to as the frequency grows |
+| `modes()` | For each conjugate pair, the upper `pole` p, its `residue` and `is_flagged`, `natural_frequency` (\|p\|) and `damping_ratio` (−Re(p)/\|p\|). They're sorted by those two |
+| `constant_weight()` | The weight v below |
+
+Each support point zⱼ, with its value fⱼ and its weight wⱼ from `weights()`, also stands for its mirror
+image, even at 0. With c for the constant and * for a conjugate, the fit is
+
+```text
+v c + Σ ( wⱼ fⱼ / (s − zⱼ) + wⱼ* fⱼ* / (s − zⱼ*) )
+──────────────────────────────────────────────────
+v   + Σ ( wⱼ    / (s − zⱼ) + wⱼ*     / (s − zⱼ*) )
+```
+
+v is real, and where it isn't 0 it allows one more pole. A constant fit may have no support points.
+
+The fit is also `constant()` plus the sum of `residue / (s − location)` over its poles. That sum loses
+as many digits as its terms are larger than its value, where `at` doesn't:
+- Close poles have large, opposite residues. A double one, as with critical damping or a free mass,
+  costs about 8 of the 16 digits, and a higher one more. So can the many poles that stand for a delay.
+- A response that's still rising at the top of the band, as an inductor's is, needs a far pole and a
+  large constant that cancel. Such a pole is brought in to about 1e8 times the top frequency, which
+  costs 8 digits. A tolerance below 1e-8 leaves it further off, and can cost nearly all of them.
+
+Samples can't settle everything:
+- A pole far outside the band is only roughly placed. Poles there stand in for whatever is outside,
+  so they may be more or fewer than the true ones, and their modes needn't be real resonances.
+- A stable fit doesn't show that your system is stable. An unstable pole that's weak, far from the
+  band, or within the noise of the axis can be matched by stable ones. Sampled from 0 to 50, a mode
+  plus 1/(s − 200) gets a stable fit at 1e-6.
+- A miss doesn't show that it's unstable, and nor does an unstable pole that you allowed. The search
+  can overlook a stable fit, above all with under three samples for each support point. And no stable
+  system follows a model that isn't causal, such as one with a constant loss factor, very closely.
+
+On a noisy sweep of 100,000 samples, it takes up to about three times as long as `fit`: 0.3 s with a few
+modes, and 25 s with a tolerance below the noise. Exact samples that no stable system gave can take
+half a minute to miss a tight tolerance, however few they are.
 
 ## Huge samples
 
@@ -152,12 +236,26 @@ that failure is over the allowed one.
 of the list above holds for it. That fit `is_real`. `at_real` is the real part of `at`, and returns
 each support value bit for bit.
 
+For every call of `fit_system` that returns a fit:
+- The first four lines of the list above hold, and every listed pole and zero is at a finite place.
+- Each listed pole is real with a real residue, or has an exact conjugate with the conjugate residue
+  and the same flag. Each listed zero is real or has an exact conjugate. The constant is finite.
+- Unless you passed `may_be_unstable`, no listed pole has a positive real part. That's checked on every
+  call, which would panic otherwise. That the search always passes the check is only tested.
+- A pole is flagged exactly when the rule above flags it or its conjugate, whichever is the upper one,
+  with the band along the imaginary axis.
+- `modes()` has one mode for each listed pole above the real axis and no other, with that pole's
+  residue, flag, natural frequency and damping ratio. `at_frequency(ω)` is `at` iω.
+
+Its failures are proved as `fit`'s are, with a negative frequency as one more bad sample. When it names
+a sample as negative, that one is.
+
 The proofs stop here:
 - Distances and products are those of 64-bit floats, with magnitudes by the standard `hypot`.
 - They don't say that a fit is found. A search that always gave up would pass them.
 - They don't say that the listed poles are the function's, or that none is missing.
-- They cover calls that return. Indexes and list sizes are checked at run time, as is `at_real`'s
-  need for `is_real`. The search isn't proved to end.
+- They cover calls that return. Indexes and list sizes are checked at run time, as is the need
+  for `is_real` or `is_system()`. The search isn't proved to end.
 - Nothing bounds the error between samples.
 
 ## What's only tested
@@ -173,5 +271,9 @@ The proofs stop here:
   fitted.
 - That a real fit has no imaginary part on the real line, so that `error` is the worst miss of
   `at_real` too.
+- That a system's fit is its constant plus its poles' terms, tends to that constant, follows the
+  formula for its weights, and has conjugate values at conjugate points.
+- That a stable fit is found, with the right number of poles, that the modes are sorted, and that a
+  value at 0 that isn't real is never a support point.
 - That `fit_real` fails for the same reason as `fit`.
 - The complex arithmetic, and that `at` follows the barycentric formula between support points.
