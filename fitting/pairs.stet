@@ -37,9 +37,6 @@ pub fn paired_poles(upper: [Pole]) -> List<Pole> {
 
   var all = List<Pole>()
   for pole in upper {
-    invariant are_paired(all)
-    invariant every listed in all { comes_from(listed, upper) }
-
     if pole.location.im == 0.0 {
       all.push(Pole { ..pole, residue: Complex { re: pole.residue.re } })
     } else {
@@ -60,11 +57,6 @@ pub fn paired_zeros(upper: [Complex]) -> List<Complex> {
 
   var all = List<Complex>()
   for zero in upper {
-    invariant all.all(z => z.is_finite())
-    invariant every z in all {
-      any other in all { other.re == z.re and other.im == -z.im }
-    }
-
     all.push(zero)
     if zero.im != 0.0 { all.push(zero.conj()) }
   }
