@@ -26,6 +26,9 @@ const slack = 1.25
 // as the tolerance allows. At the first of these, the fit is off by as much as that sum.
 const reaches = [1e8, 1e10, 1e12, furthest]
 
+// Later steps are seldom stable, and their poles are slow to find.
+const simple_steps = 30
+
 // Returns a form of the goal's kind, which is the form itself if it's one already. The steps are
 // those of the search that have at most `most_support` points.
 pub fn admissible(
@@ -57,8 +60,15 @@ pub fn admissible(
     tried += refits(start, samples, goal, budget, most_support)
   }
 
-  // The first step is a constant, which is always stable.
+  // The first step is a constant, which is always stable. Others may come before the unstable
+  // poles.
   tried.push(steps[0])
+  for step in steps.first_items(simple_steps) {
+    if step.error < greedy.best(tried).error {
+      tried.push(Step(tamed(step.form, goal.kind) else continue, samples))
+    }
+  }
+
   least = greedy.best(tried).error
   good_enough = if least <= budget { budget } else { slack * least }
   tried.first_where(step => step.error <= good_enough)?.form else panic("the best is good enough")

@@ -175,3 +175,12 @@ test "a stable fit can match a system whose unstable pole is far from the band" 
   sweep = Sweep(even_frequencies(), s => mode(s, 10.0, 0.1) + 1.0 / (s - 200.0))
   expect sweep.fit(1e-6).meets_tolerance()
 }
+
+test "a tolerance that no stable fit meets doesn't spoil a best effort" {
+  set_time_limit(120s)
+
+  // A constant loss factor isn't causal.
+  sweep = Sweep(grid(0.25, 50.0, each(7, 100)), s => 100.0 / (s * s + complex(100.0, 20.0)))
+  options = Options { ..best_effort, max_support: 6 }
+  expect sweep.fit(1e-9, options).error <= 1.25 * sweep.fit(0.1, options).error
+}
