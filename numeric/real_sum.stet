@@ -5,6 +5,7 @@
 // digit. So they're polished here in about twice the precision.
 
 import math { ExactSum }
+import ./columns { largest_part }
 import ./complex { Complex, one, with_conjugates, zero }
 import ./roots { Fraction, NoConvergence, residues, roots, symmetrical }
 
@@ -45,7 +46,11 @@ pub fn RealSum.leading(self) -> F64 {
 
 // Returns the numerator's finite roots.
 pub fn RealSum.roots(self) -> List<Complex> fails NoConvergence {
-  var found = roots(@plain())
+  // Tiny coefficients on tiny nodes would underflow. A power of two changes no root.
+  plain = @plain()
+  exponent = largest_part(plain.map(fraction => fraction.coefficient)).frexp().1
+  var found =
+    roots(plain.map(term => Fraction { ..term, coefficient: term.coefficient.ldexp(-exponent) }))
   if found.size == @degree() { found = @polished(found) else found }
   symmetrical(found).filter(root => root.im >= 0.0)
 }

@@ -80,3 +80,11 @@ test "joining a huge sample at 0 doesn't pass the limit on support points" {
   expect sweep.fit(1e-9, Options { max_support: 1, best_effort: true }).poles.size == 2
   expect sweep.fit(1e-9, Options { max_support: 2 }).poles.size == 2
 }
+
+// A longer search found this.
+test "the zeros are found where the values and frequencies are tiny beside the largest" {
+  frequencies: List<F64> = [8.470329472543004e118, 1.0, 5e8, 0.6864468733533773]
+  values: List<Complex> = [real(0.0), real(-7.322420763496683e185), real(0.0), complex(0.0, 0.1)]
+  settings = Settings { digits: 1, max_support: 2, cleanup: false, may_be_unstable: false }
+  expect_rules(Sweep { frequencies, values }, settings)
+}
