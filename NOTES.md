@@ -69,6 +69,7 @@ README.md defines them. These rules are for a fit with cleanup.
   error. It may be a constant.
 - With or without cleanup, a search that stalls is ended by least squares if that meets the tolerance.
 - A system whose constant, constant's weight or furthest pole doesn't fit in a float is `OutOfRange`.
+  So is one with a residue that floats can't work out.
 - A frequency of -0 is 0, and isn't negative. If samples are bad in another way too, that's reported
   before a negative frequency.
 

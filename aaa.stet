@@ -316,8 +316,9 @@ pub fn fit_system(
   if options.safe is some(band) { upper = safety.flagged_in_band(upper, band, frequencies) }
   found = paired_poles(upper)
 
-  // Without a pole that's too far away for a float, the others wouldn't add up to the fit.
+  // The poles don't add up to the fit if floats can't hold one, or can't tell two apart.
   if found.size != scaled.form.degree() { fail OutOfRange {} }
+  if found.any(pole => pole.residue.re.is_nan() or pole.residue.im.is_nan()) { fail OutOfRange {} }
   value_at_infinity = split.scale.restore_constant(constant_of(scaled.form))
   Fit { form, poles: found, zeros, error, allowed_error, is_real: true, value_at_infinity }
 }

@@ -88,3 +88,17 @@ test "the zeros are found where the values and frequencies are tiny beside the l
   settings = Settings { digits: 1, max_support: 2, cleanup: false, may_be_unstable: false }
   expect_rules(Sweep { frequencies, values }, settings)
 }
+
+// It found this too, which once gave a residue of NaN.
+test "a system whose residues floats can't work out is out of range" {
+  frequencies: List<F64> = [1.0000000000000002e-13, 1.342672588176348e190, 0.0, 908413.2084892871]
+  level = 2.685345176352696e190
+  values: List<Complex> = [
+    real(0.0),
+    complex(1e-6, 908413.0),
+    real(level),
+    complex(level, 454206.0),
+  ]
+  options = Options { max_support: 2, cleanup: false, best_effort: true }
+  expect aaa.fit_system(frequencies, values, 0.1, options, true) fails OutOfRange(_)
+}
