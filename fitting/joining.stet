@@ -72,7 +72,7 @@ fn Joiner.allows(self, form: Barycentric) -> Bool { form.worst_miss(@ordinary) <
 
 // Moving a system's pole onto a sample can take it across the axis, and moving it back has a cost
 // too.
-fn Joiner.admitted(self, take form: Barycentric) -> Barycentric? fails NoConvergence {
+fn Joiner.admitted(self, take form: Barycentric) -> Barycentric? {
   if not @allows(form) { return none }
   if not form.is_mirrored { return form }
   trial = try tamed(form, @kind)

@@ -22,9 +22,7 @@ pub data Refiner {
   kind: Kind = :plain,
 }
 
-fn Refiner.curve(self, shape: Barycentric) -> Curve? fails NoConvergence {
-  Curve(@samples, try tamed(shape, @kind))
-}
+fn Refiner.curve(self, shape: Barycentric) -> Curve? { Curve(@samples, try tamed(shape, @kind)) }
 
 // Returns the standard deviation of the noise. The misses overstate it while a curve still lacks
 // part of the signal, and then the gauge limits it.

@@ -15,15 +15,17 @@ pub const furthest = 1e13
 // Rounding the weights can undo a slight move, so each round moves the poles further.
 const max_rounds = 25
 
-// Returns a form of this kind with no pole far beyond the reach, or none if rounding prevents it.
-pub fn tamed(form: Barycentric, kind: Kind, reach: F64 = furthest) -> Barycentric?
-    fails NoConvergence {
+// Returns a form of this kind with no pole far beyond the reach, or none if rounding or overflow
+// prevents it.
+pub fn tamed(form: Barycentric, kind: Kind, reach: F64 = furthest) -> Barycentric? {
   if not kind.is_mirrored { return form }
 
   var shape = copy form
   for round in 0..max_rounds {
+    if not shape.node_weights().all(weight => weight.is_finite()) { break }
     push = F64(3.0).powi(round)
-    poles = poles_of(shape).map(pole => pole.location)
+    found = poles_of(shape) catch NoConvergence(_) { break }
+    poles = found.map(pole => pole.location)
     near = poles.filter(pole => pole.abs() <= 3.0 * reach)
     kept = if kind is :stable { reflected(near, shape, push) } else { near }
     wanted = kept + far_poles(shape.degree() - with_conjugates(near).size, reach / push)
@@ -32,7 +34,6 @@ pub fn tamed(form: Barycentric, kind: Kind, reach: F64 = furthest) -> Barycentri
     added = wanted.filter(pole => not poles.has(pole))
     removed = poles.filter(pole => not wanted.has(pole))
     shape = remade(shape, shape.support, shape.degree(), added, removed)
-    if not shape.weights.all(weight => weight.is_finite()) { break }
   }
 
   none

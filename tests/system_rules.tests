@@ -102,3 +102,13 @@ test "a system whose residues floats can't work out is out of range" {
   options = Options { max_support: 2, cleanup: false, best_effort: true }
   expect aaa.fit_system(frequencies, values, 0.1, options, true) fails OutOfRange(_)
 }
+
+// And this, where the least squares overflow.
+test "a stable fit is still given if a trial one's poles can't be found" {
+  frequencies: List<F64> = [
+    7.350589421229728e-171, 3.125e138, 0.0, 1.0, 2.0, 4.0, 2.4, 0.8286527327335385,
+  ]
+  values = [0.0, 2.0, 0.0, 0.0, 0.0, 1.0, 0.0, 0.0].map(real)
+  settings = Settings { digits: 1, max_support: 1, cleanup: false, may_be_unstable: false }
+  expect_rules(Sweep { frequencies, values }, settings)
+}
