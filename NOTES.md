@@ -12,9 +12,13 @@
 8. A sample that lands on a pole doesn't spoil the fit of my other samples, or hide their poles.
 9. A system's fit is always real, and it's stable unless I said that it may not be.
 10. A system's constant and modes are those of the function that I evaluate.
+11. Rounding aside, the function that I evaluate is e^(−sT) × (constant + the sum of
+    residue/(s − pole)), with the delay T that I gave. T is never guessed or adjusted.
+12. With no delay, or a delay of 0, every answer is as it was before delays, and as fast.
 
 Rules 1 to 8 hold for a system too. Its support points are never mirror images, and its safe interval
-is a band of frequencies along the imaginary axis.
+is a band of frequencies along the imaginary axis. With a delay, rules 1 to 4 are about my values as I
+measured them and the whole function, and rules 5 to 7 and 10 are about the part in brackets.
 
 ## Cleanup
 - A fit that meets the tolerance only by following noise or an outlier counts as a miss.
@@ -72,6 +76,18 @@ README.md defines them. These rules are for a fit with cleanup.
   So is one with a residue that floats can't work out.
 - A frequency of -0 is 0, and isn't negative. If samples are bad in another way too, that's reported
   before a negative frequency.
+
+## Delays
+- The rules above for cleanup, huge samples and systems apply to the part in brackets, and to the
+  values with the delay taken out.
+- A delay of -0 is given back as 0. A fit that isn't a system's has a delay of 0.
+- A bad delay is reported after the other bad settings, and before bad samples.
+- T times a frequency is rounded to a float, and any finite product is accepted, however many turns of
+  phase it is. Evaluating where T times the point's imaginary part overflows gives no finite value.
+- A value that overflows as the delay is taken out is `OutOfRange`. Its magnitude has to be within
+  rounding of the largest float for that.
+- Far left or right of the imaginary axis, the fit overflows or vanishes only if the whole product
+  does, and not as soon as e^(−sT) does. It stays real on the real line even then.
 
 ## Other rules
 - A safe interval with no end flags far poles, since the fit does blow up there.
