@@ -150,6 +150,9 @@ as many digits as its terms are larger than its value, where `at` doesn't:
   large constant that cancel. Such a pole is brought in to about 1e8 times the top frequency, which
   costs 8 digits. A tolerance below 1e-8 leaves it further off, and can cost nearly all of them.
 
+The sum can also lose most of its digits if a sample's frequency is tiny beside the others. With a
+support point at 1e-13 of the other frequencies, it has agreed with `at` to only about 4 digits.
+
 Samples can't settle everything:
 - A pole far outside the band is only roughly placed. Poles there stand in for whatever is outside,
   so they may be more or fewer than the true ones, and their modes needn't be real resonances.
