@@ -8,6 +8,7 @@ pub module
 
 import ./fitting/barycentric { Barycentric }
 import ./fitting/cleanup { raw_fit }
+import ./fitting/delays { Delayed }
 import ./fitting/goal { Kind }
 import ./fitting/huge { Split }
 import ./fitting/joining
@@ -68,7 +69,7 @@ pub ToleranceMissed is Shown {
 }
 
 pub type Fit {
-  form: Barycentric,
+  form: Delayed,
 
   // The finite poles and zeros, each sorted by real and then imaginary part.
   pub readonly poles: List<Pole>,
@@ -163,7 +164,7 @@ pub fn fit(
 
   split = if options.cleanup { Split.of(distinct) } else { Split.whole(distinct) }
   scaled = search(split, tolerance, options, :plain)
-  form = scaled.whole().through(distinct)
+  form = Delayed.plain(scaled.whole().through(distinct))
 
   error = form.error(points, values)
   check_error(error, allowed_error, options)
@@ -295,8 +296,8 @@ pub fn fit_system(
   split.ease_zero(distinct, tolerance)
   scaled = search(split, tolerance, options, if may_be_unstable { :real } else { :stable })
   whole = scaled.whole().through(distinct)
-  form =
-    Barycentric.mirrored(whole.support, whole.weights, split.scale.restore_far_node(whole.far_node))
+  far_node = split.scale.restore_far_node(whole.far_node)
+  form = Delayed.plain(Barycentric.mirrored(whole.support, whole.weights, far_node))
 
   error = form.error(points, values)
   check_error(error, allowed_error, options)
@@ -448,8 +449,8 @@ pub fn Fit.meets_tolerance(self) -> Bool { @error <= @allowed_error }
 pub fn Fit.support(self) -> [Sample] { @form.support }
 
 // The barycentric weight of each support point.
-pub fn Fit.weights(self) -> [Complex] { @form.weights }
+pub fn Fit.weights(self) -> [Complex] { @form.rational.weights }
 
 // A system's form also has a term for each support point's mirror image, and one with this weight
 // for its constant.
-pub fn Fit.constant_weight(self) -> F64 { @form.far_node?.weight else 0.0 }
+pub fn Fit.constant_weight(self) -> F64 { @form.rational.far_node?.weight else 0.0 }

@@ -156,32 +156,12 @@ pub fn Barycentric.miss(self, point: Complex, value: Complex) -> F64 {
   spec plain = @at(point).distance_to(value)
   claim result == if plain >= 0.0 { plain } else { F64.infinity() }
 
-  distance = @at(point).distance_to(value)
-  if distance >= 0.0 { distance } else { F64.infinity() }
+  miss_between(@at(point), value)
 }
 
-// Returns the largest miss.
-pub fn Barycentric.error(self, points: [Complex], values: [Complex]) -> F64 {
-  require points.size == values.size
-
-  claim every i in 0..points.size { @miss(points[i], values[i]) <= result }
-  claim points.is_empty() or any i in 0..points.size { @miss(points[i], values[i]) == result }
-
-  var worst = 0.0
-  for i, point in points {
-    // No miss so far is larger than the worst, which is one of them.
-    invariant worst >= 0.0 and every k in 0..i { @miss(points[k], values[k]) <= worst }
-    invariant if i == 0 {
-      worst == 0.0
-    } else {
-      any k in 0..i { @miss(points[k], values[k]) == worst }
-    }
-
-    miss = @miss(point, values[i])
-    if miss > worst { worst = miss }
-  }
-
-  worst
+pub fn miss_between(fitted: Complex, value: Complex) -> F64 {
+  distance = fitted.distance_to(value)
+  if distance >= 0.0 { distance } else { F64.infinity() }
 }
 
 pub data Worst { sample: Sample, miss: F64 }

@@ -1,3 +1,5 @@
+import ./delays { Delayed }
+
 fn real(re: F64) -> Complex { Complex { re } }
 
 // This is 1 / (1 - z / (2 * unit)), with support at 0 and at the unit.
@@ -26,7 +28,7 @@ test "a point next to a support point doesn't overflow" {
 }
 
 test "the error is the worst miss, and a pole on a sample is an infinite one" {
-  form = hyperbola(1.0)
+  form = Delayed.plain(hyperbola(1.0))
   expect form.error([zero, real(1.0)], [real(1.25), real(1.5)]) == 0.5
   expect form.error([real(2.0), zero], [zero, zero]) == F64.infinity()
 }

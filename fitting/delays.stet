@@ -4,8 +4,82 @@
 // whenever the fit is evaluated.
 
 import ../numeric/complex { Complex }
+import ./barycentric { Barycentric, miss_between }
 import ./loewner { OutOfRange }
-import ./samples { Sample }
+import ./samples { Sample, are_distinct }
+
+pub type Delayed {
+  pub readonly rational: Barycentric,
+  pub readonly delay: F64,
+
+  // The rational part's support points, with their values as they were measured. Putting the delay
+  // back would give those only to rounding.
+  pub readonly support: List<Sample>,
+}
+  claim are_distinct(@support)
+  claim if @delay == 0.0 { identical(@support, @rational.support) }
+
+// The rational part's support points index the measured values.
+pub fn Delayed.new(take rational: Barycentric, delay: F64, measured: [Complex]) -> Delayed {
+  if delay == 0.0 { return Delayed.plain(rational) }
+
+  support = rational.support.map(sample => Sample { ..sample, value: measured[sample.index] })
+  Delayed { rational, delay, support }
+}
+
+pub fn Delayed.plain(take rational: Barycentric) -> Delayed {
+  Delayed { support: rational.support, rational, delay: 0.0 }
+}
+
+// The result isn't finite at a pole, or if s or the delay's phase there isn't finite.
+pub fn Delayed.at(self, s: Complex) -> Complex {
+  claim if @delay == 0.0 { identical(result, @rational.at(s)) }
+  claim every sample in @support {
+    if sample.point == s { identical(result, sample.value) }
+  }
+
+  if @delay == 0.0 { return @rational.at(s) }
+  if @support.first_where(sample => sample.point == s) is some(sample) { return sample.value }
+
+  // Only a system has a delay, so each support point has a mirror image.
+  if @support.first_where(sample => sample.point == s.conj()) is some(sample) {
+    return sample.value.conj()
+  }
+
+  delayed(@rational.at(s), s, @delay)
+}
+
+// Returns how far the function is from a value, which is infinite if it has a pole at the point.
+pub fn Delayed.miss(self, point: Complex, value: Complex) -> F64 {
+  spec plain = @at(point).distance_to(value)
+  claim result == if plain >= 0.0 { plain } else { F64.infinity() }
+
+  miss_between(@at(point), value)
+}
+
+// Returns the largest miss.
+pub fn Delayed.error(self, points: [Complex], values: [Complex]) -> F64 {
+  require points.size == values.size
+
+  claim every i in 0..points.size { @miss(points[i], values[i]) <= result }
+  claim points.is_empty() or any i in 0..points.size { @miss(points[i], values[i]) == result }
+
+  var worst = 0.0
+  for i, point in points {
+    // No miss so far is larger than the worst, which is one of them.
+    invariant worst >= 0.0 and every k in 0..i { @miss(points[k], values[k]) <= worst }
+    invariant if i == 0 {
+      worst == 0.0
+    } else {
+      any k in 0..i { @miss(points[k], values[k]) == worst }
+    }
+
+    miss = @miss(point, values[i])
+    if miss > worst { worst = miss }
+  }
+
+  worst
+}
 
 // Returns the samples that would have been measured without the delay.
 pub fn without_delay(take samples: List<Sample>, delay: F64) -> List<Sample> fails OutOfRange {

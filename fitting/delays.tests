@@ -1,5 +1,6 @@
 import math { pi }
 import ../numeric/complex { one, zero }
+import ./helpers { swept, system_poles, system_with }
 
 fn at_frequency(frequency: F64, value: Complex) -> Sample {
   Sample { index: 0, point: Complex { re: 0.0, im: frequency }, value }
@@ -31,4 +32,22 @@ test "any phase that fits in a float can be taken out" {
   samples: List<Sample> = [at_frequency(1e10, one)]
   expect without_delay(samples, each(1e6, 1.7e298))[0].value.abs().is_near(1.0, 1e-15)
   expect without_delay(samples, 1.8e298) fails OutOfRange {}
+}
+
+test "a delayed form follows the measured values, and gives its support's exactly" {
+  samples = swept(system_poles)
+  measured = samples.map(sample => sample.value * Complex.polar(1.0, -30.0 * sample.point.im))
+  form = Delayed(system_with(system_poles), 30.0, measured)
+  expect form.error(samples.map(sample => sample.point), measured) <= 1e-12
+
+  for sample in form.support {
+    value = measured[sample.index]
+    expect sample.value == value and form.at(sample.point) == value
+    expect form.at(sample.point.conj()) == value.conj()
+  }
+
+  far = each(F64.infinity(), -F64.infinity(), F64.nan())
+  expect not form.at(Complex { re: far }).is_finite()
+  expect not form.at(Complex { re: 0.0, im: far }).is_finite()
+  expect not form.at(Complex { re: 0.0, im: F64.max_value() }).is_finite()
 }
