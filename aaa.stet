@@ -8,7 +8,7 @@ pub module
 
 import ./fitting/barycentric { Barycentric }
 import ./fitting/cleanup { raw_fit }
-import ./fitting/delays { Delayed }
+import ./fitting/delays { Delayed, without_delay }
 import ./fitting/goal { Kind }
 import ./fitting/huge { Split }
 import ./fitting/joining
@@ -46,7 +46,7 @@ pub data Options {
   best_effort: Bool = false,
 }
 
-pub type BadSetting = tolerance | max_support | safe
+pub type BadSetting = tolerance | max_support | safe | delay
 
 pub BadSetting is Shown {
   fn text(self) -> Text {
@@ -54,6 +54,7 @@ pub BadSetting is Shown {
       :tolerance => "the tolerance has to be a finite number that isn't negative"
       :max_support => "max_support has to be at least 1"
       :safe => "the safe interval's ends have to be numbers, with the low one first"
+      :delay => "the delay has to be a finite number that isn't negative"
     }
   }
 }
@@ -199,15 +200,19 @@ pub fn fit_real(points: [F64], values: [F64], tolerance: F64, options: Options =
 // Fits a frequency response as a real system that can be simulated, with `values[i]` at the point
 // s = i × `frequencies[i]`. It's stable unless `may_be_unstable` is set. `options.safe` is a band
 // of frequencies.
+//
+// If the values were measured behind a known delay, the fit is e^(-s × `delay`) times a rational
+// part, which its poles, zeros, constant and modes describe.
 pub fn fit_system(
   frequencies: [F64],
   values: [Complex],
   tolerance: F64,
   options: Options = Options {},
   may_be_unstable: Bool = false,
+  delay: F64 = 0.0,
 ) -> Fit fails BadSamples | BadSetting | ToleranceMissed | OutOfRange | NoConvergence {
   spec zs = frequencies.map(im => Complex { re: 0.0, im })
-  spec are_settings_valid = makes_sense(tolerance, options)
+  spec are_settings_valid = makes_sense(tolerance, options) and 0.0 <= delay < F64.infinity()
   spec are_samples_valid =
     samples.are_valid(zs, values) and not frequencies.any(frequency => frequency < 0.0)
   claim (fails BadSetting) == not are_settings_valid
@@ -283,6 +288,7 @@ pub fn fit_system(
   }
 
   check_settings(tolerance, options)
+  if not (delay.is_finite() and delay >= 0.0) { fail BadSetting.delay }
   points = frequencies.map(im => Complex { re: 0.0, im })
   prove identical(points, zs)
   distinct = distinct_samples(points, values)
@@ -292,12 +298,13 @@ pub fn fit_system(
 
   allowed_error = allowed_by(tolerance, values)
 
-  var split = if options.cleanup { Split.of(distinct) } else { Split.whole(distinct) }
-  split.ease_zero(distinct, tolerance)
+  undelayed = without_delay(distinct, delay)
+  var split = if options.cleanup { Split.of(undelayed) } else { Split.whole(undelayed) }
+  split.ease_zero(undelayed, tolerance)
   scaled = search(split, tolerance, options, if may_be_unstable { :real } else { :stable })
-  whole = scaled.whole().through(distinct)
+  whole = scaled.whole().through(undelayed)
   far_node = split.scale.restore_far_node(whole.far_node)
-  form = Delayed.plain(Barycentric.mirrored(whole.support, whole.weights, far_node))
+  form = Delayed(Barycentric.mirrored(whole.support, whole.weights, far_node), delay, values)
 
   error = form.error(points, values)
   check_error(error, allowed_error, options)
@@ -379,7 +386,8 @@ fn search(split: Split, tolerance: F64, options: Options, kind: Kind) -> Pinned 
   Pinned { form: raw_fit(split.ordinary, tolerance, options.max_support, kind) }
 }
 
-// Evaluates the fit. The result isn't finite at a pole, or if z isn't finite.
+// Evaluates the fit, with any delay. The result isn't finite at a pole, or if z or the delay's
+// phase there isn't finite.
 pub fn Fit.at(self, z: Complex) -> Complex { @form.at(z) }
 
 // Evaluates a real fit on the real line.
@@ -403,8 +411,11 @@ pub fn Fit.at_frequency(self, frequency: F64) -> Complex {
   @at(Complex { re: 0.0, im: frequency })
 }
 
-// What a system tends to as the frequency grows. The fit is this plus each pole's
-// `residue / (s - location)`.
+// The delay that was given to `fit_system`, or 0.
+pub fn Fit.delay(self) -> F64 { @form.delay }
+
+// What a system's rational part tends to as the frequency grows. That part is this plus each pole's
+// `residue / (s - location)`, and the fit is e^(-s × delay) times it.
 pub fn Fit.constant(self) -> F64 {
   require @is_system()
 
@@ -445,10 +456,10 @@ pub fn Fit.flagged_poles(self) -> List<Pole> {
 // This is false only for a best effort.
 pub fn Fit.meets_tolerance(self) -> Bool { @error <= @allowed_error }
 
-// The samples that the fit passes through exactly.
+// The samples that the fit passes through exactly, with their values as they were given.
 pub fn Fit.support(self) -> [Sample] { @form.support }
 
-// The barycentric weight of each support point.
+// The barycentric weight of each support point. With a delay, they're those of the rational part.
 pub fn Fit.weights(self) -> [Complex] { @form.rational.weights }
 
 // A system's form also has a term for each support point's mirror image, and one with this weight

@@ -5,12 +5,11 @@ import math
 import random
 import ./helpers { complex, grid, real }
 import ./sweeps { rounded }
-import ./systems { Sweep, even_frequencies, log_frequencies, mode, structure }
+import ./systems {
+  Sweep, even_frequencies, lag_and_mode, log_frequencies, mode, structure, structure_modes,
+}
 
 const best_effort = Options { best_effort: true }
-
-// Each is a natural frequency and a damping ratio.
-const structure_modes = [(10.0, 0.02), (55.0, 0.01), (300.0, 0.03)]
 
 fn expect_structure(fit: Fit, frequency_error: F64, damping_error: F64) {
   expect fit.poles.size == 6 and fit.modes().size == 3
@@ -47,10 +46,6 @@ test "a branch point doesn't hide the structure" {
         and found.damping_ratio.is_near(damping, 1e-4)
     )
   }
-}
-
-fn lag_and_mode() -> Sweep {
-  Sweep(even_frequencies(), s => 2.0 + 1.0 / (s + 1.0) + mode(s, 10.0, 0.1))
 }
 
 test "a real pole and a constant are found beside a pair" {
@@ -149,7 +144,7 @@ test "a noisy resistor has no poles" {
 
 test "the units don't matter, and the fit tends to its constant" {
   (unit, size) = (each(1e-150, 1.0, 1e150), each(1e-150, 1e150))
-  Sweep { frequencies, values } = lag_and_mode()
+  Sweep { frequencies, values, delay: _ } = lag_and_mode()
   fit = aaa.fit_system(
     frequencies.map(frequency => frequency * unit),
     values.map(value => value * size),

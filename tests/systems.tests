@@ -11,19 +11,39 @@ pub fn mode(s: Complex, natural: F64, damping: F64) -> Complex {
   natural * natural / (s * s + s * (2.0 * damping * natural) + natural * natural)
 }
 
+// Each is a natural frequency and a damping ratio.
+pub const structure_modes = [(10.0, 0.02), (55.0, 0.01), (300.0, 0.03)]
+
 pub fn structure(s: Complex) -> Complex {
   mode(s, 10.0, 0.02) + mode(s, 55.0, 0.01) + mode(s, 300.0, 0.03)
 }
 
-pub data Sweep { frequencies: List<F64>, values: List<Complex> }
+// The delay is the one that the fit is told of.
+pub data Sweep { frequencies: List<F64>, values: List<Complex>, delay: F64 = 0.0 }
 
 pub fn Sweep.new(take frequencies: List<F64>, f: fn(Complex) -> Complex) -> Sweep {
   Sweep { values: frequencies.map(frequency => f(complex(0.0, frequency))), frequencies }
 }
 
+pub fn lag_and_mode() -> Sweep {
+  Sweep(even_frequencies(), s => 2.0 + 1.0 / (s + 1.0) + mode(s, 10.0, 0.1))
+}
+
+// Returns e^(-s × delay).
+pub fn cable(s: Complex, delay: F64) -> Complex {
+  Complex.polar((-delay * s.re).exp(), -delay * s.im)
+}
+
+pub fn Sweep.behind(self, delay: F64) -> Sweep {
+  values =
+    List.filled_by(@values.size, i => cable(complex(0.0, @frequencies[i]), delay) * @values[i])
+  Sweep { ..self, values, delay }
+}
+
 // Fits the sweep, and tries the rules that hold without rounding.
 pub fn Sweep.checked_fit(self, tolerance: F64, options: Options, may_be_unstable: Bool) -> Fit {
-  fit = aaa.fit_system(@frequencies, @values, tolerance, options, may_be_unstable)
+  fit = aaa.fit_system(@frequencies, @values, tolerance, options, may_be_unstable, @delay)
+  expect fit.delay() == @delay
   expect fit.meets_tolerance() or options.best_effort
   expect may_be_unstable or fit.poles.all(pole => pole.location.re <= 0.0)
   expect_real(fit)
@@ -34,6 +54,8 @@ pub fn Sweep.checked_fit(self, tolerance: F64, options: Options, may_be_unstable
     frequency = @frequencies[sample.index]
     expect sample.point == complex(0.0, frequency)
       and fit.at_frequency(frequency) == @values[sample.index]
+    expect sample.value == @values[sample.index]
+    expect fit.at_frequency(-frequency) == sample.value.conj()
     expect support.count(other => other.point == sample.point) == 1
     expect frequency > 0.0 or sample.value.im == 0.0
   }
@@ -55,7 +77,8 @@ fn expect_real(fit: Fit) {
   }
 }
 
-// Also tries that the fit is its constant plus its poles' terms, and is what its weights say.
+// Also tries that the fit is its constant plus its poles' terms, behind its delay, and is what its
+// weights say.
 pub fn Sweep.fit(
   self,
   tolerance: F64,
@@ -72,7 +95,7 @@ pub fn Sweep.fit(
       size += pole.strength() / s.distance_to(pole.location)
     }
 
-    expect fit.at(s).distance_to(sum) <= 1e-11 * size
+    expect fit.at(s).distance_to(cable(s, fit.delay()) * sum) <= 1e-11 * size
     expect fit.at(s).distance_to(by_weights(fit, s)) <= 1e-11 * height
     expect fit.at(s.conj()) == fit.at(s).conj()
   }
@@ -86,9 +109,10 @@ fn by_weights(fit: Fit, s: Complex) -> Complex {
   for j, sample in fit.support() {
     (own, image) =
       (fit.weights()[j] / (s - sample.point), fit.weights()[j].conj() / (s - sample.point.conj()))
-    above += own * sample.value + image * sample.value.conj()
+    value = sample.value / cable(sample.point, fit.delay())
+    above += own * value + image * value.conj()
     below += own + image
   }
 
-  above / below
+  cable(s, fit.delay()) * above / below
 }
