@@ -51,3 +51,18 @@ test "a delayed form follows the measured values, and gives its support's exactl
   expect not form.at(Complex { re: 0.0, im: far }).is_finite()
   expect not form.at(Complex { re: 0.0, im: F64.max_value() }).is_finite()
 }
+
+test "a value that overflows as the delay is taken out is out of range" {
+  var refused = 0
+  for k in 1..=100 {
+    sample = at_frequency(F64(k), Complex.polar(F64.max_value(), -F64(k)))
+    advanced = without_delay([sample], 1.0) catch OutOfRange(_) {
+      refused += 1
+      continue
+    }
+
+    expect advanced[0].value.is_finite()
+  }
+
+  expect refused >= 1
+}

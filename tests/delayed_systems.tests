@@ -65,6 +65,43 @@ test "an undamped pair behind a delay is flagged" {
   }
 }
 
+test "a delay leaves the zeros where they were" {
+  (plain, fit) = (lag_and_mode().fit(1e-11), lag_and_mode().behind(0.5).fit(1e-11))
+  expect fit.zeros.size == 3
+  expect plain.zeros.all(zero => fit.zeros.any(other => other.distance_to(zero) <= 1e-8))
+}
+
+test "a cable alone has no poles" {
+  gain = each(0.7, -1e300, 1e-300, 0.0)
+  fit = Sweep(even_frequencies(), _ => real(gain)).behind(0.5).fit(1e-14)
+  expect fit.poles.is_empty() and fit.constant().is_near(gain, 1e-14 * gain.abs())
+}
+
+test "behind a delay, samples on poles are fitted and an overload is left out" {
+  var sweep =
+    Sweep(even_frequencies(), s => 1.0 / (s + 1e-17) + mode(s, 10.0 + 1e-14, 0.0)).behind(0.5)
+  expect sweep.fit(1e-12).poles.size == 3
+
+  overload = each(9.9e37, F64.max_value())
+  sweep.values[each(100..110)] = real(overload)
+  fit = sweep.fit(1e-12, Options { best_effort: true })
+  expect fit.poles.size == 3 and fit.error == overload
+}
+
+test "a delay that's too long costs poles, and then the tolerance or stability" {
+  set_time_limit(120s)
+  measured = Sweep(even_frequencies(), s => {
+    rounded(cable(s, 0.5) * (mode(s, 10.0, 0.02) + 1.0 / (s + 1.0) + 2.0), 3)
+  })
+
+  near = Sweep { ..measured, delay: 0.51 }.checked_fit(1e-4, Options {}, false)
+  expect near.poles.size > 3 and near.constant().abs() > 1000.0
+
+  far = Sweep { ..measured, delay: 0.6 }
+  expect far.fit(1e-4) fails ToleranceMissed { .. }
+  expect far.fit(1e-4, may_be_unstable: true).poles.any(pole => pole.location.re > 0.0)
+}
+
 const level = Sweep([1.0, 2.0, 1e10], _ => real(1.0))
 
 test "a bad delay is reported after other bad settings, and before bad samples" {

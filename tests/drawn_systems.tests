@@ -57,15 +57,17 @@ fn Rig.sweep(self, modes: [Mode], noise: F64) -> Sweep {
   sweep
 }
 
-fn Rig.expect_found(self, noise: F64, tolerance: F64, options: Options) {
-  modes = @resonances()
-  sweep = @sweep(modes, noise)
-  fit = sweep.fit(tolerance, options)
+fn Rig.expect_poles(self, fit: Fit, noise: F64) {
   expect fit.modes().size == @modes and fit.poles.size == 2 * @modes + @lags
-  for mode in modes {
+  for mode in @resonances() {
     expect has_pole_near(fit, mode.resonance(), (3.0 * noise + 1e-10) * mode.frequency)
   }
+}
 
+fn Rig.expect_found(self, noise: F64, tolerance: F64, options: Options) {
+  sweep = @sweep(@resonances(), noise)
+  fit = sweep.fit(tolerance, options)
+  @expect_poles(fit, noise)
   expect_own_roots(fit, sweep.frequencies.map(frequency => complex(0.0, frequency)))
 }
 
@@ -85,6 +87,13 @@ test "so does a noisy one" (rig: Rig) {
 test "and so does a best effort below the noise" (rig: Rig) {
   set_time_limit(120s)
   rig.expect_found(1e-3, 0.0, Options { ..short, best_effort: true })
+}
+
+test "a known delay adds no poles, however long it is" (rig: Rig, power: i8, is_noisy: Bool) {
+  set_time_limit(120s)
+  (noise, tolerance) = if is_noisy { (1e-3, 1e-2) } else { (0.0, 1e-12) }
+  sweep = rig.sweep(rig.resonances(), noise).behind(F64(1.5).powi(power))
+  rig.expect_poles(sweep.fit(tolerance, short), noise)
 }
 
 test "undamped modes are kept stable within the tolerance, whatever the noise does" (rig: Rig) {

@@ -1,6 +1,6 @@
 // Tries the rules in NOTES.md on systems' fits of generated samples, most of which no system gave.
 
-import aaa { BadSamples, Complex, Interval, Options, OutOfRange, ToleranceMissed }
+import aaa { BadSamples, BadSetting, Complex, Interval, Options, OutOfRange, ToleranceMissed }
 import random
 import ./helpers { complex, grid, real }
 import ./systems { Sweep, mode }
@@ -56,6 +56,40 @@ test "any floats are fitted or refused" (samples: List<(F64, Complex)>, settings
   }
 
   expect_rules(sweep, settings) catch e { expect e is BadSamples(_) | OutOfRange(_) }
+}
+
+test "the rules hold for any small numbers and delay" (
+  samples: Map<u8, (i8, i8)>,
+  tenths: u8,
+  settings: Settings,
+) {
+  set_time_limit(120s)
+  if samples.size == 0 { return }
+  frequencies = samples.map((frequency, _) => F64(frequency))
+  values = samples.map((_, (re, im)) => complex(F64(re), F64(im)))
+
+  // A repeat at the start makes the caller's indexes differ from those of the search.
+  sweep = Sweep { frequencies: frequencies[..1] + frequencies, values: values[..1] + values }
+  expect_rules(Sweep { ..sweep, delay: F64(tenths) / 10.0 }, settings)
+}
+
+test "any floats and delay are fitted or refused" (
+  samples: List<(F64, Complex)>,
+  delay: F64,
+  settings: Settings,
+) {
+  set_time_limit(120s)
+  sweep = Sweep {
+    frequencies: samples.map(((x, _)) => x.abs()),
+    values: samples.map(((_, y)) => y),
+    delay: delay.abs(),
+  }
+
+  if delay.is_finite() {
+    expect_rules(sweep, settings) catch e { expect e is BadSamples(_) | OutOfRange(_) }
+  } else {
+    expect expect_rules(sweep, settings) fails BadSetting(:delay)
+  }
 }
 
 // Drawn inputs found that these can keep roots from being polished, or grow more poles than they

@@ -31,7 +31,8 @@ pub fn lag_and_mode() -> Sweep {
 
 // Returns e^(-s × delay).
 pub fn cable(s: Complex, delay: F64) -> Complex {
-  Complex.polar((-delay * s.re).exp(), -delay * s.im)
+  phase = delay * s.im
+  complex(phase.cos_full_range(), -phase.sin_full_range()) / (delay * s.re).exp()
 }
 
 pub fn Sweep.behind(self, delay: F64) -> Sweep {
@@ -86,7 +87,13 @@ pub fn Sweep.fit(
   may_be_unstable: Bool = false,
 ) -> Fit {
   fit = @checked_fit(tolerance, options, may_be_unstable)
-  probes = @frequencies.chunks(7).map(chunk => complex(0.01, 1.0) * (chunk[0] + 0.1))
+
+  // The probes are off the axis, but not so far that a delay leaves nothing to compare.
+  probes = @frequencies.chunks(7).map(chunk => {
+    s = complex(0.01, 1.0) * (chunk[0] + 0.1)
+    complex(s.re / (1.0 + @delay * s.re), s.im)
+  })
+
   height = probes.map(s => fit.at(s).abs()).max() else panic("there is a probe")
   for s in probes {
     var sum = real(fit.constant()), size = height + fit.constant().abs()
