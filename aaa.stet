@@ -221,7 +221,17 @@ pub fn fit_system(
     i < frequencies.size and frequencies[i] < 0.0
   }
 
-  // The support points, the error and the tolerance keep the rules of `fit`.
+  // A delay is only blamed if the other settings are good, and a good one is never adjusted.
+  claim (fails BadSetting(:delay)) == (makes_sense(tolerance, options) and not are_settings_valid)
+  claim if succeeds { result.delay() == delay }
+
+  // No fit is made from a phase that has overflowed.
+  claim if are_settings_valid and are_samples_valid {
+    if frequencies.any(frequency => not (delay * frequency).is_finite()) { fails OutOfRange }
+  }
+
+  // The support points, the error and the tolerance keep the rules of `fit`, for the values as they
+  // were measured and the function with its delay.
   claim if succeeds {
     every sample in result.support() {
       sample.is_from(zs, values) and identical(result.at(sample.point), sample.value)
@@ -298,7 +308,12 @@ pub fn fit_system(
 
   allowed_error = allowed_by(tolerance, values)
 
+  spec measured = distinct
   undelayed = without_delay(distinct, delay)
+  prove every i in 0..frequencies.size { (delay * frequencies[i]).is_finite() } by {
+    prove any sample in measured { sample.point == points[i] }
+  }
+
   var split = if options.cleanup { Split.of(undelayed) } else { Split.whole(undelayed) }
   split.ease_zero(undelayed, tolerance)
   scaled = search(split, tolerance, options, if may_be_unstable { :real } else { :stable })

@@ -83,6 +83,17 @@ pub fn Delayed.error(self, points: [Complex], values: [Complex]) -> F64 {
 
 // Returns the samples that would have been measured without the delay.
 pub fn without_delay(take samples: List<Sample>, delay: F64) -> List<Sample> fails OutOfRange {
+  claim if delay == 0.0 { succeeds and identical(result, old samples) }
+  claim if succeeds {
+    result.size == (old samples).size and every i, sample in old samples {
+      result[i].index == sample.index and identical(result[i].point, sample.point)
+    }
+  }
+
+  claim if succeeds and delay != 0.0 {
+    every sample in old samples { (delay * sample.point.im).is_finite() }
+  }
+
   if delay == 0.0 { return samples }
   if samples.any(sample => not (delay * sample.point.im).is_finite()) { fail OutOfRange {} }
 

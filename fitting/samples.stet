@@ -76,6 +76,7 @@ pub BadSamples is Shown {
 // Returns the samples in the caller's order, without those that repeat an earlier one.
 pub fn distinct_samples(points: [Complex], values: [Complex]) -> List<Sample> fails BadSamples {
   claim succeeds == are_valid(points, values)
+  claim never (fails BadSamples(:negative_frequency(_)))
   claim if succeeds { are_distinct(result) }
   claim if succeeds {
     every sample in result { sample.is_from(points, values) }
