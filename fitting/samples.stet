@@ -110,6 +110,7 @@ pub fn distinct_samples(points: [Complex], values: [Complex]) -> List<Sample> fa
     value = values[index]
     if not (point.is_finite() and value.is_finite()) { fail :not_finite(index) }
 
+    // The map goes by bits, which tell finite points apart just as `==` does.
     prove every i in 0..index { (key_of(points[i]) == key_of(point)) == (points[i] == point) } by {
       keys_tell_points_apart(points[i], point)
     }
