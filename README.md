@@ -3,7 +3,8 @@
 Approximates real or complex samples with a ratio of polynomials, by the AAA algorithm (Nakatsukasa,
 Sète and Trefethen, 2018). You get a function to evaluate, its zeros, and its poles with their
 strengths. Poles that noise made are removed, and any in an interval that you declare safe are flagged.
-A frequency response can be fitted as a real, stable system, with its modes (see Systems).
+A frequency response can be fitted as a real, stable system, with its modes (see Systems), and behind a
+delay that you know (see A known delay).
 
 Add it to your program with `stet add PATH/TO/THIS/FOLDER local/aaa`, and then:
 
@@ -57,8 +58,8 @@ use a small tolerance with `best_effort`, which is slower.
 |-|-|
 | `ToleranceMissed` | The cleaned fit misses the tolerance. It holds the error that was reached |
 | `BadSamples` | The lists are empty or differ in size, hold a NaN or an infinity, or give one point two values. Or a system's frequency is negative |
-| `BadSetting` | The tolerance, `max_support` or `safe` makes no sense |
-| `OutOfRange`, `NoConvergence` | Floats can't hold the problem, or a root wasn't found. In tests, that took samples that span over 100 orders of magnitude, or values near the largest float |
+| `BadSetting` | The tolerance, `max_support`, `safe` or a system's `delay` makes no sense. It names the first of those that's bad |
+| `OutOfRange`, `NoConvergence` | Floats can't hold the problem, or a root wasn't found. In tests, that took samples that span over 100 orders of magnitude, or values near the largest float. A delay times a frequency can overflow too |
 
 The poles and zeros are those of the fit. Near the samples they approximate your function's, but
 far ones, and strings of them along a branch cut, only stand in for its shape. A double pole comes
@@ -130,6 +131,7 @@ It returns a `Fit` in s. The options, the failures and the rest of this page app
 | `constant()` | What the fit tends to as the frequency grows |
 | `modes()` | For each conjugate pair, the upper `pole` p, its `residue` and `is_flagged`, `natural_frequency` (\|p\|) and `damping_ratio` (−Re(p)/\|p\|). They're sorted by those two |
 | `constant_weight()` | The weight v below |
+| `delay()` | The delay that you gave, or 0. The next section says what one changes |
 
 Each support point zⱼ, with its value fⱼ and its weight wⱼ from `weights()`, also stands for its mirror
 image, even at 0. With c for the constant and * for a conjugate, the fit is
@@ -166,6 +168,54 @@ Samples can't settle everything:
 On a noisy sweep of 100,000 samples, it takes up to about three times as long as `fit`: 0.3 s with a few
 modes, and 25 s with a tolerance below the noise. Exact samples that no stable system gave can take
 half a minute to miss a tight tolerance, however few they are.
+
+## A known delay
+
+If your measurement passed through a cable, give `fit_system` its `delay` T, so that no poles are spent
+imitating it. It's in seconds if the frequencies are in radians per second. Pass the values as you
+measured them. This is the system above, behind half a second, where it would otherwise get 15 poles:
+
+```stet
+import local/aaa { Complex }
+
+fn measure(frequency: F64) -> Complex {
+  s = Complex { re: 0.0, im: frequency }
+  cable = Complex.polar(1.0, -0.5 * frequency)
+  value = cable * (100.0 / (s * s + s * 0.4 + 100.0) + 1.0 / (s + 1.0) + 2.0)
+  Complex { re: value.re.round_to(3), im: value.im.round_to(3) }
+}
+
+fn main() {
+  frequencies = List.filled_by(201, k => F64(k) / 4.0)
+  fit = aaa.fit_system(frequencies, frequencies.map(measure), 1e-4, delay: 0.5)
+
+  Console.print("{fit.poles.size} poles behind a delay of {fit.delay()}")
+  Console.print("at 10.1 it's off by {fit.at_frequency(10.1).distance_to(measure(10.1)).to_fixed(2)}")
+}
+```
+```text
+3 poles behind a delay of 0.5
+at 10.1 it's off by 0.00
+```
+
+Rounding aside, the fit is e^(−sT) × (`constant()` + the sum of `residue / (s − location)`).
+- `at`, `at_real` and `at_frequency` include the delay. `support()` holds your values as you measured
+  them, and `error` is measured against those. Where T times the frequency overflows, the fit has no
+  finite value.
+- The poles, residues, zeros, constant, modes and flags describe the part in brackets, by the rules for
+  any system. So it's real, and stable unless you pass `may_be_unstable`.
+- **The weights describe the part in brackets too.** In the formula above, put fⱼ e^(zⱼT) in place of
+  each support value fⱼ, before taking its conjugate. Multiply the whole ratio by e^(−sT) to get the fit.
+- A delay that's negative, infinite or NaN fails with `BadSetting.delay`. If the settings and samples are
+  good, but T times one of the frequencies is too large for a float, the call fails with `OutOfRange`.
+
+The delay is never guessed or adjusted:
+- If it's **too short**, poles stand in for the rest. With 0.45, the example gets 6 poles.
+- If it's **too long**, the part in brackets has to respond before its input arrives, which no stable
+  system does. A small excess can still be matched within the band, by extra poles and a gain outside it
+  that may be enormous. With 0.51, the example succeeds with 7 poles and a constant of over 100,000,
+  which would spoil a simulation. A larger excess, such as 0.6, misses the tolerance, or gets unstable
+  poles if you allow them. So if you aren't sure of the delay, err on the short side.
 
 ## Huge samples
 
@@ -239,8 +289,10 @@ that failure is over the allowed one.
 of the list above holds for it. That fit `is_real`. `at_real` is the real part of `at`, and returns
 each support value bit for bit.
 
-For every call of `fit_system` that returns a fit:
-- The first four lines of the list above hold, and every listed pole and zero is at a finite place.
+For every call of `fit_system` that returns a fit, with or without a delay:
+- The first four lines of the list above hold, for your values as you measured them. Every listed pole
+  and zero is at a finite place.
+- `delay()` equals the delay that you gave.
 - Each listed pole is real with a real residue, or has an exact conjugate with the conjugate residue
   and the same flag. Each listed zero is real or has an exact conjugate. The constant is finite.
 - Unless you passed `may_be_unstable`, no listed pole has a positive real part. That's checked on every
@@ -250,8 +302,10 @@ For every call of `fit_system` that returns a fit:
 - `modes()` has one mode for each listed pole above the real axis and no other, with that pole's
   residue, flag, natural frequency and damping ratio. `at_frequency(ω)` is `at` iω.
 
-Its failures are proved as `fit`'s are, with a negative frequency as one more bad sample. When it names
-a sample as negative, that one is.
+Its failures are proved as `fit`'s are, with a negative frequency as one more bad sample, and a bad delay
+as one more bad setting. When it names a sample as negative, that one is. It names the delay exactly when
+that's the only bad setting. With good settings and samples, it fails with `OutOfRange` if the delay times
+a frequency overflows.
 
 The proofs stop here:
 - Distances and products are those of 64-bit floats, with magnitudes by the standard `hypot`.
@@ -276,6 +330,7 @@ The proofs stop here:
   `at_real` too.
 - That a system's fit is its constant plus its poles' terms, tends to that constant, follows the
   formula for its weights, and has conjugate values at conjugate points.
+- That a fit with a delay is e^(−sT) times such a system, and that the right delay adds no poles.
 - That a stable fit is found, with the right number of poles, that the modes are sorted, and that a
   value at 0 that isn't real is never a support point.
 - That `fit_real` fails for the same reason as `fit`.
