@@ -276,8 +276,9 @@ For every call of `fit` that returns a fit:
 - Unless you set `best_effort`, `error` is finite and at most `allowed_error`. `meets_tolerance()`
   says whether it is.
 - A listed pole is flagged exactly when you gave a safe interval and the pole is on it, within
-  rounding of it, or 10 times closer to it than to any sample. So, rounding aside, one that's nearer
-  to a sample than to the interval never is. `flagged_poles()` gives just the flagged ones.
+  rounding of it, or 10 times closer to it than to any sample. `flagged_poles()` gives just those.
+  Rounding is relative to the pole's own position, so it allows nothing at 0. If your interval ends at
+  0 and you have a sample there, a pole that's listed at −1e-38 isn't flagged.
 - Every listed pole and zero is at a finite place.
 - `is_real` is true exactly when all of your points and values are real.
 
@@ -290,15 +291,15 @@ of the list above holds for it. That fit `is_real`. `at_real` is the real part o
 each support value bit for bit.
 
 For every call of `fit_system` that returns a fit, with or without a delay:
-- The first four lines of the list above hold, for your values as you measured them. Every listed pole
-  and zero is at a finite place.
+- The rules above for support points, `error`, `allowed_error` and meeting the tolerance hold, for your
+  values as you measured them. Every listed pole and zero is at a finite place.
 - `delay()` equals the delay that you gave.
 - Each listed pole is real with a real residue, or has an exact conjugate with the conjugate residue
   and the same flag. Each listed zero is real or has an exact conjugate. The constant is finite.
 - Unless you passed `may_be_unstable`, no listed pole has a positive real part. That's checked on every
   call, which would panic otherwise. That the search always passes the check is only tested.
-- A pole is flagged exactly when the rule above flags it or its conjugate, whichever is the upper one,
-  with the band along the imaginary axis.
+- A pole on or above the real axis is flagged by the rule above, with the band along the imaginary
+  axis. Its conjugate gets the same flag.
 - `modes()` has one mode for each listed pole above the real axis and no other, with that pole's
   residue, flag, natural frequency and damping ratio. `at_frequency(ω)` is `at` iω.
 
@@ -310,7 +311,10 @@ a frequency overflows.
 The proofs stop here:
 - Distances and products are those of 64-bit floats, with magnitudes by the standard `hypot`.
 - They don't say that a fit is found. A search that always gave up would pass them.
-- They don't say that the listed poles are the function's, or that none is missing.
+- They don't say that a best effort is close, so check its `error`. It can exceed your largest value.
+- They don't say that the listed poles, residues and zeros are the function's, or that none is missing.
+  Flags, stability and modes are proved only of that list. At a double pole, `fit`'s residues can be far
+  off, or NaN (see REVIEWS.md).
 - They cover calls that return. Indexes and list sizes are checked at run time, as is the need
   for `is_real` or `is_system()`. The search isn't proved to end.
 - Nothing bounds the error between samples.
