@@ -79,3 +79,69 @@ which the ticket calls settled.
   points on [−1, 1], with noise of 1e-5 of the largest value, succeeded at 1e-4 with nothing flagged.
 - **One bad sample can pass as a pole,** as README.md says. exp(x) at k/100, for k from 0 to 100, with
   0.1 added at 0.4, succeeds at 1e-4 with a pole there.
+
+## 2027-01-08, at 1a42f4a
+
+A second review of the same code, where the first didn't look. I made about 19,000 calls of `fit` and
+`fit_system`, from a program that isn't committed. Nothing panicked. I found no bug in:
+- Known poles, sampled on circles, arcs, spirals, grids and scattered points of the complex plane.
+- Butterworth, Chebyshev and repeated-pole filters of five kinds up to order 12, and systems with up to
+  80 modes.
+- The zeros of polynomials up to degree 40, narrow bands far from 0, and units from 1e-100 to 1e100.
+- Resonances on a coarse sweep merged with a fine one, and a `max_support` with little or none to spare.
+
+Bugs 5 to 7 came from noisy curves and spectra. The numbers go on from the first review's. Options are
+the defaults unless they're given. "Noise of h" adds h × (2u/2147483647 − 1) to each value in turn,
+where u starts at 1, and becomes 48271u mod 2147483647 before each use. Its standard deviation is 0.58h.
+
+### Bugs, worst first
+
+**5. `fit` loses every peak of a slightly noisy spectrum that has eight or more.**
+- Input: the sum of 1/(1 + (x − 10j)²) for j from 1 to 8, rounded to two decimals, at x = k/100, for k
+  from 0 to 9,000. The tolerance is 0.03, which is ten standard deviations and three steps of the
+  rounding, as README.md advises.
+- Right: success with the 16 poles 10j ± i (NOTES.md, rule 7). Each peak is 350 standard deviations high
+  and 200 samples wide. Every second sample alone gives 16 poles, with an error of 0.006.
+- Got: `ToleranceMissed`, with an error of 0.76. A best effort is the constant 0.27, with no poles, at
+  each of five tolerances from 1e-6 to 0.3. The failure advises raising `max_support`, but 200 changes
+  nothing. It also misses with cleanup off.
+- It isn't the rounding. With noise of 0.01 instead, at x = k/30 for k from 0 to 2,700, a best effort
+  at 0.06 has no poles either.
+- It's common. I drew spectra with uneven peaks, 4,001 samples and Gaussian noise of 0.01, and allowed
+  an error of 0.1. Out of 40 each, none missed with 4 or 6 peaks, 5 did with 8, 35 with 12, and 39 with 20.
+- Complex responses suffer too, from 10 modes up. `fit_system` found every mode in those same samples.
+
+**6. `fit` misses the tolerance on a smooth, slightly noisy curve if its points are on a log scale.**
+- Input: sin(50x)/(50x) with noise of 0.002, at x = 10^(−k/1000), for k from 0 to 3,000, at 0.012.
+  That's ten standard deviations. Even the last wave has over 50 samples.
+- Right: success with about 17 poles. It gives those, with an error of 0.0024, at 1,001 points on the
+  same log scale, and at 3,001 even ones.
+- Got: a best effort has 8 poles and an error of 0.050, which is 43 standard deviations. Over six
+  decades it has 6 poles and an error of 0.062.
+
+**7. A large baseline makes `fit` lose a peak, and fail where a tighter tolerance succeeds.**
+- Input: 1000 + 1/(1 + ((x − 0.3)/0.02)²) with noise of 0.1, at x = k/200, for k from 0 to 200, at 6e-4.
+  That allows an error of 0.6, or ten standard deviations. The peak is 17 of them high.
+- Right: success with two poles and an error of 0.10. It gives that at the tighter 3e-4, and with a
+  baseline of 0, 10 or 100 and the same allowed error.
+- Got: `ToleranceMissed`, with an error of 1.14. A best effort has no poles.
+- 5 of 160 such peaks were lost on this baseline, and none of 320 on a baseline of 0 or 10.
+
+**8. `fit_system` gives a pole to a response that's all zeros,** as from a channel with no coupling.
+- Input: the value 0 at each of the frequencies 1 to 100, at 1e-6.
+- Right: no poles, since the function has none (NOTES.md, rule 5). There are none if frequency 0 is
+  added, if the values are all 1, or by `fit`.
+- Got: a pole at −156.1, with a residue of 0. With `may_be_unstable` it's at +156.1, so a caller who
+  checks the poles would call the system unstable.
+
+### For the owner to decide
+
+- **Noise makes `fit` slow at the advised tolerance.** 1/(1 + ((x − 0.4)/0.02)²) with noise of 0.001, at
+  100,000 even points on [0, 1), takes 15 s to find its two poles at 0.006. That's as long as at 1e-9,
+  where 0.06 takes 0.4 s. README.md warns of that cost only for a tolerance below the noise.
+- **A kink can raise a false alarm.** min(1, 1.3 sin(3x)) with noise of 1e-4, at x = k/200, for k from 0
+  to 200, succeeds at 6e-4. Safe on [0, 1], it has a flagged pole at 0.756, of strength 2e-6.
+- **Values with a fixed number of significant digits get false modes in a best effort,** as README.md
+  says. But it also advises a best effort if you don't know the noise. Take M(10, 0.01) at the
+  frequencies k/20, for k from 0 to 1,000, with each part cut to three significant digits by rounding.
+  `fit_system`'s best effort at 1e-9 has 20 poles for the true two.
