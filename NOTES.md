@@ -30,11 +30,16 @@ measured them and the whole function, and rules 5 to 7 and 10 are about the part
   at the level of the noise. It's given up for an earlier one, provided that one is off by less than
   1% of the fourth largest value.
 - Samples are noisy if the fit's misses are rough from one sample to the next, by more than 1e-13 of
-  the largest value and 1e-4 of the error. Other samples keep the fit that the rules above give.
+  the largest value and 1e-4 of the error. Other samples keep the fit that the rules above give. If the
+  search misses by over 5% of the values' range, it's enough that they're rough around the worst miss.
 - Noisy samples are fitted again by least squares. A pole is then kept if it lowers the squared
   misses by more than luck could, and either moves the fit by over three standard deviations or is
   what meets the tolerance. Poles are added by the same rule while the tolerance is missed, and two
   pairs that are added together have to gain twice what luck could.
+- If the tolerance is still missed, every clear peak is added before any is judged by that rule. A peak
+  is clear at 6 times the roughness around it. That takes 50 times if it's under 5% of the values' range,
+  unless a tolerance above that roughness calls for it. They're all given up unless the highest ends 6
+  times above the usual miss, with fewer than `max_support` poles.
 - If that second fit misses the tolerance, and by more than the first, it's only used where what it
   misses is plainly noise. README.md gives the limits.
 - A sample that only a pole sitting right on it can reach is an outlier, unless the values bear

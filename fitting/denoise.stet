@@ -41,15 +41,34 @@ pub fn refitted(
   // A form with too many support points has no misses left to show the noise.
   start = if form.support.size <= most_support { form } else { best.form }
   gauge = Gauge(samples, start.support.size)
-  noise = gauge.noise(i => samples[i].value - start.at(samples[i].point)) else return :fitted(form)
-  if noise <= max(goal.quietest_noise, 1e-4 * best.error) { return :fitted(form) }
+  noise = noise_in(start, best.error, gauge, samples, goal) else return :fitted(form)
 
   refiner = Refiner { samples, gauge, allowed: goal.allowed, most_support }
   faint = max(3.0 * noise, if is_met { 0.0 } else { best.error })
-  refit = Refit.search(refiner, start, faint)
+  refit = Refit.search(refiner, start, faint, goal)
   unwanted = refit.glitches(refiner)
   if not unwanted.is_empty() { return :outliers(unwanted) }
   :fitted(if refit.is_better_than(form, refiner, goal, noise) { refit.form } else { form })
+}
+
+// Returns the noise in the form's misses, if there's any to speak of. The error is the least that
+// the search reached.
+fn noise_in(form: Barycentric, error: F64, gauge: Gauge, samples: [Sample], goal: Goal) -> F64? {
+  var gauges: List<Gauge> = [gauge]
+
+  // Lost peaks can drown the noise on that gauge's scale, and rounding leaves none on the level
+  // stretches between them. So it's also looked for at the highest one, more and more closely.
+  if error > max(goal.allowed, goal.tall) {
+    heights = samples.map(sample => form.miss(sample.point, sample.value))
+    for zoom in [1, 8, 64] { gauges.push(Gauge.around_peak(heights, samples, zoom)) }
+  }
+
+  for each_gauge in gauges {
+    noise = each_gauge.noise(i => samples[i].value - form.at(samples[i].point)) else continue
+    if noise > max(goal.quietest_noise, 1e-4 * error) { return noise }
+  }
+
+  none
 }
 
 // A curve, the form through samples that stands for it, and that form's error.
@@ -60,7 +79,8 @@ fn Refit.new(take curve: Curve, samples: [Sample]) -> Refit {
   Refit { error: form.worst_miss(samples), curve, form }
 }
 
-fn Refit.search(refiner: Refiner, start: Barycentric, faint: F64) -> Refit fails NoConvergence {
+fn Refit.search(refiner: Refiner, start: Barycentric, faint: F64, goal: Goal) -> Refit
+    fails NoConvergence {
   samples = refiner.samples
 
   // Removing a crowd of faint poles one by one would be slow. So they all go, and any that leaves a
@@ -76,7 +96,12 @@ fn Refit.search(refiner: Refiner, start: Barycentric, faint: F64) -> Refit fails
 
     // Adding a pole for each glitch would take minutes, and every one of them would be false.
     if not refit.glitches(refiner).is_empty() { break }
-    refit = Refit(refiner.richer(refit.curve) else break, samples)
+    var richer = refiner.richer(refit.curve)
+    if richer is none and refit.error > refiner.allowed {
+      richer = refiner.with_clear_peaks(refit.curve, goal)
+    }
+
+    refit = Refit(richer else break, samples)
   }
 
   refit

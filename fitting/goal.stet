@@ -16,6 +16,7 @@ pub data Goal {
   rounding: F64,        // An error this small may be all rounding, which more support can't mend.
   quietest_noise: F64,  // Samples with less noise than this count as exact.
   loudest_noise: F64,   // A fit that's further off than this is missing signal, and not just noise.
+  tall: F64,            // A peak this high is a plain part of the values, whatever their baseline.
   negligible: F64,      // A pole that moves a sample by this share of a high value isn't felt.
 }
 
@@ -26,12 +27,16 @@ pub fn Goal.new(samples: [Sample], tolerance: F64, kind: Kind) -> Goal {
   // after the top few.
   magnitudes = samples.map(sample => sample.value.abs()).sorted()
   high = magnitudes[max(magnitudes.size - 4, 0)]
+  range = samples.map(sample => sample.value.distance_to(samples[0].value)).max()
+    else panic("there is a sample")
+
   Goal {
     kind,
     allowed: tolerance * largest,
     rounding: 1e-14 * largest,
     quietest_noise: 1e-13 * largest,
     loudest_noise: 0.01 * high,
+    tall: 0.05 * range,
     negligible: max(tolerance, 1e-13),
   }
 }

@@ -19,11 +19,32 @@ const short = 5
 pub const long = 8
 const most_probes = 24
 
+// The samples are never thinned to fewer than this.
+const enough = 100
+
 // The gauge is for fits with about this many support points, whose misses wave that many times.
 pub fn Gauge.new(samples: [Sample], support_count: Size) -> Gauge {
   require samples.size >= long
 
-  positions = spread(samples.size, min(samples.size, max(100, 16 * support_count)))
+  Gauge.over(spread(samples.size, min(samples.size, max(enough, 16 * support_count))), samples)
+}
+
+// Gauges the noise within a few widths of the highest of these heights, of which there's one per
+// sample. On that scale, other such peaks are smooth, and noise that could imitate one is rough.
+pub fn Gauge.around_peak(heights: [F64], samples: [Sample], zoom: Int = 1) -> Gauge {
+  require samples.size >= long
+
+  top = heights.find_max_by(height => height) else panic("there is a sample")
+  order = List
+    .filled_by(samples.size, i => Size(i))
+    .sorted_by(i => (samples[i].point - samples[top].point).largest_part())
+
+  width = order.find_where(i => heights[i] < 0.5 * heights[top]) else order.size
+  near = order.first_items(max(16 * width / zoom, 3 * long)).sorted()
+  Gauge.over(spread(near.size, min(near.size, enough)).map(k => near[k]), samples)
+}
+
+fn Gauge.over(take positions: List<Size>, samples: [Sample]) -> Gauge {
   points = positions.map(i => samples[i].point)
   centers = spread(points.size, min(points.size / 2, most_probes))
   values = positions.map(i => samples[i].value)

@@ -5,8 +5,8 @@ import ../numeric/complex { Complex }
 import ../numeric/roots { NoConvergence }
 import ./barycentric { Barycentric }
 import ./curve { Curve }
-import ./goal { Kind }
-import ./noise { Gauge }
+import ./goal { Goal, Kind }
+import ./noise { Gauge, long }
 import ./poles { poles_of }
 import ./samples { Sample, are_real }
 import ./taming { tamed }
@@ -27,8 +27,10 @@ fn Refiner.curve(self, shape: Barycentric) -> Curve? { Curve(@samples, try tamed
 // Returns the standard deviation of the noise. The misses overstate it while a curve still lacks
 // part of the signal, and then the gauge limits it.
 pub fn Refiner.noise(self, curve: Curve) -> F64 {
-  min((curve.squares / @freedom(curve)).sqrt(), 3.0 * @gauge.roughness(curve.misses))
+  min(@usual_miss(curve), 3.0 * @gauge.roughness(curve.misses))
 }
+
+fn Refiner.usual_miss(self, curve: Curve) -> F64 { (curve.squares / @freedom(curve)).sqrt() }
 
 // Returns how many more samples there are than the curve has parameters. A mirrored one's are real,
 // and count half.
@@ -213,18 +215,82 @@ fn removals(poles: [Complex], is_real: Bool, is_mirrored: Bool) -> List<List<Com
 // Returns a better curve, found by adding poles, or none if more would only fit noise. It looks two
 // pairs ahead, since one missing resonance makes the noise seem louder, and that can hide another.
 pub fn Refiner.richer(self, curve: Curve) -> Curve? fails NoConvergence {
-  var trial = copy curve
+  var trial = copy curve, was_refused = false
   for pairs in 1..=2 {
     if trial.size() >= @most_support { break }
     trial = @settled(try trial.grown(@samples)).curve
 
+    // Once pruning has refused a pair, only meeting the tolerance earns it a second hearing.
+    if was_refused and trial.worst_miss() > @allowed { break }
+
     // Each pair has a chance of its own to gain by luck.
     gain = curve.squares - trial.squares
     if gain > F64(pairs) * @luck(trial) and @is_needed(trial, curve) {
-      next = @pruned(trial)
-      return if next.size() <= @most_support and @is_needed(next, curve) { next } else { none }
+      if @judged(copy trial, curve) is some(next) { return next }
+      was_refused = true
     }
   }
 
   none
+}
+
+// A clear peak is this many times higher than the noise.
+const clearance = 6.0
+
+// Noise that drifts has humps that are smooth too, but hardly ever this far above their roughness.
+const sure_clearance = 50.0
+
+// Does the job of `richer` for a curve that lacks so many peaks that together they pass for noise,
+// so that no one or two of them seem needed. All of them are added before any is judged.
+pub fn Refiner.with_clear_peaks(self, curve: Curve, goal: Goal) -> Curve? fails NoConvergence {
+  var trial = copy curve
+  while trial.form.degree() + 1 < @most_support {
+    next = @settled(trial.grown(@samples) else break).curve
+    if not @finds_signal(next, trial, goal.tall) { break }
+
+    // What a delay that's too long leaves looks like peaks, but no stable system has them.
+    if goal.kind is :stable and count_unstable(next) > count_unstable(curve) + 3 { return none }
+
+    // There's no use going on if, at this pace, the poles would run out before the peaks stood
+    // clear.
+    pairs_left = F64(@most_support - next.form.degree()) / 2.0
+    least_squares = next.squares - pairs_left * (trial.squares - next.squares)
+    if not @towers(next, curve, least_squares) { return none }
+    trial = next
+  }
+
+  if @towers(trial, curve, trial.squares) { @judged(trial, curve) } else { none }
+}
+
+// Whether what the richer curve added stands clear of misses that have this sum of squares. Noise
+// that drifts has smooth humps too, but they don't.
+fn Refiner.towers(self, richer: Curve, plainer: Curve, squares: F64) -> Bool {
+  (richer.distance_to(plainer) / clearance).powi(2) > squares / @freedom(richer)
+}
+
+fn count_unstable(curve: Curve) -> Size fails NoConvergence {
+  poles_of(curve.form).count(pole => pole.location.re > 0.0)
+}
+
+// Whether the richer curve seems to have taken up some signal, however much more it lacks.
+fn Refiner.finds_signal(self, richer: Curve, plainer: Curve, tall: F64) -> Bool {
+  gain = plainer.squares - richer.squares
+  if not gain > 0.0 { return false }
+
+  changes = List.filled_by(@samples.size, i => richer.misses[i].distance_to(plainer.misses[i]))
+  height = richer.distance_to(plainer)
+
+  // The hill that many peaks stand on gains a lot, though they make it seem rough.
+  is_hill = height > tall and changes.count(change => change > 0.5 * height) > long
+  if is_hill and gain > max(0.2 * plainer.squares, @luck(richer)) { return true }
+
+  noise = Gauge.around_peak(changes, @samples).roughness(richer.misses)
+  is_asked_for = 3.0 * noise < @allowed < 3.0 * height
+  height > noise * if height > tall or is_asked_for { clearance } else { sure_clearance }
+}
+
+// Prunes a trial, and returns what's left if the samples prefer it to the curve that it grew from.
+fn Refiner.judged(self, take trial: Curve, curve: Curve) -> Curve? fails NoConvergence {
+  next = @pruned(trial)
+  if next.size() <= @most_support and @is_needed(next, curve) { next } else { none }
 }

@@ -1,3 +1,4 @@
+import random
 import ./helpers { has_just, measured, shape_with, true_poles }
 
 fn refiner_for(samples: [Sample]) -> Refiner {
@@ -20,4 +21,16 @@ test "a constant grows to have the true poles, and no further" {
   var curve = Curve(samples, shape_with([], samples))
   while refiner.richer(curve) is some(next) { curve = next }
   expect has_just(curve.form, true_poles, 1e-3) and 1.2e-3 < refiner.noise(curve) < 1.6e-3
+}
+
+test "noise that drifts isn't taken for a crowd of peaks, whatever the tolerance" {
+  var rng = random.new(each(0..10)), drift = 0.0, samples = measured(0.0, 0)
+  for edit sample in samples {
+    drift = 0.8 * drift + 0.002 * rng.normal()
+    sample.value += drift
+  }
+
+  goal = Goal(samples, each(0.0, 0.005), :plain)
+  refiner = Refiner { ..refiner_for(samples), allowed: goal.allowed }
+  expect refiner.with_clear_peaks(Curve(samples, shape_with(true_poles, samples)), goal) is none
 }
