@@ -25,3 +25,6 @@ pub fn noisy(values: [F64], deviation: F64, seed: Int) -> List<F64> {
   var rng = random.new(seed)
   values.map(value => value + deviation * rng.normal())
 }
+
+// The hundredths from 0 to 1.
+pub fn unit_grid() -> List<F64> { List.filled_by(101, k => F64(k) / 100.0) }
