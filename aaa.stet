@@ -145,6 +145,8 @@ pub fn fit(
     result.poles.all(pole => pole.location.is_finite()) and result.zeros.all(z => z.is_finite())
   }
 
+  claim if succeeds { has_no_nan_residue(result.poles) }
+
   // Every pole on the safe interval is flagged.
   claim if succeeds and options.safe is some(safe) {
     every pole in result.poles {
@@ -263,6 +265,8 @@ pub fn fit_system(
     result.poles.all(pole => pole.location.is_finite()) and result.zeros.all(z => z.is_finite())
   }
 
+  claim if succeeds { has_no_nan_residue(result.poles) }
+
   // It's real.
   claim if succeeds {
     result.is_system() and result.is_real and result.constant().is_finite()
@@ -360,6 +364,10 @@ spec fn is_share_of_largest(amount: F64, share: F64, values: [Complex]) -> Bool 
     amount == share * magnitude(largest)
       and every value in values { magnitude(value) <= magnitude(largest) }
   }
+}
+
+spec fn has_no_nan_residue(listed: [Pole]) -> Bool {
+  every pole in listed { not (pole.residue.re.is_nan() or pole.residue.im.is_nan()) }
 }
 
 spec fn makes_sense(tolerance: F64, options: Options) -> Bool {
