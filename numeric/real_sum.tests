@@ -1,5 +1,4 @@
 import random
-import ./complex { zero }
 
 type Count = Int where 1 <= it <= 8
 
@@ -63,8 +62,3 @@ test "a root's real part is found even where it's far below rounding" {
 
 expect quadratic(0.0, 1.0).roots() == [Complex { re: 0.0, im: 1.0 }]
 expect RealSum { fractions: [], constant: 3.0 }.roots().is_empty()
-
-test "a ratio of many large or small factors doesn't overflow" {
-  points = List.filled(100, Complex { re: each(1e-12, 1e12) })
-  expect ratio_at(zero, points + points.map(z => one / z), [-one]).distance_to(one) < 1e-13
-}

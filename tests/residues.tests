@@ -101,3 +101,13 @@ test "a double pole's terms add up even where floats are too coarse to show its 
   fit = aaa.fit_real(xs, xs.map(x => 1.0 / (x - 1e9 - center).powi(2)), 1e-12)
   expect terms_at(fit, real(1e9 + 0.25)).distance_to(fit.at(real(1e9 + 0.25))) <= 1e-5
 }
+
+test "a system's constant doesn't leak into the residue of a pole that's rounded" {
+  frequencies = List.filled_by(51, k => 1e9 + F64(k - 25) / 25.0)
+  values = frequencies.map(frequency => {
+    1000.0 + 1.0 / complex(0.1, (frequency - 1e9) - 0.3) + 1.0 / complex(0.1, frequency + 1e9)
+  })
+
+  expect aaa.fit_system(frequencies, values, 1e-12).modes() is [mode]
+    and mode.residue.distance_to(real(1.0)) <= 1e-9
+}
