@@ -5,7 +5,8 @@
 2. Evaluating the fit at a support point gives back my value exactly.
 3. The reported error is the worst miss of the function that I get, over all of my samples.
 4. I'm never handed a fit that misses my tolerance, unless I asked for a best effort.
-5. The poles, residues and zeros are those of the function that I get.
+5. The poles, residues and zeros are those of the function that I get. The poles' terms lose only the
+   digits that rounding each to a float costs, and a residue is never NaN.
 6. Every pole found on my safe interval, or 10 times closer to it than to any sample, is flagged, and
    none that's far from it.
 7. Cleanup removes the poles that noise made, and keeps the ones that my data needs.
@@ -78,7 +79,6 @@ README.md defines them. These rules are for a fit with cleanup.
   error. It may be a constant.
 - With or without cleanup, a search that stalls is ended by least squares if that meets the tolerance.
 - A system whose constant, constant's weight or furthest pole doesn't fit in a float is `OutOfRange`.
-  So is one with a residue that floats can't work out.
 - A frequency of -0 is 0, and isn't negative. If samples are bad in another way too, that's reported
   before a negative frequency.
 
@@ -99,6 +99,8 @@ README.md defines them. These rules are for a fit with cleanup.
 - A sample that's repeated exactly counts once. -0 and 0 are the same point.
 - Up to 100 samples may all but repeat a point, as when sweeps are merged, without spoiling the fit.
 - For real samples, each pole and zero is exactly real or has an exact conjugate.
+- Poles that coincide are split, as rounding would split them, so that they have residues.
+- A fit with a residue that floats can't work out is `OutOfRange`.
 - Poles and zeros at infinity aren't listed, though rounding can leave one that's finite and very
   far away. Nor are those that are too far away for a float. The zero function has no zeros listed.
 - If too few samples are left to fix the weights, the denominator's degree is lowered, so two samples

@@ -16,7 +16,7 @@ import ./fitting/loewner
 import ./fitting/modes { modes_of }
 import ./fitting/pairs { paired_poles, paired_zeros }
 import ./fitting/pinning { Pinned }
-import ./fitting/poles { constant_of, poles_of, zeros_of }
+import ./fitting/poles { constant_of, precise_poles_of, zeros_of }
 import ./fitting/safety
 import ./fitting/samples { are_real, distinct_samples }
 import ./numeric/complex
@@ -173,8 +173,9 @@ pub fn fit(
   check_error(error, allowed_error, options)
 
   zeros = split.scale.restore_zeros(zeros_of(scaled.form))
-  var found = split.scale.restore_poles(poles_of(scaled.form))
+  var found = split.scale.restore_poles(precise_poles_of(scaled.form))
   if options.safe is some(safe) { found = safety.flagged(found, safe, points) }
+  check_residues(found)
   is_real = are_real(distinct)
   Fit { form, poles: found, zeros, error, allowed_error, is_real }
 }
@@ -335,7 +336,7 @@ pub fn fit_system(
   prove any i in 0..zs.size { miss(form.at(zs[i]), values[i]) == error }
 
   zeros = paired_zeros(split.scale.restore_zeros(zeros_of(scaled.form)))
-  var upper = split.scale.restore_poles(poles_of(scaled.form))
+  var upper = split.scale.restore_poles(precise_poles_of(scaled.form))
   if not (may_be_unstable or upper.all(pole => pole.location.re <= 0.0)) {
     panic("the search only gives a stable fit")
   }
@@ -345,7 +346,7 @@ pub fn fit_system(
 
   // The poles don't add up to the fit if floats can't hold one, or can't tell two apart.
   if found.size != scaled.form.degree() { fail OutOfRange {} }
-  if found.any(pole => pole.residue.re.is_nan() or pole.residue.im.is_nan()) { fail OutOfRange {} }
+  check_residues(found)
   value_at_infinity = split.scale.restore_constant(constant_of(scaled.form))
   Fit { form, poles: found, zeros, error, allowed_error, is_real: true, value_at_infinity }
 }
@@ -399,6 +400,10 @@ fn check_error(error: F64, allowed_error: F64, options: Options)
   if not (error <= allowed_error or options.best_effort) {
     fail ToleranceMissed { error, allowed_error }
   }
+}
+
+fn check_residues(found: [Pole]) fails OutOfRange {
+  if found.any(pole => pole.residue.re.is_nan() or pole.residue.im.is_nan()) { fail OutOfRange {} }
 }
 
 fn search(split: Split, tolerance: F64, options: Options, kind: Kind) -> Pinned {

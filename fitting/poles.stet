@@ -4,6 +4,7 @@
 // that isn't real stands for a pair, and the search can't part the two.
 
 import ../numeric/complex { Complex }
+import ../numeric/expansion { expansion }
 import ../numeric/real_sum { RealSum }
 import ../numeric/roots { Fraction, NoConvergence, residues, roots }
 import ./barycentric { Barycentric }
@@ -20,6 +21,18 @@ pub data Pole {
 // The magnitude of the residue.
 pub fn Pole.strength(self) -> F64 { @residue.abs() }
 
+// Returns the poles for a caller, whose terms add up to the function however close they are.
+pub fn precise_poles_of(form: Barycentric) -> List<Pole> fails NoConvergence {
+  claim if succeeds {
+    every pole in result { not pole.is_flagged }
+  }
+
+  if form.is_mirrored { return mirrored_poles(form) }
+  expansion(numerator(form), denominator(form))
+    .map(term => Pole { location: term.node, residue: term.coefficient })
+}
+
+// The search makes do with these, which are quicker to find, and rough where they're close.
 pub fn poles_of(form: Barycentric) -> List<Pole> fails NoConvergence {
   claim if succeeds {
     every pole in result { not pole.is_flagged }

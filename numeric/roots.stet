@@ -18,23 +18,46 @@ pub NoConvergence is Shown {
 // real and then imaginary part. A sum that's zero everywhere has none. If the fractions are real,
 // each root is exactly real or has an exact conjugate.
 pub fn roots(fractions: [Fraction]) -> List<Complex> fails NoConvergence {
+  found = estimates_of(fractions)
+  in_order(if are_real(fractions) { symmetrical(found) } else { found })
+}
+
+// The same roots, in no order and with no symmetry imposed.
+pub fn estimates_of(fractions: [Fraction]) -> List<Complex> fails NoConvergence {
   if fractions.all(fraction => fraction.coefficient == zero) { return [] }
 
   var found =
     aberth(Reduced.of(fractions).fractions.filter(fraction => fraction.coefficient != zero))
-  if fractions.all(fraction => fraction.node.im == 0.0 and fraction.coefficient.im == 0.0) {
-    found = symmetrical(found)
-  }
 
   // Every other term of the numerator vanishes at a node, so a zero coefficient makes it a root.
   for fraction in fractions {
     if fraction.coefficient == zero { found.push(fraction.node) }
   }
 
-  found.sorted_by(root => (root.re, root.im))
+  found
+}
+
+pub fn are_real(fractions: [Fraction]) -> Bool {
+  fractions.all(fraction => fraction.node.im == 0.0 and fraction.coefficient.im == 0.0)
+}
+
+pub fn in_order(found: [Complex]) -> List<Complex> { found.sorted_by(root => (root.re, root.im)) }
+
+// Roots that rounded to one float would have no residues, so each repeat is moved left by a last
+// bit.
+pub fn separated(found: [Complex]) -> List<Complex> {
+  var apart = List<Complex>()
+  for root in found {
+    var z = root
+    while z.is_finite() and apart.has(z) { z.re -= spacing(z.largest_part()) }
+    apart.push(z)
+  }
+
+  apart
 }
 
 // Returns the residues of above / below at these roots of `below`. The sums have the same nodes.
+// For close poles, they only have about the right size.
 pub fn residues(above: [Fraction], below: [Fraction], poles: [Complex]) -> List<Complex> {
   // Far from the nodes, the slope of the whole sum would cancel down to its rounding error.
   reduced = Reduced.of(below)
@@ -84,11 +107,11 @@ fn local(fractions: [Fraction], z: Complex) -> Local {
 const cancellation = 1e-14
 
 // A sum with no roots at infinity. Multiplying it by each of the factors gives the original.
-type Reduced { fractions: List<Fraction>, factors: List<Fraction> }
+pub data Reduced { fractions: List<Fraction>, factors: List<Fraction> }
 
 // The numerator's leading coefficient is Σ cⱼ. Where that's zero, a root has gone to infinity, and
 // the sum times (z - zₖ) is the shorter sum Σ cⱼ (zⱼ - zₖ) / (z - zⱼ), with the same finite roots.
-fn Reduced.of(fractions: [Fraction]) -> Reduced {
+pub fn Reduced.of(fractions: [Fraction]) -> Reduced {
   var rest = copy fractions, factors = List<Fraction>()
   while is_cancelling(rest) {
     decreases rest.size
