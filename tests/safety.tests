@@ -1,6 +1,7 @@
 import aaa { BadSetting, Interval, Options }
 import random
-import ./helpers { complex, grid, noisy, plain_grid, real }
+import ./helpers { complex, grid, noisy, plain_grid, real, unit_grid }
+import ./systems { Sweep, even_frequencies, mode }
 
 fn safe(low: F64, high: F64) -> Options { Options { safe: Interval { low, high } } }
 
@@ -98,4 +99,23 @@ test "a real pole in complex samples is flagged, though noise moves it off the l
 test "an interval that's backward or isn't made of numbers is refused" {
   options = each(safe(1.0, 0.0), safe(F64.nan(), 1.0), safe(0.0, F64.nan()))
   expect aaa.fit_real([1.0], [1.0], 0.1, options) fails BadSetting.safe
+}
+
+test "a pole that a safe sample lands on is flagged, even just outside the interval" {
+  (offset, low, is_flagged) =
+    each((0.0, 0.0, true), (1e-9, 0.0, true), (1e-6, 0.0, false), (0.0, 0.5, false))
+
+  // A repeated point counts once.
+  xs = unit_grid() + [0.0, -0.0][..each(0, 2)]
+  ys = xs.map(x => if x + offset == 0.0 { 9.9e37 } else { 1.0 / (x + offset) })
+  fit = aaa.fit_real(xs, ys, 1e-10, safe(low, 1.0))
+  expect fit.poles.map(pole => pole.is_flagged) == [is_flagged]
+}
+
+test "an integrator that overloads where the safe band begins is flagged" {
+  var sweep = Sweep(even_frequencies(), s => 1.0 / s + mode(s, 10.0, 0.1)).behind(each(0.0, 0.5))
+  sweep.values[0] = real(9.9e37)
+  fit = sweep.fit(1e-10, safe(0.0, 50.0))
+  expect fit.poles.size == 3
+  expect fit.flagged_poles() is [pole] and pole.location.abs() < 1e-30
 }
