@@ -7,12 +7,22 @@ import ./poles { Pole }
 // infinite.
 pub data Interval { low: F64, high: F64 }
 
-// Whether z is on the interval, within rounding of it, or 10 times closer to it than to any point.
+// Whether z is on the interval, within rounding of it, or 10 times closer to it than to any point. It
+// also counts if it sits on a point of the interval.
 pub spec fn Interval.is_next_to(self, z: Complex, points: [Complex]) -> Bool {
   gap = distance(z, Complex { re: min(max(z.re, @low), @high) })
   (z.im == 0.0 and @low <= z.re <= @high)
     or gap <= 16.0 * F64.epsilon() * z.re.abs()
     or ((10.0 * gap).is_finite() and every point in points { 10.0 * gap <= distance(z, point) })
+    or any point in points {
+      point.im == 0.0 and @low <= point.re <= @high and sits_on(z, point, points)
+    }
+}
+
+// Whether z is at least a million times closer to the point than to every other.
+spec fn sits_on(z: Complex, point: Complex, points: [Complex]) -> Bool {
+  reach = 1e6 * distance(z, point)
+  reach.is_finite() and every other in points { other == point or reach <= distance(z, other) }
 }
 
 // The same for a band of frequencies along the imaginary axis, and z or its conjugate above the

@@ -119,3 +119,24 @@ test "an integrator that overloads where the safe band begins is flagged" {
   expect fit.poles.size == 3
   expect fit.flagged_poles() is [pole] and pole.location.abs() < 1e-30
 }
+
+// The next sample is 0.01 away, so the line is at 1e-8.
+test "a pole is flagged if it's a million times closer to a safe sample than to any other" {
+  (distance, is_flagged) = each((0.9e-8, true), (1.1e-8, false))
+  (x, direction) = each((0.0, real(-1.0)), (1.0, real(1.0)), (0.5, complex(0.0, 1.0)))
+  zs = unit_grid().map(real)
+  fit = aaa.fit(zs, zs.map(z => 1.0 / (z - x - direction * distance)), 1e-12, safe(0.0, 1.0))
+  expect fit.poles.map(pole => pole.is_flagged) == [is_flagged]
+}
+
+test "so is a system's, with its conjugate, if that sample is in the band" {
+  (high, count) = each((10.0, 2), (9.9, 0))
+  fit = Sweep(even_frequencies(), s => mode(s, 10.0, 1e-9)).fit(1e-10, safe(0.0, high))
+  expect fit.poles.size == 2 and fit.flagged_poles().size == count
+}
+
+test "a sample off the real line isn't on the interval" {
+  zs = unit_grid().map(x => complex(x, 0.1))
+  fit = aaa.fit(zs, zs.map(z => 1.0 / (z - zs[50] - 1e-10)), 1e-12, safe(0.0, 1.0))
+  expect fit.poles.map(pole => pole.is_flagged) == [false]
+}
