@@ -1,5 +1,9 @@
 # Notes
 
+## Open questions
+- Should a system of just one frequency have its pole flagged? With no other sample, the million-times part
+  of rule 6 flags it wherever it is, if that frequency is safe. I kept to the rule's words.
+
 ## Rules that must always hold
 1. Every support point is one of my samples, and no point is used twice.
 2. Evaluating the fit at a support point gives back my value exactly.
@@ -7,8 +11,9 @@
 4. I'm never handed a fit that misses my tolerance, unless I asked for a best effort.
 5. The poles, residues and zeros are those of the function that I get. The poles' terms lose only the
    digits that rounding each to a float costs, and a residue is never NaN.
-6. Every pole found on my safe interval, or 10 times closer to it than to any sample, is flagged, and
-   none that's far from it.
+6. Every pole found on my safe interval, or 10 times closer to it than to any sample, is flagged. So is
+   one that's at least a million times closer to a sample on it than to every other sample. Otherwise
+   none that's far from it is.
 7. Cleanup removes the poles that noise made, and keeps the ones that my data needs.
 8. A sample that lands on a pole doesn't spoil the fit of my other samples, or hide their poles.
 9. A system's fit is always real, and it's stable unless I said that it may not be.

@@ -7,8 +7,8 @@ import ./poles { Pole }
 // infinite.
 pub data Interval { low: F64, high: F64 }
 
-// Whether z is on the interval, within rounding of it, or 10 times closer to it than to any point. It
-// also counts if it sits on a point of the interval.
+// Whether z is on the interval, within rounding of it, or 10 times closer to it than to any point.
+// It also counts if it sits on a point of the interval.
 pub spec fn Interval.is_next_to(self, z: Complex, points: [Complex]) -> Bool {
   gap = distance(z, Complex { re: min(max(z.re, @low), @high) })
   (z.im == 0.0 and @low <= z.re <= @high)
@@ -31,7 +31,8 @@ pub spec fn Interval.is_band_next_to(self, z: Complex, frequencies: [F64]) -> Bo
   @is_next_to(Complex { re: z.im.abs(), im: z.re }, frequencies.map(re => Complex { re }))
 }
 
-spec fn distance(a: Complex, b: Complex) -> F64 { (a.re - b.re).hypot(a.im - b.im) }
+// `hypot` ignores signs, but the prover can't see that, so they're dropped first.
+spec fn distance(a: Complex, b: Complex) -> F64 { (a.re - b.re).abs().hypot((a.im - b.im).abs()) }
 
 // There are no false alarms. Rounding aside, a pole that's nearer to some sample than to any
 // place in the interval doesn't count.
@@ -52,6 +53,29 @@ pub proof fn far_poles_do_not_count(safe: Interval, z: Complex, points: [Complex
   prove gap > distance(z, points[i]) and gap > 1e-14 * z.re.abs()
   prove gap > 16.0 * F64.epsilon() * z.re.abs()
   prove 10.0 * gap >= gap
+
+  // Nor does it sit on a point of the interval, since point i is nearer.
+  prove every point in points {
+    if point.im == 0.0 and safe.low <= point.re <= safe.high { not sits_on(z, point, points) }
+  } by {
+    equal_points_are_equally_far(z, point, Complex { re: point.re })
+    equal_points_are_equally_far(z, point, points[i])
+    prove 1e6 * distance(z, point) >= distance(z, point) or distance(z, point).is_nan()
+  }
+}
+
+// They may differ in the sign of a zero.
+proof fn equal_points_are_equally_far(z: Complex, a: Complex, b: Complex) {
+  claim if z.is_finite() and a == b { identical(distance(z, a), distance(z, b)) }
+
+  equal_floats_are_equally_far(z.re, a.re, b.re)
+  equal_floats_are_equally_far(z.im, a.im, b.im)
+}
+
+proof fn equal_floats_are_equally_far(x: F64, a: F64, b: F64) {
+  claim if x.is_finite() and a == b { identical((x - a).abs(), (x - b).abs()) } by {
+    cases a == 0.0
+  }
 }
 
 // Rounding or noise can push a real pole a little off the line or past an end, and splits a double
@@ -100,10 +124,30 @@ pub fn flagged_in_band(poles: [Pole], band: Interval, frequencies: [F64]) -> Lis
 fn Interval.has(self, z: Complex) -> Bool { z.im == 0.0 and @low <= z.re <= @high }
 
 fn Interval.nearly_has(self, z: Complex, points: [Complex]) -> Bool {
-  gap = z.distance_to(Complex { re: min(max(z.re, @low), @high) })
+  gap = gap_between(z, Complex { re: min(max(z.re, @low), @high) })
   if gap <= 16.0 * F64.epsilon() * z.re.abs() { return true }
+  if @has_sample_under(z, points) { return true }
 
   // Two distances that have both overflowed would compare as equal.
   reach = closeness * gap
-  reach.is_finite() and points.all(point => reach <= z.distance_to(point))
+  reach.is_finite() and points.all(point => reach <= gap_between(z, point))
+}
+
+// Samples can't settle whether a pole that one of them lands on is just inside or just outside.
+fn Interval.has_sample_under(self, z: Complex, points: [Complex]) -> Bool {
+  nearest = points.min_by(point => (z - point).largest_part()) else return false
+  points.any(point => {
+    reach = 1e6 * gap_between(z, point)
+
+    // Trying the nearest point first rules out all of the others without a pass over the list.
+    @has(point)
+      and reach.is_finite()
+      and (nearest == point or reach <= gap_between(z, nearest))
+      and points.all(other => other == point or reach <= gap_between(z, other))
+  })
+}
+
+fn gap_between(a: Complex, b: Complex) -> F64 {
+  offset = a - b
+  Complex { re: offset.re.abs(), im: offset.im.abs() }.abs()
 }
