@@ -14,12 +14,13 @@ import ./mirror { folded, unfolded }
 import ./samples { Sample, are_distinct, count_with_images }
 import ./twins { twins_of }
 
-// The samples span so many orders of magnitude that the matrix doesn't fit in floats.
+// The samples span so many orders of magnitude that the matrix doesn't fit in floats, or a delay's
+// phase overflows.
 pub data OutOfRange {}
 
 pub OutOfRange is Shown {
   fn text(self) -> Text {
-    "the samples span too many orders of magnitude for 64-bit floats"
+    "the samples, or a delay times a frequency, span too many orders of magnitude for 64-bit floats"
   }
 }
 

@@ -118,6 +118,7 @@ test "a bad delay is reported after other bad settings, and before bad samples" 
 test "a phase that's too large for a float is out of range, if the samples are good" {
   var sweep = Sweep { ..level, delay: 1e300 }
   expect sweep.fit(1e-6, Options { best_effort: each(false, true) }) fails OutOfRange(_)
+  expect sweep.fit(1e-6) fails OutOfRange(failure) and "{failure}".contains("delay")
   sweep.values[2] = real(each(0.0, 9.9e37))
   expect sweep.fit(1e-6) fails OutOfRange(_)
   sweep.frequencies[1] = -2.0
