@@ -1,6 +1,7 @@
 // Systems with a mode and two lags that are decades apart, on wide logarithmic sweeps.
 
 import aaa { Complex, Fit }
+import random
 import ./sweeps { rounded }
 import ./systems { Sweep }
 
@@ -36,4 +37,19 @@ test "a rounded sweep of six decades gives its four poles at any tolerance above
   plant = Plant { natural: 2.0, damping: 0.02, corners: [10_000.0, 500.0] }
   sweep = Sweep(decades(6, 200), s => rounded(plant.at(s), 3))
   plant.expect_found_by(sweep.fit(each(2e-3, 1e-3, 5e-4, 3e-4)))
+}
+
+test "so does any such sweep, of up to nine decades" (seed: u16) {
+  set_time_limit(120s)
+  var rng = random.new(seed)
+  count = rng.between(5, 9)
+  lower = F64(10.0).pow(2.0 + (F64(count) - 4.0) * rng.float())
+  plant = Plant {
+    natural: 2.0 + 8.0 * rng.float(),
+    damping: 0.02 + 0.03 * rng.float(),
+    corners: [lower * (5.0 + 20.0 * rng.float()), lower],
+  }
+
+  sweep = Sweep(decades(count, 100), s => rounded(plant.at(s), 3))
+  plant.expect_found_by(sweep.checked_fit(5e-4 + 1.5e-3 * rng.float(), aaa.Options {}, false))
 }
