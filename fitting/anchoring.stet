@@ -13,9 +13,10 @@ import ./samples { Sample, are_distinct, count_with_images }
 
 // Support points that crowd together magnify the noise, and no one move mends that. So they're
 // first spread out, by moving each to where it acts most.
-type Aim = spreading | fitting
-
-const sweeps: [Aim; 5] = [:spreading, :spreading, :fitting, :fitting, :fitting]
+table Aim   | sweeps: Int {
+  spreading | 2
+  fitting   | 3
+}
 
 // Returns a form with the curve's poles that passes exactly through samples, and stays near the
 // curve.
@@ -42,13 +43,25 @@ fn settled(curve: Barycentric, samples: [Sample]) -> Barycentric {
   for j, node in curve.support { values[j] = samples[node.position_in(samples)].value }
   start = curve.with_values(values)
 
-  var anchors = Anchors(start, samples)
-  for aim in sweeps {
-    for j in 0..start.support.size { anchors.improve(j, aim) }
+  var form = copy start
+  for aim in Aim.all {
+    // Crowded support points magnify rounding too, so misses that were measured with them are no
+    // guide once they're spread out.
+    var anchors = Anchors(form, samples)
+    for _ in 0..aim.sweeps {
+      for j in 0..start.support.size { anchors.improve(j, aim) }
+    }
+
+    shape = remade(start, anchors.support, start.degree())
+    moved = shape.with_values(shape.support.map(node => node.value) + values[shape.support.size..])
+
+    // The best place by least squares can be one that costs the form its digits.
+    if aim is :spreading or moved.worst_miss(samples) <= 2.0 * form.worst_miss(samples) {
+      form = moved
+    }
   }
 
-  shape = remade(start, anchors.support, start.degree())
-  shape.with_values(shape.support.map(node => node.value) + values[shape.support.size..])
+  form
 }
 
 type Anchors {
