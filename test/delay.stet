@@ -1,6 +1,7 @@
 // Gives fit_system delays that are wrong, and expects to hear of a hopeless one in seconds.
 
 import aaa { Complex, ToleranceMissed }
+import random
 
 data Sweep { frequencies: List<F64>, values: List<Complex>, tolerance: F64 }
 
@@ -36,6 +37,34 @@ fn Sweep.is_refused_within(self, limit: Duration, delay: F64) -> Bool {
   false
 }
 
+fn refuses_drawn_delay(seed: Int, limit: Duration) -> Bool {
+  var rng = random.new(seed)
+  count = rng.between(200, 600)
+  corner = F64(count) * 1e8 * (0.2 + 0.6 * rng.float())
+  var sweep = filter_behind_cable(count, corner, 0.02 + 0.5 * rng.float(), 1e-8)
+  if seed % 2 == 1 {
+    for edit value in sweep.values {
+      value += Complex { re: rng.normal(), im: rng.normal() } * 1e-4
+    }
+
+    sweep.tolerance = 1e-3
+  }
+
+  sweep.is_refused_within(limit, cable * (1.5 + 2.0 * rng.float()))
+}
+
+// Each of these has unstable poles at first, and takes several rounds to find stable ones.
+fn fits_slight_excess() -> Bool {
+  [(1e-11, 1e-6), (2e-11, 1e-4), (4e-11, 1e-2)].all(((excess, tolerance)) => {
+    if filter_behind_cable(1000, 5e10, 0.5, tolerance).count_poles(cable + excess) is not none {
+      return true
+    }
+
+    Log.line("no stable fit was found for a delay that's too long by {excess}")
+    false
+  })
+}
+
 fn main() -> u8 {
   sweep = filter_behind_cable(1000, 5e10, 0.5, 1e-10)
   start = Clock.monotonic()
@@ -46,5 +75,7 @@ fn main() -> u8 {
 
   // Those two take about a second, so a slow or busy machine gets longer.
   limit = max(10s, (Clock.monotonic() - start) * 10)
-  if sweep.is_refused_within(limit, 2.0 * cable) { 0 } else { 1 }
+  is_quick = sweep.is_refused_within(limit, 2.0 * cable)
+    and not List.filled_by(6, seed => refuses_drawn_delay(seed, limit)).has(false)
+  if is_quick and fits_slight_excess() { 0 } else { 1 }
 }
