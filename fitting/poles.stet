@@ -45,6 +45,15 @@ pub fn poles_of(form: Barycentric) -> List<Pole> fails NoConvergence {
   List.filled_by(locations.size, k => Pole { location: locations[k], residue: found[k] })
 }
 
+// Returns where those poles are, without the work of finding their residues.
+pub fn places_of_poles(form: Barycentric) -> List<Complex> fails NoConvergence {
+  if form.is_mirrored {
+    real_denominator(form).roots().map(snapped)
+  } else {
+    roots(denominator(form))
+  }
+}
+
 fn mirrored_poles(form: Barycentric) -> List<Pole> fails NoConvergence {
   below = real_denominator(form)
   locations = below.roots()

@@ -7,7 +7,7 @@ import ./barycentric { Barycentric }
 import ./curve { Curve }
 import ./goal { Goal, Kind }
 import ./noise { Gauge, long }
-import ./poles { poles_of }
+import ./poles { places_of_poles, poles_of }
 import ./samples { Sample, are_real }
 import ./taming { tamed }
 import ./tangent { Tangent }
@@ -112,8 +112,8 @@ fn Refiner.tangent(self, curve: Curve) -> Tangent fails NoConvergence {
 fn first_unstable(tangent: Tangent) -> Complex? fails NoConvergence {
   if not tangent.gain.is_finite() { return none }
   for share in [0.001, 0.01, 0.1] {
-    if poles_of(tangent.step(share)).first_where(pole => pole.location.re > 0.0) is some(pole) {
-      return pole.location
+    if places_of_poles(tangent.step(share)).first_where(pole => pole.re > 0.0) is some(pole) {
+      return pole
     }
   }
 
@@ -269,7 +269,7 @@ fn Refiner.towers(self, richer: Curve, plainer: Curve, squares: F64) -> Bool {
 }
 
 fn count_unstable(curve: Curve) -> Size fails NoConvergence {
-  poles_of(curve.form).count(pole => pole.location.re > 0.0)
+  places_of_poles(curve.form).count(pole => pole.re > 0.0)
 }
 
 // Whether the richer curve seems to have taken up some signal, however much more it lacks.

@@ -5,7 +5,7 @@ import ../numeric/complex { Complex, with_conjugates }
 import ../numeric/roots { NoConvergence }
 import ./barycentric { Barycentric }
 import ./goal { Kind }
-import ./poles { poles_of }
+import ./poles { places_of_poles }
 import ./reshape { remade }
 import ./spurious { distance_to_nearest }
 
@@ -24,8 +24,7 @@ pub fn tamed(form: Barycentric, kind: Kind, reach: F64 = furthest) -> Barycentri
   for round in 0..max_rounds {
     if not shape.node_weights().all(weight => weight.is_finite()) { break }
     push = F64(3.0).powi(round)
-    found = poles_of(shape) catch NoConvergence(_) { break }
-    poles = found.map(pole => pole.location)
+    poles = places_of_poles(shape) catch NoConvergence(_) { break }
     near = poles.filter(pole => pole.abs() <= 3.0 * reach)
     kept = if kind is :stable { reflected(near, shape, push) } else { near }
     wanted = kept + far_poles(shape.degree() - with_conjugates(near).size, reach / push)

@@ -1,6 +1,7 @@
 import ./helpers { has_just, swept, system_poles, system_with }
 import ./loewner { Loewner }
 import ./samples { Sample }
+import ./poles { poles_of }
 
 test "unstable poles are reflected, unless they're allowed" {
   unstable = [-system_poles[0].conj(), -system_poles[1].conj(), system_poles[2]]

@@ -12,7 +12,7 @@ import ../numeric/roots { NoConvergence }
 import ./barycentric { Barycentric }
 import ./curve { Curve }
 import ./mirror { node_columns, node_unknowns, terms_of }
-import ./poles { poles_of }
+import ./poles { places_of_poles }
 import ./reshape { without_poles }
 import ./samples { Sample }
 
@@ -66,9 +66,7 @@ pub fn Tangent.new(samples: [Sample], curve: Curve) -> Tangent {
 pub fn Tangent.step(self, share: F64) -> Barycentric { @shape(@aim, share) }
 
 // The poles that `cost` and `without` know, which are the curve's before the step.
-pub fn Tangent.poles(self) -> List<Complex> fails NoConvergence {
-  poles_of(@form).map(pole => pole.location)
-}
+pub fn Tangent.poles(self) -> List<Complex> fails NoConvergence { places_of_poles(@form) }
 
 // Estimates how much the sum of squares would rise without these poles, once the rest had moved.
 pub fn Tangent.cost(self, poles: [Complex]) -> F64 { squared_distance(@cancelling(poles), @best) }
