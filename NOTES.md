@@ -80,6 +80,8 @@ README.md defines them. These rules are for a fit with cleanup.
 - Other unstable poles are reflected. If that costs the tolerance, stable poles are fitted by least
   squares, and added or removed as the samples call for, even without cleanup. That needs 8 samples,
   and uses at most a third of them as support points.
+- That search stops after several seconds' work, or an eighth of that while it leaves over a tenth of the
+  values' sum of squares. The work is counted and not timed, so answers don't depend on the machine's speed.
 - If that misses too, a best effort is the first stable fit tried that's within 1.25 times the least
   error. It may be a constant.
 - With or without cleanup, a search that stalls is ended by least squares if that meets the tolerance.

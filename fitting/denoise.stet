@@ -43,9 +43,9 @@ pub fn refitted(
   gauge = Gauge(samples, start.support.size)
   noise = noise_in(start, best.error, gauge, samples, goal) else return :fitted(form)
 
-  refiner = Refiner { samples, gauge, allowed: goal.allowed, most_support }
+  var refiner = Refiner { samples, gauge, allowed: goal.allowed, most_support }
   faint = max(3.0 * noise, if is_met { 0.0 } else { best.error })
-  refit = Refit.search(refiner, start, faint, goal)
+  refit = Refit.search(edit refiner, start, faint, goal)
   unwanted = refit.glitches(refiner)
   if not unwanted.is_empty() { return :outliers(unwanted) }
   :fitted(if refit.is_better_than(form, refiner, goal, noise) { refit.form } else { form })
@@ -79,7 +79,7 @@ fn Refit.new(take curve: Curve, samples: [Sample]) -> Refit {
   Refit { error: form.worst_miss(samples), curve, form }
 }
 
-fn Refit.search(refiner: Refiner, start: Barycentric, faint: F64, goal: Goal) -> Refit
+fn Refit.search(edit refiner: Refiner, start: Barycentric, faint: F64, goal: Goal) -> Refit
     fails NoConvergence {
   samples = refiner.samples
 

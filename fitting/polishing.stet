@@ -42,7 +42,7 @@ pub fn shortcut(steps: [Step], samples: [Sample], goal: Goal) -> Step? fails NoC
 fn polished(shape: Barycentric, samples: [Sample], goal: Goal, wanted: F64) -> Step?
     fails NoConvergence {
   most_support = shape.support.size
-  refiner = Refiner {
+  var refiner = Refiner {
     samples,
     gauge: Gauge(samples, most_support),
     allowed: goal.allowed,

@@ -5,6 +5,7 @@ import ../numeric/complex { Complex }
 import ../numeric/roots { NoConvergence }
 import ./barycentric { Barycentric }
 import ./curve { Curve }
+import ./effort { Effort, roots_work, step_work }
 import ./goal { Goal, Kind }
 import ./noise { Gauge, long }
 import ./poles { places_of_poles, poles_of }
@@ -20,6 +21,9 @@ pub data Refiner {
 
   // Unless this is plain, each shape is tamed before it's tried.
   kind: Kind = :plain,
+
+  // Keeping curves stable spends this. Once it's gone, poles are left as they are.
+  effort: Effort = Effort {},
 }
 
 fn Refiner.curve(self, shape: Barycentric) -> Curve? { Curve(@samples, try tamed(shape, @kind)) }
@@ -70,7 +74,7 @@ type Settled { curve: Curve, tangent: Tangent }
 // A good start settles in a step or two. A pole that only fits noise may wander for ever.
 const max_steps = 20
 
-fn Refiner.settled(self, take start: Curve) -> Settled {
+fn Refiner.settled(edit self, take start: Curve) -> Settled {
   var curve = take start, steps = 0
   loop {
     tangent = @tangent(curve)
@@ -85,19 +89,25 @@ fn Refiner.settled(self, take start: Curve) -> Settled {
     // After a step that promised and gained little, nothing is left that would change a decision.
     slight = max(0.5 * @luck(curve), 0.01 * @noise(curve).powi(2) * F64(@samples.size))
     is_done = gain < slight and tangent.gain < 2.0 * slight
-    if is_done or steps == max_steps { return Settled { curve, tangent } }
+    if is_done or steps == max_steps or @effort.is_spent() { return Settled { curve, tangent } }
   }
 }
 
+// A stable curve that stays far off is all but hopeless, so it uses up the effort this much sooner.
+const far_off_price = 8.0
+
 // A stable curve's step holds the poles that it would soon take across the axis, or they'd stop the
 // others from settling.
-fn Refiner.tangent(self, curve: Curve) -> Tangent fails NoConvergence {
+fn Refiner.tangent(edit self, curve: Curve) -> Tangent fails NoConvergence {
   var tangent = Tangent(@samples, curve)
   if @kind is not :stable { return tangent }
 
   poles = tangent.poles()
+  price = if @is_far_off(curve) { far_off_price } else { 1.0 }
+  @effort.spend(price * step_work(@samples.size, curve.form.degree()))
   var held = List<Complex>()
-  loop {
+  while not @effort.is_spent() {
+    @effort.spend(price * roots_work(curve.form.degree()))
     stray = first_unstable(tangent) else break
     nearest =
       poles.min_by(pole => pole.distance_to(-stray.conj()) / (pole.abs() + stray.abs())) else break
@@ -107,6 +117,12 @@ fn Refiner.tangent(self, curve: Curve) -> Tangent fails NoConvergence {
   }
 
   tangent
+}
+
+// Whether the curve misses much of the signal, and the tolerance too.
+fn Refiner.is_far_off(self, curve: Curve) -> Bool {
+  signal = math.sum_of(@samples, sample => sample.value.abs_squared())
+  curve.squares > 0.1 * signal and @usual_miss(curve) > @allowed
 }
 
 fn first_unstable(tangent: Tangent) -> Complex? fails NoConvergence {
@@ -131,7 +147,7 @@ fn Refiner.downhill(self, curve: Curve, tangent: Tangent) -> Curve? {
 }
 
 // Returns the curve with its poles settled, and without those that aren't needed.
-fn Refiner.pruned(self, take start: Curve) -> Curve fails NoConvergence {
+fn Refiner.pruned(edit self, take start: Curve) -> Curve fails NoConvergence {
   // Points that span hundreds of orders of magnitude overflow a curve, which is then of no use.
   if not start.squares.is_finite() { return start }
 
@@ -144,10 +160,12 @@ fn Refiner.pruned(self, take start: Curve) -> Curve fails NoConvergence {
 const plenty = 2000
 
 // Prunes a curve of this shape. With very many samples, it does that on a share of them.
-pub fn Refiner.pruned_quickly(self, shape: Barycentric) -> Curve fails NoConvergence {
+pub fn Refiner.pruned_quickly(edit self, shape: Barycentric) -> Curve fails NoConvergence {
   few = thinned(@samples, shape) else return @pruned(Curve(@samples, shape))
-  refiner = Refiner { ..self, samples: few, gauge: Gauge(few, shape.support.size) }
-  Curve(@samples, refiner.pruned(Curve(few, shape)).form)
+  var refiner = Refiner { ..self, samples: few, gauge: Gauge(few, shape.support.size) }
+  curve = refiner.pruned(Curve(few, shape))
+  @effort = refiner.effort
+  Curve(@samples, curve.form)
 }
 
 // Returns plenty of evenly spread samples, the support points, and for each pole up to a hundred of
@@ -180,7 +198,7 @@ pub fn thinned(samples: [Sample], shape: Barycentric) -> List<Sample>? fails NoC
 // Returns a curve with fewer poles that's as good, if there is one. It tries the two cheapest
 // removals, unless the tangent shows that they're hopeless. Any true pole can seem cheap when
 // there's a spare one to take its place, so it also tries all that cost no more than luck.
-fn Refiner.plainer(self, best: Settled) -> Settled? fails NoConvergence {
+fn Refiner.plainer(edit self, best: Settled) -> Settled? fails NoConvergence {
   hopeless = @decisive_gain(best.curve)
   priced = removals(best.tangent.poles(), are_real(@samples), best.curve.form.is_mirrored)
     .map(poles => (best.tangent.cost(poles), poles))
@@ -188,7 +206,7 @@ fn Refiner.plainer(self, best: Settled) -> Settled? fails NoConvergence {
     .sorted_by(((cost, _)) => cost)
 
   for rank, (cost, poles) in priced {
-    if rank >= 2 and cost > @luck(best.curve) { break }
+    if (rank >= 2 and cost > @luck(best.curve)) or @effort.is_spent() { break }
     trial = @settled(@curve(best.tangent.without(poles)) else continue)
     if not @is_needed(best.curve, trial.curve) { return trial }
   }
@@ -214,7 +232,7 @@ fn removals(poles: [Complex], is_real: Bool, is_mirrored: Bool) -> List<List<Com
 
 // Returns a better curve, found by adding poles, or none if more would only fit noise. It looks two
 // pairs ahead, since one missing resonance makes the noise seem louder, and that can hide another.
-pub fn Refiner.richer(self, curve: Curve) -> Curve? fails NoConvergence {
+pub fn Refiner.richer(edit self, curve: Curve) -> Curve? fails NoConvergence {
   var trial = copy curve, was_refused = false
   for pairs in 1..=2 {
     if trial.size() >= @most_support { break }
@@ -242,7 +260,7 @@ const sure_clearance = 50.0
 
 // Does the job of `richer` for a curve that lacks so many peaks that together they pass for noise,
 // so that no one or two of them seem needed. All of them are added before any is judged.
-pub fn Refiner.with_clear_peaks(self, curve: Curve, goal: Goal) -> Curve? fails NoConvergence {
+pub fn Refiner.with_clear_peaks(edit self, curve: Curve, goal: Goal) -> Curve? fails NoConvergence {
   var trial = copy curve
   while trial.form.degree() + 1 < @most_support {
     next = @settled(trial.grown(@samples) else break).curve
@@ -290,7 +308,7 @@ fn Refiner.finds_signal(self, richer: Curve, plainer: Curve, tall: F64) -> Bool 
 }
 
 // Prunes a trial, and returns what's left if the samples prefer it to the curve that it grew from.
-fn Refiner.judged(self, take trial: Curve, curve: Curve) -> Curve? fails NoConvergence {
+fn Refiner.judged(edit self, take trial: Curve, curve: Curve) -> Curve? fails NoConvergence {
   next = @pruned(trial)
   if next.size() <= @most_support and @is_needed(next, curve) { next } else { none }
 }

@@ -8,16 +8,13 @@ fn refiner_for(samples: [Sample]) -> Refiner {
 test "pruning settles the true poles, and removes the false ones" {
   samples = measured(1e-3, each(0..10))
   start = true_poles.map(pole => pole + 0.02) + [Complex { re: 0.1, im: 0.01 }, Complex { re: 2.0 }]
-  expect has_just(
-    refiner_for(samples).pruned(Curve(samples, shape_with(start, samples))).form,
-    true_poles,
-    1e-3,
-  )
+  var refiner = refiner_for(samples)
+  expect has_just(refiner.pruned(Curve(samples, shape_with(start, samples))).form, true_poles, 1e-3)
 }
 
 test "a constant grows to have the true poles, and no further" {
   samples = measured(1e-3, each(0..10))
-  refiner = refiner_for(samples)
+  var refiner = refiner_for(samples)
   var curve = Curve(samples, shape_with([], samples))
   while refiner.richer(curve) is some(next) { curve = next }
   expect has_just(curve.form, true_poles, 1e-3) and 1.2e-3 < refiner.noise(curve) < 1.6e-3
@@ -31,6 +28,6 @@ test "noise that drifts isn't taken for a crowd of peaks, whatever the tolerance
   }
 
   goal = Goal(samples, each(0.0, 0.005), :plain)
-  refiner = Refiner { ..refiner_for(samples), allowed: goal.allowed }
+  var refiner = Refiner { ..refiner_for(samples), allowed: goal.allowed }
   expect refiner.with_clear_peaks(Curve(samples, shape_with(true_poles, samples)), goal) is none
 }

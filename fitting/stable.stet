@@ -8,6 +8,7 @@ import ../numeric/complex { Complex }
 import ../numeric/roots { NoConvergence }
 import ./barycentric { Barycentric }
 import ./curve { Curve, with_pole_near }
+import ./effort { Effort }
 import ./goal { Goal }
 import ./greedy { Step }
 import ./loewner { Loewner, OutOfRange }
@@ -80,6 +81,9 @@ type Growth = above_band | reflections | worst_miss
 // An unstable system's error can creep down for ever, so each of those gets only this many tries.
 const max_rounds = 3
 
+// With many poles, even those tries could take many minutes. This is several seconds' work.
+const most_effort = Effort { left: 7e9 }
+
 // Returns least-squares fits with more and more poles, until one is within the budget or no kind of
 // growth pays.
 fn refits(start: Step, samples: [Sample], goal: Goal, budget: F64, most_support: Int) -> List<Step>
@@ -89,23 +93,40 @@ fn refits(start: Step, samples: [Sample], goal: Goal, budget: F64, most_support:
   unstable = poles_of(shape).map(pole => pole.location).filter(pole => pole.re > 0.0)
   few = thinned(samples, shape) else copy samples
   gauge = Gauge(few, shape.support.size)
-  refiner = Refiner { samples: few, gauge, allowed: budget, most_support, kind: goal.kind }
+  var refiner = Refiner {
+    samples: few,
+    gauge,
+    allowed: budget,
+    most_support,
+    kind: goal.kind,
+    effort: most_effort,
+  }
 
   var found = List<Step>(), least = F64.infinity(), idle = 0
   for turn in 0..=max_rounds * Growth.all.size {
     if greedy.can_match_anything(shape, samples) { break }
-    curve = refiner.pruned_quickly(tamed(shape, goal.kind) else break)
-    if not curve.squares.is_finite() or curve.size() > most_support { break }
-    step = Step(tamed(curve.anchored(few), goal.kind) else break, samples)
-    found.push(step)
+    idle += 1
+    if refit(edit refiner, shape) is some(form) {
+      if form.support.size > most_support { break }
+      step = Step(form, samples)
+      if slack * step.error < least { idle = 0 }
+      least = min(least, step.error)
+      found.push(step)
+    }
 
-    idle = if slack * step.error < least { 0 } else { idle + 1 }
-    least = min(least, step.error)
-    if step.error <= budget or idle == Growth.all.size { break }
-    shape = Growth.all[turn % Growth.all.size].applied(step.form, unstable, few) else break
+    if least <= budget or idle == Growth.all.size or refiner.effort.is_spent() { break }
+    last = found.last() else break
+    shape = Growth.all[turn % Growth.all.size].applied(last.form, unstable, few) else break
   }
 
   found
+}
+
+// It's none if rounding or overflow defeats this shape, which needn't stop the next kind of growth.
+fn refit(edit refiner: Refiner, shape: Barycentric) -> Barycentric? fails NoConvergence {
+  curve = refiner.pruned_quickly(try tamed(shape, refiner.kind))
+  if not curve.squares.is_finite() { return none }
+  tamed(curve.anchored(refiner.samples), refiner.kind)
 }
 
 // It's none if no points are left to support the poles.
