@@ -20,7 +20,7 @@
 10. A system's constant and modes are those of the function that I evaluate.
 11. Rounding aside, the function that I evaluate is e^(−sT) × (constant + the sum of
     residue/(s − pole)), with the delay T that I gave. T is never guessed or adjusted.
-12. With no delay, or a delay of 0, every answer is as it was before delays, and as fast.
+12. A delay of 0 gives the same answers as no delay, and as fast.
 
 Rules 1 to 8 hold for a system too. Its support points are never mirror images, and its safe interval
 is a band of frequencies along the imaginary axis. With a delay, rules 1 to 4 are about my values as I

@@ -66,21 +66,34 @@ far ones, and strings of them along a branch cut, only stand in for its shape. A
 out as two close ones with large, opposite residues, and a multiple zero as a ring of them. Even a
 polynomial usually gets far poles, which a safe interval with no end can flag. A jump or a kink
 between exactly flat or straight stretches needs about twenty samples on each side, or the short side
-is taken for outliers and the tolerance is missed.
+is taken for outliers and the tolerance is missed. A kink's fit can also be far off between samples,
+beside poles that it flags.
+
+The poles' terms, `residue / (z − location)`, lose only the digits that rounding each to a float costs.
+For a double pole that's usually about 8 of the 16, and it can be all of them if a sample lands on it.
 
 A pole off the safe interval is flagged if it's at least 10 times closer to the interval than to any
 sample. So a sharp resonance between two samples is flagged too.
+
+A pole is also flagged if it's at least a million times closer to a sample on the interval than to every
+other sample, where a repeated point counts once. Samples can't settle whether such a pole is just inside
+or just outside, so it may really be outside. One that's any further off isn't caught by this rule, even if
+noise is what moved it: with samples 0.01 apart from 0, a pole at −1e-9 is flagged, and one at −1e-6 isn't.
+
+There can be false alarms. At a tolerance near rounding, such as 1e-13, a very weak false pole can survive
+cleanup and be flagged. A kink in noisy samples can get a weak flagged pole too.
 
 A bad sample among exact ones is left out of the fit at a tight tolerance, and still counts in
 `error`. At a loose tolerance it's common for it to keep a pole, so that the call succeeds. With 0.1
 added to one sample away from the ends, 8 of 16 calls succeeded at 1e-4, two at 1e-6 and none at
 1e-10. Among the first or last three samples, it often keeps a pole at any tolerance.
 
-A pole that's thousands of times further off than the samples are wide may have only a few right
-digits in its residue. A residue that's too large for a float is infinite.
+A pole that's thousands of times further off than the samples are wide may share only a few digits
+of its residue with your function's. A residue that's too large for a float is infinite.
 
 On one core, bench/main.stet fits 100,000 samples with a dozen poles in 0.2 s. A tolerance below
-the noise runs all 100 steps, which takes 0.2 s for 1,000 samples and 5 s for 100,000.
+the noise runs all 100 steps, which takes 0.2 s for 1,000 samples and 5 s for 100,000. With that many
+noisy samples, `fit` can take as long at the advised tolerance.
 
 ## Systems
 
@@ -121,7 +134,7 @@ It returns a `Fit` in s. The options, the failures and the rest of this page app
 - **It's stable.** No pole has a positive real part, even in a best effort or without cleanup. If no
   stable fit is found within the tolerance, the tolerance is missed. Pass `may_be_unstable: true` to
   `fit_system` to lift just this rule.
-- **`safe` is a band of frequencies.** A pole on or above the real axis is flagged by the usual rule,
+- **`safe` is a band of frequencies.** A pole on or above the real axis is flagged by the usual rules,
   with the band along the imaginary axis. Its conjugate gets the same flag.
 
 | On a system's `Fit` | What it gives |
@@ -165,9 +178,12 @@ Samples can't settle everything:
   can overlook a stable fit, above all with under three samples for each support point. And no stable
   system follows a model that isn't causal, such as one with a constant loss factor, very closely.
 
+A response that's all zeros can get one pole with a residue of 0, which may be unstable if you allow that.
+A sweep of eight decades or more sometimes gets a pole or two that it doesn't need.
+
 On a noisy sweep of 100,000 samples, it takes up to about three times as long as `fit`: 0.3 s with a few
-modes, and 25 s with a tolerance below the noise. Exact samples that no stable system gave can take
-half a minute to miss a tight tolerance, however few they are.
+modes, and 25 s with a tolerance below the noise. Looking for stable poles in place of unstable ones adds
+at most about 15 s, and only a few where the fit stays far off.
 
 ## A known delay
 
@@ -210,12 +226,14 @@ Rounding aside, the fit is e^(−sT) × (`constant()` + the sum of `residue / (s
   good, but T times one of the frequencies is too large for a float, the call fails with `OutOfRange`.
 
 The delay is never guessed or adjusted:
-- If it's **too short**, poles stand in for the rest. With 0.45, the example gets 6 poles.
+- If it's **too short**, poles stand in for the rest. With 0.45, the example gets 6 poles. Even a
+  slight error either way changes the constant, which is −0.83 with 0.4999, and 213 with 0.501.
 - If it's **too long**, the part in brackets has to respond before its input arrives, which no stable
   system does. A small excess can still be matched within the band, by extra poles and a gain outside it
   that may be enormous. With 0.51, the example succeeds with 7 poles and a constant of over 100,000,
   which would spoil a simulation. A larger excess, such as 0.6, misses the tolerance, or gets unstable
   poles if you allow them. So if you aren't sure of the delay, err on the short side.
+- If it's **much too long**, as a round trip is, a sweep of 1,000 samples misses the tolerance in seconds.
 
 ## Huge samples
 
@@ -244,7 +262,11 @@ That has limits:
 
 When the samples show noise, cleanup fits them again by least squares, and keeps just the poles that
 stand out from it. The support points are then samples that lie close to that fit. It has limits:
-- A resonance needs a peak of about ten standard deviations, seen by several samples.
+- A resonance needs a peak of about ten standard deviations, seen by several samples. Peaks that
+  overlap heavily may be merged, and if there are more than `max_support` has room for, a best effort may
+  lose them all. Finding dozens of peaks, or giving up on them, can take half a minute.
+- On a baseline that's a thousand times its height, a peak under twice the allowed error can be lost, so
+  that the call fails where a tighter tolerance succeeds.
 - Poles far from the samples, such as the mirror images of a sweep's resonances, are only roughly
   placed. There may be fewer of them than there really are, and they may be unstable.
 - One sample that's about five standard deviations off, or more, can't be told from a very narrow
@@ -260,6 +282,7 @@ stand out from it. The support points are then samples that lie close to that fi
 - The noise is taken to be about the same size everywhere. If it grows with the values, as in
   rounding to significant digits, a best effort can keep false poles beside the peaks. Set the
   tolerance by the noise at the largest value instead.
+- Noise that drifts, and so runs alike over many samples, can keep false poles in a best effort too.
 - Rounding so coarse that the values run in long flat steps can be fitted as steps by a best effort.
   Allow an error of three steps instead.
 - With under 24 samples there's no second fit. With under 40, with under four for each pole, or with
@@ -276,10 +299,10 @@ For every call of `fit` that returns a fit:
 - Unless you set `best_effort`, `error` is finite and at most `allowed_error`. `meets_tolerance()`
   says whether it is.
 - A listed pole is flagged exactly when you gave a safe interval and the pole is on it, within
-  rounding of it, or 10 times closer to it than to any sample. `flagged_poles()` gives just those.
-  Rounding is relative to the pole's own position, so it allows nothing at 0. If your interval ends at
-  0 and you have a sample there, a pole that's listed at −1e-38 isn't flagged.
+  rounding of it, 10 times closer to it than to any sample, or a million times closer to a sample on it
+  than to every other. `flagged_poles()` gives just those. Rounding is relative to the pole's own position.
 - Every listed pole and zero is at a finite place.
+- No residue is NaN. That's checked on every call, which would fail with `OutOfRange` otherwise.
 - `is_real` is true exactly when all of your points and values are real.
 
 `fit` fails with `BadSetting` exactly when a setting is bad, and otherwise with `BadSamples` exactly
@@ -292,7 +315,8 @@ each support value bit for bit.
 
 For every call of `fit_system` that returns a fit, with or without a delay:
 - The rules above for support points, `error`, `allowed_error` and meeting the tolerance hold, for your
-  values as you measured them. Every listed pole and zero is at a finite place.
+  values as you measured them. Every listed pole and zero is at a finite place, and the residues are
+  checked for NaN in the same way.
 - `delay()` equals the delay that you gave.
 - Each listed pole is real with a real residue, or has an exact conjugate with the conjugate residue
   and the same flag. Each listed zero is real or has an exact conjugate. The constant is finite.
@@ -313,8 +337,7 @@ The proofs stop here:
 - They don't say that a fit is found. A search that always gave up would pass them.
 - They don't say that a best effort is close, so check its `error`. It can exceed your largest value.
 - They don't say that the listed poles, residues and zeros are the function's, or that none is missing.
-  Flags, stability and modes are proved only of that list. At a double pole, `fit`'s residues can be far
-  off, or NaN (see REVIEWS.md).
+  Flags, stability and modes are proved only of that list.
 - They cover calls that return. Indexes and list sizes are checked at run time, as is the need
   for `is_real` or `is_system()`. The search isn't proved to end.
 - Nothing bounds the error between samples.
@@ -324,17 +347,19 @@ The proofs stop here:
 - That a fit is found, with at most `max_support` support points, even where points nearly repeat.
 - That the poles, residues and zeros are those of the function that `at` evaluates. Fits of drawn
   noisy samples are rebuilt from their roots, and have to agree with `at` to nine digits.
-- That they're near the true ones, by known functions, drawn noisy measurements and a 50-digit
-  reference.
+- That the poles' terms lose only what rounding costs, at close and multiple poles and far from 0.
+- That the poles, residues and zeros are near the true ones, by known functions, drawn noisy measurements
+  and a 50-digit reference.
 - That they're sorted, and that a real fit's are real or in conjugate pairs.
-- What cleanup removes and keeps, and which samples it leaves out.
+- What cleanup removes and keeps, which samples it leaves out, and that a crowded spectrum keeps its peaks.
 - Which samples are huge, that they don't spoil the fit of the others, and that those on poles are
   fitted.
 - That a real fit has no imaginary part on the real line, so that `error` is the worst miss of
   `at_real` too.
 - That a system's fit is its constant plus its poles' terms, tends to that constant, follows the
   formula for its weights, and has conjugate values at conjugate points.
-- That a fit with a delay is e^(−sT) times such a system, and that the right delay adds no poles.
+- That a fit with a delay is e^(−sT) times such a system, that the right delay adds no poles, and that
+  one that's much too long is refused in seconds.
 - That a stable fit is found, with the right number of poles, that the modes are sorted, and that a
   value at 0 that isn't real is never a support point.
 - That `fit_real` fails for the same reason as `fit`.

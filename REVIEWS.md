@@ -1,5 +1,8 @@
 # Reviews
 
+Bugs 1, 2, 3 and 5, and the flag at 0, have since been fixed, and the inputs of bugs 4 and 6 now fit well.
+The owner has settled the rest as built, and README.md gives them as limits.
+
 ## 2027-01-08, at d45ba5a
 
 I called the library from a program that isn't committed, about 100,000 times:
