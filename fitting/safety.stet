@@ -68,14 +68,13 @@ pub proof fn far_poles_do_not_count(safe: Interval, z: Complex, points: [Complex
 proof fn equal_points_are_equally_far(z: Complex, a: Complex, b: Complex) {
   claim if z.is_finite() and a == b { identical(distance(z, a), distance(z, b)) }
 
+  // `hypot` gets the same bits for each part.
   equal_floats_are_equally_far(z.re, a.re, b.re)
   equal_floats_are_equally_far(z.im, a.im, b.im)
 }
 
 proof fn equal_floats_are_equally_far(x: F64, a: F64, b: F64) {
-  claim if x.is_finite() and a == b { identical((x - a).abs(), (x - b).abs()) } by {
-    cases a == 0.0
-  }
+  claim if x.is_finite() and a == b { identical((x - a).abs(), (x - b).abs()) }
 }
 
 // Rounding or noise can push a real pole a little off the line or past an end, and splits a double
