@@ -35,7 +35,7 @@ demo/main.stet finds the resonances in a noisy, complex frequency response.
 lists of F64. The tolerance is relative to the largest value. For noisy samples, set it to about ten
 standard deviations of the noise, divided by that value. A resonance that's lower than the tolerance
 allows may be left out. If you don't know the noise, or want every resonance that stands above it,
-use a small tolerance with `best_effort`, which is slower.
+use a small tolerance with `best_effort`, which is slower. A sample that's repeated exactly counts once.
 
 | Option | Default | Meaning |
 |-|-|-|
@@ -79,6 +79,7 @@ A pole is also flagged if it's at least a million times closer to a sample on th
 other sample, where a repeated point counts once. Samples can't settle whether such a pole is just inside
 or just outside, so it may really be outside. One that's any further off isn't caught by this rule, even if
 noise is what moved it: with samples 0.01 apart from 0, a pole at −1e-9 is flagged, and one at −1e-6 isn't.
+A system of one frequency has no other sample, so its pole is flagged wherever it is, if that frequency is safe.
 
 There can be false alarms. At a tolerance near rounding, such as 1e-13, a very weak false pole can survive
 cleanup and be flagged. A kink in noisy samples can get a weak flagged pole too.
@@ -144,7 +145,7 @@ It returns a `Fit` in s. The options, the failures and the rest of this page app
 | `constant()` | What the fit tends to as the frequency grows |
 | `modes()` | For each conjugate pair, the upper `pole` p, its `residue` and `is_flagged`, `natural_frequency` (\|p\|) and `damping_ratio` (−Re(p)/\|p\|). They're sorted by those two |
 | `constant_weight()` | The weight v below |
-| `delay()` | The delay that you gave, or 0. The next section says what one changes |
+| `delay()` | The delay that you gave, or 0 on any other fit. The next section says what one changes |
 
 Each support point zⱼ, with its value fⱼ and its weight wⱼ from `weights()`, also stands for its mirror
 image, even at 0. With c for the constant and * for a conjugate, the fit is
