@@ -71,6 +71,16 @@ test "a delay leaves the zeros where they were" {
   expect plain.zeros.all(zero => fit.zeros.any(other => other.distance_to(zero) <= 1e-8))
 }
 
+test "one pole and one zero are found behind a delay, with cleanup or without" {
+  sweep = Sweep(even_frequencies(), s => (s + 3.0) / (s + 1.0)).behind(0.5)
+  fit = sweep.fit(1e-11, Options { cleanup: each(true, false) })
+  expect fit.poles is [pole]
+    and pole.location.distance_to(real(-1.0)) <= 1e-9
+    and pole.residue.distance_to(real(2.0)) <= 1e-9
+  expect fit.zeros is [zero] and zero.distance_to(real(-3.0)) <= 1e-9
+  expect fit.modes().is_empty() and fit.constant().is_near(1.0, 1e-9)
+}
+
 test "a cable alone has no poles" {
   gain = each(0.7, -1e300, 1e-300, 0.0)
   fit = Sweep(even_frequencies(), _ => real(gain)).behind(0.5).fit(1e-14)

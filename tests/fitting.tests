@@ -1,4 +1,4 @@
-import aaa { BadSamples, BadSetting, Complex, Options, OutOfRange, ToleranceMissed }
+import aaa { BadSamples, BadSetting, Complex, Interval, Options, OutOfRange, ToleranceMissed }
 import ./helpers { complex, grid, real, unit_circle }
 
 test "a smooth function takes few support points, and is right between the samples" {
@@ -105,6 +105,22 @@ test "a refusal says what's wrong, and where" {
   expect refusal([1.0], [1.0], -0.1).starts_with("the tolerance has to be")
   expect refusal([0.0, 1.0], [0.0, 4.0], 0.25, Options { max_support: 1 })
     .starts_with("the fit's error is 4, and the tolerance allows 1:")
+}
+
+test "a refusal of no samples, no support points or a backward interval says so" {
+  expect refusal([], [], 0.1) == "there are no samples"
+  expect refusal([1.0], [1.0], 0.1, Options { max_support: 0 })
+    == "max_support has to be at least 1"
+  expect refusal([1.0], [1.0], 0.1, Options { safe: Interval { low: 1.0, high: 0.0 } })
+    == "the safe interval's ends have to be numbers, with the low one first"
+}
+
+test "the first of each repeated sample is the support point" {
+  fit = aaa.fit_real([0.0, 0.0, 1.0, 1.0], [1.0, 1.0, 3.0, 3.0], 1e-12)
+  expect fit.support().map(sample => sample.index).sorted() == [0, 2]
+  expect fit.poles.is_empty()
+  expect fit.zeros is [zero] and zero.distance_to(real(-0.5)) <= 1e-12
+  expect fit.at_real(0.5).is_near(2.0, 1e-12)
 }
 
 test "a line through points near the largest float is right between them" {

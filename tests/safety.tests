@@ -140,3 +140,22 @@ test "a sample off the real line isn't on the interval" {
   fit = aaa.fit(zs, zs.map(z => 1.0 / (z - zs[50] - 1e-10)), 1e-12, safe(0.0, 1.0))
   expect fit.poles.map(pole => pole.is_flagged) == [false]
 }
+
+test "an undamped pair beyond the samples is flagged only if the band reaches it" {
+  (options, is_flagged) =
+    each((safe(0.0, F64.infinity()), true), (safe(0.0, 50.0), false), (safe(-200.0, -50.0), false))
+  fit = Sweep(even_frequencies(), s => 10_000.0 / (s * s + 10_000.0)).fit(1e-11, options)
+  expect fit.poles.map(pole => pole.is_flagged) == [is_flagged, is_flagged]
+  expect fit.poles[0].location.distance_to(complex(0.0, -100.0)) <= 1e-6
+  expect fit.poles[1].location.distance_to(complex(0.0, 100.0)) <= 1e-6
+}
+
+test "a system of one frequency has its pole flagged wherever it is, if that frequency is safe" {
+  (low, is_flagged) = each((0.0, true), (3.0, false))
+  fit = aaa.fit_system([2.0], [complex(0.2, -0.4)], 1e-9, safe(low, 5.0))
+  expect fit.error == 0.0
+  expect fit.poles is [pole]
+    and pole.location.im == 0.0
+    and pole.location.re < 0.0
+    and pole.is_flagged == is_flagged
+}

@@ -114,6 +114,16 @@ test "a negative frequency is a bad sample, and other bad input fails as for any
   expect aaa.fit_system([1.0, -0.0, 3.0], ones, 1e-9).poles.is_empty()
 }
 
+test "a refusal of a negative frequency names its sample" {
+  expect aaa.fit_system([1.0, -2.0, 3.0], List.filled(3, real(1.0)), 0.1) fails BadSamples(failure)
+    and "{failure}" == "sample 1 has a negative frequency"
+}
+
+test "a conflict is reported before a negative frequency" {
+  values = [1.0, 1.0, 3.0].map(real)
+  expect aaa.fit_system([-1.0, 2.0, 2.0], values, 0.1) fails BadSamples(:conflict(1, 2))
+}
+
 test "rounding adds no poles to lags that a sweep passes by many decades" {
   set_time_limit(120s)
   corners = [1.0, 1e-3, 1e3][..each(1, 2, 3)]
