@@ -12,7 +12,6 @@ import ./fitting/delays { Delayed, without_delay }
 import ./fitting/goal { Kind }
 import ./fitting/huge { Split }
 import ./fitting/joining
-import ./fitting/loewner
 import ./fitting/modes { modes_of }
 import ./fitting/pairs { paired_poles, paired_zeros }
 import ./fitting/pinning { Pinned }
@@ -21,6 +20,7 @@ import ./fitting/safety
 import ./fitting/samples { are_real, distinct_samples }
 import ./numeric/complex
 import ./numeric/roots
+import ./fitting/out_of_range
 
 pub type Complex = complex.Complex
 pub type Sample = samples.Sample
@@ -28,7 +28,7 @@ pub type Pole = poles.Pole
 pub type Mode = modes.Mode
 pub type Interval = safety.Interval
 pub type BadSamples = samples.BadSamples
-pub type OutOfRange = loewner.OutOfRange
+pub type OutOfRange = out_of_range.OutOfRange
 pub type NoConvergence = roots.NoConvergence
 
 pub data Options {

@@ -7,7 +7,8 @@ import ./denoise { Outcome }
 import ./glitches { glitches }
 import ./goal { Goal, Kind }
 import ./greedy { Step, is_degenerate }
-import ./loewner { Loewner, OutOfRange }
+import ./loewner { Loewner }
+import ./out_of_range { OutOfRange }
 import ./poles { Pole, poles_of }
 import ./reshape { without_poles }
 import ./samples { Sample, are_distinct }

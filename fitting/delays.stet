@@ -5,7 +5,7 @@
 
 import ../numeric/complex { Complex }
 import ./barycentric { Barycentric, miss_between }
-import ./loewner { OutOfRange }
+import ./out_of_range { OutOfRange }
 import ./samples { Sample, are_distinct }
 
 pub type Delayed {

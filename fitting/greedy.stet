@@ -4,7 +4,8 @@ import ../numeric/complex { Complex, zero }
 import ../numeric/roots { NoConvergence }
 import ./barycentric { Barycentric }
 import ./goal { Goal }
-import ./loewner { Loewner, OutOfRange }
+import ./loewner { Loewner }
+import ./out_of_range { OutOfRange }
 import ./polishing
 import ./samples { Sample, count_with_images }
 import ./spurious { outliers }

@@ -9,7 +9,8 @@ import ./cleanup { Cleaned, clean_fit, samples_per_support }
 import ./evidence { Evidence }
 import ./goal { Goal, Kind }
 import ./huge { Split, is_huge }
-import ./loewner { Loewner, OutOfRange }
+import ./loewner { Loewner }
+import ./out_of_range { OutOfRange }
 import ./pinning { Pinned, is_rounding }
 import ./poles { poles_of }
 import ./projection { projected }

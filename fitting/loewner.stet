@@ -11,18 +11,9 @@ import ../numeric/complex { Complex, one, zero }
 import ../numeric/qr { Qr, packed }
 import ./barycentric { Barycentric, FarNode }
 import ./mirror { folded, unfolded }
+import ./out_of_range { OutOfRange }
 import ./samples { Sample, are_distinct, count_with_images }
 import ./twins { twins_of }
-
-// The samples span so many orders of magnitude that the matrix doesn't fit in floats, or a delay's
-// phase overflows.
-pub data OutOfRange {}
-
-pub OutOfRange is Shown {
-  fn text(self) -> Text {
-    "the samples, or a delay times a frequency, span too many orders of magnitude for 64-bit floats"
-  }
-}
 
 // The rows are factored in blocks. A new support point adds a column to every block, but takes a
 // row from only one, so only that one and any with its twins have to be factored again. This is as

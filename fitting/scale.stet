@@ -4,7 +4,7 @@
 
 import ../numeric/complex { Complex }
 import ./barycentric { FarNode }
-import ./loewner { OutOfRange }
+import ./out_of_range { OutOfRange }
 import ./poles { Pole }
 import ./samples { Sample }
 

@@ -11,8 +11,8 @@ import ./curve { Curve, with_pole_near }
 import ./effort { Effort }
 import ./goal { Goal }
 import ./greedy { Step }
-import ./loewner { Loewner, OutOfRange }
 import ./noise { Gauge }
+import ./out_of_range { OutOfRange }
 import ./poles { poles_of }
 import ./refine { Refiner, thinned }
 import ./reshape { without_poles }
