@@ -196,5 +196,5 @@ pub fn Barycentric.without_term(self, j: Size) -> Barycentric {
   var support = copy @support, weights = copy @weights
   _ = support.remove(j)
   _ = weights.remove(j)
-  Barycentric { support, weights }
+  Barycentric { ..self, support, weights }
 }

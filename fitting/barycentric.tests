@@ -63,3 +63,10 @@ test "a far node alone is a constant" {
   expect form.degree() == 0 and form.at(real(each(0.0, 1e300))) == real(3.0)
   expect not form.at(real(F64.nan())).is_finite()
 }
+
+test "adding a term and dropping it again leaves a mirrored form as it was" {
+  extra = Sample { index: 1, point: Complex { re: 0.0, im: 3.0 }, value: real(7.0) }
+  for form in lags(1.0) {
+    expect form.with_term(extra, real(2.0)).without_term(1) == form
+  }
+}

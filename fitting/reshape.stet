@@ -33,7 +33,7 @@ pub fn with_pole(take form: Barycentric, pole: Complex, sample: Sample) -> Baryc
   Barycentric(form.support + [sample], weights)
 }
 
-// Replaces a support point with another sample.
+// Replaces a support point of a plain form with another sample. A mirrored one needs `remade`.
 pub fn moved(take form: Barycentric, node: Sample, sample: Sample) -> Barycentric {
   proved require sample.is_apart_from(form.support)
 
