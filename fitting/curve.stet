@@ -8,10 +8,9 @@
 import ../numeric/columns { dot, subtract_multiple }
 import ../numeric/complex { Complex, one, zero }
 import ../numeric/qr { Qr }
-import ./anchoring
 import ./barycentric { Barycentric }
 import ./mirror { node_columns, node_unknowns, terms_of }
-import ./reshape { moved, normalized, with_pole }
+import ./reshape { normalized, with_pole }
 import ./samples { Sample, are_real }
 
 pub type Curve {
@@ -102,62 +101,6 @@ pub fn Curve.unevenness(self, other: Curve) -> F64 {
   }
 
   (squares / total) / (@squares / F64(@misses.size)) * max(1.0, sums / differences)
-}
-
-// A sample that the curve misses by less than this share of the usual miss is as good as on it.
-const close_enough = 0.05
-
-// Returns a form with the curve's poles that passes exactly through samples, and stays near the
-// curve. For that, its support points have to be samples that the curve nearly hits, and spread so
-// that no cardinal function is large. Each in turn is moved to the sample where its cardinal
-// function, divided by the miss there, is largest.
-pub fn Curve.anchored(self, samples: [Sample]) -> Barycentric {
-  if @form.is_mirrored { return anchoring.anchored(@form, samples) }
-
-  var form = @form.with_values(@form.support.map(node => samples[node.position_in(samples)].value))
-  var merits = @merits(samples)
-  for _ in 0..2 {
-    for node in copy form.support {
-      start = node.position_in(samples)
-      var best = start, most = merits[start]
-      for i, sample in samples {
-        if sample.index == node.index { continue }
-        merits[i] /= (sample.point - node.point).abs_squared()
-        if merits[i] > most and sample.is_apart_from(form.support) {
-          best = i
-          most = merits[i]
-        }
-      }
-
-      for i, sample in samples {
-        if i != best {
-          merits[i] *= (sample.point - samples[best].point).abs_squared()
-        }
-      }
-
-      if best != start { form = moved(form, node, samples[best]) }
-    }
-  }
-
-  normalized(form, false)
-}
-
-// Returns 1 / |denominator × miss|² at each sample, with the weight in place of the denominator at
-// a support point. Dividing that by |z - zⱼ|² ranks the samples for support point j.
-fn Curve.merits(self, samples: [Sample]) -> List<F64> {
-  j = @form.weights.find_max_by(weight => weight.abs_squared()) else panic("there is a weight")
-  var merits = List.filled_by(samples.size, i => {
-    offset = samples[i].point - @form.support[j].point
-    (@cardinals[j][i] * offset).abs_squared() / @form.weights[j].abs_squared()
-  })
-
-  for k, node in @form.support {
-    merits[node.position_in(samples)] = 1.0 / @form.weights[k].abs_squared()
-  }
-
-  floor = close_enough * close_enough * @squares / F64(samples.size)
-  for i, miss in @misses { merits[i] /= miss.abs_squared() + floor }
-  merits
 }
 
 // Returns the curve with two more poles, one on each side of the worst-fitted sample, at the

@@ -1,4 +1,4 @@
-import ./helpers { has_just, measured, shape_with, swept, system_poles, system_with, true_poles }
+import ./helpers { measured, shape_with, swept, system_with, true_poles }
 
 test "with the true poles, a curve misses by just the noise" {
   samples = measured(1e-3, each(0..5))
@@ -6,16 +6,6 @@ test "with the true poles, a curve misses by just the noise" {
   expect 300e-6 < curve.squares < 500e-6 and curve.worst_miss() < 5e-3
   for i, sample in samples {
     expect (curve.form.at(sample.point) + curve.misses[i]).distance_to(sample.value) < 1e-13
-  }
-}
-
-test "an anchored curve passes through samples, and stays within the noise of where it was" {
-  samples = measured(1e-3, each(0..20))
-  curve = Curve(samples, shape_with(true_poles, samples))
-  form = curve.anchored(samples)
-  expect has_just(form, true_poles, 1e-12) and form.support.all(node => node == samples[node.index])
-  for sample in samples {
-    expect form.at(sample.point).distance_to(curve.form.at(sample.point)) < 1.5e-3
   }
 }
 
@@ -32,19 +22,6 @@ test "a curve doesn't grow onto a point that it already has" {
   })
 
   expect Curve(samples, shape_with([], samples)).grown(samples) is none
-}
-
-test "a mirrored curve misses by just the noise, and stays within it when it's anchored" {
-  poles = system_poles[each(0, 1)..]
-  samples = swept(poles, 1e-3, each(0..10))
-  curve = Curve(samples, system_with(poles))
-  expect 300e-6 < curve.squares < 500e-6
-
-  form = curve.anchored(samples)
-  expect has_just(form, poles, 1e-11) and form.support.all(node => node == samples[node.index])
-  for sample in samples {
-    expect form.at(sample.point).distance_to(curve.form.at(sample.point)) < 1.5e-3
-  }
 }
 
 test "a mirrored curve grows beside 0 without a support point there" {

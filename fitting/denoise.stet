@@ -6,6 +6,7 @@
 // removed singly.
 
 import ../numeric/roots { NoConvergence }
+import ./anchoring { anchored }
 import ./barycentric { Barycentric }
 import ./curve { Curve }
 import ./glitches { glitches }
@@ -75,7 +76,7 @@ fn noise_in(form: Barycentric, error: F64, gauge: Gauge, samples: [Sample], goal
 type Refit { curve: Curve, form: Barycentric, error: F64 }
 
 fn Refit.new(take curve: Curve, samples: [Sample]) -> Refit {
-  form = curve.anchored(samples)
+  form = anchored(curve, samples)
   Refit { error: form.worst_miss(samples), curve, form }
 }
 

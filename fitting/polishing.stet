@@ -6,16 +6,17 @@
 
 import ../numeric/roots { NoConvergence }
 import ./anchoring { anchored }
+import ./barycentric { Barycentric }
 import ./cleanup { samples_per_support }
 import ./goal { Goal }
 import ./greedy { Step }
+import ./mirrored_anchoring { anchored_with_images }
 import ./noise { Gauge }
 import ./poles { poles_of }
 import ./refine { Refiner }
 import ./reshape { without_poles }
 import ./samples { Sample }
 import ./spurious { faint_crowd }
-import ./barycentric { Barycentric }
 
 // Returns a closer or simpler fit than the best step, if now is a time to look for one and there is
 // one.
@@ -27,7 +28,12 @@ pub fn shortcut(steps: [Step], samples: [Sample], goal: Goal) -> Step? fails NoC
   best = greedy.best(steps)
   drop = steps.first_where(step => step.error <= 1e3 * best.error) else panic("the best is one")
   if best.error < 1e6 * goal.rounding and drop.form.support.size == count {
-    return polished(anchored(drop.form, samples), samples, goal, max(best.error, goal.floor()))
+    return polished(
+      anchored_with_images(drop.form, samples),
+      samples,
+      goal,
+      max(best.error, goal.floor()),
+    )
   }
 
   // With noisy ones it stalls, and that's looked at less and less often.
@@ -51,6 +57,6 @@ fn polished(shape: Barycentric, samples: [Sample], goal: Goal, wanted: F64) -> S
 
   curve = refiner.pruned_quickly(shape)
   if not (curve.squares.is_finite() and curve.worst_miss() <= wanted) { return none }
-  step = Step(curve.anchored(samples), samples)
+  step = Step(anchored(curve, samples), samples)
   if step.error <= wanted { step } else { none }
 }

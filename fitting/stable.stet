@@ -6,6 +6,7 @@
 
 import ../numeric/complex { Complex }
 import ../numeric/roots { NoConvergence }
+import ./anchoring { anchored }
 import ./barycentric { Barycentric }
 import ./curve { Curve, with_pole_near }
 import ./effort { Effort }
@@ -126,7 +127,7 @@ fn refits(start: Step, samples: [Sample], goal: Goal, budget: F64, most_support:
 fn refit(edit refiner: Refiner, shape: Barycentric) -> Barycentric? fails NoConvergence {
   curve = refiner.pruned_quickly(try tamed(shape, refiner.kind))
   if not curve.squares.is_finite() { return none }
-  tamed(curve.anchored(refiner.samples), refiner.kind)
+  tamed(anchored(curve, refiner.samples), refiner.kind)
 }
 
 // It's none if no points are left to support the poles.
