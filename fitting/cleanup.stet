@@ -6,21 +6,19 @@ import ./barycentric { Barycentric }
 import ./denoise { Outcome }
 import ./glitches { glitches }
 import ./goal { Goal, Kind }
-import ./greedy { Step, is_degenerate }
+import ./greedy { is_degenerate, searched }
 import ./loewner { Loewner }
 import ./out_of_range { OutOfRange }
 import ./poles { Pole, poles_of }
 import ./reshape { without_poles }
 import ./samples { Sample, are_distinct }
+import ./search { Search, Step, best_of }
 import ./spurious { faint_groups, look_like_noise, outliers }
 import ./stable { admissible }
 
 // Once the error has sunk to the noise, more support points only change it by luck. So where the
 // tolerance is out of reach, a fit within this factor of the best is taken to be as good.
 const slack = 2.0
-
-// A fit that has seen this many samples for each support point can't have matched them by chance.
-pub const samples_per_support = 3
 
 // A fit, and the samples that it follows, which are all but the outliers.
 pub data Cleaned { form: Barycentric, kept: List<Sample> }
@@ -34,7 +32,7 @@ pub fn clean_fit(samples: [Sample], tolerance: F64, max_support: Int, kind: Kind
 
     // Fitting again without an outlier costs the tolerance, but its pole only hid how far off it
     // is.
-    match attempt(kept, tolerance, max_support, kind) {
+    match attempt(searched(kept, tolerance, max_support, kind)) {
       :fitted(form) => return Cleaned { form, kept }
       :outliers(unwanted) => kept.retain(sample => not sample.is_among(unwanted))
     }
@@ -44,23 +42,18 @@ pub fn clean_fit(samples: [Sample], tolerance: F64, max_support: Int, kind: Kind
 // Returns the search's best fit, spurious poles and all.
 pub fn raw_fit(samples: [Sample], tolerance: F64, max_support: Int, kind: Kind) -> Barycentric
     fails OutOfRange | NoConvergence {
-  goal = Goal(samples, tolerance, kind)
-  steps = greedy.steps(samples, goal, max_support)
-  most = min(max_support, samples.size / samples_per_support)
-  admissible(greedy.best(steps).form, confirmed_among(steps, samples), samples, goal, most)
+  search = searched(samples, tolerance, max_support, kind)
+  admissible(best_of(search.steps).form, search)
 }
 
-fn attempt(samples: [Sample], tolerance: F64, max_support: Int, kind: Kind) -> Outcome {
-  goal = Goal(samples, tolerance, kind)
-  steps = greedy.steps(samples, goal, max_support)
+fn attempt(search: Search) -> Outcome {
+  Search { samples, goal, steps, .. } = search
   start = Start.among(steps, goal)
   first_outliers = outliers(start.form, samples, goal)
   if not first_outliers.is_empty() { return :outliers(first_outliers) }
 
-  form = unless_overfitted(start.simplified(samples, goal), steps, samples, goal)
-  confirmed = confirmed_among(steps, samples)
-  most = min(max_support, samples.size / samples_per_support)
-  outcome = denoise.refitted(form, confirmed, samples, goal, most)
+  form = unless_overfitted(start.simplified(samples, goal), search)
+  outcome = denoise.refitted(form, search)
   :fitted(cleaned) = outcome else return outcome
 
   // Removing poles can leave another one on a sample, and glitches can outnumber the poles.
@@ -68,28 +61,19 @@ fn attempt(samples: [Sample], tolerance: F64, max_support: Int, kind: Kind) -> O
   least_glitch = max(goal.allowed, goal.quietest_noise)
   unwanted = outliers(cleaned, samples, goal) + glitches(misses, samples, least_glitch)
   if not unwanted.is_empty() { return :outliers(unwanted) }
-  :fitted(admissible(cleaned, confirmed, samples, goal, most))
-}
-
-fn confirmed_among(steps: [Step], samples: [Sample]) -> [Step] {
-  count = steps.find_where(step => samples_per_support * step.form.support.size > samples.size)
-  steps.first_items(count else steps.size)
+  :fitted(admissible(cleaned, search))
 }
 
 // With enough poles, a fit meets any tolerance by following the noise from sample to sample. Such a
 // fit is useless between the samples, so it's given up for an earlier one that misses the
 // tolerance.
-fn unless_overfitted(
-  form: Barycentric,
-  steps: [Step],
-  samples: [Sample],
-  goal: Goal,
-) -> Barycentric {
-  confirmed = confirmed_among(steps, samples)
+fn unless_overfitted(form: Barycentric, search: Search) -> Barycentric {
+  Search { samples, goal, steps, .. } = search
+  confirmed = search.confirmed()
   earlier = confirmed.first_items(steps.size - 1)
-  if earlier.is_empty() or greedy.best(earlier).error > goal.loudest_noise { return form }
+  if earlier.is_empty() or best_of(earlier).error > goal.loudest_noise { return form }
 
-  noise = min(max(goal.allowed, greedy.best(confirmed).error), goal.loudest_noise)
+  noise = min(max(goal.allowed, best_of(confirmed).error), goal.loudest_noise)
   if not look_like_noise(poles_of(form), samples, noise) { return form }
   Start.among(earlier, goal).simplified(samples, goal)
 }
@@ -98,7 +82,7 @@ fn unless_overfitted(
 type Start { form: Barycentric, budget: F64 }
 
 fn Start.among(steps: [Step], goal: Goal) -> Start {
-  least = greedy.best(steps).error
+  least = best_of(steps).error
   budget = if least <= goal.allowed { goal.allowed } else { max(slack * least, goal.floor()) }
   first = steps.first_where(step => step.error <= budget) else panic("the best is in budget")
   Start { form: first.form, budget }

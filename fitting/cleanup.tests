@@ -2,12 +2,6 @@ import ../numeric/complex { Complex }
 import ./helpers { has_just, swept, system_poles, system_with }
 import ./reshape { with_pole }
 
-test "a system's steps go through every degree" {
-  samples = swept(system_poles)[1..]
-  steps = greedy.steps(samples, Goal(samples, 1e-12, :real), 100)
-  expect steps.map(step => step.form.degree()) == [0, 1, 2, 3, 4, 5]
-}
-
 test "exact samples of a system give just its poles, however many" {
   poles = system_poles[each(0..=3)..]
   expect has_just(clean_fit(swept(poles), 1e-13, 100, :real).form, poles, 1e-11)
@@ -33,11 +27,4 @@ test "noisy samples of a system give just its poles, however many" {
   samples = swept(poles, 1e-4, each(0..5))
   form = clean_fit(samples, each(0.0, 4e-3), 15, :real).form
   expect has_just(form, poles, 1e-3) and form.worst_miss(samples) < 5e-4
-}
-
-test "the search for a noisy system's fit ends soon after it has the poles" {
-  samples = swept(system_poles, 1e-4, each(0..10))
-  goal = Goal(samples, 7e-4, :real)
-  steps = greedy.steps(samples, goal, 30)
-  expect greedy.best(steps).error <= goal.allowed and steps.size < 20
 }

@@ -11,12 +11,12 @@ import ./barycentric { Barycentric }
 import ./curve { Curve }
 import ./glitches { glitches }
 import ./goal { Goal }
-import ./greedy { Step }
 import ./noise { Gauge }
 import ./poles { poles_of }
 import ./refine { Refiner }
 import ./reshape { without_poles }
 import ./samples { Sample }
+import ./search { Search, best_of }
 import ./spurious { faint_crowd }
 
 // Fewer samples than this can't show whether they're noisy.
@@ -26,16 +26,11 @@ const fewest_samples = 24
 pub type Outcome = fitted(Barycentric) | outliers(List<Sample>)
 
 // Returns a fit with just the poles that stand out from the noise, or the form itself if there's no
-// noise to speak of. The steps are those of the search that have at most `most_support` points.
-pub fn refitted(
-  form: Barycentric,
-  steps: [Step],
-  samples: [Sample],
-  goal: Goal,
-  most_support: Int,
-) -> Outcome fails NoConvergence {
+// noise to speak of.
+pub fn refitted(form: Barycentric, search: Search) -> Outcome fails NoConvergence {
+  Search { samples, goal, most_support, .. } = search
   if samples.size < fewest_samples { return :fitted(form) }
-  best = greedy.best(steps)
+  best = best_of(search.confirmed())
   is_met = best.error <= goal.allowed
   if best.error <= goal.quietest_noise or (is_met and form.degree() == 0) { return :fitted(form) }
 

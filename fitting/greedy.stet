@@ -3,27 +3,25 @@
 import ../numeric/complex { Complex, zero }
 import ../numeric/roots { NoConvergence }
 import ./barycentric { Barycentric }
-import ./goal { Goal }
+import ./goal { Goal, Kind }
 import ./loewner { Loewner }
 import ./out_of_range { OutOfRange }
-import ./polishing
 import ./samples { Sample, count_with_images }
+import ./search { Search, Step }
+import ./shortcut { shortcut_for }
 import ./spurious { outliers }
 
-pub data Step { form: Barycentric, error: F64 }
-
-pub fn Step.new(take form: Barycentric, samples: [Sample]) -> Step {
-  Step { error: form.worst_miss(samples), form }
-}
-
-// Returns the fits with no pole, one and so on, until one is within the allowed error.
-pub fn steps(samples: [Sample], goal: Goal, max_support: Int) -> List<Step>
+// Takes steps until one is within the allowed error.
+pub fn searched(samples: [Sample], tolerance: F64, max_support: Int, kind: Kind) -> Search
     fails OutOfRange | NoConvergence {
   require samples.size >= 1, max_support >= 1
 
+  var search = Search(samples, tolerance, max_support, kind)
+  goal = search.goal
+
   // A mirrored form starts as a constant, with no support point.
-  var taken = List<Step>(), matrix = Loewner(samples, is_mirrored: goal.kind.is_mirrored)
-  if not goal.kind.is_mirrored { matrix.adopt(farthest_from_mean(samples)) }
+  var matrix = Loewner(samples, is_mirrored: kind.is_mirrored)
+  if not kind.is_mirrored { matrix.adopt(farthest_from_mean(samples)) }
   loop {
     var next: Sample? = none, least = F64.infinity()
     for form in matrix.solutions() {
@@ -32,12 +30,12 @@ pub fn steps(samples: [Sample], goal: Goal, max_support: Int) -> List<Step>
       worst = form.worst_fitted(samples)
       step = Step { form, error: worst?.miss else 0.0 }
       if not is_degenerate(form, samples, goal) {
-        taken.push(step)
+        search.steps.push(step)
 
         // Chasing rounding would end in a polynomial through every sample, which swings between
         // them.
         is_rounding = step.error <= goal.rounding and can_match_anything(form, samples)
-        if step.error <= goal.allowed or is_rounding { return taken }
+        if step.error <= goal.allowed or is_rounding { return search }
       }
 
       if worst is some(found) and step.error <= least {
@@ -50,8 +48,9 @@ pub fn steps(samples: [Sample], goal: Goal, max_support: Int) -> List<Step>
       }
     }
 
-    if goal.kind.is_mirrored and polishing.shortcut(taken, samples, goal) is some(step) {
-      taken.insert(taken.partition_point(other => other.form.degree() <= step.form.degree()), step)
+    if kind.is_mirrored and shortcut_for(search) is some(step) {
+      place = search.steps.partition_point(other => other.form.degree() <= step.form.degree())
+      search.steps.insert(place, step)
       if step.error <= goal.allowed { break }
     }
 
@@ -59,7 +58,7 @@ pub fn steps(samples: [Sample], goal: Goal, max_support: Int) -> List<Step>
     matrix.adopt(next else break)
   }
 
-  taken
+  search
 }
 
 // Returns the sample to adopt for the worst-fitted one. Below a system's poles its response is
@@ -100,10 +99,6 @@ pub fn is_degenerate(form: Barycentric, samples: [Sample], goal: Goal) -> Bool f
 // With n poles a fit has 2n + 1 free parameters. A mirrored one's are real, and match a part each.
 pub fn can_match_anything(form: Barycentric, samples: [Sample]) -> Bool {
   2 * form.degree() + 1 >= if form.is_mirrored { count_with_images(samples) } else { samples.size }
-}
-
-pub fn best(steps: [Step]) -> read Step {
-  steps.min_by(step => step.error) else panic("there is a first step")
 }
 
 fn farthest_from_mean(samples: [Sample]) -> Sample {

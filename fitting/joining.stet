@@ -5,7 +5,7 @@
 
 import ../numeric/roots { NoConvergence }
 import ./barycentric { Barycentric }
-import ./cleanup { Cleaned, clean_fit, samples_per_support }
+import ./cleanup { Cleaned, clean_fit }
 import ./evidence { Evidence }
 import ./goal { Goal, Kind }
 import ./huge { Split, is_huge }
@@ -16,6 +16,7 @@ import ./poles { poles_of }
 import ./projection { projected }
 import ./reshape { moved, remade }
 import ./samples { Sample, count_with_images, largest_magnitude }
+import ./search { samples_per_support }
 import ./spurious { distance_to_nearest }
 import ./taming { tamed }
 

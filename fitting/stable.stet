@@ -10,14 +10,13 @@ import ./anchoring { anchored }
 import ./barycentric { Barycentric }
 import ./curve { Curve, with_pole_near }
 import ./effort { Effort }
-import ./goal { Goal }
-import ./greedy { Step }
+import ./greedy { can_match_anything }
 import ./noise { Gauge }
-import ./out_of_range { OutOfRange }
 import ./poles { poles_of }
 import ./refine { Refiner, thinned }
 import ./reshape { without_poles }
 import ./samples { Sample }
+import ./search { Search, Step, best_of }
 import ./spurious { faint_crowd }
 import ./taming { furthest, tamed }
 
@@ -31,17 +30,12 @@ const reaches = [1e8, 1e10, 1e12, furthest]
 // Later steps are seldom stable, and their poles are slow to find.
 const simple_steps = 30
 
-// Returns a form of the goal's kind, which is the form itself if it's one already. The steps are
-// those of the search that have at most `most_support` points.
-pub fn admissible(
-  form: Barycentric,
-  steps: [Step],
-  samples: [Sample],
-  goal: Goal,
-  most_support: Int,
-) -> Barycentric fails OutOfRange | NoConvergence {
+// Returns a form of the goal's kind, which is the form itself if it's one already.
+pub fn admissible(form: Barycentric, search: Search) -> Barycentric fails NoConvergence {
   if not form.is_mirrored { return form }
 
+  Search { samples, goal, most_support, .. } = search
+  steps = search.confirmed()
   error = form.worst_miss(samples)
   budget = if error <= goal.allowed { goal.allowed } else { max(slack * error, goal.floor()) }
   var tried = List<Step>()
@@ -53,25 +47,21 @@ pub fn admissible(
 
   // A gauge takes this many samples.
   if samples.size >= noise.long {
-    start = if form.support.size <= most_support {
-      Step { form, error }
-    } else {
-      greedy.best(steps)
-    }
+    start = if form.support.size <= most_support { Step { form, error } } else { best_of(steps) }
 
-    tried += refits(start, samples, goal, budget, most_support)
+    tried += refits(start, search, budget)
   }
 
   // The first step is a constant, which is always stable. Others may come before the unstable
   // poles.
   tried.push(steps[0])
   for step in steps.first_items(simple_steps) {
-    if step.error < greedy.best(tried).error {
+    if step.error < best_of(tried).error {
       tried.push(Step(tamed(step.form, goal.kind) else continue, samples))
     }
   }
 
-  least = greedy.best(tried).error
+  least = best_of(tried).error
   good_enough = if least <= budget { budget } else { slack * least }
   tried.first_where(step => step.error <= good_enough)?.form else panic("the best is good enough")
 }
@@ -87,8 +77,8 @@ const most_effort = Effort { left: 7e9 }
 
 // Returns least-squares fits with more and more poles, until one is within the budget or no kind of
 // growth pays.
-fn refits(start: Step, samples: [Sample], goal: Goal, budget: F64, most_support: Int) -> List<Step>
-    fails NoConvergence {
+fn refits(start: Step, search: Search, budget: F64) -> List<Step> fails NoConvergence {
+  Search { samples, goal, most_support, .. } = search
   crowd = faint_crowd(poles_of(start.form), samples, max(start.error, goal.floor()))
   var shape = without_poles(start.form, crowd)
   unstable = poles_of(shape).map(pole => pole.location).filter(pole => pole.re > 0.0)
@@ -105,7 +95,7 @@ fn refits(start: Step, samples: [Sample], goal: Goal, budget: F64, most_support:
 
   var found = List<Step>(), least = F64.infinity(), idle = 0
   for turn in 0..=max_rounds * Growth.all.size {
-    if greedy.can_match_anything(shape, samples) { break }
+    if can_match_anything(shape, samples) { break }
     idle += 1
     if refit(edit refiner, shape) is some(form) {
       if form.support.size > most_support { break }

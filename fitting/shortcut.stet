@@ -7,31 +7,28 @@
 import ../numeric/roots { NoConvergence }
 import ./anchoring { anchored }
 import ./barycentric { Barycentric }
-import ./cleanup { samples_per_support }
-import ./goal { Goal }
-import ./greedy { Step }
 import ./mirrored_anchoring { anchored_with_images }
 import ./noise { Gauge }
 import ./poles { poles_of }
 import ./refine { Refiner }
 import ./reshape { without_poles }
-import ./samples { Sample }
+import ./search { Search, Step, best_of, samples_per_support }
 import ./spurious { faint_crowd }
 
 // Returns a closer or simpler fit than the best step, if now is a time to look for one and there is
 // one.
-pub fn shortcut(steps: [Step], samples: [Sample], goal: Goal) -> Step? fails NoConvergence {
+pub fn shortcut_for(search: Search) -> Step? fails NoConvergence {
+  Search { samples, goal, steps, .. } = search
   count = steps[steps.size - 1].form.support.size
   if samples.size < max(noise.long, samples_per_support * count) { return none }
 
   // With exact samples, the error drops steeply at the system's last pole.
-  best = greedy.best(steps)
+  best = best_of(steps)
   drop = steps.first_where(step => step.error <= 1e3 * best.error) else panic("the best is one")
   if best.error < 1e6 * goal.rounding and drop.form.support.size == count {
-    return polished(
+    return pruned_step(
       anchored_with_images(drop.form, samples),
-      samples,
-      goal,
+      search,
       max(best.error, goal.floor()),
     )
   }
@@ -41,12 +38,12 @@ pub fn shortcut(steps: [Step], samples: [Sample], goal: Goal) -> Step? fails NoC
   is_due = count is 2 | 4 | 6 | 8 | 12 | 16 | 24 | 32
   if not (has_stalled and is_due and best.error < 100.0 * goal.allowed) { return none }
   crowd = faint_crowd(poles_of(best.form), samples, best.error)
-  polished(without_poles(best.form, crowd), samples, goal, goal.allowed)
+  pruned_step(without_poles(best.form, crowd), search, goal.allowed)
 }
 
 // It's none unless its error is within the one that's wanted.
-fn polished(shape: Barycentric, samples: [Sample], goal: Goal, wanted: F64) -> Step?
-    fails NoConvergence {
+fn pruned_step(shape: Barycentric, search: Search, wanted: F64) -> Step? fails NoConvergence {
+  Search { samples, goal, .. } = search
   most_support = shape.support.size
   var refiner = Refiner {
     samples,
