@@ -11,13 +11,12 @@ import ./barycentric { Barycentric }
 import ./curve { Curve }
 import ./glitches { glitches }
 import ./goal { Goal }
+import ./judge { Judge }
 import ./noise { Gauge }
-import ./poles { poles_of }
 import ./refine { Refiner }
-import ./reshape { without_poles }
 import ./samples { Sample }
 import ./search { Search, best_of }
-import ./spurious { faint_crowd }
+import ./spurious { without_faint_crowd }
 
 // Fewer samples than this can't show whether they're noisy.
 const fewest_samples = 24
@@ -36,21 +35,22 @@ pub fn refitted(form: Barycentric, search: Search) -> Outcome fails NoConvergenc
 
   // A form with too many support points has no misses left to show the noise.
   start = if form.support.size <= most_support { form } else { best.form }
-  gauge = Gauge(samples, start.support.size)
-  noise = noise_in(start, best.error, gauge, samples, goal) else return :fitted(form)
+  judge = Judge(samples, start.support.size, goal.allowed)
+  noise = noise_in(start, best.error, judge, goal) else return :fitted(form)
 
-  var refiner = Refiner { samples, gauge, allowed: goal.allowed, most_support }
+  var refiner = Refiner { judge, most_support }
   faint = max(3.0 * noise, if is_met { 0.0 } else { best.error })
   refit = Refit.search(edit refiner, start, faint, goal)
-  unwanted = refit.glitches(refiner)
+  unwanted = refit.glitches(judge)
   if not unwanted.is_empty() { return :outliers(unwanted) }
-  :fitted(if refit.is_better_than(form, refiner, goal, noise) { refit.form } else { form })
+  :fitted(if refit.is_better_than(form, judge, goal, noise) { refit.form } else { form })
 }
 
 // Returns the noise in the form's misses, if there's any to speak of. The error is the least that
 // the search reached.
-fn noise_in(form: Barycentric, error: F64, gauge: Gauge, samples: [Sample], goal: Goal) -> F64? {
-  var gauges: List<Gauge> = [gauge]
+fn noise_in(form: Barycentric, error: F64, judge: Judge, goal: Goal) -> F64? {
+  samples = judge.samples
+  var gauges: List<Gauge> = [judge.gauge]
 
   // Lost peaks can drown the noise on that gauge's scale, and rounding leaves none on the level
   // stretches between them. So it's also looked for at the highest one, more and more closely.
@@ -77,23 +77,22 @@ fn Refit.new(take curve: Curve, samples: [Sample]) -> Refit {
 
 fn Refit.search(edit refiner: Refiner, start: Barycentric, faint: F64, goal: Goal) -> Refit
     fails NoConvergence {
-  samples = refiner.samples
+  samples = refiner.judge.samples
 
-  // Removing a crowd of faint poles one by one would be slow. So they all go, and any that leaves a
-  // miss standing above the noise is found again.
-  crowd = faint_crowd(poles_of(start), samples, faint)
-  is_crowded = not crowd.is_empty()
-  shape = without_poles(start, crowd)
+  // A true pole may go with the crowd. It's found again if it leaves a miss standing above the
+  // noise.
+  shape = without_faint_crowd(start, samples, faint)
+  is_crowded = shape.degree() < start.degree()
 
   var refit = Refit(refiner.pruned_quickly(shape), samples)
   loop {
-    has_lost_one = is_crowded and refit.curve.worst_miss() > 4.5 * refiner.noise(refit.curve)
-    if refit.error <= refiner.allowed and not has_lost_one { break }
+    has_lost_one = is_crowded and refit.curve.worst_miss() > 4.5 * refiner.judge.noise(refit.curve)
+    if refit.error <= goal.allowed and not has_lost_one { break }
 
     // Adding a pole for each glitch would take minutes, and every one of them would be false.
-    if not refit.glitches(refiner).is_empty() { break }
+    if not refit.glitches(refiner.judge).is_empty() { break }
     var richer = refiner.richer(refit.curve)
-    if richer is none and refit.error > refiner.allowed {
+    if richer is none and refit.error > goal.allowed {
       richer = refiner.with_clear_peaks(refit.curve, goal)
     }
 
@@ -103,15 +102,15 @@ fn Refit.search(edit refiner: Refiner, start: Barycentric, faint: F64, goal: Goa
   refit
 }
 
-fn Refit.glitches(self, refiner: Refiner) -> List<Sample> {
-  glitches(@curve.misses, refiner.samples, refiner.allowed)
+fn Refit.glitches(self, judge: Judge) -> List<Sample> {
+  glitches(@curve.misses, judge.samples, judge.allowed)
 }
 
 // A refit that misses the tolerance, and by more than the form does, is only better if all that the
 // form gained was to follow noise.
-fn Refit.is_better_than(self, form: Barycentric, refiner: Refiner, goal: Goal, noise: F64) -> Bool {
+fn Refit.is_better_than(self, form: Barycentric, judge: Judge, goal: Goal, noise: F64) -> Bool {
   if @error <= goal.allowed { return true }
-  samples = refiner.samples
+  samples = judge.samples
   error = form.worst_miss(samples)
   if @error < error { return true }
 
@@ -126,6 +125,6 @@ fn Refit.is_better_than(self, form: Barycentric, refiner: Refiner, goal: Goal, n
   // What's left has to be slight, and rough over enough samples that it can't be a true ripple.
   @error.is_finite()
     and samples.size >= max(40, 4 * @form.support.size)
-    and refiner.noise(@curve) <= 5.0 * goal.loudest_noise
-    and refiner.gauge.noise(i => @curve.misses[i]) is not none
+    and judge.noise(@curve) <= 5.0 * goal.loudest_noise
+    and judge.gauge.noise(i => @curve.misses[i]) is not none
 }

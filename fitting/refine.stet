@@ -7,6 +7,7 @@ import ./barycentric { Barycentric }
 import ./curve { Curve }
 import ./effort { Effort, roots_work, step_work }
 import ./goal { Goal, Kind }
+import ./judge { Judge }
 import ./noise { Gauge, long }
 import ./poles { places_of_poles, poles_of }
 import ./samples { Sample, are_real }
@@ -14,9 +15,7 @@ import ./taming { tamed }
 import ./tangent { Tangent }
 
 pub data Refiner {
-  samples: [Sample],
-  gauge: Gauge,
-  allowed: F64,       // The error that the tolerance allows.
+  judge: Judge,
   most_support: Int,  // At most a third of the samples, so that some are left to judge by.
 
   // Unless this is plain, each shape is tamed before it's tried.
@@ -26,46 +25,8 @@ pub data Refiner {
   effort: Effort = Effort {},
 }
 
-fn Refiner.curve(self, shape: Barycentric) -> Curve? { Curve(@samples, try tamed(shape, @kind)) }
-
-// Returns the standard deviation of the noise. The misses overstate it while a curve still lacks
-// part of the signal, and then the gauge limits it.
-pub fn Refiner.noise(self, curve: Curve) -> F64 {
-  min(@usual_miss(curve), 3.0 * @gauge.roughness(curve.misses))
-}
-
-fn Refiner.usual_miss(self, curve: Curve) -> F64 { (curve.squares / @freedom(curve)).sqrt() }
-
-// Returns how many more samples there are than the curve has parameters. A mirrored one's are real,
-// and count half.
-fn Refiner.freedom(self, curve: Curve) -> F64 {
-  parameters = F64(2 * curve.form.degree() + 1)
-  F64(@samples.size) - if curve.form.is_mirrored { 0.5 * parameters } else { parameters }
-}
-
-// Returns the most that a pole or a pair could lower the sum of squares by fitting only noise. This
-// is a test of the likelihood ratio. The largest of n normal errors has a square near 2 ln n, and
-// the rest is a margin that noise very seldom passes.
-fn Refiner.luck(self, curve: Curve) -> F64 {
-  threshold = 2.0 * F64(@samples.size).ln() + 16.0
-  @noise(curve).powi(2) * @freedom(curve) * ((threshold / @freedom(curve)).exp() - 1.0)
-}
-
-// Whether the samples call for the richer curve's extra poles. Those always have to gain more than
-// luck would. Real noise is seldom as even as that test assumes, so unless they're what meets the
-// tolerance, they also have to stand above the noise, and beat the luck of the place where they
-// act.
-fn Refiner.is_needed(self, richer: Curve, plainer: Curve) -> Bool {
-  gain = plainer.squares - richer.squares
-  if gain <= @luck(richer) { return false }
-  if richer.worst_miss() <= @allowed < plainer.worst_miss() { return true }
-  if richer.distance_to(plainer) <= 3.0 * @noise(richer) { return false }
-  not gain <= min(richer.unevenness(plainer) * @luck(richer), @decisive_gain(richer))
-}
-
-// Noise of any kind can't account for this large a gain.
-fn Refiner.decisive_gain(self, curve: Curve) -> F64 {
-  max(10.0 * @luck(curve), @noise(curve).powi(2) * F64(@samples.size))
+fn Refiner.curve(self, shape: Barycentric) -> Curve? {
+  Curve(@judge.samples, try tamed(shape, @kind))
 }
 
 // A curve whose poles are where they fit best, and the tangent of the last step toward it.
@@ -80,14 +41,15 @@ fn Refiner.settled(edit self, take start: Curve) -> Settled {
     tangent = @tangent(curve)
 
     // A gain this small would move the poles by less than the noise leaves in doubt.
-    if not tangent.gain > 3.0 * @noise(curve).powi(2) { return Settled { curve, tangent } }
+    if not tangent.gain > 3.0 * @judge.noise(curve).powi(2) { return Settled { curve, tangent } }
     next = @downhill(curve, tangent) else return Settled { curve, tangent }
     gain = curve.squares - next.squares
     curve = next
     steps += 1
 
     // After a step that promised and gained little, nothing is left that would change a decision.
-    slight = max(0.5 * @luck(curve), 0.01 * @noise(curve).powi(2) * F64(@samples.size))
+    slight =
+      max(0.5 * @judge.luck(curve), 0.01 * @judge.noise(curve).powi(2) * F64(@judge.samples.size))
     is_done = gain < slight and tangent.gain < 2.0 * slight
     if is_done or steps == max_steps or @effort.is_spent() { return Settled { curve, tangent } }
   }
@@ -99,12 +61,12 @@ const far_off_price = 8.0
 // A stable curve's step holds the poles that it would soon take across the axis, or they'd stop the
 // others from settling.
 fn Refiner.tangent(edit self, curve: Curve) -> Tangent fails NoConvergence {
-  var tangent = Tangent(@samples, curve)
+  var tangent = Tangent(@judge.samples, curve)
   if @kind is not :stable { return tangent }
 
   poles = tangent.poles()
   price = if @is_far_off(curve) { far_off_price } else { 1.0 }
-  @effort.spend(price * step_work(@samples.size, curve.form.degree()))
+  @effort.spend(price * step_work(@judge.samples.size, curve.form.degree()))
   var held = List<Complex>()
   while not @effort.is_spent() {
     @effort.spend(price * roots_work(curve.form.degree()))
@@ -121,8 +83,8 @@ fn Refiner.tangent(edit self, curve: Curve) -> Tangent fails NoConvergence {
 
 // Whether the curve misses much of the signal, and the tolerance too.
 fn Refiner.is_far_off(self, curve: Curve) -> Bool {
-  signal = math.sum_of(@samples, sample => sample.value.abs_squared())
-  curve.squares > 0.1 * signal and @usual_miss(curve) > @allowed
+  signal = math.sum_of(@judge.samples, sample => sample.value.abs_squared())
+  curve.squares > 0.1 * signal and @judge.usual_miss(curve) > @judge.allowed
 }
 
 fn first_unstable(tangent: Tangent) -> Complex? fails NoConvergence {
@@ -161,11 +123,11 @@ const plenty = 2000
 
 // Prunes a curve of this shape. With very many samples, it does that on a share of them.
 pub fn Refiner.pruned_quickly(edit self, shape: Barycentric) -> Curve fails NoConvergence {
-  few = thinned(@samples, shape) else return @pruned(Curve(@samples, shape))
-  var refiner = Refiner { ..self, samples: few, gauge: Gauge(few, shape.support.size) }
+  few = thinned(@judge.samples, shape) else return @pruned(Curve(@judge.samples, shape))
+  var refiner = Refiner { ..self, judge: Judge(few, shape.support.size, @judge.allowed) }
   curve = refiner.pruned(Curve(few, shape))
   @effort = refiner.effort
-  Curve(@samples, curve.form)
+  Curve(@judge.samples, curve.form)
 }
 
 // Returns plenty of evenly spread samples, the support points, and for each pole up to a hundred of
@@ -199,16 +161,16 @@ pub fn thinned(samples: [Sample], shape: Barycentric) -> List<Sample>? fails NoC
 // removals, unless the tangent shows that they're hopeless. Any true pole can seem cheap when
 // there's a spare one to take its place, so it also tries all that cost no more than luck.
 fn Refiner.plainer(edit self, best: Settled) -> Settled? fails NoConvergence {
-  hopeless = @decisive_gain(best.curve)
-  priced = removals(best.tangent.poles(), are_real(@samples), best.curve.form.is_mirrored)
+  hopeless = @judge.decisive_gain(best.curve)
+  priced = removals(best.tangent.poles(), are_real(@judge.samples), best.curve.form.is_mirrored)
     .map(poles => (best.tangent.cost(poles), poles))
     .filter(((cost, _)) => cost <= hopeless)
     .sorted_by(((cost, _)) => cost)
 
   for rank, (cost, poles) in priced {
-    if (rank >= 2 and cost > @luck(best.curve)) or @effort.is_spent() { break }
+    if (rank >= 2 and cost > @judge.luck(best.curve)) or @effort.is_spent() { break }
     trial = @settled(@curve(best.tangent.without(poles)) else continue)
-    if not @is_needed(best.curve, trial.curve) { return trial }
+    if not @judge.is_needed(best.curve, trial.curve) { return trial }
   }
 
   none
@@ -236,14 +198,14 @@ pub fn Refiner.richer(edit self, curve: Curve) -> Curve? fails NoConvergence {
   var trial = copy curve, was_refused = false
   for pairs in 1..=2 {
     if trial.size() >= @most_support { break }
-    trial = @settled(try trial.grown(@samples)).curve
+    trial = @settled(try trial.grown(@judge.samples)).curve
 
     // Once pruning has refused a pair, only meeting the tolerance earns it a second hearing.
-    if was_refused and trial.worst_miss() > @allowed { break }
+    if was_refused and trial.worst_miss() > @judge.allowed { break }
 
     // Each pair has a chance of its own to gain by luck.
     gain = curve.squares - trial.squares
-    if gain > F64(pairs) * @luck(trial) and @is_needed(trial, curve) {
+    if gain > F64(pairs) * @judge.luck(trial) and @judge.is_needed(trial, curve) {
       if @judged(copy trial, curve) is some(next) { return next }
       was_refused = true
     }
@@ -263,7 +225,7 @@ const sure_clearance = 50.0
 pub fn Refiner.with_clear_peaks(edit self, curve: Curve, goal: Goal) -> Curve? fails NoConvergence {
   var trial = copy curve
   while trial.form.degree() + 1 < @most_support {
-    next = @settled(trial.grown(@samples) else break).curve
+    next = @settled(trial.grown(@judge.samples) else break).curve
     if not @finds_signal(next, trial, goal.tall) { break }
 
     // What a delay that's too long leaves looks like peaks, but no stable system has them.
@@ -283,7 +245,7 @@ pub fn Refiner.with_clear_peaks(edit self, curve: Curve, goal: Goal) -> Curve? f
 // Whether what the richer curve added stands clear of misses that have this sum of squares. Noise
 // that drifts has smooth humps too, but they don't.
 fn Refiner.towers(self, richer: Curve, plainer: Curve, squares: F64) -> Bool {
-  (richer.distance_to(plainer) / clearance).powi(2) > squares / @freedom(richer)
+  (richer.distance_to(plainer) / clearance).powi(2) > squares / @judge.freedom(richer)
 }
 
 fn count_unstable(curve: Curve) -> Size fails NoConvergence {
@@ -295,20 +257,21 @@ fn Refiner.finds_signal(self, richer: Curve, plainer: Curve, tall: F64) -> Bool 
   gain = plainer.squares - richer.squares
   if not gain > 0.0 { return false }
 
-  changes = List.filled_by(@samples.size, i => richer.misses[i].distance_to(plainer.misses[i]))
+  changes =
+    List.filled_by(@judge.samples.size, i => richer.misses[i].distance_to(plainer.misses[i]))
   height = richer.distance_to(plainer)
 
   // The hill that many peaks stand on gains a lot, though they make it seem rough.
   is_hill = height > tall and changes.count(change => change > 0.5 * height) > long
-  if is_hill and gain > max(0.2 * plainer.squares, @luck(richer)) { return true }
+  if is_hill and gain > max(0.2 * plainer.squares, @judge.luck(richer)) { return true }
 
-  noise = Gauge.around_peak(changes, @samples).roughness(richer.misses)
-  is_asked_for = 3.0 * noise < @allowed < 3.0 * height
+  noise = Gauge.around_peak(changes, @judge.samples).roughness(richer.misses)
+  is_asked_for = 3.0 * noise < @judge.allowed < 3.0 * height
   height > noise * if height > tall or is_asked_for { clearance } else { sure_clearance }
 }
 
 // Prunes a trial, and returns what's left if the samples prefer it to the curve that it grew from.
 fn Refiner.judged(edit self, take trial: Curve, curve: Curve) -> Curve? fails NoConvergence {
   next = @pruned(trial)
-  if next.size() <= @most_support and @is_needed(next, curve) { next } else { none }
+  if next.size() <= @most_support and @judge.is_needed(next, curve) { next } else { none }
 }

@@ -1,8 +1,8 @@
 import random
 import ./helpers { has_just, measured, shape_with, true_poles }
 
-fn refiner_for(samples: [Sample]) -> Refiner {
-  Refiner { samples, gauge: Gauge(samples, 5), allowed: 0.0, most_support: 20 }
+fn refiner_for(samples: [Sample], allowed: F64 = 0.0) -> Refiner {
+  Refiner { judge: Judge(samples, 5, allowed), most_support: 20 }
 }
 
 test "pruning settles the true poles, and removes the false ones" {
@@ -17,7 +17,7 @@ test "a constant grows to have the true poles, and no further" {
   var refiner = refiner_for(samples)
   var curve = Curve(samples, shape_with([], samples))
   while refiner.richer(curve) is some(next) { curve = next }
-  expect has_just(curve.form, true_poles, 1e-3) and 1.2e-3 < refiner.noise(curve) < 1.6e-3
+  expect has_just(curve.form, true_poles, 1e-3) and 1.2e-3 < refiner.judge.noise(curve) < 1.6e-3
 }
 
 test "noise that drifts isn't taken for a crowd of peaks, whatever the tolerance" {
@@ -28,6 +28,6 @@ test "noise that drifts isn't taken for a crowd of peaks, whatever the tolerance
   }
 
   goal = Goal(samples, each(0.0, 0.005), :plain)
-  var refiner = Refiner { ..refiner_for(samples), allowed: goal.allowed }
+  var refiner = refiner_for(samples, goal.allowed)
   expect refiner.with_clear_peaks(Curve(samples, shape_with(true_poles, samples)), goal) is none
 }

@@ -7,13 +7,12 @@
 import ../numeric/roots { NoConvergence }
 import ./anchoring { anchored }
 import ./barycentric { Barycentric }
+import ./judge { Judge }
 import ./mirrored_anchoring { anchored_with_images }
-import ./noise { Gauge }
-import ./poles { poles_of }
+import ./noise
 import ./refine { Refiner }
-import ./reshape { without_poles }
 import ./search { Search, Step, best_of, samples_per_support }
-import ./spurious { faint_crowd }
+import ./spurious { without_faint_crowd }
 
 // Returns a closer or simpler fit than the best step, if now is a time to look for one and there is
 // one.
@@ -37,19 +36,15 @@ pub fn shortcut_for(search: Search) -> Step? fails NoConvergence {
   has_stalled = steps.any(step => step.form.support.size < count and step.error < 2.0 * best.error)
   is_due = count is 2 | 4 | 6 | 8 | 12 | 16 | 24 | 32
   if not (has_stalled and is_due and best.error < 100.0 * goal.allowed) { return none }
-  crowd = faint_crowd(poles_of(best.form), samples, best.error)
-  pruned_step(without_poles(best.form, crowd), search, goal.allowed)
+  pruned_step(without_faint_crowd(best.form, samples, best.error), search, goal.allowed)
 }
 
 // It's none unless its error is within the one that's wanted.
 fn pruned_step(shape: Barycentric, search: Search, wanted: F64) -> Step? fails NoConvergence {
   Search { samples, goal, .. } = search
-  most_support = shape.support.size
   var refiner = Refiner {
-    samples,
-    gauge: Gauge(samples, most_support),
-    allowed: goal.allowed,
-    most_support,
+    judge: Judge(samples, shape.support.size, goal.allowed),
+    most_support: shape.support.size,
   }
 
   curve = refiner.pruned_quickly(shape)

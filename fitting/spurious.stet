@@ -34,10 +34,13 @@ pub fn look_like_noise(poles: [Pole], samples: [Sample], noise: F64) -> Bool {
   count > few and 3 * count > poles.size
 }
 
-// Returns where the faint poles are if they look like noise, and otherwise nothing.
-pub fn faint_crowd(poles: [Pole], samples: [Sample], noise: F64) -> List<Complex> {
-  if not look_like_noise(poles, samples, noise) { return [] }
-  faint_groups(poles, samples, noise).join([]).map(pole => pole.location)
+// Drops the faint poles if they look like noise, and leaves the others where they are. A refit
+// starts from this, since pruning such a crowd one by one would be slow.
+pub fn without_faint_crowd(form: Barycentric, samples: [Sample], noise: F64) -> Barycentric
+    fails NoConvergence {
+  poles = poles_of(form)
+  if not look_like_noise(poles, samples, noise) { return form }
+  without_poles(form, faint_groups(poles, samples, noise).join([]).map(pole => pole.location))
 }
 
 // A pole sits on a sample if it's this much closer to it than to the next.

@@ -11,13 +11,13 @@ import ./barycentric { Barycentric }
 import ./curve { Curve, with_pole_near }
 import ./effort { Effort }
 import ./greedy { can_match_anything }
-import ./noise { Gauge }
+import ./judge { Judge }
+import ./noise
 import ./poles { poles_of }
 import ./refine { Refiner, thinned }
-import ./reshape { without_poles }
 import ./samples { Sample }
 import ./search { Search, Step, best_of }
-import ./spurious { faint_crowd }
+import ./spurious { without_faint_crowd }
 import ./taming { furthest, tamed }
 
 // Where the tolerance is out of reach, an error within this factor of another is as good.
@@ -79,15 +79,11 @@ const most_effort = Effort { left: 7e9 }
 // growth pays.
 fn refits(start: Step, search: Search, budget: F64) -> List<Step> fails NoConvergence {
   Search { samples, goal, most_support, .. } = search
-  crowd = faint_crowd(poles_of(start.form), samples, max(start.error, goal.floor()))
-  var shape = without_poles(start.form, crowd)
+  var shape = without_faint_crowd(start.form, samples, max(start.error, goal.floor()))
   unstable = poles_of(shape).map(pole => pole.location).filter(pole => pole.re > 0.0)
   few = thinned(samples, shape) else copy samples
-  gauge = Gauge(few, shape.support.size)
   var refiner = Refiner {
-    samples: few,
-    gauge,
-    allowed: budget,
+    judge: Judge(few, shape.support.size, budget),
     most_support,
     kind: goal.kind,
     effort: most_effort,
@@ -117,7 +113,7 @@ fn refits(start: Step, search: Search, budget: F64) -> List<Step> fails NoConver
 fn refit(edit refiner: Refiner, shape: Barycentric) -> Barycentric? fails NoConvergence {
   curve = refiner.pruned_quickly(try tamed(shape, refiner.kind))
   if not curve.squares.is_finite() { return none }
-  tamed(anchored(curve, refiner.samples), refiner.kind)
+  tamed(anchored(curve, refiner.judge.samples), refiner.kind)
 }
 
 // It's none if no points are left to support the poles.
