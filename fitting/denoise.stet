@@ -13,7 +13,7 @@ import ./glitches { glitches }
 import ./goal { Goal }
 import ./judge { Judge }
 import ./noise { Gauge }
-import ./refine { Refiner }
+import ./refine { pruned_quickly, with_clear_peaks, with_more_poles }
 import ./samples { Sample }
 import ./search { Search, best_of }
 import ./spurious { without_faint_crowd }
@@ -38,9 +38,8 @@ pub fn refitted(form: Barycentric, search: Search) -> Outcome fails NoConvergenc
   judge = Judge(samples, start.support.size, goal.allowed)
   noise = noise_in(start, best.error, judge, goal) else return :fitted(form)
 
-  var refiner = Refiner { judge, most_support }
   faint = max(3.0 * noise, if is_met { 0.0 } else { best.error })
-  refit = Refit.search(edit refiner, start, faint, goal)
+  refit = Refit.of(start, faint, judge, search)
   unwanted = refit.glitches(judge)
   if not unwanted.is_empty() { return :outliers(unwanted) }
   :fitted(if refit.is_better_than(form, judge, goal, noise) { refit.form } else { form })
@@ -75,25 +74,27 @@ fn Refit.new(take curve: Curve, samples: [Sample]) -> Refit {
   Refit { error: form.worst_miss(samples), curve, form }
 }
 
-fn Refit.search(edit refiner: Refiner, start: Barycentric, faint: F64, goal: Goal) -> Refit
+// Prunes the start, and then adds poles for as long as the samples call for them. `faint` is the
+// level at which the start's poles count as faint.
+fn Refit.of(start: Barycentric, faint: F64, judge: Judge, search: Search) -> Refit
     fails NoConvergence {
-  samples = refiner.judge.samples
+  Search { samples, goal, .. } = search
 
   // A true pole may go with the crowd. It's found again if it leaves a miss standing above the
   // noise.
   shape = without_faint_crowd(start, samples, faint)
   is_crowded = shape.degree() < start.degree()
 
-  var refit = Refit(refiner.pruned_quickly(shape), samples)
+  var refit = Refit(pruned_quickly(shape, judge), samples)
   loop {
-    has_lost_one = is_crowded and refit.curve.worst_miss() > 4.5 * refiner.judge.noise(refit.curve)
+    has_lost_one = is_crowded and refit.curve.worst_miss() > 4.5 * judge.noise(refit.curve)
     if refit.error <= goal.allowed and not has_lost_one { break }
 
     // Adding a pole for each glitch would take minutes, and every one of them would be false.
-    if not refit.glitches(refiner.judge).is_empty() { break }
-    var richer = refiner.richer(refit.curve)
+    if not refit.glitches(judge).is_empty() { break }
+    var richer = with_more_poles(refit.curve, judge, search)
     if richer is none and refit.error > goal.allowed {
-      richer = refiner.with_clear_peaks(refit.curve, goal)
+      richer = with_clear_peaks(refit.curve, judge, search)
     }
 
     refit = Refit(richer else break, samples)

@@ -10,7 +10,7 @@ import ./barycentric { Barycentric }
 import ./judge { Judge }
 import ./mirrored_anchoring { anchored_with_images }
 import ./noise
-import ./refine { Refiner }
+import ./refine { pruned_quickly }
 import ./search { Search, Step, best_of, samples_per_support }
 import ./spurious { without_faint_crowd }
 
@@ -42,12 +42,7 @@ pub fn shortcut_for(search: Search) -> Step? fails NoConvergence {
 // It's none unless its error is within the one that's wanted.
 fn pruned_step(shape: Barycentric, search: Search, wanted: F64) -> Step? fails NoConvergence {
   Search { samples, goal, .. } = search
-  var refiner = Refiner {
-    judge: Judge(samples, shape.support.size, goal.allowed),
-    most_support: shape.support.size,
-  }
-
-  curve = refiner.pruned_quickly(shape)
+  curve = pruned_quickly(shape, Judge(samples, shape.support.size, goal.allowed))
   if not (curve.squares.is_finite() and curve.worst_miss() <= wanted) { return none }
   step = Step(anchored(curve, samples), samples)
   if step.error <= wanted { step } else { none }

@@ -9,15 +9,15 @@ import ../numeric/roots { NoConvergence }
 import ./anchoring { anchored }
 import ./barycentric { Barycentric }
 import ./curve { Curve, with_pole_near }
-import ./effort { Effort }
 import ./greedy { can_match_anything }
 import ./judge { Judge }
 import ./noise
 import ./poles { poles_of }
-import ./refine { Refiner, thinned }
+import ./refine { pruned_quickly_under, thinned }
 import ./samples { Sample }
 import ./search { Search, Step, best_of }
 import ./spurious { without_faint_crowd }
+import ./stabilizer { Stabilizer }
 import ./taming { furthest, tamed }
 
 // Where the tolerance is out of reach, an error within this factor of another is as good.
@@ -72,9 +72,6 @@ type Growth = above_band | reflections | worst_miss
 // An unstable system's error can creep down for ever, so each of those gets only this many tries.
 const max_rounds = 3
 
-// With many poles, even those tries could take many minutes. This is several seconds' work.
-const most_effort = Effort { left: 7e9 }
-
 // Returns least-squares fits with more and more poles, until one is within the budget or no kind of
 // growth pays.
 fn refits(start: Step, search: Search, budget: F64) -> List<Step> fails NoConvergence {
@@ -82,18 +79,14 @@ fn refits(start: Step, search: Search, budget: F64) -> List<Step> fails NoConver
   var shape = without_faint_crowd(start.form, samples, max(start.error, goal.floor()))
   unstable = poles_of(shape).map(pole => pole.location).filter(pole => pole.re > 0.0)
   few = thinned(samples, shape) else copy samples
-  var refiner = Refiner {
-    judge: Judge(few, shape.support.size, budget),
-    most_support,
-    kind: goal.kind,
-    effort: most_effort,
-  }
+  judge = Judge(few, shape.support.size, budget)
+  var stabilizer = Stabilizer(goal.kind)
 
   var found = List<Step>(), least = F64.infinity(), idle = 0
   for turn in 0..=max_rounds * Growth.all.size {
     if can_match_anything(shape, samples) { break }
     idle += 1
-    if refit(edit refiner, shape) is some(form) {
+    if refit(edit stabilizer, shape, judge) is some(form) {
       if form.support.size > most_support { break }
       step = Step(form, samples)
       if slack * step.error < least { idle = 0 }
@@ -101,7 +94,7 @@ fn refits(start: Step, search: Search, budget: F64) -> List<Step> fails NoConver
       found.push(step)
     }
 
-    if least <= budget or idle == Growth.all.size or refiner.effort.is_spent() { break }
+    if least <= budget or idle == Growth.all.size or stabilizer.is_spent() { break }
     last = found.last() else break
     shape = Growth.all[turn % Growth.all.size].applied(last.form, unstable, few) else break
   }
@@ -110,10 +103,12 @@ fn refits(start: Step, search: Search, budget: F64) -> List<Step> fails NoConver
 }
 
 // It's none if rounding or overflow defeats this shape, which needn't stop the next kind of growth.
-fn refit(edit refiner: Refiner, shape: Barycentric) -> Barycentric? fails NoConvergence {
-  curve = refiner.pruned_quickly(try tamed(shape, refiner.kind))
+fn refit(edit stabilizer: Stabilizer, shape: Barycentric, judge: Judge) -> Barycentric?
+    fails NoConvergence {
+  start = try stabilizer.admitted(shape)
+  curve = pruned_quickly_under(edit stabilizer, start, judge)
   if not curve.squares.is_finite() { return none }
-  tamed(anchored(curve, refiner.judge.samples), refiner.kind)
+  stabilizer.admitted(anchored(curve, judge.samples))
 }
 
 // It's none if no points are left to support the poles.
