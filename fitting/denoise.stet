@@ -11,9 +11,11 @@ import ./barycentric { Barycentric }
 import ./curve { Curve }
 import ./glitches { glitches }
 import ./goal { Goal }
+import ./growing { with_more_poles }
 import ./judge { Judge }
 import ./noise { Gauge }
-import ./refine { pruned_quickly, with_clear_peaks, with_more_poles }
+import ./peaks { with_clear_peaks }
+import ./pruning { pruned_quickly }
 import ./samples { Sample }
 import ./search { Search, best_of }
 import ./spurious { without_faint_crowd }

@@ -10,7 +10,7 @@ import ./barycentric { Barycentric }
 import ./judge { Judge }
 import ./mirrored_anchoring { anchored_with_images }
 import ./noise
-import ./refine { pruned_quickly }
+import ./pruning { pruned_quickly }
 import ./search { Search, Step, best_of, samples_per_support }
 import ./spurious { without_faint_crowd }
 

@@ -12,7 +12,7 @@ import ./curve { Curve }
 import ./goal { Kind }
 import ./judge { Judge }
 import ./poles { places_of_poles }
-import ./refine { Restraint }
+import ./restraint { Restraint }
 import ./taming { tamed }
 import ./tangent { Tangent }
 

@@ -13,12 +13,13 @@ import ./greedy { can_match_anything }
 import ./judge { Judge }
 import ./noise
 import ./poles { poles_of }
-import ./refine { pruned_quickly_under, thinned }
+import ./pruning { pruned_quickly_under }
 import ./samples { Sample }
 import ./search { Search, Step, best_of }
 import ./spurious { without_faint_crowd }
 import ./stabilizer { Stabilizer }
 import ./taming { furthest, tamed }
+import ./thinning { thinned }
 
 // Where the tolerance is out of reach, an error within this factor of another is as good.
 const slack = 1.25
