@@ -76,6 +76,10 @@ fn Refit.new(take curve: Curve, samples: [Sample]) -> Refit {
   Refit { error: form.worst_miss(samples), curve, form }
 }
 
+// Normal noise passes this many standard deviations in about one sample of 150,000. So even in a
+// long sweep, a larger miss is more likely to be a lost pole.
+const noise_reach = 4.5
+
 // Prunes the start, and then adds poles for as long as the samples call for them. `faint` is the
 // level at which the start's poles count as faint.
 fn Refit.of(start: Barycentric, faint: F64, judge: Judge, search: Search) -> Refit
@@ -89,7 +93,7 @@ fn Refit.of(start: Barycentric, faint: F64, judge: Judge, search: Search) -> Ref
 
   var refit = Refit(pruned_quickly(shape, judge), samples)
   loop {
-    has_lost_one = is_crowded and refit.curve.worst_miss() > 4.5 * judge.noise(refit.curve)
+    has_lost_one = is_crowded and refit.curve.worst_miss() > noise_reach * judge.noise(refit.curve)
     if refit.error <= goal.allowed and not has_lost_one { break }
 
     // Adding a pole for each glitch would take minutes, and every one of them would be false.

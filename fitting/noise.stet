@@ -15,8 +15,13 @@ pub type Gauge { positions: List<Size>, values: List<Complex>, probes: List<Prob
 // difference over the nearest few of them and of one over them all.
 type Probe { members: [Size; long], short_rule: [Complex; long], long_rule: [Complex; long] }
 
+// How many samples each of the two differences takes.
 const short = 5
-pub const long = 8
+const long = 8
+
+// A gauge needs enough samples for one long difference.
+pub const fewest_to_gauge = long
+
 const most_probes = 24
 
 // The samples are never thinned to fewer than this.
@@ -24,7 +29,7 @@ const enough = 100
 
 // The gauge is for fits with about this many support points, whose misses wave that many times.
 pub fn Gauge.new(samples: [Sample], support_count: Size) -> Gauge {
-  require samples.size >= long
+  require samples.size >= fewest_to_gauge
 
   Gauge.over(spread(samples.size, min(samples.size, max(enough, 16 * support_count))), samples)
 }
@@ -32,7 +37,7 @@ pub fn Gauge.new(samples: [Sample], support_count: Size) -> Gauge {
 // Gauges the noise within a few widths of the highest of these heights, of which there's one per
 // sample. On that scale, other such peaks are smooth, and noise that could imitate one is rough.
 pub fn Gauge.around_peak(heights: [F64], samples: [Sample], zoom: Int = 1) -> Gauge {
-  require samples.size >= long
+  require samples.size >= fewest_to_gauge
 
   top = heights.find_max_by(height => height) else panic("there is a sample")
   order = List

@@ -5,7 +5,7 @@ import ../numeric/roots { NoConvergence }
 import ./curve { Curve }
 import ./growing { preferred }
 import ./judge { Judge }
-import ./noise { Gauge, long }
+import ./noise { Gauge }
 import ./poles { places_of_poles }
 import ./search { Search }
 import ./settling { settled }
@@ -15,6 +15,10 @@ const clearance = 6.0
 
 // Noise that drifts has humps that are smooth too, but hardly ever this far above their roughness.
 const sure_clearance = 50.0
+
+// A rise that no more than this many samples see at half of its height may be a run of noise, or
+// glitches. A wider one is a hill.
+const widest_spike = 8
 
 // Returns a better curve, found by adding every clear peak, or none if they don't stand out.
 pub fn with_clear_peaks(curve: Curve, judge: Judge, search: Search) -> Curve? fails NoConvergence {
@@ -58,7 +62,7 @@ fn finds_signal(richer: Curve, plainer: Curve, judge: Judge, tall: F64) -> Bool 
   height = richer.distance_to(plainer)
 
   // The hill that many peaks stand on gains a lot, though they make it seem rough.
-  is_hill = height > tall and changes.count(change => change > 0.5 * height) > long
+  is_hill = height > tall and changes.count(change => change > 0.5 * height) > widest_spike
   if is_hill and gain > max(0.2 * plainer.squares, judge.luck(richer)) { return true }
 
   noise = Gauge.around_peak(changes, judge.samples).roughness(richer.misses)

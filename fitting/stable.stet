@@ -11,7 +11,7 @@ import ./barycentric { Barycentric }
 import ./curve { Curve, with_pole_near }
 import ./greedy { can_match_anything }
 import ./judge { Judge }
-import ./noise
+import ./noise { fewest_to_gauge }
 import ./poles { poles_of }
 import ./pruning { pruned_quickly_under }
 import ./samples { Sample }
@@ -46,8 +46,7 @@ pub fn admissible(form: Barycentric, search: Search) -> Barycentric fails NoConv
     tried = [step]
   }
 
-  // A gauge takes this many samples.
-  if samples.size >= noise.long {
+  if samples.size >= fewest_to_gauge {
     start = if form.support.size <= most_support { Step { form, error } } else { best_of(steps) }
 
     tried += refits(start, search, budget)
