@@ -29,7 +29,7 @@ pub fn precise_poles_of(form: Barycentric) -> List<Pole> fails NoConvergence {
 
   if form.is_mirrored { return mirrored_poles(form) }
   expansion(numerator(form), denominator(form))
-    .map(term => Pole { location: term.node, residue: term.coefficient })
+    .map(term => Pole { location: term.pole, residue: term.residue })
 }
 
 // The search makes do with these, which are quicker to find, and rough where they're close.

@@ -7,9 +7,16 @@ import ./roots {
   Fraction, NoConvergence, Reduced, are_real, estimates_of, in_order, separated, symmetrical,
 }
 
-// Returns a fraction for each finite pole, with its residue as the coefficient. The poles are in
-// the order of `roots`, and have its symmetry.
-pub fn expansion(above: [Fraction], below: [Fraction]) -> List<Fraction> fails NoConvergence {
+// This stands for residue / (z - pole).
+pub data PoleTerm { pole: Complex, residue: Complex }
+
+fn terms_of(poles: [Complex], residues: [Complex]) -> List<PoleTerm> {
+  List.filled_by(poles.size, k => PoleTerm { pole: poles[k], residue: residues[k] })
+}
+
+// Returns a term for each finite pole. The poles are in the order of `roots`, and have its
+// symmetry.
+pub fn expansion(above: [Fraction], below: [Fraction]) -> List<PoleTerm> fails NoConvergence {
   reduced = Reduced.of(below)
   rough = estimates_of(below)
 
@@ -25,8 +32,8 @@ pub fn expansion(above: [Fraction], below: [Fraction]) -> List<Fraction> fails N
   poles = in_order(separated(poles))
 
   var residues = exact(above).residues(bottom, poles)
-  for factor in reduced.factors { divide(edit residues, factor.coefficient.re) }
-  terms = List.filled_by(poles.size, k => Fraction { node: poles[k], coefficient: residues[k] })
+  for factor in reduced.factors { divide(edit residues, factor.scale) }
+  terms = terms_of(poles, residues)
   if are_real(above) and are_real(below) { made_real(terms) } else { terms }
 }
 
@@ -46,15 +53,15 @@ fn are_simple(poles: [Complex], fractions: [Fraction]) -> Bool {
 }
 
 // Restores the symmetry of a real function's residues, which their products keep only to rounding.
-fn made_real(terms: [Fraction]) -> List<Fraction> {
+fn made_real(terms: [PoleTerm]) -> List<PoleTerm> {
   terms.map(term => {
-    if term.node.im > 0.0 { return term }
-    if term.node.im == 0.0 {
-      return Fraction { ..term, coefficient: Complex { re: term.coefficient.re } }
+    if term.pole.im > 0.0 { return term }
+    if term.pole.im == 0.0 {
+      return PoleTerm { ..term, residue: Complex { re: term.residue.re } }
     }
 
     image =
-      terms.first_where(other => other.node == term.node.conj()) else panic("poles are paired")
-    Fraction { ..term, coefficient: image.coefficient.conj() }
+      terms.first_where(other => other.pole == term.pole.conj()) else panic("poles are paired")
+    PoleTerm { ..term, residue: image.residue.conj() }
   })
 }

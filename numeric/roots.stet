@@ -5,7 +5,7 @@
 
 import ./complex { Complex, one, zero }
 
-// The nodes of one sum have to be distinct.
+// One term of a sum, coefficient / (z - node). The nodes of one sum have to be distinct.
 pub data Fraction { node: Complex, coefficient: Complex }
 
 pub data NoConvergence {}
@@ -69,9 +69,7 @@ pub fn residues(above: [Fraction], below: [Fraction], poles: [Complex]) -> List<
       residue = residue * ((pole - bottom.node) / (pole - top.node))
     }
 
-    for factor in reduced.factors {
-      residue = residue * ((pole - factor.node) / factor.coefficient)
-    }
+    for factor in reduced.factors { residue = residue * ((pole - factor.node) / factor.scale) }
 
     residue
   })
@@ -107,12 +105,15 @@ fn local(fractions: [Fraction], z: Complex) -> Local {
 const cancellation = 1e-14
 
 // A sum with no roots at infinity. Multiplying it by each of the factors gives the original.
-pub data Reduced { fractions: List<Fraction>, factors: List<Fraction> }
+pub data Reduced { fractions: List<Fraction>, factors: List<Factor> }
+
+// This stands for scale / (z - node).
+pub data Factor { node: Complex, scale: F64 }
 
 // The numerator's leading coefficient is Σ cⱼ. Where that's zero, a root has gone to infinity, and
 // the sum times (z - zₖ) is the shorter sum Σ cⱼ (zⱼ - zₖ) / (z - zⱼ), with the same finite roots.
 pub fn Reduced.of(fractions: [Fraction]) -> Reduced {
-  var rest = copy fractions, factors = List<Fraction>()
+  var rest = copy fractions, factors = List<Factor>()
   while is_cancelling(rest) {
     decreases rest.size
 
@@ -126,7 +127,7 @@ pub fn Reduced.of(fractions: [Fraction]) -> Reduced {
     }
 
     for edit fraction in rest { fraction.coefficient = fraction.coefficient / unit }
-    factors.push(Fraction { node: removed.node, coefficient: Complex { re: unit } })
+    factors.push(Factor { node: removed.node, scale: unit })
   }
 
   Reduced { fractions: rest, factors }
