@@ -15,7 +15,7 @@ import ./fitting/joining
 import ./fitting/modes { modes_of }
 import ./fitting/pairs { paired_poles, paired_zeros }
 import ./fitting/pinning { Pinned }
-import ./fitting/poles { constant_of, precise_poles_of, zeros_of }
+import ./fitting/poles { constant_of, poles_of, zeros_of }
 import ./fitting/safety
 import ./fitting/samples { are_real, distinct_samples }
 import ./numeric/complex
@@ -173,7 +173,7 @@ pub fn fit(
   check_error(error, allowed_error, options)
 
   zeros = split.scale.restore_zeros(zeros_of(scaled.form))
-  var found = split.scale.restore_poles(precise_poles_of(scaled.form))
+  var found = split.scale.restore_poles(poles_of(scaled.form, :precise))
   if options.safe is some(safe) { found = safety.flagged(found, safe, points) }
   check_residues(found)
   is_real = are_real(distinct)
@@ -336,7 +336,7 @@ pub fn fit_system(
   prove any i in 0..zs.size { miss(form.at(zs[i]), values[i]) == error }
 
   zeros = paired_zeros(split.scale.restore_zeros(zeros_of(scaled.form)))
-  var upper = split.scale.restore_poles(precise_poles_of(scaled.form))
+  var upper = split.scale.restore_poles(poles_of(scaled.form, :precise))
   if not (may_be_unstable or upper.all(pole => pole.location.re <= 0.0)) {
     panic("the search only gives a stable fit")
   }

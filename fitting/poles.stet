@@ -4,9 +4,9 @@
 // that isn't real stands for a pair, and the search can't part the two.
 
 import ../numeric/complex { Complex }
-import ../numeric/expansion { expansion }
+import ../numeric/expansion { PoleTerm, precise_expansion, real_expansion, rough_expansion }
 import ../numeric/real_sum { RealSum }
-import ../numeric/roots { Fraction, NoConvergence, residues, roots }
+import ../numeric/roots { Fraction, NoConvergence, roots }
 import ./barycentric { Barycentric }
 
 // Near a pole, the function is close to `residue / (z - location)`.
@@ -21,44 +21,37 @@ pub data Pole {
 // The magnitude of the residue.
 pub fn Pole.strength(self) -> F64 { @residue.abs() }
 
-// Returns the poles for a caller, whose terms add up to the function however close they are.
-pub fn precise_poles_of(form: Barycentric) -> List<Pole> fails NoConvergence {
+// A caller gets precise poles, whose terms add up to the function however close they are. The
+// search makes do with rough ones, which are quicker to find.
+pub type Accuracy = rough | precise
+
+// A mirrored form's poles are precise whatever is asked for. The search has to see them just where
+// the caller will, since the last bit can decide whether one is stable.
+pub fn poles_of(form: Barycentric, at_least: Accuracy = :rough) -> List<Pole> fails NoConvergence {
   claim if succeeds {
     every pole in result { not pole.is_flagged }
   }
 
-  if form.is_mirrored { return mirrored_poles(form) }
-  expansion(numerator(form), denominator(form))
-    .map(term => Pole { location: term.pole, residue: term.residue })
-}
-
-// The search makes do with these, which are quicker to find, and rough where they're close.
-pub fn poles_of(form: Barycentric) -> List<Pole> fails NoConvergence {
-  claim if succeeds {
-    every pole in result { not pole.is_flagged }
+  terms = if form.is_mirrored {
+    real_expansion(real_numerator(form), real_denominator(form))
+      .map(term => PoleTerm { ..term, pole: snapped(term.pole) })
+  } else if at_least is :precise {
+    precise_expansion(numerator(form), denominator(form))
+  } else {
+    rough_expansion(numerator(form), denominator(form))
   }
 
-  if form.is_mirrored { return mirrored_poles(form) }
-  below = denominator(form)
-  locations = roots(below)
-  found = residues(numerator(form), below, locations)
-  List.filled_by(locations.size, k => Pole { location: locations[k], residue: found[k] })
+  terms.map(term => Pole { location: term.pole, residue: term.residue })
 }
 
-// Returns where those poles are, without the work of finding their residues.
+// Returns the locations that `poles_of(form)` would give, without the work of finding their
+// residues.
 pub fn places_of_poles(form: Barycentric) -> List<Complex> fails NoConvergence {
   if form.is_mirrored {
     real_denominator(form).roots().map(snapped)
   } else {
     roots(denominator(form))
   }
-}
-
-fn mirrored_poles(form: Barycentric) -> List<Pole> fails NoConvergence {
-  below = real_denominator(form)
-  locations = below.roots()
-  found = real_numerator(form).residues(below, locations)
-  List.filled_by(locations.size, k => Pole { location: snapped(locations[k]), residue: found[k] })
 }
 
 // A pole that's right of the imaginary axis by less than its last bit is on it.

@@ -7,7 +7,7 @@ import math { ExactSum }
 import ./complex { Complex, one, zero }
 import ./roots { Fraction }
 
-pub data PreciseSum {
+pub type PreciseSum {
   fractions: List<Fraction>,
   constant: F64? = none,
 
@@ -15,9 +15,23 @@ pub data PreciseSum {
   excesses: List<F64>,
 } where excesses.size == fractions.size
 
-// A multiple pole has no residues, and round numbers can make one exact. These excesses split it as
-// rounding usually does.
-pub fn splitting_excess(position: Size) -> F64 { 0.1 * F64.epsilon() * F64(position + 1).sin() }
+// Takes the coefficients just as they are.
+pub fn PreciseSum.exact(fractions: [Fraction]) -> PreciseSum {
+  PreciseSum { fractions, excesses: List.filled(fractions.size, 0.0) }
+}
+
+// A multiple pole has no residues, and round numbers can make one exact. This sum's excesses split
+// it as rounding usually does. A group's fractions share an excess, so that conjugates stay
+// conjugate.
+pub fn PreciseSum.split(groups: [List<Fraction>], constant: F64? = none) -> PreciseSum {
+  var fractions = List<Fraction>(), excesses = List<F64>()
+  for j, group in groups {
+    fractions.extend(group)
+    excesses.grow_to(fractions.size, 0.1 * F64.epsilon() * F64(j + 1).sin())
+  }
+
+  PreciseSum { fractions, constant, excesses }
+}
 
 // The leading coefficient of the numerator, which is the sum times Π (z - node).
 pub fn PreciseSum.leading(self) -> Complex {

@@ -1,9 +1,10 @@
 // A sum of partial fractions that's real on the real line, with its roots and residues.
+// expansion.stet says why those aren't found in the same way as a plain sum's.
 
 import ./columns { largest_part }
 import ./complex { Complex, with_conjugates }
-import ./precise_sum { PreciseSum, ratio_at, splitting_excess }
-import ./roots { Fraction, NoConvergence, residues, roots, symmetrical }
+import ./precise_sum { PreciseSum, ratio_at }
+import ./roots { Fraction, NoConvergence, roots, rough_residues, symmetrical }
 
 // Each fraction stands for itself plus its conjugate. A list of roots has none below the real line,
 // since each that's above it stands for a pair.
@@ -26,19 +27,14 @@ fn RealSum.nodes(self) -> List<Complex> {
 fn RealSum.degree(self) -> Int { @nodes().size - Int(@constant is none) }
 
 fn RealSum.precise(self) -> PreciseSum {
-  var fractions = List<Fraction>(), excesses = List<F64>()
-  for j, fraction in @fractions {
-    fractions += with_conjugate(fraction)
-    excesses.grow_to(fractions.size, splitting_excess(j))
-  }
-
-  PreciseSum { fractions, constant: @constant, excesses }
+  PreciseSum.split(@fractions.map(with_conjugate), @constant)
 }
 
 // The leading coefficient of the numerator, which is the sum times Π (z - node).
 pub fn RealSum.leading(self) -> F64 { @precise().leading().re }
 
-// Returns the numerator's finite roots.
+// Returns the numerator's finite roots. Polishing needs all of them, so they stay rough if one is
+// at infinity, and so do their residues.
 pub fn RealSum.roots(self) -> List<Complex> fails NoConvergence {
   // Tiny coefficients on tiny nodes would underflow. A power of two changes no root.
   plain = @plain()
@@ -52,7 +48,7 @@ pub fn RealSum.roots(self) -> List<Complex> fails NoConvergence {
 // Returns the residues of this sum over another, at all of the other's roots.
 pub fn RealSum.residues(self, below: RealSum, poles: [Complex]) -> List<Complex> {
   all = with_conjugates(poles)
-  if all.size < below.degree() { return residues(@plain(), below.plain(), poles) }
+  if all.size < below.degree() { return rough_residues(@plain(), below.plain(), poles) }
   copy @precise().residues(below.precise(), all)[..poles.size]
 }
 

@@ -58,7 +58,7 @@ pub fn separated(found: [Complex]) -> List<Complex> {
 
 // Returns the residues of above / below at these roots of `below`. The sums have the same nodes.
 // For close poles, they only have about the right size.
-pub fn residues(above: [Fraction], below: [Fraction], poles: [Complex]) -> List<Complex> {
+pub fn rough_residues(above: [Fraction], below: [Fraction], poles: [Complex]) -> List<Complex> {
   // Far from the nodes, the slope of the whole sum would cancel down to its rounding error.
   reduced = Reduced.of(below)
   poles.map(pole => {

@@ -68,6 +68,6 @@ test "a far pole's residue keeps its digits when another root is at infinity" {
   nodes = [-1.0, 0.0, 1.0].map(real)
   above = with_roots([real(0.5), real(-0.5)], nodes)
   pole = real(each(0.125, 2.0, 1e6))
-  [residue] = residues(above, with_roots([pole], nodes), [pole]) else panic("one pole")
+  [residue] = rough_residues(above, with_roots([pole], nodes), [pole]) else panic("one pole")
   expect (residue / (pole * pole - 0.25)).distance_to(one) < 1e-9
 }
