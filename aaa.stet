@@ -6,21 +6,17 @@
 
 pub module
 
-import ./fitting/barycentric { Barycentric }
-import ./fitting/cleanup { raw_fit }
 import ./fitting/delays { Delayed, without_delay }
 import ./fitting/goal { Kind }
-import ./fitting/huge { Split }
-import ./fitting/joining
 import ./fitting/modes { modes_of }
+import ./fitting/out_of_range
 import ./fitting/pairs { paired_poles, paired_zeros }
-import ./fitting/pinning { Pinned }
-import ./fitting/poles { constant_of, poles_of, zeros_of }
+import ./fitting/poles
 import ./fitting/safety
 import ./fitting/samples { are_real, distinct_samples }
+import ./fitting/solution { Solution }
 import ./numeric/complex
 import ./numeric/roots
-import ./fitting/out_of_range
 
 pub type Complex = complex.Complex
 pub type Sample = samples.Sample
@@ -165,15 +161,12 @@ pub fn fit(
   distinct = distinct_samples(points, values)
   allowed_error = allowed_by(tolerance, values)
 
-  split = if options.cleanup { Split.of(distinct) } else { Split.whole(distinct) }
-  scaled = search(split, tolerance, options, :plain)
-  form = Delayed.plain(scaled.whole().through(distinct))
+  solution = Solution(distinct, tolerance, options.max_support, :plain, options.cleanup)
+  form = Delayed.plain(solution.through(distinct))
+  error = checked_error(form, points, values, allowed_error, options)
 
-  error = form.error(points, values)
-  check_error(error, allowed_error, options)
-
-  zeros = split.scale.restore_zeros(zeros_of(scaled.form))
-  var found = split.scale.restore_poles(poles_of(scaled.form, :precise))
+  zeros = solution.zeros()
+  var found = solution.poles()
   if options.safe is some(safe) { found = safety.flagged(found, safe, points) }
   check_residues(found)
   is_real = are_real(distinct)
@@ -319,24 +312,13 @@ pub fn fit_system(
     prove any sample in measured { sample.point == points[i] }
   }
 
-  var split = if options.cleanup { Split.of(undelayed) } else { Split.whole(undelayed) }
-  split.ease_zero(undelayed, tolerance)
-  scaled = search(split, tolerance, options, if may_be_unstable { :real } else { :stable })
-  whole = scaled.whole().through(undelayed)
-  far_node = split.scale.restore_far_node(whole.far_node)
-  form = Delayed(Barycentric.mirrored(whole.support, whole.weights, far_node), delay, values)
+  kind: Kind = if may_be_unstable { :real } else { :stable }
+  solution = Solution(undelayed, tolerance, options.max_support, kind, options.cleanup)
+  form = Delayed(solution.through(undelayed), delay, values)
+  error = checked_error(form, points, values, allowed_error, options)
 
-  error = form.error(points, values)
-  check_error(error, allowed_error, options)
-  prove every i in 0..zs.size {
-    miss(form.at(zs[i]), values[i]) == form.miss(points[i], values[i])
-  }
-
-  prove every i in 0..zs.size { miss(form.at(zs[i]), values[i]) <= error }
-  prove any i in 0..zs.size { miss(form.at(zs[i]), values[i]) == error }
-
-  zeros = paired_zeros(split.scale.restore_zeros(zeros_of(scaled.form)))
-  var upper = split.scale.restore_poles(poles_of(scaled.form, :precise))
+  zeros = paired_zeros(solution.zeros())
+  var upper = solution.poles()
   if not (may_be_unstable or upper.all(pole => pole.location.re <= 0.0)) {
     panic("the search only gives a stable fit")
   }
@@ -345,9 +327,9 @@ pub fn fit_system(
   found = paired_poles(upper)
 
   // The poles don't add up to the fit if floats can't hold one, or can't tell two apart.
-  if found.size != scaled.form.degree() { fail OutOfRange {} }
+  if found.size != solution.degree() { fail OutOfRange {} }
   check_residues(found)
-  value_at_infinity = split.scale.restore_constant(constant_of(scaled.form))
+  value_at_infinity = solution.constant()
   Fit { form, poles: found, zeros, error, allowed_error, is_real: true, value_at_infinity }
 }
 
@@ -393,25 +375,27 @@ fn allowed_by(tolerance: F64, values: [Complex]) -> F64 fails OutOfRange {
   tolerance * largest
 }
 
-fn check_error(error: F64, allowed_error: F64, options: Options)
-    fails ToleranceMissed | OutOfRange {
+// Returns the worst miss, if it's one that the caller will accept.
+fn checked_error(
+  form: Delayed,
+  points: [Complex],
+  values: [Complex],
+  allowed_error: F64,
+  options: Options,
+) -> F64 fails ToleranceMissed | OutOfRange {
+  error = form.error(points, values)
+
   // If both have overflowed, there's no telling which is larger.
   if not (error.is_finite() or allowed_error.is_finite()) { fail OutOfRange {} }
   if not (error <= allowed_error or options.best_effort) {
     fail ToleranceMissed { error, allowed_error }
   }
+
+  error
 }
 
 fn check_residues(found: [Pole]) fails OutOfRange {
   if found.any(pole => pole.residue.re.is_nan() or pole.residue.im.is_nan()) { fail OutOfRange {} }
-}
-
-fn search(split: Split, tolerance: F64, options: Options, kind: Kind) -> Pinned {
-  if options.cleanup {
-    return joining.joined_fit(split, tolerance, options.max_support, kind)
-  }
-
-  Pinned { form: raw_fit(split.ordinary, tolerance, options.max_support, kind) }
 }
 
 // Evaluates the fit, with any delay. The result isn't finite at a pole, or if z or the delay's

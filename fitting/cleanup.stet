@@ -39,13 +39,6 @@ pub fn clean_fit(samples: [Sample], tolerance: F64, max_support: Int, kind: Kind
   }
 }
 
-// Returns the search's best fit, spurious poles and all.
-pub fn raw_fit(samples: [Sample], tolerance: F64, max_support: Int, kind: Kind) -> Barycentric
-    fails OutOfRange | NoConvergence {
-  search = searched(samples, tolerance, max_support, kind)
-  admissible(best_of(search.steps).form, search)
-}
-
 fn attempt(search: Search) -> Outcome {
   Search { samples, goal, steps, .. } = search
   start = Start.among(steps, goal)
