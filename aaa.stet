@@ -6,15 +6,16 @@
 
 pub module
 
-import ./fitting/delays { Delayed, without_delay }
+import ./fitting/delays { Delayed }
 import ./fitting/goal { Kind }
 import ./fitting/modes { modes_of }
 import ./fitting/out_of_range
-import ./fitting/pairs { paired_poles, paired_zeros }
+import ./fitting/pairs { paired_zeros }
 import ./fitting/poles
 import ./fitting/safety
 import ./fitting/samples { are_real, distinct_samples }
 import ./fitting/solution { Solution }
+import ./fitting/system { system_poles, undelayed_samples }
 import ./numeric/complex
 import ./numeric/roots
 
@@ -299,18 +300,8 @@ pub fn fit_system(
   if not (delay.is_finite() and delay >= 0.0) { fail BadSetting.delay }
   points = frequencies.map(im => Complex { re: 0.0, im })
   prove identical(points, zs)
-  distinct = distinct_samples(points, values)
-  if frequencies.find_where(frequency => frequency < 0.0) is some(index) {
-    fail BadSamples.negative_frequency(index)
-  }
-
+  undelayed = undelayed_samples(points, values, delay)
   allowed_error = allowed_by(tolerance, values)
-
-  spec measured = distinct
-  undelayed = without_delay(distinct, delay)
-  prove every i in 0..frequencies.size { (delay * frequencies[i]).is_finite() } by {
-    prove any sample in measured { sample.point == points[i] }
-  }
 
   kind: Kind = if may_be_unstable { :real } else { :stable }
   solution = Solution(undelayed, tolerance, options.max_support, kind, options.cleanup)
@@ -318,16 +309,7 @@ pub fn fit_system(
   error = checked_error(form, points, values, allowed_error, options)
 
   zeros = paired_zeros(solution.zeros())
-  var upper = solution.poles()
-  if not (may_be_unstable or upper.all(pole => pole.location.re <= 0.0)) {
-    panic("the search only gives a stable fit")
-  }
-
-  if options.safe is some(band) { upper = safety.flagged_in_band(upper, band, frequencies) }
-  found = paired_poles(upper)
-
-  // The poles don't add up to the fit if floats can't hold one, or can't tell two apart.
-  if found.size != solution.degree() { fail OutOfRange {} }
+  found = system_poles(solution, kind, options.safe, frequencies)
   check_residues(found)
   value_at_infinity = solution.constant()
   Fit { form, poles: found, zeros, error, allowed_error, is_real: true, value_at_infinity }
@@ -383,6 +365,12 @@ fn checked_error(
   allowed_error: F64,
   options: Options,
 ) -> F64 fails ToleranceMissed | OutOfRange {
+  claim if succeeds {
+    every i in 0..points.size { miss(form.at(points[i]), values[i]) <= result }
+      and (points.is_empty()
+        or any i in 0..points.size { miss(form.at(points[i]), values[i]) == result })
+  }
+
   error = form.error(points, values)
 
   // If both have overflowed, there's no telling which is larger.
