@@ -29,7 +29,8 @@ pub type OutOfRange = out_of_range.OutOfRange
 pub type NoConvergence = roots.NoConvergence
 
 pub data Options {
-  // Where the function should have no poles. Any that the fit has there are flagged.
+  // Where the function should have no poles. For a system it's a band of frequencies.
+  // `Pole.is_flagged` says which of the fit's poles count as being there.
   safe: Interval? = none,
 
   // The fit has at most this many support points, and so fewer poles than this. A system's may have
@@ -99,50 +100,15 @@ pub fn fit(
   claim (fails BadSetting) == not are_settings_valid
   claim (fails BadSamples) == (are_settings_valid and not samples.are_valid(points, values))
 
-  // Each support point is one of the samples, and the fit returns its value bit for bit.
   claim if succeeds {
-    every sample in result.support() {
-      sample.is_from(points, values) and identical(result.at(sample.point), sample.value)
-    }
+    keeps_common_rules(result, points, values, tolerance, options)
   }
 
-  // No point is used twice.
-  claim if succeeds {
-    every i, a in result.support() {
-      every j, b in result.support() { i == j or a.point != b.point }
-    }
-  }
-
-  // No sample is further from the returned function than the error says, and one is that far. So
-  // the error is infinite just when a miss is.
-  claim if succeeds {
-    every i in 0..points.size { miss(result.at(points[i]), values[i]) <= result.error }
-      and any i in 0..points.size { miss(result.at(points[i]), values[i]) == result.error }
-  }
-
-  // The allowed error is the tolerance times the magnitude of the largest value.
-  claim if succeeds { is_share_of_largest(result.allowed_error, tolerance, values) }
-
-  // Only a best effort misses the tolerance, and an infinite error never passes for meeting it.
-  claim if succeeds and not options.best_effort { result.error <= result.allowed_error }
-  claim if succeeds {
-    result.meets_tolerance() == (result.error <= result.allowed_error and result.error.is_finite())
-  }
-
-  claim if fails ToleranceMissed(missed) {
-    missed.error > missed.allowed_error and not options.best_effort
-  }
+  claim if fails ToleranceMissed(missed) { is_true_miss(missed, options) }
 
   claim if succeeds {
     result.is_real == (points.all(z => z.im == 0.0) and values.all(z => z.im == 0.0))
   }
-
-  // No pole or zero is listed at infinity.
-  claim if succeeds {
-    result.poles.all(pole => pole.location.is_finite()) and result.zeros.all(z => z.is_finite())
-  }
-
-  claim if succeeds { has_no_nan_residue(result.poles) }
 
   // Every pole on the safe interval is flagged.
   claim if succeeds and options.safe is some(safe) {
@@ -227,40 +193,9 @@ pub fn fit_system(
     if frequencies.any(frequency => not (delay * frequency).is_finite()) { fails OutOfRange }
   }
 
-  // The support points, the error and the tolerance keep the rules of `fit`, for the values as they
-  // were measured and the function with its delay.
-  claim if succeeds {
-    every sample in result.support() {
-      sample.is_from(zs, values) and identical(result.at(sample.point), sample.value)
-    }
-  }
-
-  claim if succeeds {
-    every i, a in result.support() {
-      every j, b in result.support() { i == j or a.point != b.point }
-    }
-  }
-
-  claim if succeeds {
-    every i in 0..zs.size { miss(result.at(zs[i]), values[i]) <= result.error }
-      and any i in 0..zs.size { miss(result.at(zs[i]), values[i]) == result.error }
-  }
-
-  claim if succeeds { is_share_of_largest(result.allowed_error, tolerance, values) }
-  claim if succeeds and not options.best_effort { result.error <= result.allowed_error }
-  claim if succeeds {
-    result.meets_tolerance() == (result.error <= result.allowed_error and result.error.is_finite())
-  }
-
-  claim if fails ToleranceMissed(missed) {
-    missed.error > missed.allowed_error and not options.best_effort
-  }
-
-  claim if succeeds {
-    result.poles.all(pole => pole.location.is_finite()) and result.zeros.all(z => z.is_finite())
-  }
-
-  claim if succeeds { has_no_nan_residue(result.poles) }
+  // These are about the values as they were measured, and the function with its delay.
+  claim if succeeds { keeps_common_rules(result, zs, values, tolerance, options) }
+  claim if fails ToleranceMissed(missed) { is_true_miss(missed, options) }
 
   // It's real.
   claim if succeeds {
@@ -274,7 +209,7 @@ pub fn fit_system(
     }
   }
 
-  // It's stable, which is checked below.
+  // It's stable, which `system_poles` checks on every call.
   claim if succeeds and not may_be_unstable {
     every pole in result.poles { pole.location.re <= 0.0 }
   }
@@ -315,6 +250,59 @@ pub fn fit_system(
   Fit { form, poles: found, zeros, error, allowed_error, is_real: true, value_at_infinity }
 }
 
+// What's claimed of every fit, whether it's a system's or not.
+spec fn keeps_common_rules(
+  fit: Fit,
+  points: [Complex],
+  values: [Complex],
+  tolerance: F64,
+  options: Options,
+) -> Bool {
+  passes_through_support(fit, points, values)
+    and uses_no_point_twice(fit)
+    and reports_worst_miss(fit, points, values)
+    and is_share_of_largest(fit.allowed_error, tolerance, values)
+    and respects_tolerance(fit, options)
+    and lists_only_numbers(fit)
+}
+
+// Each support point is one of the samples, and the fit returns its value bit for bit.
+spec fn passes_through_support(fit: Fit, points: [Complex], values: [Complex]) -> Bool {
+  every sample in fit.support() {
+    sample.is_from(points, values) and identical(fit.at(sample.point), sample.value)
+  }
+}
+
+spec fn uses_no_point_twice(fit: Fit) -> Bool {
+  every i, a in fit.support() {
+    every j, b in fit.support() { i == j or a.point != b.point }
+  }
+}
+
+// No sample is further from the returned function than the error says, and one is that far. So the
+// error is infinite just when a miss is.
+spec fn reports_worst_miss(fit: Fit, points: [Complex], values: [Complex]) -> Bool {
+  every i in 0..points.size { miss(fit.at(points[i]), values[i]) <= fit.error }
+    and any i in 0..points.size { miss(fit.at(points[i]), values[i]) == fit.error }
+}
+
+// Only a best effort misses the tolerance, and an infinite error never passes for meeting it.
+spec fn respects_tolerance(fit: Fit, options: Options) -> Bool {
+  (options.best_effort or fit.error <= fit.allowed_error)
+    and fit.meets_tolerance() == (fit.error <= fit.allowed_error and fit.error.is_finite())
+}
+
+// No pole or zero is listed at infinity, and no residue is NaN.
+spec fn lists_only_numbers(fit: Fit) -> Bool {
+  fit.poles.all(pole => pole.location.is_finite())
+    and fit.zeros.all(z => z.is_finite())
+    and every pole in fit.poles { not (pole.residue.re.is_nan() or pole.residue.im.is_nan()) }
+}
+
+spec fn is_true_miss(missed: ToleranceMissed, options: Options) -> Bool {
+  missed.error > missed.allowed_error and not options.best_effort
+}
+
 // These two are spelled out, so that the claims share no slip with the code's own arithmetic.
 spec fn magnitude(z: Complex) -> F64 { z.re.hypot(z.im) }
 
@@ -329,10 +317,6 @@ spec fn is_share_of_largest(amount: F64, share: F64, values: [Complex]) -> Bool 
     amount == share * magnitude(largest)
       and every value in values { magnitude(value) <= magnitude(largest) }
   }
-}
-
-spec fn has_no_nan_residue(listed: [Pole]) -> Bool {
-  every pole in listed { not (pole.residue.re.is_nan() or pole.residue.im.is_nan()) }
 }
 
 spec fn makes_sense(tolerance: F64, options: Options) -> Bool {
@@ -369,6 +353,11 @@ fn checked_error(
     every i in 0..points.size { miss(form.at(points[i]), values[i]) <= result }
       and (points.is_empty()
         or any i in 0..points.size { miss(form.at(points[i]), values[i]) == result })
+  }
+
+  claim if succeeds { result.is_finite() or allowed_error.is_finite() }
+  claim if succeeds {
+    result >= 0.0 and (result <= allowed_error or options.best_effort)
   }
 
   error = form.error(points, values)
@@ -439,7 +428,8 @@ pub fn Fit.modes(self) -> List<Mode> {
   modes_of(@poles)
 }
 
-// The poles in the interval that was declared safe.
+// The poles that are flagged, as `Pole.is_flagged` describes. Some may be outside the safe
+// interval.
 pub fn Fit.flagged_poles(self) -> List<Pole> {
   claim result.size == @poles.count(pole => pole.is_flagged)
   claim every pole in result {

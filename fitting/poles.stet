@@ -14,7 +14,9 @@ pub data Pole {
   location: Complex,
   residue: Complex,
 
-  // Whether it's in the interval that the caller declared safe.
+  // Whether it's on the interval that the caller declared safe, or too close for the samples to
+  // rule that out. That's within rounding of it, 10 times closer to it than to any sample, or a
+  // million times closer to a sample on it than to every other sample.
   is_flagged: Bool = false,
 }
 

@@ -1,4 +1,4 @@
-// Flags the poles in the interval that the caller declared safe.
+// Flags the poles that are on or right next to the interval that the caller declared safe.
 
 import ../numeric/complex { Complex }
 import ./poles { Pole }

@@ -63,6 +63,10 @@ pub fn Solution.zeros(self) -> List<Complex> fails NoConvergence {
 }
 
 pub fn Solution.poles(self) -> List<Pole> fails NoConvergence {
+  claim if succeeds {
+    every pole in result { pole.location.is_finite() and not pole.is_flagged }
+  }
+
   @scale.restore_poles(poles_of(@scaled.form, :precise))
 }
 

@@ -5,7 +5,7 @@ import ../numeric/roots { NoConvergence }
 import ./delays { without_delay }
 import ./goal { Kind }
 import ./out_of_range { OutOfRange }
-import ./pairs { paired_poles }
+import ./pairs { are_paired, paired_poles }
 import ./poles { Pole }
 import ./safety { Interval, flagged_in_band }
 import ./samples { BadSamples, Sample, distinct_samples }
@@ -15,6 +15,17 @@ import ./solution { Solution }
 // would have been without the delay.
 pub fn undelayed_samples(points: [Complex], values: [Complex], delay: F64) -> List<Sample>
     fails BadSamples | OutOfRange {
+  // Each sample leads back to the caller's, and with no delay it's unchanged.
+  claim if succeeds {
+    every sample in result {
+      sample.index < points.size and identical(sample.point, points[sample.index])
+    }
+  }
+
+  claim if succeeds and delay == 0.0 {
+    every sample in result { sample.is_from(points, values) }
+  }
+
   // No sample's phase has overflowed, even that of a repeat.
   claim if succeeds and delay != 0.0 {
     every point in points { (delay * point.im).is_finite() }
@@ -41,6 +52,20 @@ pub fn system_poles(
   safe: Interval?,
   frequencies: [F64],
 ) -> List<Pole> fails OutOfRange | NoConvergence {
+  claim if succeeds {
+    are_paired(result) and result.all(pole => pole.location.is_finite())
+  }
+
+  claim if succeeds and kind is :stable {
+    every pole in result { pole.location.re <= 0.0 }
+  }
+
+  claim if succeeds {
+    every pole in result {
+      pole.is_flagged == (safe is some(band) and band.is_band_next_to(pole.location, frequencies))
+    }
+  }
+
   var upper = solution.poles()
   if kind is :stable and not upper.all(pole => pole.location.re <= 0.0) {
     panic("the search only gives a stable fit")
