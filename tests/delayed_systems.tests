@@ -1,16 +1,14 @@
 // Fits of known systems behind a delay.
 
 import aaa { BadSamples, BadSetting, Interval, Options, OutOfRange, ToleranceMissed }
-import ./helpers { complex, real }
-import ./sweeps { has_pole_near, rounded }
-import ./systems {
-  Sweep, cable, even_frequencies, lag_and_mode, log_frequencies, mode, structure, structure_modes,
-}
+import ./helpers { complex, has_pole_near, real, rounded }
+import ./resonances { Resonance, response, structure }
+import ./sweeps { Sweep, cable, even_frequencies, lag_and_mode, log_frequencies }
 
 test "a filter behind a cable gets just its three poles" {
   corner = 5e10
   frequencies = List.filled_by(1000, k => F64(k + 1) * 1e8)
-  sweep = Sweep(frequencies, s => corner / (s + corner) * mode(s, corner, 0.5))
+  sweep = Sweep(frequencies, s => corner / (s + corner) * Resonance(corner, 0.5).at(s))
   fit = sweep.behind(5e-9).fit(1e-10)
   expect fit.poles.size == 3 and fit.delay() == 5e-9
   expect fit.poles.filter(pole => pole.location.im == 0.0) is [lag]
@@ -23,11 +21,11 @@ test "a filter behind a cable gets just its three poles" {
 
 test "a rounded sweep gives the structure's poles, and more if its delay is too short" {
   set_time_limit(120s)
-  measured = Sweep(log_frequencies(), s => rounded(cable(s, 0.01) * structure(s), 3))
+  measured = Sweep(log_frequencies(), s => rounded(cable(s, 0.01) * response(structure, s), 3))
   (delay, fewest, most) = each((0.01, 6, 6), (0.009, 7, 21), (0.0, 22, 22))
   fit = Sweep { ..measured, delay }.fit(1e-4)
   expect fewest <= fit.poles.size <= most
-  for (frequency, damping) in structure_modes {
+  for Resonance { frequency, damping, .. } in structure {
     expect fit.modes().any(
       found => found.natural_frequency.is_near(frequency, 0.01)
         and found.damping_ratio.is_near(damping, 1e-4)
@@ -48,7 +46,7 @@ test "the constant and residues leave the delay out, and the values include it" 
 
 test "an unstable system behind a delay misses the tolerance, unless it's allowed" {
   set_time_limit(120s)
-  sweep = Sweep(even_frequencies(), s => mode(s, 10.0, -0.1)).behind(0.5)
+  sweep = Sweep(even_frequencies(), s => Resonance(10.0, -0.1).at(s)).behind(0.5)
   expect sweep.fit(1e-9) fails ToleranceMissed { .. }
 
   fit = sweep.fit(1e-9, may_be_unstable: true)
@@ -57,7 +55,8 @@ test "an unstable system behind a delay misses the tolerance, unless it's allowe
 }
 
 test "an undamped pair behind a delay is flagged" {
-  sweep = Sweep(even_frequencies(), s => 1.0 / (s * s + 10.0) + mode(s, 10.0, 0.1)).behind(0.5)
+  sweep =
+    Sweep(even_frequencies(), s => 1.0 / (s * s + 10.0) + Resonance(10.0, 0.1).at(s)).behind(0.5)
   fit = sweep.fit(1e-10, Options { safe: Interval { low: 0.0, high: 50.0 } })
   expect fit.poles.size == 4 and fit.flagged_poles().size == 2
   for pole in fit.flagged_poles() {
@@ -88,8 +87,8 @@ test "a cable alone has no poles" {
 }
 
 test "behind a delay, samples on poles are fitted and an overload is left out" {
-  var sweep =
-    Sweep(even_frequencies(), s => 1.0 / (s + 1e-17) + mode(s, 10.0 + 1e-14, 0.0)).behind(0.5)
+  var sweep = Sweep(even_frequencies(), s => 1.0 / (s + 1e-17) + Resonance(10.0 + 1e-14, 0.0).at(s))
+    .behind(0.5)
   expect sweep.fit(1e-12).poles.size == 3
 
   overload = each(9.9e37, F64.max_value())
@@ -101,7 +100,7 @@ test "behind a delay, samples on poles are fitted and an overload is left out" {
 test "a delay that's too long costs poles, and then the tolerance or stability" {
   set_time_limit(120s)
   measured = Sweep(even_frequencies(), s => {
-    rounded(cable(s, 0.5) * (mode(s, 10.0, 0.02) + 1.0 / (s + 1.0) + 2.0), 3)
+    rounded(cable(s, 0.5) * (Resonance(10.0, 0.02).at(s) + 1.0 / (s + 1.0) + 2.0), 3)
   })
 
   near = Sweep { ..measured, delay: 0.51 }.checked_fit(1e-4, Options {}, false)

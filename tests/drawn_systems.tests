@@ -3,9 +3,9 @@
 import aaa { Fit, Options }
 import random
 import ./factors { expect_own_roots }
-import ./helpers { complex, grid, real }
-import ./sweeps { Mode, has_pole_near, response }
-import ./systems { Sweep }
+import ./helpers { complex, grid, has_pole_near, real }
+import ./resonances { Resonance, response }
+import ./sweeps { Sweep }
 
 type ModeCount = Int where 1 <= it <= 3
 type LagCount = Int where 0 <= it <= 2
@@ -13,20 +13,20 @@ type LagCount = Int where 0 <= it <= 2
 data Rig { seed: u16, modes: ModeCount, lags: LagCount, is_even: Bool, has_constant: Bool }
 
 // Each resonance is somewhere in a band of its own, and they're about equally tall.
-fn Rig.resonances(self) -> List<Mode> {
+fn Rig.resonances(self) -> List<Resonance> {
   var rng = random.stream(@seed, 0)
   List.filled_by(@modes, k => {
     place = (F64(k) + 0.1 + 0.8 * rng.float()) / F64(@modes)
     frequency = if @is_even { 100.0 + 800.0 * place } else { 3.0 * F64(200.0).pow(place) }
     damping = 0.02 + 0.04 * rng.float()
-    Mode { frequency, damping, gain: (0.5 + rng.float()) * damping }
+    Resonance { frequency, damping, gain: (0.5 + rng.float()) * damping }
   })
 }
 
 // These are above the band, which ends at 1,000.
-fn Rig.unseen(self) -> List<Mode> {
+fn Rig.unseen(self) -> List<Resonance> {
   var rng = random.stream(@seed, 1)
-  List.filled_by(4, _ => Mode {
+  List.filled_by(4, _ => Resonance {
     frequency: 1100.0 + 3000.0 * rng.float(),
     damping: 0.01 * rng.float(),
     gain: 0.1 * rng.normal(),
@@ -34,7 +34,7 @@ fn Rig.unseen(self) -> List<Mode> {
 }
 
 // The frequencies are shuffled, and the noise is a share of the peak.
-fn Rig.sweep(self, modes: [Mode], noise: F64) -> Sweep {
+fn Rig.sweep(self, modes: [Resonance], noise: F64) -> Sweep {
   var rng = random.stream(@seed, 2)
   var frequencies = if @is_even {
     grid(0.0, 1000.0, 201)
@@ -60,7 +60,7 @@ fn Rig.sweep(self, modes: [Mode], noise: F64) -> Sweep {
 fn Rig.expect_poles(self, fit: Fit, noise: F64) {
   expect fit.modes().size == @modes and fit.poles.size == 2 * @modes + @lags
   for mode in @resonances() {
-    expect has_pole_near(fit, mode.resonance(), (3.0 * noise + 1e-10) * mode.frequency)
+    expect has_pole_near(fit, mode.pole(), (3.0 * noise + 1e-10) * mode.frequency)
   }
 }
 
@@ -98,7 +98,7 @@ test "a known delay adds no poles, however long it is" (rig: Rig, power: i8, is_
 
 test "undamped modes are kept stable within the tolerance, whatever the noise does" (rig: Rig) {
   set_time_limit(120s)
-  modes = rig.resonances().map(mode => Mode { ..mode, damping: 0.0 })
+  modes = rig.resonances().map(mode => Resonance { ..mode, damping: 0.0 })
   expect rig.sweep(modes, 1e-7).fit(1e-6, short).poles.size <= 2 * rig.modes + rig.lags
 }
 

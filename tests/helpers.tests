@@ -1,4 +1,4 @@
-import aaa { Complex }
+import aaa { Complex, Fit }
 import math { tau }
 import random
 
@@ -28,3 +28,11 @@ pub fn noisy(values: [F64], deviation: F64, seed: Int) -> List<F64> {
 
 // The hundredths from 0 to 1.
 pub fn unit_grid() -> List<F64> { List.filled_by(101, k => F64(k) / 100.0) }
+
+pub fn rounded(z: Complex, decimals: Int) -> Complex {
+  complex(z.re.round_to(decimals), z.im.round_to(decimals))
+}
+
+pub fn has_pole_near(fit: Fit, location: Complex, within: F64) -> Bool {
+  fit.poles.any(pole => pole.location.distance_to(location) <= within)
+}

@@ -1,41 +1,36 @@
 // Measurements on which slight noise once led the fit astray.
 
 import aaa { Fit, Options }
-import ./helpers { complex, grid, noisy, real, runge }
-import ./sweeps { Mode, has_pole_near, is_clean, log_sweep, response, rounded }
-
-const modes: List<Mode> = [
-  Mode { frequency: 10.0, damping: 0.02 },
-  Mode { frequency: 55.0, damping: 0.01 },
-  Mode { frequency: 300.0, damping: 0.03 },
-]
+import ./helpers { complex, grid, has_pole_near, noisy, real, rounded, runge }
+import ./resonances { is_clean, response, structure }
+import ./sweeps { log_points }
 
 fn fit_rounded(decimals: Int, tolerance: F64, options: Options = Options {}) -> Fit {
-  points = log_sweep(401)
-  aaa.fit(points, points.map(s => rounded(response(modes, s), decimals)), tolerance, options)
+  points = log_points(401)
+  aaa.fit(points, points.map(s => rounded(response(structure, s), decimals)), tolerance, options)
 }
 
 test "a best effort on a rounded sweep is clean" {
   (decimals, most_error) = each((4, 0.0005), (3, 0.005))
   fit = fit_rounded(decimals, 1e-10, Options { best_effort: true })
-  expect is_clean(fit, modes) and fit.error <= most_error
+  expect is_clean(fit, structure) and fit.error <= most_error
 }
 
 test "a rounded sweep that meets a loose tolerance is clean" {
-  expect is_clean(fit_rounded(3, 2e-4), modes)
+  expect is_clean(fit_rounded(3, 2e-4), structure)
 }
 
 test "an exact sweep gives its six poles" {
-  points = log_sweep(401)
-  fit = aaa.fit(points, points.map(s => response(modes, s)), 1e-12)
+  points = log_points(401)
+  fit = aaa.fit(points, points.map(s => response(structure, s)), 1e-12)
   expect fit.poles.size == 6
-  for pole in modes.map(mode => mode.resonance()) {
+  for pole in structure.map(mode => mode.pole()) {
     expect has_pole_near(fit, pole, 1e-6) and has_pole_near(fit, pole.conj(), 1e-6)
   }
 }
 
 test "a rounded sweep meets a tolerance that's well above the rounding" {
-  expect is_clean(fit_rounded(3, 1e-4), modes)
+  expect is_clean(fit_rounded(3, 1e-4), structure)
 }
 
 test "a noisy bump meets a tolerance of ten standard deviations, with its own two poles" {

@@ -3,8 +3,9 @@
 import aaa { Complex, Fit, Options }
 import random
 import ./factors { expect_own_roots }
-import ./helpers { complex, grid, noisy, real, unit_circle }
-import ./sweeps { Mode, has_pole_near, is_clean, log_sweep, response, rounded }
+import ./helpers { complex, grid, has_pole_near, noisy, real, rounded, unit_circle }
+import ./resonances { Resonance, is_clean, response }
+import ./sweeps { log_points }
 
 type Spacing = even | logarithmic | shuffled
 type Noise = normal | uniform | rounding
@@ -17,18 +18,23 @@ data Measurement { seed: u16, count: ModeCount, spacing: Spacing, noise: Noise, 
 fn Measurement.deviation(self) -> F64 { F64(0.1).powi(@decimals) / F64(12.0).sqrt() }
 
 // Each resonance is somewhere in a band of its own.
-fn Measurement.modes(self) -> List<Mode> {
+fn Measurement.modes(self) -> List<Resonance> {
   var rng = random.stream(@seed, 0)
   List.filled_by(@count, k => {
     place = (F64(k) + 0.1 + 0.8 * rng.float()) / F64(@count)
     frequency = if @spacing is :even { 20.0 + 400.0 * place } else { 4.0 * F64(100.0).pow(place) }
-    Mode { frequency, damping: 0.01 + 0.03 * rng.float(), gain: 0.5 + rng.float() }
+    Resonance { frequency, damping: 0.01 + 0.03 * rng.float(), gain: 0.5 + rng.float() }
   })
 }
 
-fn Measurement.fit(self, modes: [Mode], deviations: F64, options: Options = Options {}) -> Fit {
+fn Measurement.fit(
+  self,
+  modes: [Resonance],
+  deviations: F64,
+  options: Options = Options {},
+) -> Fit {
   var rng = random.stream(@seed, 1)
-  var points = log_sweep(301)
+  var points = log_points(301)
   match @spacing {
     :even => points = grid(1.0, 600.0, 301).map(w => complex(0.0, w))
     :logarithmic => {}
@@ -75,10 +81,10 @@ test "a weak resonance above the noise is kept, and so is a narrow one" (drawn: 
   // The peaks are in standard deviations, and the narrow one's falls between two samples. Each
   // has to be placed to within its half-width.
   for (damping, peak) in [(0.03, 25.0), (0.002, 1000.0)] {
-    faint = Mode { frequency: 550.0, damping, gain: 2.0 * damping * peak * drawn.deviation() }
+    faint = Resonance { frequency: 550.0, damping, gain: 2.0 * damping * peak * drawn.deviation() }
     modes = drawn.modes() + [faint]
     for fit in [drawn.fit(modes, 0.0, best_effort), drawn.fit(modes, 10.0, best_effort)] {
-      expect has_pole_near(fit, faint.resonance(), damping * faint.frequency)
+      expect has_pole_near(fit, faint.pole(), damping * faint.frequency)
       expect fit.poles.count(pole => pole.location.im > 0.0) == modes.size
     }
   }
@@ -139,7 +145,7 @@ test "noisy samples that aren't on a line are cleaned too" (seed: u16, is_scatte
 // Generated inputs found this. A mirror image's pole was left half way, on the wrong side.
 test "a pole that has far to go is followed to the end" {
   drawn = Measurement { seed: 2, count: 4, spacing: :even, noise: :rounding, decimals: 4 }
-  weak = Mode { frequency: 550.0, damping: 0.03, gain: 1.5 * drawn.deviation() }
+  weak = Resonance { frequency: 550.0, damping: 0.03, gain: 1.5 * drawn.deviation() }
   fit = drawn.fit(drawn.modes() + [weak], 10.0, best_effort)
   expect fit.poles.count(pole => pole.location.im > 0.0) == 5
 }

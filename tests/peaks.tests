@@ -1,15 +1,15 @@
 // Peaks that hide each other. The long spectra are in test/, where they're optimized.
 
 import aaa
-import ./helpers { complex }
-import ./sweeps { Mode, has_pole_near, response }
+import ./helpers { complex, has_pole_near }
+import ./resonances { Resonance, response }
 
-const five_modes: List<Mode> = [
-  Mode { frequency: 3.71, damping: 0.028, gain: -0.6 },
-  Mode { frequency: 12.9, damping: 0.044, gain: -0.3 },
-  Mode { frequency: 49.7, damping: 0.049, gain: 0.98 },
-  Mode { frequency: 244.8, damping: 0.031, gain: -0.53 },
-  Mode { frequency: 353.5, damping: 0.044, gain: 0.45 },
+const five_modes: List<Resonance> = [
+  Resonance { frequency: 3.71, damping: 0.028, gain: -0.6 },
+  Resonance { frequency: 12.9, damping: 0.044, gain: -0.3 },
+  Resonance { frequency: 49.7, damping: 0.049, gain: 0.98 },
+  Resonance { frequency: 244.8, damping: 0.031, gain: -0.53 },
+  Resonance { frequency: 353.5, damping: 0.044, gain: 0.45 },
 ]
 
 fn next_noise(edit state: Int) -> F64 {
@@ -27,7 +27,7 @@ fn expect_five_peaks(seed: Int, tolerance: F64) {
 
   fit = aaa.fit(points, values, tolerance)
   expect fit.poles.size <= 10
-  expect five_modes.all(mode => has_pole_near(fit, mode.resonance(), 0.001 * mode.frequency))
+  expect five_modes.all(mode => has_pole_near(fit, mode.pole(), 0.001 * mode.frequency))
 }
 
 test "two narrow peaks don't hide each other" { expect_five_peaks(53, 0.0045) }

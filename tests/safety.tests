@@ -1,7 +1,8 @@
 import aaa { BadSetting, Interval, Options }
 import random
 import ./helpers { complex, grid, noisy, plain_grid, real, unit_grid }
-import ./systems { Sweep, even_frequencies, mode }
+import ./resonances { Resonance }
+import ./sweeps { Sweep, even_frequencies }
 
 fn safe(low: F64, high: F64) -> Options { Options { safe: Interval { low, high } } }
 
@@ -113,7 +114,8 @@ test "a pole that a safe sample lands on is flagged, even just outside the inter
 }
 
 test "an integrator that overloads where the safe band begins is flagged" {
-  var sweep = Sweep(even_frequencies(), s => 1.0 / s + mode(s, 10.0, 0.1)).behind(each(0.0, 0.5))
+  var sweep =
+    Sweep(even_frequencies(), s => 1.0 / s + Resonance(10.0, 0.1).at(s)).behind(each(0.0, 0.5))
   sweep.values[0] = real(9.9e37)
   fit = sweep.fit(1e-10, safe(0.0, 50.0))
   expect fit.poles.size == 3
@@ -131,7 +133,7 @@ test "a pole is flagged if it's a million times closer to a safe sample than to 
 
 test "so is a system's, with its conjugate, if that sample is in the band" {
   (high, count) = each((10.0, 2), (9.9, 0))
-  fit = Sweep(even_frequencies(), s => mode(s, 10.0, 1e-9)).fit(1e-10, safe(0.0, high))
+  fit = Sweep(even_frequencies(), s => Resonance(10.0, 1e-9).at(s)).fit(1e-10, safe(0.0, high))
   expect fit.poles.size == 2 and fit.flagged_poles().size == count
 }
 

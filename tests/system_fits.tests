@@ -3,24 +3,22 @@
 import aaa { BadSamples, BadSetting, Fit, Interval, Options, ToleranceMissed }
 import math
 import random
-import ./helpers { complex, grid, real }
-import ./sweeps { rounded }
-import ./systems {
-  Sweep, even_frequencies, lag_and_mode, log_frequencies, mode, structure, structure_modes,
-}
+import ./helpers { complex, grid, real, rounded }
+import ./resonances { Resonance, response, structure }
+import ./sweeps { Sweep, even_frequencies, lag_and_mode, log_frequencies }
 
 const best_effort = Options { best_effort: true }
 
 fn expect_structure(fit: Fit, frequency_error: F64, damping_error: F64) {
   expect fit.poles.size == 6 and fit.modes().size == 3
-  for k, (frequency, damping) in structure_modes {
+  for k, Resonance { frequency, damping, .. } in structure {
     expect fit.modes()[k].natural_frequency.is_near(frequency, frequency_error)
     expect fit.modes()[k].damping_ratio.is_near(damping, damping_error)
   }
 }
 
 test "an exact sweep of a structure gives its six poles" {
-  sweep = Sweep(log_frequencies(), structure)
+  sweep = Sweep(log_frequencies(), s => response(structure, s))
   fit = sweep.fit(1e-12)
   expect_structure(fit, 1e-7, 1e-9)
   expect fit.modes()[0].residue.distance_to(complex(0.0, -5.0010003001)) <= 1e-7
@@ -34,13 +32,13 @@ test "an exact sweep of a structure gives its six poles" {
 test "so does a rounded one" {
   (decimals, tolerance, frequency_error, damping_error) =
     each((3, 1e-4, 0.01, 1e-4), (1, 0.01, 0.3, 0.001))
-  fit = Sweep(log_frequencies(), s => rounded(structure(s), decimals)).fit(tolerance)
+  fit = Sweep(log_frequencies(), s => rounded(response(structure, s), decimals)).fit(tolerance)
   expect_structure(fit, frequency_error, damping_error)
 }
 
 test "a branch point doesn't hide the structure" {
-  fit = Sweep(log_frequencies(), s => structure(s) + 1.0 / (s + 1.0).sqrt()).fit(1e-6)
-  for (frequency, damping) in structure_modes {
+  fit = Sweep(log_frequencies(), s => response(structure, s) + 1.0 / (s + 1.0).sqrt()).fit(1e-6)
+  for Resonance { frequency, damping, .. } in structure {
     expect fit.modes().any(
       found => found.natural_frequency.is_near(frequency, 0.01)
         and found.damping_ratio.is_near(damping, 1e-4)
@@ -69,7 +67,7 @@ test "a value at 0 that isn't real counts in the error, and isn't a support poin
 
 test "an unstable system misses the tolerance, unless it's allowed" {
   set_time_limit(120s)
-  sweep = Sweep(even_frequencies(), s => mode(s, 10.0, -0.1))
+  sweep = Sweep(even_frequencies(), s => Resonance(10.0, -0.1).at(s))
   expect sweep.fit(1e-9) fails ToleranceMissed { .. }
   for cleanup in [true, false] {
     expect not sweep.fit(1e-9, Options { ..best_effort, cleanup }).meets_tolerance()
@@ -82,7 +80,7 @@ test "an unstable system misses the tolerance, unless it's allowed" {
 }
 
 test "an undamped pair is stable, and is flagged if it's in the safe band" {
-  sweep = Sweep(even_frequencies(), s => 1.0 / (s * s + 10.0) + mode(s, 10.0, 0.1))
+  sweep = Sweep(even_frequencies(), s => 1.0 / (s * s + 10.0) + Resonance(10.0, 0.1).at(s))
   fit = sweep.fit(1e-10, Options { safe: Interval { low: 0.0, high: 50.0 } })
   expect fit.poles.size == 4 and fit.flagged_poles().size == 2
   expect fit.modes().map(found => found.is_flagged) == [true, false]
@@ -96,7 +94,7 @@ test "an undamped pair is stable, and is flagged if it's in the safe band" {
 }
 
 test "an overload is left out of a structure's fit" {
-  var sweep = Sweep(log_frequencies(), structure)
+  var sweep = Sweep(log_frequencies(), s => response(structure, s))
   sweep.values[250] = real(9.9e37)
   expect sweep.fit(1e-12) fails ToleranceMissed(missed) and missed.error == 9.9e37
   fit = sweep.fit(1e-12, best_effort)
@@ -166,7 +164,8 @@ test "the units don't matter, and the fit tends to its constant" {
 }
 
 test "a bad sample is left out, and one on an undamped pole is fitted" {
-  var sweep = Sweep(log_frequencies(), s => structure(s) + mode(s, 100.0 + 1e-13, 0.0))
+  var sweep =
+    Sweep(log_frequencies(), s => response(structure, s) + Resonance(100.0 + 1e-13, 0.0).at(s))
   options = Options { safe: Interval { low: 0.0, high: 1e4 } }
   expect sweep.fit(1e-12, options).modes().map(found => found.is_flagged)
     == [false, false, true, false]
@@ -177,7 +176,7 @@ test "a bad sample is left out, and one on an undamped pole is fitted" {
 }
 
 test "a stable fit can match a system whose unstable pole is far from the band" {
-  sweep = Sweep(even_frequencies(), s => mode(s, 10.0, 0.1) + 1.0 / (s - 200.0))
+  sweep = Sweep(even_frequencies(), s => Resonance(10.0, 0.1).at(s) + 1.0 / (s - 200.0))
   expect sweep.fit(1e-6).meets_tolerance()
 }
 

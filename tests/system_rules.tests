@@ -3,7 +3,8 @@
 import aaa { BadSamples, BadSetting, Complex, Interval, Options, OutOfRange, ToleranceMissed }
 import random
 import ./helpers { complex, grid, real }
-import ./systems { Sweep, mode }
+import ./resonances { Resonance }
+import ./sweeps { Sweep }
 
 type Digits = Int where 0 <= it <= 16
 type Limit = Int where 1 <= it <= 12
@@ -39,7 +40,7 @@ test "the rules hold for noisy and huge samples" (
   set_time_limit(120s)
   var rng = random.new(seed)
   var sweep = Sweep(grid(0.0, 10.0, 31), s => {
-    exact = 1.0 / (s + 1e-17) + mode(s, 3.0 + 1e-15, 0.0) + 1.0 / (s - 30.0)
+    exact = 1.0 / (s + 1e-17) + Resonance(3.0 + 1e-15, 0.0).at(s) + 1.0 / (s - 30.0)
     exact + complex(rng.normal(), s.im * rng.normal()) * F64(0.1).powi(noise)
   })
 

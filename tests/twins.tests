@@ -2,8 +2,7 @@
 
 import aaa { Complex, Options }
 import random
-import ./helpers { complex, grid, noisy, real, runge }
-import ./sweeps { has_pole_near }
+import ./helpers { complex, grid, has_pole_near, noisy, real, runge }
 
 test "a grid that's computed in two ways is fitted as well as one" {
   xs = grid(-1.0, 1.0, 101) + grid(-1.0, 1.0, 101).map(x => x * (1.0 + F64.epsilon()))

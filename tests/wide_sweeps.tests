@@ -2,8 +2,8 @@
 
 import aaa { Complex, Fit }
 import random
-import ./sweeps { rounded }
-import ./systems { Sweep }
+import ./helpers { rounded }
+import ./sweeps { Sweep }
 
 // The corners are the lags', highest first.
 data Plant { natural: F64, damping: F64, corners: [F64; 2] }
