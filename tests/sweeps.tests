@@ -2,6 +2,7 @@
 // to keep.
 
 import aaa { Complex, Fit, Options }
+import ./any_fit { expect_support_and_error }
 import ./helpers { complex, grid, real }
 import ./resonances { Resonance }
 
@@ -45,21 +46,16 @@ pub fn Sweep.checked_fit(self, tolerance: F64, options: Options, may_be_unstable
   expect may_be_unstable or fit.poles.all(pole => pole.location.re <= 0.0)
   expect_real(fit)
 
-  support = fit.support()
-  expect support.size <= options.max_support and fit.poles.size <= 2 * support.size
-  for sample in support {
-    frequency = @frequencies[sample.index]
-    expect sample.point == complex(0.0, frequency)
-      and fit.at_frequency(frequency) == @values[sample.index]
-    expect sample.value == @values[sample.index]
-    expect fit.at_frequency(-frequency) == sample.value.conj()
-    expect support.count(other => other.point == sample.point) == 1
-    expect frequency > 0.0 or sample.value.im == 0.0
+  points = @frequencies.map(frequency => complex(0.0, frequency))
+  expect_support_and_error(fit, points, @values, options)
+  expect points.all(s => fit.at_frequency(s.im) == fit.at(s) or not fit.at(s).is_finite())
+
+  expect fit.poles.size <= 2 * fit.support().size
+  for sample in fit.support() {
+    expect fit.at_frequency(-sample.point.im) == sample.value.conj()
+    expect sample.point.im > 0.0 or sample.value.im == 0.0
   }
 
-  misses =
-    List.filled_by(@values.size, i => fit.at_frequency(@frequencies[i]).distance_to(@values[i]))
-  expect misses.map(miss => if miss.is_nan() { F64.infinity() } else { miss }).max() == fit.error
   fit
 }
 

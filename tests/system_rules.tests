@@ -2,32 +2,32 @@
 
 import aaa { BadSamples, BadSetting, Complex, Interval, Options, OutOfRange, ToleranceMissed }
 import random
+import ./any_fit { Digits, Settings }
 import ./helpers { complex, grid, real }
 import ./resonances { Resonance }
 import ./sweeps { Sweep }
 
-type Digits = Int where 0 <= it <= 16
-type Limit = Int where 1 <= it <= 12
-data Settings { digits: Digits, max_support: Limit, cleanup: Bool, may_be_unstable: Bool }
+// A system's support points each give two poles, so it gets fewer than a plain fit does.
+data Trial { settings: Settings<12>, may_be_unstable: Bool }
 
-fn expect_rules(sweep: Sweep, settings: Settings) {
-  Settings { digits, max_support, cleanup, may_be_unstable } = settings
-  tolerance = if digits == 16 { 0.0 } else { F64(0.1).powi(digits) }
-  options = Options { safe: Interval { low: 0.0, high: 5.0 }, max_support, cleanup }
-  fit = sweep.checked_fit(tolerance, Options { ..options, best_effort: true }, may_be_unstable)
+fn expect_rules(sweep: Sweep, trial: Trial) {
+  tolerance = trial.settings.tolerance()
+  options = trial.settings.options(Interval { low: 0.0, high: 5.0 })
+  fit = sweep.checked_fit(tolerance, options, trial.may_be_unstable)
   expect fit.constant().is_finite()
   if not fit.meets_tolerance() {
-    expect sweep.checked_fit(tolerance, options, may_be_unstable) fails ToleranceMissed { .. }
+    strict = Options { ..options, best_effort: false }
+    expect sweep.checked_fit(tolerance, strict, trial.may_be_unstable) fails ToleranceMissed { .. }
   }
 }
 
 // Small whole numbers make ties, zeros and flat stretches common.
-test "the rules hold for any small numbers" (samples: Map<u8, (i8, i8)>, settings: Settings) {
+test "the rules hold for any small numbers" (samples: Map<u8, (i8, i8)>, trial: Trial) {
   set_time_limit(120s)
   if samples.size == 0 { return }
   frequencies = samples.map((frequency, _) => F64(frequency))
   values = samples.map((_, (re, im)) => complex(F64(re), F64(im)))
-  expect_rules(Sweep { frequencies: frequencies + frequencies, values: values + values }, settings)
+  expect_rules(Sweep { frequencies: frequencies + frequencies, values: values + values }, trial)
 }
 
 // Two samples are on poles, one of them at 0, and a third pole is unstable.
@@ -35,7 +35,7 @@ test "the rules hold for noisy and huge samples" (
   seed: u16,
   noise: Digits,
   overload: (u8, u8),
-  settings: Settings,
+  trial: Trial,
 ) {
   set_time_limit(120s)
   var rng = random.new(seed)
@@ -46,23 +46,23 @@ test "the rules hold for noisy and huge samples" (
 
   (place, power) = overload
   if place < sweep.values.size { sweep.values[place] = real(F64(10.0).powi(Int(power) + 9)) }
-  expect_rules(sweep, settings)
+  expect_rules(sweep, trial)
 }
 
-test "any floats are fitted or refused" (samples: List<(F64, Complex)>, settings: Settings) {
+test "any floats are fitted or refused" (samples: List<(F64, Complex)>, trial: Trial) {
   set_time_limit(120s)
   sweep = Sweep {
     frequencies: samples.map(((x, _)) => x.abs()),
     values: samples.map(((_, y)) => y),
   }
 
-  expect_rules(sweep, settings) catch e { expect e is BadSamples(_) | OutOfRange(_) }
+  expect_rules(sweep, trial) catch e { expect e is BadSamples(_) | OutOfRange(_) }
 }
 
 test "the rules hold for any small numbers and delay" (
   samples: Map<u8, (i8, i8)>,
   tenths: u8,
-  settings: Settings,
+  trial: Trial,
 ) {
   set_time_limit(120s)
   if samples.size == 0 { return }
@@ -71,13 +71,13 @@ test "the rules hold for any small numbers and delay" (
 
   // A repeat at the start makes the caller's indexes differ from those of the search.
   sweep = Sweep { frequencies: frequencies[..1] + frequencies, values: values[..1] + values }
-  expect_rules(Sweep { ..sweep, delay: F64(tenths) / 10.0 }, settings)
+  expect_rules(Sweep { ..sweep, delay: F64(tenths) / 10.0 }, trial)
 }
 
 test "any floats and delay are fitted or refused" (
   samples: List<(F64, Complex)>,
   delay: F64,
-  settings: Settings,
+  trial: Trial,
 ) {
   set_time_limit(120s)
   sweep = Sweep {
@@ -87,9 +87,9 @@ test "any floats and delay are fitted or refused" (
   }
 
   if delay.is_finite() {
-    expect_rules(sweep, settings) catch e { expect e is BadSamples(_) | OutOfRange(_) }
+    expect_rules(sweep, trial) catch e { expect e is BadSamples(_) | OutOfRange(_) }
   } else {
-    expect expect_rules(sweep, settings) fails BadSetting(:delay)
+    expect expect_rules(sweep, trial) fails BadSetting(:delay)
   }
 }
 
@@ -101,10 +101,8 @@ test "the rules hold for a few samples that all but repeat their frequencies" {
   frequencies =
     List.filled_by(each(6, 9, 12), i => F64(i / 2) + F64(i % 2) * F64(0.1).powi(1 + rng.below(13)))
   sweep = Sweep(frequencies, _ => real(F64(rng.below(3))))
-  expect_rules(sweep, Settings {
-    digits: 9,
-    max_support: 12,
-    cleanup: true,
+  expect_rules(sweep, Trial {
+    settings: Settings { digits: 9, max_support: 12, cleanup: true },
     may_be_unstable: false,
   })
 }
@@ -120,8 +118,12 @@ test "joining a huge sample at 0 doesn't pass the limit on support points" {
 test "the zeros are found where the values and frequencies are tiny beside the largest" {
   frequencies: List<F64> = [8.470329472543004e118, 1.0, 5e8, 0.6864468733533773]
   values: List<Complex> = [real(0.0), real(-7.322420763496683e185), real(0.0), complex(0.0, 0.1)]
-  settings = Settings { digits: 1, max_support: 2, cleanup: false, may_be_unstable: false }
-  expect_rules(Sweep { frequencies, values }, settings)
+  trial = Trial {
+    settings: Settings { digits: 1, max_support: 2, cleanup: false },
+    may_be_unstable: false,
+  }
+
+  expect_rules(Sweep { frequencies, values }, trial)
 }
 
 // It found this too, which once gave a residue of NaN.
@@ -144,6 +146,10 @@ test "a stable fit is still given if a trial one's poles can't be found" {
     7.350589421229728e-171, 3.125e138, 0.0, 1.0, 2.0, 4.0, 2.4, 0.8286527327335385,
   ]
   values = [0.0, 2.0, 0.0, 0.0, 0.0, 1.0, 0.0, 0.0].map(real)
-  settings = Settings { digits: 1, max_support: 1, cleanup: false, may_be_unstable: false }
-  expect_rules(Sweep { frequencies, values }, settings)
+  trial = Trial {
+    settings: Settings { digits: 1, max_support: 1, cleanup: false },
+    may_be_unstable: false,
+  }
+
+  expect_rules(Sweep { frequencies, values }, trial)
 }
