@@ -1,6 +1,11 @@
-import aaa { Complex, Fit }
+import aaa { Complex, Fit, Options }
 import math { tau }
 import random
+
+pub const best_effort = Options { best_effort: true }
+
+// A short search keeps a test of noisy samples quick, and can still have room for many false poles.
+pub fn best_effort_up_to(max_support: Int) -> Options { Options { ..best_effort, max_support } }
 
 pub fn real(re: F64) -> Complex { Complex { re } }
 

@@ -3,7 +3,9 @@
 import aaa { Complex, Fit, Options }
 import random
 import ./factors { expect_own_roots }
-import ./helpers { complex, grid, has_pole_near, noisy, real, rounded, unit_circle }
+import ./helpers {
+  best_effort_up_to, complex, grid, has_pole_near, noisy, real, rounded, unit_circle,
+}
 import ./resonances { Resonance, is_clean, response }
 import ./sweeps { log_points }
 
@@ -56,12 +58,9 @@ fn Measurement.fit(
   fit
 }
 
-// A short search keeps these tests quick, and still has room for many false poles.
-const best_effort = Options { max_support: 25, best_effort: true }
-
 test "a best effort has no pole that noise made, and is near the noise" (drawn: Measurement) {
   set_time_limit(120s)
-  fit = drawn.fit(drawn.modes(), 0.0, best_effort)
+  fit = drawn.fit(drawn.modes(), 0.0, best_effort_up_to(25))
   expect is_clean(fit, drawn.modes()) and fit.error <= 10.0 * drawn.deviation()
 }
 
@@ -83,7 +82,10 @@ test "a weak resonance above the noise is kept, and so is a narrow one" (drawn: 
   for (damping, peak) in [(0.03, 25.0), (0.002, 1000.0)] {
     faint = Resonance { frequency: 550.0, damping, gain: 2.0 * damping * peak * drawn.deviation() }
     modes = drawn.modes() + [faint]
-    for fit in [drawn.fit(modes, 0.0, best_effort), drawn.fit(modes, 10.0, best_effort)] {
+    for fit in [
+      drawn.fit(modes, 0.0, best_effort_up_to(25)),
+      drawn.fit(modes, 10.0, best_effort_up_to(25)),
+    ] {
       expect has_pole_near(fit, faint.pole(), damping * faint.frequency)
       expect fit.poles.count(pole => pole.location.im > 0.0) == modes.size
     }
@@ -103,7 +105,7 @@ fn expect_clean_bump(seed: Int, count: BumpSamples) {
   spikes = List.filled_by(count, i => ys[i] - exact[i]).count(miss => miss.abs() > 0.045)
   for fit in [
     aaa.fit_real(xs, ys, 0.1, Options { max_support: 25 }),
-    aaa.fit_real(xs, ys, 0.0, best_effort),
+    aaa.fit_real(xs, ys, 0.0, best_effort_up_to(25)),
   ] {
     expect fit.poles.size <= 2 + spikes and fit.error <= 0.07
     expect has_pole_near(fit, pole, 0.02) and has_pole_near(fit, pole.conj(), 0.02)
@@ -137,7 +139,7 @@ test "noisy samples that aren't on a line are cleaned too" (seed: u16, is_scatte
     sum
   })
 
-  fit = aaa.fit(points, values, 0.0, best_effort)
+  fit = aaa.fit(points, values, 0.0, best_effort_up_to(25))
   expect fit.poles.size == 3 and poles.all(pole => has_pole_near(fit, pole, 0.01))
   expect_own_roots(fit, points)
 }
@@ -146,7 +148,7 @@ test "noisy samples that aren't on a line are cleaned too" (seed: u16, is_scatte
 test "a pole that has far to go is followed to the end" {
   drawn = Measurement { seed: 2, count: 4, spacing: :even, noise: :rounding, decimals: 4 }
   weak = Resonance { frequency: 550.0, damping: 0.03, gain: 1.5 * drawn.deviation() }
-  fit = drawn.fit(drawn.modes() + [weak], 10.0, best_effort)
+  fit = drawn.fit(drawn.modes() + [weak], 10.0, best_effort_up_to(25))
   expect fit.poles.count(pole => pole.location.im > 0.0) == 5
 }
 

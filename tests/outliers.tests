@@ -3,9 +3,7 @@
 import aaa { Fit, Options, ToleranceMissed }
 import math
 import random
-import ./helpers { complex, grid, noisy, real }
-
-const best_effort = Options { best_effort: true }
+import ./helpers { best_effort, best_effort_up_to, complex, grid, noisy, real }
 
 test "a spike beside a pulse is an outlier, though most of the values are tiny" {
   xs = grid(-1.0, 1.0, 200)
@@ -100,7 +98,7 @@ test "a crowd of glitches is left out, and not given a pole each" {
     ys[i] += (0.5 + 0.5 * rng.float()).copysign(rng.normal())
   }
 
-  fit = aaa.fit_real(xs, ys, 10.0 * deviation, Options { ..best_effort, max_support: 60 })
+  fit = aaa.fit_real(xs, ys, 10.0 * deviation, best_effort_up_to(60))
   expect not fit.meets_tolerance()
   expect xs.count(x => not fit.at_real(x).is_near(shape.at(x), fit.allowed_error)) < count / 2
 }
@@ -118,6 +116,6 @@ test "a dozen narrow lines in noisy samples are all kept" {
 test "samples that all differ from their neighbors aren't all left out" {
   points = List.filled_by(80, i => complex(F64(i / 2), 0.9 * F64(i % 2)))
   values = List.filled_by(80, i => real(F64((i / 2 + i) % 2)))
-  fit = aaa.fit(points, values, 1e-6, Options { ..best_effort, max_support: 1 })
+  fit = aaa.fit(points, values, 1e-6, best_effort_up_to(1))
   expect fit.error.is_near(1.0, 1e-14)
 }

@@ -1,9 +1,9 @@
 // Draws functions by their zeros and poles, and looks for those in fits of noisy samples.
 
-import aaa { Complex, Fit, Options }
+import aaa { Complex, Fit }
 import random
 import ./factors { expect_own_roots }
-import ./helpers { complex, grid, real }
+import ./helpers { best_effort_up_to, complex, grid, real }
 
 type PeakCount = Int where 1 <= it <= 3
 type Digits = Int where 3 <= it <= 7
@@ -66,15 +66,13 @@ fn Drawn.expect_true_roots(self, fit: Fit) {
   }
 }
 
-const best_effort = Options { max_support: 20, best_effort: true }
-
 test "a noisy fit has the true zeros, poles and residues" (drawn: Drawn, is_in_reach: Bool) {
   set_time_limit(120s)
   points = grid(-1.0, 1.0, 200).map(real)
   values = drawn.measure(points)
   largest = values.map(value => value.abs()).max() else panic("there are values")
   tolerance = if is_in_reach { 10.0 * drawn.deviation() / largest } else { 0.0 }
-  fit = aaa.fit(points, values, tolerance, best_effort)
+  fit = aaa.fit(points, values, tolerance, best_effort_up_to(20))
   drawn.expect_true_roots(fit)
   expect fit.zeros.size == fit.poles.size
   expect_own_roots(fit, points)
@@ -84,7 +82,7 @@ type Twist = no_cleanup | too_few_poles | outlier | repeats | other_units
 
 test "a noisy fit's roots are its own, however it was reached" (drawn: Drawn, twist: Twist) {
   set_time_limit(120s)
-  var points = grid(-1.0, 1.0, 120).map(real), options = best_effort
+  var points = grid(-1.0, 1.0, 120).map(real), options = best_effort_up_to(20)
   var values = drawn.measure(points)
   match twist {
     :no_cleanup => options.cleanup = false
@@ -107,7 +105,7 @@ test "so are those of a fit that was pruned on a share of its samples" {
   set_time_limit(120s)
   drawn = Drawn { seed: 1, peaks: 2, is_real: each(false, true), digits: 4 }
   points = grid(-1.0, 1.0, 4100).map(real)
-  fit = aaa.fit(points, drawn.measure(points), 0.0, Options { ..best_effort, max_support: 8 })
+  fit = aaa.fit(points, drawn.measure(points), 0.0, best_effort_up_to(8))
   expect fit.poles.size == 4 and fit.zeros.size == 4
   drawn.expect_true_roots(fit)
   expect_own_roots(fit, points)

@@ -3,11 +3,9 @@
 import aaa { BadSamples, BadSetting, Fit, Interval, Options, ToleranceMissed }
 import math
 import random
-import ./helpers { complex, grid, real, rounded }
+import ./helpers { best_effort, best_effort_up_to, complex, grid, real, rounded }
 import ./resonances { Resonance, response, structure }
 import ./sweeps { Sweep, even_frequencies, lag_and_mode, log_frequencies }
-
-const best_effort = Options { best_effort: true }
 
 fn expect_structure(fit: Fit, frequency_error: F64, damping_error: F64) {
   expect fit.poles.size == 6 and fit.modes().size == 3
@@ -25,7 +23,7 @@ test "an exact sweep of a structure gives its six poles" {
   expect fit.constant().is_near(0.0, 1e-8)
   expect fit.at_frequency(0.0).distance_to(real(3.0)) <= 1e-8
 
-  limited = sweep.fit(1e-12, Options { ..best_effort, max_support: 2 })
+  limited = sweep.fit(1e-12, best_effort_up_to(2))
   expect limited.support().size <= 2 and limited.poles.size <= 4
 }
 
@@ -127,7 +125,7 @@ test "rounding adds no poles to lags that a sweep passes by many decades" {
   corners = [1.0, 1e-3, 1e3][..each(1, 2, 3)]
   frequencies = grid(-6.0, 6.0, 401).map(power => F64(10.0).pow(power))
   sweep = Sweep(frequencies, s => math.sum_of(corners, corner => corner / (s + corner)))
-  fit = sweep.fit(each(1e-12, 0.0), Options { ..best_effort, max_support: 20 })
+  fit = sweep.fit(each(1e-12, 0.0), best_effort_up_to(20))
   expect fit.poles.size == corners.size and fit.error <= 3e-12
 }
 
@@ -185,6 +183,6 @@ test "a tolerance that no stable fit meets doesn't spoil a best effort" {
 
   // A constant loss factor isn't causal.
   sweep = Sweep(grid(0.25, 50.0, each(7, 100)), s => 100.0 / (s * s + complex(100.0, 20.0)))
-  options = Options { ..best_effort, max_support: 6 }
+  options = best_effort_up_to(6)
   expect sweep.fit(1e-9, options).error <= 1.25 * sweep.fit(0.1, options).error
 }
