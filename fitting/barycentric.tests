@@ -17,7 +17,7 @@ expect not hyperbola(1.0).at(real(2.0)).is_finite()
 expect not hyperbola(1.0).at(real(F64.nan())).is_finite()
 expect not hyperbola(1.0).at(real(F64.infinity())).is_finite()
 
-test "it's the rational function that its weights describe, at any scale" {
+test "a plain form is the rational function that its weights describe, at any scale" {
   unit = each(1e-300, 1.0, 1e300)
   z = Complex { re: each(-3.0, 0.5, 7.0), im: each(0.0, 1.5) }
   expect hyperbola(unit).miss(z * unit, 1.0 / (1.0 - z / 2.0)) < 1e-15

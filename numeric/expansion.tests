@@ -6,7 +6,7 @@ fn sum_of(coefficients: [F64]) -> List<Fraction> {
 }
 
 // This is 1 / (z - 2)².
-test "an exactly double pole costs only half of the digits" {
+test "an exactly double pole costs a precise expansion only half of the digits" {
   [a, b] =
     precise_expansion(sum_of([0.5, -1.0, 0.5]), sum_of([4.5, -4.0, 0.5])) else panic("two poles")
   sum = a.residue / (4.0 - a.pole) + b.residue / (4.0 - b.pole)

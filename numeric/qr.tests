@@ -36,7 +36,7 @@ test "a matrix with too few rows gets a null vector" (seed: u16, rows: Side, ext
   expect length(vector).is_near(1.0, 1e-14) and length_of_product(matrix, vector) < 1e-13
 }
 
-test "it finds the smallest singular vector of a known matrix" {
+test "the smallest singular vector of a known matrix is found" {
   // The matrix [2 i; -i 2] has the singular values 3 and 1, and the second belongs to (1, i).
   i = Complex { re: 0.0, im: 1.0 }
   matrix: List<List<Complex>> = [[one * 2.0, -i], [i, one * 2.0]]

@@ -48,7 +48,7 @@ fn quadratic(slope: F64, level: F64) -> RealSum {
   }
 }
 
-test "an exactly double pole costs only half of the digits" {
+test "an exactly double pole costs a ratio of real sums only half of the digits" {
   expect_partial_fractions(
     quadratic(3.0, 5.0),
     each(quadratic(2.0, 1.0), quadratic(0.0, 0.0)),

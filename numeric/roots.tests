@@ -22,7 +22,7 @@ fn are_near(found: [Complex], wanted: [Complex], relative: F64) -> Bool {
 
 type Degree = Int where 0 <= it <= 12
 
-test "it finds the roots that a sum was built from" (seed: u16, degree: Degree) {
+test "the roots that a sum was built from are found" (seed: u16, degree: Degree) {
   var rng = random.new(seed)
   wanted = List.filled_by(degree, _ => Complex { re: rng.normal(), im: rng.normal() })
   nodes = List.filled_by(degree + 1, k => Complex.polar(1.0, 6.28 * F64(k) / F64(degree + 1)))

@@ -79,12 +79,12 @@ test "an exact sweep gives just the system's poles" (rig: Rig) {
   rig.expect_found(0.0, 1e-12, short)
 }
 
-test "so does a noisy one" (rig: Rig) {
+test "a noisy sweep gives just the system's poles" (rig: Rig) {
   set_time_limit(120s)
   rig.expect_found(1e-3, 1e-2, short)
 }
 
-test "and so does a best effort below the noise" (rig: Rig) {
+test "a best effort below the noise gives just the system's poles" (rig: Rig) {
   set_time_limit(120s)
   rig.expect_found(1e-3, 0.0, Options { ..short, best_effort: true })
 }

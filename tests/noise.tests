@@ -152,7 +152,7 @@ test "a pole that has far to go is followed to the end" {
   expect fit.poles.count(pole => pole.location.im > 0.0) == 5
 }
 
-// Generated inputs found this too. The search met the tolerance with a pole on the wrong side.
+// Generated inputs found this. The search met the tolerance with a pole on the wrong side.
 test "a fit that needs another mirror image gets it" {
   drawn = Measurement { seed: 21, count: 4, spacing: :even, noise: :rounding, decimals: 4 }
   expect is_clean(drawn.fit(drawn.modes(), 10.0), drawn.modes())

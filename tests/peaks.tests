@@ -32,12 +32,14 @@ fn expect_five_peaks(seed: Int, tolerance: F64) {
 
 test "two narrow peaks don't hide each other" { expect_five_peaks(53, 0.0045) }
 
-test "nor do they in other noise, at any tolerance above it" (seed: u16) {
+test "narrow peaks don't hide each other in any drawn noise, at any tolerance above it" (
+  seed: u16,
+) {
   set_time_limit(120s)
   expect_five_peaks(Int(seed) + 1, [0.003, 0.0045, 0.007][seed % 3])
 }
 
 // About one draw in 400 is as hard as these, which a longer search found.
-test "nor do they where the first to be found is pruned again" {
+test "narrow peaks don't hide each other where the first to be found is pruned again" {
   expect_five_peaks(each(2498, 3496), 0.003)
 }

@@ -101,7 +101,7 @@ test "a noisy fit's roots are its own, however it was reached" (drawn: Drawn, tw
   expect_own_roots(aaa.fit(points, values, 0.0, options), points)
 }
 
-test "so are those of a fit that was pruned on a share of its samples" {
+test "a fit that was pruned on a share of its samples has the true roots, and they're its own" {
   set_time_limit(120s)
   drawn = Drawn { seed: 1, peaks: 2, is_real: each(false, true), digits: 4 }
   points = grid(-1.0, 1.0, 4100).map(real)

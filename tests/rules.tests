@@ -78,7 +78,7 @@ fn expect_same_as_real_fit(fit: Fit, xs: [F64], ys: [F64], trial: Trial) {
 }
 
 // Small whole numbers make ties, zeros and flat stretches common.
-test "the rules hold for real samples" (first: i8, rest: Map<u8, i8>, trial: Trial) {
+test "a fit's rules hold for real samples" (first: i8, rest: Map<u8, i8>, trial: Trial) {
   points = [real(-1.0)].list() + rest.map((x, _) => real(F64(x)))
   values = [real(F64(first))].list() + rest.map((_, y) => real(F64(y)))
   fit = checked_fit(points, values, trial)
@@ -87,7 +87,7 @@ test "the rules hold for real samples" (first: i8, rest: Map<u8, i8>, trial: Tri
   expect_same_as_real_fit(fit, points.map(z => z.re), values.map(z => z.re), trial)
 }
 
-test "the rules hold for complex samples" (samples: Map<(i8, i8), (i8, i8)>, trial: Trial) {
+test "a fit's rules hold for complex samples" (samples: Map<(i8, i8), (i8, i8)>, trial: Trial) {
   if samples.size == 0 { return }
   points = samples.map(((re, im), _) => complex(F64(re), F64(im)))
   values = samples.map((_, (re, im)) => complex(F64(re), F64(im)))
@@ -96,7 +96,7 @@ test "the rules hold for complex samples" (samples: Map<(i8, i8), (i8, i8)>, tri
   _ = checked_fit(points + points, values + values, trial)
 }
 
-test "the rules hold for noisy samples" (seed: u16, noise: Digits, trial: Trial) {
+test "a fit's rules hold for noisy samples" (seed: u16, noise: Digits, trial: Trial) {
   xs = grid(-2.0, 2.0, 50)
   ys = noisy(xs.map(x => x.tan()), F64(0.1).powi(noise), seed)
   fit = checked_fit(xs.map(real), ys.map(real), trial)
@@ -105,7 +105,7 @@ test "the rules hold for noisy samples" (seed: u16, noise: Digits, trial: Trial)
 }
 
 // The first sample is on a pole, and the last all but repeats it.
-test "the rules hold for huge samples" (
+test "a fit's rules hold for huge samples" (
   seed: u16,
   noise: Digits,
   overloads: [(u8, u8); 3],
@@ -122,7 +122,7 @@ test "the rules hold for huge samples" (
   expect_same_as_real_fit(fit, xs, ys, trial)
 }
 
-test "any floats are fitted or refused" (samples: List<(F64, F64)>, trial: Trial) {
+test "real samples of any floats are fitted or refused" (samples: List<(F64, F64)>, trial: Trial) {
   points = samples.map(((x, _)) => real(x))
   values = samples.map(((_, y)) => real(y))
   _ = checked_fit(points, values, trial) catch e { expect e is BadSamples(_) | OutOfRange(_) }
@@ -131,7 +131,11 @@ test "any floats are fitted or refused" (samples: List<(F64, F64)>, trial: Trial
 type Orders = Int where 0 <= it <= 330
 
 // Noisy samples are fitted again, by arithmetic that points this far apart can overflow.
-test "the rules hold for noisy samples at any spread" (seed: u16, orders: Orders, trial: Trial) {
+test "a fit's rules hold for noisy samples at any spread" (
+  seed: u16,
+  orders: Orders,
+  trial: Trial,
+) {
   xs = grid(-0.9 * F64(orders) - 1.0, 0.1 * F64(orders), 40).map(power => F64(10.0).pow(power))
   ys = noisy(xs.map(x => 1.0 / (1.0 + x)), 1e-3, seed)
   _ = checked_fit(xs.map(real), ys.map(real), trial) catch e { expect e is OutOfRange(_) }

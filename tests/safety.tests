@@ -131,7 +131,7 @@ test "a pole is flagged if it's a million times closer to a safe sample than to 
   expect fit.poles.map(pole => pole.is_flagged) == [is_flagged]
 }
 
-test "so is a system's, with its conjugate, if that sample is in the band" {
+test "a system's pair of poles on a sample is flagged if that sample is in the band" {
   (high, count) = each((10.0, 2), (9.9, 0))
   fit = Sweep(even_frequencies(), s => Resonance(10.0, 1e-9).at(s)).fit(1e-10, safe(0.0, high))
   expect fit.poles.size == 2 and fit.flagged_poles().size == count

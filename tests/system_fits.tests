@@ -27,7 +27,7 @@ test "an exact sweep of a structure gives its six poles" {
   expect limited.support().size <= 2 and limited.poles.size <= 4
 }
 
-test "so does a rounded one" {
+test "a rounded sweep of a structure gives its six poles" {
   (decimals, tolerance, frequency_error, damping_error) =
     each((3, 1e-4, 0.01, 1e-4), (1, 0.01, 0.3, 0.001))
   fit = Sweep(log_frequencies(), s => rounded(response(structure, s), decimals)).fit(tolerance)

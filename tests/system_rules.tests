@@ -22,7 +22,7 @@ fn expect_rules(sweep: Sweep, trial: Trial) {
 }
 
 // Small whole numbers make ties, zeros and flat stretches common.
-test "the rules hold for any small numbers" (samples: Map<u8, (i8, i8)>, trial: Trial) {
+test "a system's rules hold for any small numbers" (samples: Map<u8, (i8, i8)>, trial: Trial) {
   set_time_limit(120s)
   if samples.size == 0 { return }
   frequencies = samples.map((frequency, _) => F64(frequency))
@@ -31,7 +31,7 @@ test "the rules hold for any small numbers" (samples: Map<u8, (i8, i8)>, trial: 
 }
 
 // Two samples are on poles, one of them at 0, and a third pole is unstable.
-test "the rules hold for noisy and huge samples" (
+test "a system's rules hold for noisy and huge samples" (
   seed: u16,
   noise: Digits,
   overload: (u8, u8),
@@ -49,7 +49,7 @@ test "the rules hold for noisy and huge samples" (
   expect_rules(sweep, trial)
 }
 
-test "any floats are fitted or refused" (samples: List<(F64, Complex)>, trial: Trial) {
+test "a sweep of any floats is fitted or refused" (samples: List<(F64, Complex)>, trial: Trial) {
   set_time_limit(120s)
   sweep = Sweep {
     frequencies: samples.map(((x, _)) => x.abs()),
@@ -59,7 +59,7 @@ test "any floats are fitted or refused" (samples: List<(F64, Complex)>, trial: T
   expect_rules(sweep, trial) catch e { expect e is BadSamples(_) | OutOfRange(_) }
 }
 
-test "the rules hold for any small numbers and delay" (
+test "a system's rules hold for any small numbers and delay" (
   samples: Map<u8, (i8, i8)>,
   tenths: u8,
   trial: Trial,
@@ -74,7 +74,7 @@ test "the rules hold for any small numbers and delay" (
   expect_rules(Sweep { ..sweep, delay: F64(tenths) / 10.0 }, trial)
 }
 
-test "any floats and delay are fitted or refused" (
+test "a sweep of any floats, with any delay, is fitted or refused" (
   samples: List<(F64, Complex)>,
   delay: F64,
   trial: Trial,
@@ -95,7 +95,7 @@ test "any floats and delay are fitted or refused" (
 
 // Drawn inputs found that these can keep roots from being polished, or grow more poles than they
 // can settle.
-test "the rules hold for a few samples that all but repeat their frequencies" {
+test "a system's rules hold for a few samples that all but repeat their frequencies" {
   set_time_limit(120s)
   var rng = random.new(each(0..40))
   frequencies =
@@ -126,7 +126,7 @@ test "the zeros are found where the values and frequencies are tiny beside the l
   expect_rules(Sweep { frequencies, values }, trial)
 }
 
-// It found this too, which once gave a residue of NaN.
+// A longer search found this, which once gave a residue of NaN.
 test "a system whose residues floats can't work out is out of range" {
   frequencies: List<F64> = [1.0000000000000002e-13, 1.342672588176348e190, 0.0, 908413.2084892871]
   level = 2.685345176352696e190
@@ -140,7 +140,7 @@ test "a system whose residues floats can't work out is out of range" {
   expect aaa.fit_system(frequencies, values, 0.1, options, true) fails OutOfRange(_)
 }
 
-// And this, where the least squares overflow.
+// A longer search found this, where the least squares overflow.
 test "a stable fit is still given if a trial one's poles can't be found" {
   frequencies: List<F64> = [
     7.350589421229728e-171, 3.125e138, 0.0, 1.0, 2.0, 4.0, 2.4, 0.8286527327335385,

@@ -39,7 +39,7 @@ test "a rounded sweep of six decades gives its four poles at any tolerance above
   plant.expect_found_by(sweep.fit(each(2e-3, 1e-3, 5e-4, 3e-4)))
 }
 
-test "so does any such sweep, of up to nine decades" (seed: u16) {
+test "a drawn, rounded sweep of up to nine decades gives its four poles" (seed: u16) {
   set_time_limit(120s)
   var rng = random.new(seed)
   count = rng.between(5, 9)
