@@ -68,8 +68,10 @@ pub proof fn far_poles_do_not_count(safe: Interval, z: Complex, points: [Complex
 proof fn equal_points_are_equally_far(z: Complex, a: Complex, b: Complex) {
   claim if z.is_finite() and a == b { identical(distance(z, a), distance(z, b)) }
 
-  // `hypot` gets the same bits for each part.
+  // `hypot` gets the same bits for the real part.
   equal_floats_are_equally_far(z.re, a.re, b.re)
+
+  // It does for the imaginary part too.
   equal_floats_are_equally_far(z.im, a.im, b.im)
 }
 

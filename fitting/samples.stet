@@ -112,6 +112,7 @@ pub fn distinct_samples(points: [Complex], values: [Complex]) -> List<Sample> fa
 
     // The map goes by bits, which tell finite points apart just as `==` does.
     prove every i in 0..index { (key_of(points[i]) == key_of(point)) == (points[i] == point) } by {
+      // That holds part by part, once -0 has been turned into 0.
       keys_tell_points_apart(points[i], point)
     }
 

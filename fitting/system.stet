@@ -36,13 +36,7 @@ pub fn undelayed_samples(points: [Complex], values: [Complex], delay: F64) -> Li
     fail BadSamples.negative_frequency(index)
   }
 
-  spec measured = distinct
-  undelayed = without_delay(distinct, delay)
-  prove every point in points { delay == 0.0 or (delay * point.im).is_finite() } by {
-    prove any sample in measured { sample.point == point }
-  }
-
-  undelayed
+  without_delay(distinct, delay)
 }
 
 // Returns all of a system's poles, with their conjugates and their flags.
